@@ -1,0 +1,62 @@
+// Who is calling, and which tables they may reach. A statement takes each table from one of these
+// functions, so a handler can't reach a manager's table without having a manager to show.
+
+import json { Json }
+import keys
+import sql { Row }
+import server/auth
+import server/http { SignedIn, Staff }
+import server/row_ids
+import server/tables
+
+// ## Callers
+
+// In order of rank, since the library knows a role by its number.
+pub type Role = assistant | manager
+pub Role is Json
+pub Role is Row
+
+// An assistant or a manager.
+pub type Employee = SignedIn<Text>
+pub type Manager = Staff<Text>
+
+// The first migration adds this account, which is a manager's.
+const admin_id: Str = "1"
+
+data TokenOwner is Row { id: Int, role: Role }
+
+// The admin's token is a setting. Every other is stored, as its hash.
+pub fn sign_in(request: http.SignInRequest, admin_token: keys.Key) -> auth.SignIn<Text> {
+  proof = auth.verify_key("ADMIN_TOKEN", request.bearer(), admin_token) catch e {
+    return auth.key_unavailable(e)
+  }
+
+  if proof is not none {
+    return auth.by_proof_lookup(proof, _ => :found(copy admin_id, Int(Role.manager)))
+  }
+
+  auth.by_hash(request.bearer(), hash => {
+    owner = Accounts.whole().find_by_token<TokenOwner>("token_hash", hash) else return :unknown
+    :found("{owner.id}", Int(owner.role))
+  })
+}
+
+// ## Tables
+// There's one office, so no row has an owner.
+
+pub type Editable<T> = sql.Writable<T, sql.Everyone>
+
+pub type Accounts {}
+Accounts is tables.Shared { name = "account" }
+
+pub fn editable_accounts(_: Manager) -> Editable<Accounts> { Accounts.rows() }
+
+pub type Suppliers {}
+Suppliers is tables.Shared { name = "supplier" }
+
+pub Suppliers is row_ids.Table {
+  Key = Int
+  fn column() -> row_ids.Column { Suppliers.whole().ids_in("id") }
+}
+
+pub fn editable_suppliers(_: Employee) -> Editable<Suppliers> { Suppliers.rows() }
