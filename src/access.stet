@@ -59,4 +59,16 @@ pub Suppliers is row_ids.Table {
   fn column() -> row_ids.Column { Suppliers.whole().ids_in("id") }
 }
 
+pub fn suppliers(_: Employee) -> sql.Rows<Suppliers> { Suppliers.rows().read_only() }
 pub fn editable_suppliers(_: Employee) -> Editable<Suppliers> { Suppliers.rows() }
+
+pub type Products {}
+Products is tables.Shared { name = "product" }
+
+pub Products is row_ids.Table {
+  Key = Int
+  fn column() -> row_ids.Column { Products.whole().ids_in("id") }
+}
+
+pub fn products(_: Employee) -> sql.Rows<Products> { Products.rows().read_only() }
+pub fn editable_products(_: Employee) -> Editable<Products> { Products.rows() }

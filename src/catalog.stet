@@ -1,18 +1,29 @@
-// The suppliers that the office buys from.
+// The suppliers that the office buys from, and the products that it buys. Each size is a product
+// of its own, and any supplier may sell any product.
 import error
 import json { Json }
 import sql { Row }
-import server/db { Tx }
+import server/db { Page, Tx }
 import server/http { Created }
 import server/row_ids { Id }
 import server/verbs { Verbs }
-import ./access { Employee, Suppliers }
-import ./fields { Name }
+import ./access { Employee, Products, Suppliers }
+import ./fields { Name, Paging }
 
-pub fn add_routes(edit router: http.Router<Text>) { router.change("POST /suppliers", add_supplier) }
+pub fn add_routes(edit router: http.Router<Text>) {
+  router.read("GET /suppliers", list_suppliers)
+  router.change("POST /suppliers", add_supplier)
+  router.read("GET /products", list_products)
+  router.change("POST /products", add_product)
+}
 
 data Named is Json { name: Name }
-data Supplier is Json, Row { id: Id<Suppliers>, name: Text }
+pub data Supplier is Json, Row { id: Id<Suppliers>, name: Text }
+pub data Product is Json, Row { id: Id<Products>, name: Text }
+
+fn list_suppliers(employee: Employee, paging: Paging) -> Page<Supplier> {
+  db.page<Supplier>(access.suppliers(employee), "name", paging.page())
+}
 
 fn add_supplier(employee: Employee, edit tx: Tx, new: Named) -> Created<Supplier> {
   added = tx.execute_one<Supplier>("""
@@ -20,4 +31,16 @@ fn add_supplier(employee: Employee, edit tx: Tx, new: Named) -> Created<Supplier
     on conflict (name) do nothing returning *
     """)
   Created(added else fail error.conflict("a supplier has that name", code: "name_taken"))
+}
+
+fn list_products(employee: Employee, paging: Paging) -> Page<Product> {
+  db.page<Product>(access.products(employee), "name", paging.page())
+}
+
+fn add_product(employee: Employee, edit tx: Tx, new: Named) -> Created<Product> {
+  added = tx.execute_one<Product>("""
+    insert into {access.editable_products(employee)} (name) values ({new.name})
+    on conflict (name) do nothing returning *
+    """)
+  Created(added else fail error.conflict("a product has that name", code: "name_taken"))
 }

@@ -26,5 +26,9 @@ pub Migrations is db.Schema {
       "create_supplier",
       "create table supplier (id bigserial primary key, name text not null unique)",
     ),
+    db.step(
+      "create_product",
+      "create table product (id bigserial primary key, name text not null unique)",
+    ),
   ]
 }

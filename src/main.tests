@@ -14,3 +14,12 @@ test "only a manager hands out tokens, and a new token ends the last one" {
     expect ann.post("/suppliers", `{"name":"Benson"}`).status() == 401
   })
 }
+
+test "someone who has left is locked out" {
+  with_server(() => {
+    ann = add_assistant("ann")
+    expect manager().get("/accounts").text_at("items.1.name") == "ann"
+    expect manager().delete("/accounts/2/token").status() == 204
+    expect ann.get("/suppliers").status() == 401
+  })
+}
