@@ -72,3 +72,25 @@ pub Products is row_ids.Table {
 
 pub fn products(_: Employee) -> sql.Rows<Products> { Products.rows().read_only() }
 pub fn editable_products(_: Employee) -> Editable<Products> { Products.rows() }
+
+pub type Orders {}
+Orders is tables.Shared { name = "purchase_order" }
+
+pub Orders is row_ids.Table {
+  Key = Int
+  fn column() -> row_ids.Column { Orders.whole().ids_in("id") }
+}
+
+pub fn orders(_: Employee) -> sql.Rows<Orders> { Orders.rows().read_only() }
+pub fn editable_orders(_: Employee) -> Editable<Orders> { Orders.rows() }
+
+pub type OrderLines {}
+OrderLines is tables.Shared { name = "order_line" }
+
+pub OrderLines is row_ids.Table {
+  Key = Int
+  fn column() -> row_ids.Column { OrderLines.whole().ids_in("id") }
+}
+
+pub fn order_lines(_: Employee) -> sql.Rows<OrderLines> { OrderLines.rows().read_only() }
+pub fn editable_order_lines(_: Employee) -> Editable<OrderLines> { OrderLines.rows() }

@@ -8,7 +8,7 @@ import server/http { Created }
 import server/row_ids { Id }
 import server/verbs { Verbs }
 import ./access { Employee, Products, Suppliers }
-import ./fields { Name, Paging }
+import ./fields { Name, Paging, invalid }
 
 pub fn add_routes(edit router: http.Router<Text>) {
   router.read("GET /suppliers", list_suppliers)
@@ -43,4 +43,19 @@ fn add_product(employee: Employee, edit tx: Tx, new: Named) -> Created<Product> 
     on conflict (name) do nothing returning *
     """)
   Created(added else fail error.conflict("a product has that name", code: "name_taken"))
+}
+
+// Fails with 400 unless the request's `supplier_id` names a supplier.
+pub fn check_supplier(employee: Employee, edit tx: Tx, id: Id<Suppliers>) {
+  if tx.find<Supplier>(access.suppliers(employee), id) is none {
+    fail invalid("supplier_id", "there's no supplier {id.value}")
+  }
+}
+
+// Fails with 400, naming `field`, unless each of the ids is a product's.
+pub fn check_products(employee: Employee, edit tx: Tx, field: Str, ids: [Id<Products>]) {
+  known = tx.all<Id<Products>>("select id from {access.products(employee)} where id = any({ids})")
+  if ids.first_where(id => not known.has(id)) is some(id) {
+    fail invalid(field, "there's no product {id.value}")
+  }
 }

@@ -30,5 +30,23 @@ pub Migrations is db.Schema {
       "create_product",
       "create table product (id bigserial primary key, name text not null unique)",
     ),
+    db.step(
+      "create_order",
+      """
+        create table purchase_order (
+          id bigserial primary key,
+          supplier_id bigint not null references supplier,
+          reference text not null,
+          placed_on date not null,
+          unique (supplier_id, reference));
+        create table order_line (
+          id bigserial primary key,
+          order_id bigint not null references purchase_order on delete cascade,
+          product_id bigint not null references product,
+          ordered integer not null check (ordered > 0),
+          canceled integer not null default 0 check (canceled between 0 and ordered));
+        create index on order_line (order_id)
+        """,
+    ),
   ]
 }

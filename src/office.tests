@@ -1,5 +1,5 @@
 // Helpers for tests that run the real server beside an empty database.
-import json
+import json { Json }
 import keys { FakeKeys }
 import server/db { Schema }
 import server/scenarios { Reply, TestClient, as_user }
@@ -26,4 +26,47 @@ pub fn add_assistant(name: Str) -> TestClient {
   body = json.object().put("name", name).put("role", "assistant").finish()
   id = manager().post("/accounts", body).int_at("id")
   with_token(name, manager().post("/accounts/{id}/token", "").text_at("token"))
+}
+
+// The ids that `with_office` gives its suppliers and products.
+pub const acme = 1
+pub const benson = 2
+pub const small = 1
+pub const medium = 2
+pub const masks = 3
+
+// Runs the scene with a catalog, and gives it an assistant.
+pub fn with_office(scene: fn(TestClient)) {
+  with_server(() => {
+    ann = add_assistant("ann")
+    for name in ["Acme", "Benson"] { _ = ann.post("/suppliers", named(name)) }
+    for name in ["Gloves S", "Gloves M", "Masks"] { _ = ann.post("/products", named(name)) }
+    scene(ann)
+  })
+}
+
+fn named(name: Str) -> Text { json.object().put("name", name).finish() }
+
+data ProductBoxes is Json { product_id: Int, boxes: Int }
+
+// Each line is a product and a number of boxes.
+pub fn order_body(reference: Str, supplier: Int, on: Str, lines: [(Int, Int)]) -> Text {
+  json.object()
+    .put("supplier_id", supplier)
+    .put("reference", reference)
+    .put("placed_on", on)
+    .put("lines", lines.map(((product_id, boxes)) => ProductBoxes { product_id, boxes }))
+    .finish()
+}
+
+// Records an order under a new reference, and returns the ids of its lines.
+pub fn order(lines: [(Int, Int)], on: Str = "2027-01-10", supplier: Int = acme) -> List<Int> {
+  reference = "PO-{manager().get("/orders").int_at("items.size") + 1}"
+  placed = manager().post("/orders", order_body(reference, supplier, on, lines))
+  expect placed.status() == 201
+  List.filled_by(lines.size, at => placed.int_at("lines.{at}.id"))
+}
+
+pub fn cancel(line: Int, boxes: Int) -> Reply {
+  manager().put("/order-lines/{line}/canceled", json.object().put("boxes", boxes).finish())
 }

@@ -1,0 +1,97 @@
+// Assistants record orders, and the backorders that will never come.
+import error
+import format
+import json { Json }
+import sql { Row }
+import time { Date }
+import server/db { Page, Tx }
+import server/http { Created }
+import server/row_ids { Id }
+import server/verbs { Verbs }
+import ./access { Employee, OrderLines, Orders, Products, Suppliers }
+import ./catalog
+import ./fields { Boxes, BoxesOrZero, Day, Name, Paging }
+import ./order_lines { Line }
+
+pub fn add_routes(edit router: http.Router<Text>) {
+  router.read("GET /orders", list_orders)
+  router.change("POST /orders", add_order)
+  router.query("GET /orders/:id", show_order)
+  router.change("DELETE /orders/:id", delete_order)
+  router.read("GET /backorders", list_backorders)
+  router.change("PUT /order-lines/:id/canceled", set_canceled)
+}
+
+data Heading is Json, Row {
+  id: Id<Orders>,
+  supplier_id: Id<Suppliers>,
+  reference: Text,
+  placed_on: Date,
+}
+
+data Order is Json { heading: format.Flat<Heading>, lines: List<Line> }
+
+fn list_orders(employee: Employee, paging: Paging) -> Page<Heading> {
+  db.page<Heading>(access.orders(employee), "id desc", paging.page())
+}
+
+fn show_order(employee: Employee, edit tx: Tx, id: Id<Orders>) -> Order {
+  heading = error.found(tx.find<Heading>(access.orders(employee), id))
+  lines =
+    tx.all<Line>("select * from {order_lines.all(employee)} where order_id = {id} order by id")
+  Order { heading: format.Flat(heading), lines }
+}
+
+data NewLine is Json { product_id: Id<Products>, boxes: Boxes }
+type NewLines = List<NewLine> where not it.is_empty(), "needs at least one line"
+
+data NewOrder is Json {
+  supplier_id: Id<Suppliers>,
+  reference: Name,
+  placed_on: Day,
+  lines: NewLines,
+}
+
+data SavedLine is Row { order_id: Id<Orders>, product_id: Id<Products>, ordered: Int }
+
+fn add_order(employee: Employee, edit tx: Tx, new: NewOrder) -> Created<Order> {
+  catalog.check_supplier(employee, edit tx, new.supplier_id)
+  catalog.check_products(employee, edit tx, "lines", new.lines.map(line => line.product_id))
+
+  added = tx.execute_one<Id<Orders>>("""
+    insert into {access.editable_orders(employee)} (supplier_id, reference, placed_on)
+    values ({new.supplier_id}, {new.reference}, {new.placed_on})
+    on conflict (supplier_id, reference) do nothing returning id
+    """)
+  order_id = added else fail error.conflict("that order is on record", code: "already_recorded")
+
+  lines = new.lines.map(line => {
+    SavedLine { order_id, product_id: line.product_id, ordered: line.boxes }
+  })
+
+  _ = tx.insert_all(access.editable_order_lines(employee), lines)
+  Created(show_order(employee, edit tx, order_id))
+}
+
+fn delete_order(employee: Employee, edit tx: Tx, id: Id<Orders>) {
+  tx.must_change("delete from {access.editable_orders(employee)} where id = {id}")
+}
+
+fn list_backorders(employee: Employee, paging: Paging) -> Page<Line> {
+  db.page<Line>(order_lines.all(employee).where("backordered > 0"), "id", paging.page())
+}
+
+// The line's whole number of canceled boxes, so a smaller one undoes a mistake.
+data Canceled is Json { boxes: BoxesOrZero }
+
+fn set_canceled(employee: Employee, edit tx: Tx, id: Id<OrderLines>, canceled: Canceled) -> Line {
+  line = error.found(tx.find<Line>(order_lines.all(employee), id))
+  undelivered = line.backordered + line.canceled
+  if canceled.boxes > undelivered {
+    fail error.conflict("only {undelivered} boxes haven't been delivered", code: "too_many")
+  }
+
+  lines = access.editable_order_lines(employee)
+  tx.must_change("update {lines} set canceled = {canceled.boxes} where id = {id}")
+  error.found(tx.find<Line>(order_lines.all(employee), id))
+}
