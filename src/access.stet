@@ -20,6 +20,8 @@ pub Role is Row
 pub type Employee = SignedIn<Text>
 pub type Manager = Staff<Text>
 
+pub fn as_employee(manager: Manager) -> Employee { http.caller_of_staff(manager) }
+
 // The first migration adds this account, which is a manager's.
 const admin_id: Str = "1"
 
@@ -94,3 +96,18 @@ pub OrderLines is row_ids.Table {
 
 pub fn order_lines(_: Employee) -> sql.Rows<OrderLines> { OrderLines.rows().read_only() }
 pub fn editable_order_lines(_: Employee) -> Editable<OrderLines> { OrderLines.rows() }
+
+pub type Offers {}
+
+Offers is tables.Shared {
+  name = "offer"
+  fixed = ["supplier_id"]
+}
+
+pub Offers is row_ids.Table {
+  Key = Int
+  fn column() -> row_ids.Column { Offers.whole().ids_in("id") }
+}
+
+pub fn offers(_: Employee) -> sql.Rows<Offers> { Offers.rows().read_only() }
+pub fn editable_offers(_: Manager) -> Editable<Offers> { Offers.rows() }

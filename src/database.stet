@@ -48,5 +48,21 @@ pub Migrations is db.Schema {
         create index on order_line (order_id)
         """,
     ),
+    db.step(
+      "create_offer",
+      """
+        create table offer (
+          id bigserial primary key,
+          supplier_id bigint not null references supplier,
+          name text not null,
+          starts_on date not null,
+          ends_on date not null check (ends_on >= starts_on),
+          buy integer not null check (buy > 0),
+          get integer not null check (get > 0),
+          product_ids bigint[] not null,
+          gift_ids bigint[] not null,
+          unique (supplier_id, name, starts_on))
+        """,
+    ),
   ]
 }

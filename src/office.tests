@@ -70,3 +70,19 @@ pub fn order(lines: [(Int, Int)], on: Str = "2027-01-10", supplier: Int = acme) 
 pub fn cancel(line: Int, boxes: Int) -> Reply {
   manager().put("/order-lines/{line}/canceled", json.object().put("boxes", boxes).finish())
 }
+
+// By default, Acme gives a box of gloves for every ten ordered in January, in either size.
+pub data Deal is Json {
+  supplier_id: Int = acme,
+  name: Text = "January gloves",
+  starts_on: Text = "2027-01-01",
+  ends_on: Text = "2027-01-31",
+  buy: Int = 10,
+  get: Int = 1,
+  product_ids: List<Int> = [small, medium],
+  gift_ids: List<Int>? = none,
+}
+
+pub fn add_offer(deal: Deal = Deal {}) -> Int {
+  manager().post("/offers", json.encode(deal)).int_at("id")
+}

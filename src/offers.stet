@@ -1,0 +1,91 @@
+// The manager enters suppliers' offers, and corrects them.
+import error
+import json { Json }
+import server/db { Page, Tx }
+import server/http { Created }
+import server/row_ids { Id }
+import server/verbs { Verbs }
+import ./access { Employee, Manager, Offers, Products, Suppliers }
+import ./catalog
+import ./fields { Boxes, Day, Name, Paging, invalid }
+import ./terms { Offer }
+
+pub fn add_routes(edit router: http.Router<Text>) {
+  router.read("GET /offers", list_offers)
+  router.change("POST /offers", add_offer)
+  router.change("PUT /offers/:id", replace_offer)
+  router.change("DELETE /offers/:id", delete_offer)
+}
+
+fn list_offers(employee: Employee, paging: Paging) -> Page<Offer> {
+  db.page<Offer>(access.offers(employee), "id desc", paging.page())
+}
+
+type ProductIds = List<Id<Products>> where not it.is_empty(), "needs at least one product"
+
+data NewOffer is Json {
+  supplier_id: Id<Suppliers>,
+  name: Name,
+  starts_on: Day,
+  ends_on: Day,
+  buy: Boxes,
+  get: Boxes,
+  product_ids: ProductIds,
+  gift_ids: ProductIds? = none,  // If it's left out, the gifts are the products that are bought.
+}
+
+// Checks the offer against the catalog, and returns its products and its gifts, each listed once.
+fn NewOffer.checked_products(
+  self,
+  employee: Employee,
+  edit tx: Tx,
+) -> (List<Id<Products>>, List<Id<Products>>) {
+  if @ends_on < @starts_on { fail invalid("ends_on", "it's before the offer starts") }
+  products = Set.of(@product_ids).keys()
+  gifts = Set.of(@gift_ids else @product_ids).keys()
+
+  catalog.check_supplier(employee, edit tx, @supplier_id)
+  catalog.check_products(employee, edit tx, "product_ids", products)
+  catalog.check_products(employee, edit tx, "gift_ids", gifts)
+  (products, gifts)
+}
+
+fn add_offer(manager: Manager, edit tx: Tx, new: NewOffer) -> Created<Offer> {
+  employee = access.as_employee(manager)
+  (products, gifts) = new.checked_products(employee, edit tx)
+  added = tx.execute_one<Offer>("""
+    insert into {access.editable_offers(manager)}
+      (supplier_id, name, starts_on, ends_on, buy, get, product_ids, gift_ids)
+    values ({new.supplier_id}, {new.name}, {new.starts_on}, {new.ends_on}, {new.buy}, {new.get},
+      {products}::bigint[], {gifts}::bigint[])
+    on conflict (supplier_id, name, starts_on) do nothing returning *
+    """)
+  offer = added else fail error.conflict("that offer is on record", code: "already_recorded")
+  Created(offer)
+}
+
+fn replace_offer(manager: Manager, edit tx: Tx, id: Id<Offers>, new: NewOffer) -> Offer {
+  employee = access.as_employee(manager)
+  before = error.found(tx.find<Offer>(access.offers(employee), id))
+  if new.supplier_id != before.supplier_id { fail invalid("supplier_id", "it can't be changed") }
+
+  (product_ids, gift_ids) = new.checked_products(employee, edit tx)
+  offer = Offer {
+    id,
+    supplier_id: new.supplier_id,
+    name: new.name,
+    starts_on: new.starts_on,
+    ends_on: new.ends_on,
+    buy: new.buy,
+    get: new.get,
+    product_ids,
+    gift_ids,
+  }
+
+  tx.save(access.editable_offers(manager), before, offer)
+  offer
+}
+
+fn delete_offer(manager: Manager, edit tx: Tx, id: Id<Offers>) {
+  tx.must_change("delete from {access.editable_offers(manager)} where id = {id}")
+}

@@ -1,0 +1,37 @@
+// An offer's terms: which purchases count, and what they earn.
+import json { Json }
+import sql { Row }
+import time { Date }
+import server/row_ids { Id }
+import ./access { Offers, Products, Suppliers }
+import ./fields { Boxes }
+
+// `get` free boxes for every `buy` boxes of the products, in any mix and over any number of orders.
+// The free boxes may be any mix of the gifts.
+pub data Offer is Json, Row {
+  id: Id<Offers>,
+  supplier_id: Id<Suppliers>,
+  name: Text,
+  starts_on: Date,
+  ends_on: Date,  // The last day on which an order counts.
+  buy: Boxes,
+  get: Boxes,
+  product_ids: List<Id<Products>>,
+  gift_ids: List<Id<Products>>,
+}
+
+// It isn't told when the boxes arrive, so a late delivery can't change the answer.
+pub fn Offer.covers(self, supplier: Id<Suppliers>, product: Id<Products>, placed_on: Date) -> Bool {
+  supplier == @supplier_id and @product_ids.has(product) and @starts_on <= placed_on <= @ends_on
+}
+
+// Returns the free boxes that this many paid ones earn.
+pub fn Offer.earned_by(self, paid: Size) -> Size {
+  // Gifts come in whole sets. We never ask for one that we haven't bought, or miss one that we
+  // have.
+  claim result % @get == 0
+  claim result * @buy <= paid * @get
+  claim (result + @get) * @buy > paid * @get
+
+  paid / @buy * @get
+}
