@@ -1,5 +1,6 @@
 // The tables, and the rules that the database keeps whichever route writes to them.
 import server/db
+import server/db_rules
 import server/idempotency_sql
 
 pub type Migrations {}
@@ -62,6 +63,27 @@ pub Migrations is db.Schema {
           product_ids bigint[] not null,
           gift_ids bigint[] not null,
           unique (supplier_id, name, starts_on))
+        """,
+    ),
+    // One column, so a line's boxes can't count toward two offers.
+    db.step(
+      "assign_lines",
+      """
+        alter table order_line add offer_id bigint references offer;
+        create index on order_line (offer_id);
+        create index on purchase_order (supplier_id, placed_on)
+        """,
+    ),
+    db_rules.always(
+      "line_is_covered",
+      "order_line",
+      """
+        offer_id is null or exists (
+          select 1 from offer, purchase_order
+          where offer.id = order_line.offer_id and purchase_order.id = order_line.order_id
+            and offer.supplier_id = purchase_order.supplier_id
+            and purchase_order.placed_on between offer.starts_on and offer.ends_on
+            and order_line.product_id = any(offer.product_ids))
         """,
     ),
   ]

@@ -12,6 +12,7 @@ import ./access { Role }
 import ./accounts
 import ./catalog
 import ./database
+import ./assignments
 import ./offers
 import ./orders
 
@@ -20,6 +21,7 @@ fn add_routes(edit router: http.Router<Text>) {
   catalog.add_routes(edit router)
   orders.add_routes(edit router)
   offers.add_routes(edit router)
+  assignments.add_routes(edit router)
   router.health("/healthz", () => true)
 }
 

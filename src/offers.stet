@@ -6,6 +6,7 @@ import server/http { Created }
 import server/row_ids { Id }
 import server/verbs { Verbs }
 import ./access { Employee, Manager, Offers, Products, Suppliers }
+import ./assignments
 import ./catalog
 import ./fields { Boxes, Day, Name, Paging, invalid }
 import ./terms { Offer }
@@ -61,6 +62,7 @@ fn add_offer(manager: Manager, edit tx: Tx, new: NewOffer) -> Created<Offer> {
     on conflict (supplier_id, name, starts_on) do nothing returning *
     """)
   offer = added else fail error.conflict("that offer is on record", code: "already_recorded")
+  assignments.assign_lines(employee, edit tx, offer.supplier_id, offer.starts_on, offer.ends_on)
   Created(offer)
 }
 
@@ -83,9 +85,17 @@ fn replace_offer(manager: Manager, edit tx: Tx, id: Id<Offers>, new: NewOffer) -
   }
 
   tx.save(access.editable_offers(manager), before, offer)
+  assignments.release_uncovered_lines(employee, edit tx, offer)
+
+  (first, last) = (min(before.starts_on, offer.starts_on), max(before.ends_on, offer.ends_on))
+  assignments.assign_lines(employee, edit tx, offer.supplier_id, first, last)
   offer
 }
 
 fn delete_offer(manager: Manager, edit tx: Tx, id: Id<Offers>) {
-  tx.must_change("delete from {access.editable_offers(manager)} where id = {id}")
+  employee = access.as_employee(manager)
+  offer = error.found(tx.find<Offer>(access.offers(employee), id))
+  assignments.release_lines(employee, edit tx, id)
+  tx.delete(access.editable_offers(manager), offer)
+  assignments.assign_lines(employee, edit tx, offer.supplier_id, offer.starts_on, offer.ends_on)
 }

@@ -9,6 +9,7 @@ import server/http { Created }
 import server/row_ids { Id }
 import server/verbs { Verbs }
 import ./access { Employee, OrderLines, Orders, Products, Suppliers }
+import ./assignments
 import ./catalog
 import ./fields { Boxes, BoxesOrZero, Day, Name, Paging }
 import ./order_lines { Line }
@@ -70,6 +71,7 @@ fn add_order(employee: Employee, edit tx: Tx, new: NewOrder) -> Created<Order> {
   })
 
   _ = tx.insert_all(access.editable_order_lines(employee), lines)
+  assignments.assign_lines(employee, edit tx, new.supplier_id, new.placed_on, new.placed_on)
   Created(show_order(employee, edit tx, order_id))
 }
 

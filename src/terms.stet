@@ -35,3 +35,9 @@ pub fn Offer.earned_by(self, paid: Size) -> Size {
 
   paid / @buy * @get
 }
+
+// An offer, and the paid boxes that count toward it.
+pub data Tally is Row { offer: Offer, backordered: Size }
+
+// The boxes that will count once the backorders have arrived.
+pub fn Tally.expected(self) -> Size { @backordered }

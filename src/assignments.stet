@@ -1,0 +1,88 @@
+// Saves which offer each order line counts toward. A line keeps its offer for as long as that
+// covers it, even if a better one is entered later, since the supplier may already have sent its
+// gifts.
+import error
+import json { Json }
+import time { Date }
+import server/db { Tx }
+import server/http
+import server/row_ids { Id }
+import server/verbs { Verbs }
+import ./access { Employee, Manager, Offers, OrderLines, Suppliers }
+import ./choice { Candidate }
+import ./fields { invalid }
+import ./order_lines { Line }
+import ./terms { Offer, Tally }
+
+pub fn add_routes(edit router: http.Router<Text>) {
+  router.change("PUT /order-lines/:id/offer", move_line)
+}
+
+// Finds offers for the lines that have none, in the supplier's orders from `first` to `last`.
+pub fn assign_lines(
+  employee: Employee,
+  edit tx: Tx,
+  supplier: Id<Suppliers>,
+  first: Date,
+  last: Date,
+) {
+  tallies = tx.all<Tally>("""
+    select * from {order_lines.tallies(employee)}
+    where supplier_id = {supplier} and starts_on <= {last} and ends_on >= {first} order by id
+    """)
+  open = tx.all<Line>("""
+    select * from {order_lines.all(employee)}
+    where supplier_id = {supplier} and placed_on between {first} and {last} and offer_id is null
+    order by placed_on, order_id, id
+    """)
+
+  var candidates = tallies.map(tally => Candidate { offer: tally.offer, boxes: tally.expected() })
+  var taken = Map<Id<Offers>, List<Id<OrderLines>>>()
+  for order in open.chunks_by(line => line.order_id) {
+    for at, chosen in choice.choose(candidates, order) {
+      offer = chosen else continue
+      edit candidate =
+        candidates.first_where(each => each.offer.id == offer) else panic("a candidate was chosen")
+      candidate.boxes += order[at].expected()
+      taken.get_or_insert(offer, []).push(order[at].id)
+    }
+  }
+
+  for offer, lines in taken { set_offer(employee, edit tx, lines, offer) }
+}
+
+pub fn release_lines(employee: Employee, edit tx: Tx, offer: Id<Offers>) {
+  lines = access.editable_order_lines(employee)
+  tx.execute("update {lines} set offer_id = null where offer_id = {offer}")
+}
+
+// For an offer whose terms have changed.
+pub fn release_uncovered_lines(employee: Employee, edit tx: Tx, offer: Offer) {
+  lines = tx.all<Line>("select * from {order_lines.all(employee)} where offer_id = {offer.id}")
+  set_offer(
+    employee,
+    edit tx,
+    lines.filter(line => not line.fits(offer)).map(line => line.id),
+    none,
+  )
+}
+
+fn set_offer(employee: Employee, edit tx: Tx, ids: [Id<OrderLines>], offer: Id<Offers>?) {
+  lines = access.editable_order_lines(employee)
+  tx.execute("update {lines} set offer_id = {offer} where id = any({ids})")
+}
+
+data Move is Json { offer_id: Id<Offers> }
+
+// For a line that the supplier counts toward another offer than the one that was chosen.
+fn move_line(manager: Manager, edit tx: Tx, id: Id<OrderLines>, move: Move) -> Line {
+  employee = access.as_employee(manager)
+  line = error.found(tx.find<Line>(order_lines.all(employee), id))
+  if not (tx.find<Offer>(access.offers(employee), move.offer_id) is some(offer)
+      and line.fits(offer)) {
+    fail invalid("offer_id", "it isn't an offer that covers this line")
+  }
+
+  set_offer(employee, edit tx, [id], move.offer_id)
+  Line { ..line, offer_id: move.offer_id }
+}

@@ -1,0 +1,56 @@
+import keys
+import server/scenarios
+import ./office { Deal, add_offer, benson, manager, masks, medium, order, small, with_office }
+
+with scenarios
+with Keys, KeyChecks = office.keys()
+
+// The offer of each line, oldest line first.
+fn offers_of_lines() -> Text {
+  lines = manager().get("/backorders")
+  List.filled_by(lines.int_at("items.size"), at => lines.json_at("items.{at}.offer_id")).join(" ")
+}
+
+test "an offer takes the lines that it covers, whether it's entered before or after them" {
+  is_entered_first = each(true, false)
+  with_office(_ => {
+    if is_entered_first { _ = add_offer() }
+    _ = order([(small, 4), (masks, 4)], on: "2027-01-01")
+    _ = order([(medium, 4)], on: "2027-01-31")
+    _ = order([(small, 4)], on: "2027-02-01")
+    _ = order([(small, 4)], supplier: benson)
+    if not is_entered_first { _ = add_offer() }
+    expect offers_of_lines() == "1 null 1 null null"
+  })
+}
+
+test "a line keeps its offer until the manager moves it" {
+  with_office(ann => {
+    _ = add_offer()
+    lines = order([(small, 10), (masks, 1)])
+    _ = add_offer(Deal { name: "Better", get: 2 })
+    _ = order([(small, 10)])
+    expect offers_of_lines() == "1 null 2"
+
+    expect ann.put("/order-lines/{lines[0]}/offer", `{"offer_id":2}`).status() == 403
+    expect manager().put("/order-lines/{lines[1]}/offer", `{"offer_id":2}`).status() == 400
+    expect manager().put("/order-lines/{lines[0]}/offer", `{"offer_id":2}`).status() == 200
+    expect offers_of_lines() == "2 null 2"
+  })
+}
+
+test "lines find another offer when theirs is corrected or deleted" {
+  with_office(_ => {
+    _ = add_offer(Deal { get: 2 })
+    _ = add_offer(Deal { name: "Fallback" })
+    _ = order([(small, 10), (medium, 10)])
+    _ = order([(small, 10)], on: "2027-02-05")
+    expect offers_of_lines() == "1 1 null"
+
+    _ = manager()
+      .put("/offers/1", json.encode(Deal { product_ids: [small], ends_on: "2027-02-28" }))
+    expect offers_of_lines() == "1 2 1"
+    _ = manager().delete("/offers/1")
+    expect offers_of_lines() == "2 2 null"
+  })
+}
