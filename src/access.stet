@@ -111,3 +111,31 @@ pub Offers is row_ids.Table {
 
 pub fn offers(_: Employee) -> sql.Rows<Offers> { Offers.rows().read_only() }
 pub fn editable_offers(_: Manager) -> Editable<Offers> { Offers.rows() }
+
+pub type Deliveries {}
+Deliveries is tables.Shared { name = "delivery" }
+
+pub Deliveries is row_ids.Table {
+  Key = Int
+  fn column() -> row_ids.Column { Deliveries.whole().ids_in("id") }
+}
+
+pub fn deliveries(_: Employee) -> sql.Rows<Deliveries> { Deliveries.rows().read_only() }
+pub fn editable_deliveries(_: Employee) -> Editable<Deliveries> { Deliveries.rows() }
+
+pub type PaidLines {}
+PaidLines is tables.Shared { name = "paid_line" }
+
+pub fn paid_lines(_: Employee) -> sql.Rows<PaidLines> { PaidLines.rows().read_only() }
+pub fn editable_paid_lines(_: Employee) -> Editable<PaidLines> { PaidLines.rows() }
+
+pub type FreeLines {}
+FreeLines is tables.Shared { name = "free_line" }
+
+pub FreeLines is row_ids.Table {
+  Key = Int
+  fn column() -> row_ids.Column { FreeLines.whole().ids_in("id") }
+}
+
+pub fn free_lines(_: Employee) -> sql.Rows<FreeLines> { FreeLines.rows().read_only() }
+pub fn editable_free_lines(_: Employee) -> Editable<FreeLines> { FreeLines.rows() }

@@ -13,6 +13,7 @@ fn chosen(offers: [(Offer, Size)], order: [(Int, Size)]) -> List<Int> {
     offer_id: none,
     ordered: boxes,
     canceled: 0,
+    delivered: 0,
     backordered: boxes,
   })
 

@@ -86,5 +86,39 @@ pub Migrations is db.Schema {
             and order_line.product_id = any(offer.product_ids))
         """,
     ),
+    // A free line's offer is one that somebody named. Other free lines are matched as they're read.
+    db.step(
+      "create_delivery",
+      """
+        create table delivery (
+          id bigserial primary key,
+          supplier_id bigint not null references supplier,
+          packing_slip text,
+          delivered_on date not null,
+          unique (supplier_id, packing_slip));
+        create table paid_line (
+          delivery_id bigint not null references delivery on delete cascade,
+          order_line_id bigint not null references order_line,
+          boxes integer not null check (boxes > 0),
+          primary key (delivery_id, order_line_id));
+        create index on paid_line (order_line_id);
+        create table free_line (
+          id bigserial primary key,
+          delivery_id bigint not null references delivery on delete cascade,
+          product_id bigint not null references product,
+          offer_id bigint references offer on delete set null,
+          boxes integer not null check (boxes > 0));
+        create index on free_line (delivery_id);
+        create index on free_line (offer_id)
+        """,
+    ),
+    db_rules.always(
+      "delivered_once",
+      "order_line",
+      """
+        ordered - canceled
+          >= (select coalesce(sum(boxes), 0) from paid_line where order_line_id = order_line.id)
+        """,
+    ),
   ]
 }

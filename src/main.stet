@@ -12,6 +12,7 @@ import ./access { Role }
 import ./accounts
 import ./catalog
 import ./database
+import ./deliveries
 import ./assignments
 import ./offers
 import ./orders
@@ -22,6 +23,7 @@ fn add_routes(edit router: http.Router<Text>) {
   orders.add_routes(edit router)
   offers.add_routes(edit router)
   assignments.add_routes(edit router)
+  deliveries.add_routes(edit router)
   router.health("/healthz", () => true)
 }
 

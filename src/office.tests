@@ -86,3 +86,18 @@ pub data Deal is Json {
 pub fn add_offer(deal: Deal = Deal {}) -> Int {
   manager().post("/offers", json.encode(deal)).int_at("id")
 }
+
+pub data LineBoxes is Json { order_line_id: Int, boxes: Int }
+pub data Gift is Json { product_id: Int = small, boxes: Int = 1, offer_id: Int? = none }
+
+pub data Parcel is Json {
+  supplier_id: Int = acme,
+  packing_slip: Text? = none,
+  delivered_on: Text = "2027-01-20",
+  paid: List<LineBoxes> = [],
+  free: List<Gift> = [],
+}
+
+pub fn boxes_of(line: Int, boxes: Int) -> LineBoxes { LineBoxes { order_line_id: line, boxes } }
+
+pub fn deliver(parcel: Parcel) -> Reply { manager().post("/deliveries", json.encode(parcel)) }

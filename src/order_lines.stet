@@ -3,8 +3,10 @@
 import json { Json }
 import sql { Row }
 import time { Date }
+import server/db { Tx }
 import server/row_ids { Id }
 import ./access { Employee, Offers, OrderLines, Orders, Products, Suppliers }
+import ./fields { invalid }
 import ./terms { Offer, Tally }
 
 pub data Line is Row {
@@ -16,6 +18,7 @@ pub data Line is Row {
   offer_id: Id<Offers>?,  // The offer that its boxes count toward.
   ordered: Size,
   canceled: Size,
+  delivered: Size,
   backordered: Size,  // Neither delivered yet nor canceled.
 }
 
@@ -24,15 +27,42 @@ pub Line is Json { writes_null = true }
 pub fn Line.fits(self, offer: Offer) -> Bool { offer.covers(@supplier_id, @product_id, @placed_on) }
 
 // The boxes that the office will have once the backorder has arrived.
-pub fn Line.expected(self) -> Size { @backordered }
+pub fn Line.expected(self) -> Size { @delivered + @backordered }
 
 pub fn all(employee: Employee) -> sql.Rows<Line> {
   """
     select order_line.*, purchase_order.supplier_id, purchase_order.placed_on,
-      ordered - canceled as backordered
+      arrived.delivered, ordered - canceled - arrived.delivered as backordered
     from {access.order_lines(employee)}
     join {access.orders(employee)} on purchase_order.id = order_line.order_id
+    cross join lateral (
+      select coalesce(sum(boxes), 0) as delivered from {access.paid_lines(employee)}
+      where order_line_id = order_line.id) arrived
     """
+}
+
+// Returns the lines that a supplier's document of that date names in `field`, in the same order.
+// Fails with 400 if one is named twice, or isn't on an order that the supplier had by then.
+pub fn named_in(
+  employee: Employee,
+  edit tx: Tx,
+  field: Str,
+  ids: [Id<OrderLines>],
+  supplier: Id<Suppliers>,
+  dated: Date,
+) -> List<Line> {
+  if Set.of(ids).size < ids.size { fail invalid(field, "an order line is listed twice") }
+
+  found = tx.all<Line>("select * from {all(employee)} where id = any({ids})")
+  ids.map(id => {
+    line = found.first_where(each => each.id == id and each.supplier_id == supplier)
+      else fail invalid(field, "that supplier has no order line {id.value}")
+    if dated < line.placed_on {
+      fail invalid(field, "order line {id.value} was ordered later")
+    }
+
+    copy line
+  })
 }
 
 // Every offer, with the totals of the lines that count toward it.
@@ -40,7 +70,8 @@ pub fn tallies(employee: Employee) -> sql.Rows<Tally> {
   """
     select offer.*, totals.* from {access.offers(employee)}
     cross join lateral (
-      select coalesce(sum(line.backordered), 0)::bigint as backordered
+      select coalesce(sum(line.delivered), 0)::bigint as kept,
+        coalesce(sum(line.backordered), 0)::bigint as backordered
       from (select * from {all(employee)}) line where line.offer_id = offer.id) totals
     """
 }

@@ -75,6 +75,7 @@ fn add_order(employee: Employee, edit tx: Tx, new: NewOrder) -> Created<Order> {
   Created(show_order(employee, edit tx, order_id))
 }
 
+// The database refuses this with 409 while another record names one of its lines.
 fn delete_order(employee: Employee, edit tx: Tx, id: Id<Orders>) {
   tx.must_change("delete from {access.editable_orders(employee)} where id = {id}")
 }

@@ -25,6 +25,10 @@ pub fn Offer.covers(self, supplier: Id<Suppliers>, product: Id<Products>, placed
   supplier == @supplier_id and @product_ids.has(product) and @starts_on <= placed_on <= @ends_on
 }
 
+pub fn Offer.gives(self, supplier: Id<Suppliers>, product: Id<Products>) -> Bool {
+  supplier == @supplier_id and @gift_ids.has(product)
+}
+
 // Returns the free boxes that this many paid ones earn.
 pub fn Offer.earned_by(self, paid: Size) -> Size {
   // Gifts come in whole sets. We never ask for one that we haven't bought, or miss one that we
@@ -37,7 +41,7 @@ pub fn Offer.earned_by(self, paid: Size) -> Size {
 }
 
 // An offer, and the paid boxes that count toward it.
-pub data Tally is Row { offer: Offer, backordered: Size }
+pub data Tally is Row { offer: Offer, kept: Size, backordered: Size }
 
 // The boxes that will count once the backorders have arrived.
-pub fn Tally.expected(self) -> Size { @backordered }
+pub fn Tally.expected(self) -> Size { @kept + @backordered }

@@ -1,0 +1,120 @@
+// Assistants record what arrives: paid boxes against the lines of any orders, and free boxes.
+import error
+import format
+import json { Json }
+import sql { Row }
+import time { Date }
+import server/db { Page, Tx }
+import server/http { Created }
+import server/row_ids { Id }
+import server/verbs { Verbs }
+import ./access { Deliveries, Employee, FreeLines, Offers, OrderLines, Products, Suppliers }
+import ./catalog
+import ./fields { Boxes, Day, Name, Paging, invalid }
+import ./order_lines
+import ./terms { Offer }
+
+pub fn add_routes(edit router: http.Router<Text>) {
+  router.read("GET /deliveries", list_deliveries)
+  router.change("POST /deliveries", add_delivery)
+  router.query("GET /deliveries/:id", show_delivery)
+  router.change("DELETE /deliveries/:id", delete_delivery)
+}
+
+data Heading is Json, Row {
+  id: Id<Deliveries>,
+  supplier_id: Id<Suppliers>,
+  packing_slip: Text?,
+  delivered_on: Date,
+}
+
+data Paid is Json, Row { order_line_id: Id<OrderLines>, boxes: Boxes }
+
+// With no offer, the service works out which one the boxes are for.
+data NewFree is Json, Row { product_id: Id<Products>, boxes: Boxes, offer_id: Id<Offers>? = none }
+
+data Free is Json, Row {
+  id: Id<FreeLines>,
+  product_id: Id<Products>,
+  boxes: Int,
+  offer_id: Id<Offers>?,
+}
+
+data Delivery is Json { heading: format.Flat<Heading>, paid: List<Paid>, free: List<Free> }
+
+fn list_deliveries(employee: Employee, paging: Paging) -> Page<Heading> {
+  db.page<Heading>(access.deliveries(employee), "id desc", paging.page())
+}
+
+fn show_delivery(employee: Employee, edit tx: Tx, id: Id<Deliveries>) -> Delivery {
+  Delivery {
+    heading: format.Flat(error.found(tx.find<Heading>(access.deliveries(employee), id))),
+    paid: tx.all<Paid>(
+      "select * from {access.paid_lines(employee)} where delivery_id = {id} order by order_line_id"
+    ),
+    free: tx.all<Free>(
+      "select * from {access.free_lines(employee)} where delivery_id = {id} order by id"
+    ),
+  }
+}
+
+data NewDelivery is Json {
+  supplier_id: Id<Suppliers>,
+  packing_slip: Name? = none,
+  delivered_on: Day,
+  paid: List<Paid> = [],
+  free: List<NewFree> = [],
+}
+
+data SavedPaid is Row { delivery_id: Id<Deliveries>, line: Paid }
+data SavedFree is Row { delivery_id: Id<Deliveries>, line: NewFree }
+
+fn add_delivery(employee: Employee, edit tx: Tx, new: NewDelivery) -> Created<Delivery> {
+  if new.paid.is_empty() and new.free.is_empty() { fail error.bad_request("nothing was delivered") }
+  catalog.check_supplier(employee, edit tx, new.supplier_id)
+
+  added = tx.execute_one<Id<Deliveries>>("""
+    insert into {access.editable_deliveries(employee)} (supplier_id, packing_slip, delivered_on)
+    values ({new.supplier_id}, {new.packing_slip}, {new.delivered_on})
+    on conflict (supplier_id, packing_slip) do nothing returning id
+    """)
+  delivery_id = added else fail error.conflict("that slip is on record", code: "already_recorded")
+
+  check_paid(employee, edit tx, new)
+  check_free(employee, edit tx, new)
+  paid = new.paid.map(line => SavedPaid { delivery_id, line })
+  free = new.free.map(line => SavedFree { delivery_id, line })
+  _ = tx.insert_all(access.editable_paid_lines(employee), paid)
+  _ = tx.insert_all(access.editable_free_lines(employee), free)
+  Created(show_delivery(employee, edit tx, delivery_id))
+}
+
+fn check_paid(employee: Employee, edit tx: Tx, new: NewDelivery) {
+  ids = new.paid.map(paid => paid.order_line_id)
+  lines = order_lines.named_in(employee, edit tx, "paid", ids, new.supplier_id, new.delivered_on)
+  for at, line in lines {
+    if new.paid[at].boxes > line.backordered {
+      fail error.conflict(
+        "order line {line.id.value} has only {line.backordered} boxes still to come",
+        code: "too_many",
+      )
+    }
+  }
+}
+
+fn check_free(employee: Employee, edit tx: Tx, new: NewDelivery) {
+  catalog.check_products(employee, edit tx, "free", new.free.map(free => free.product_id))
+
+  named = new.free.filter_map(free => free.offer_id)
+  offers = tx.all<Offer>("select * from {access.offers(employee)} where id = any({named})")
+  for free in new.free {
+    id = free.offer_id else continue
+    if not offers.any(offer => offer.id == id and offer.gives(new.supplier_id, free.product_id)) {
+      fail invalid("free", "that supplier has no offer {id.value} that gives that product")
+    }
+  }
+}
+
+fn delete_delivery(employee: Employee, edit tx: Tx, id: Id<Deliveries>) {
+  tx.must_change("delete from {access.editable_deliveries(employee)} where id = {id}")
+}
