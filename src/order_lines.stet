@@ -70,7 +70,8 @@ pub fn tallies(employee: Employee) -> sql.Rows<Tally> {
   """
     select offer.*, totals.* from {access.offers(employee)}
     cross join lateral (
-      select coalesce(sum(line.delivered), 0)::bigint as kept,
+      select min(line.placed_on) as first_ordered_on,
+        coalesce(sum(line.delivered), 0)::bigint as kept,
         coalesce(sum(line.backordered), 0)::bigint as backordered
       from (select * from {all(employee)}) line where line.offer_id = offer.id) totals
     """

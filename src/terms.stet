@@ -41,7 +41,15 @@ pub fn Offer.earned_by(self, paid: Size) -> Size {
 }
 
 // An offer, and the paid boxes that count toward it.
-pub data Tally is Row { offer: Offer, kept: Size, backordered: Size }
+pub data Tally is Row {
+  offer: Offer,
+  first_ordered_on: Date?,
+  kept: Size,  // Delivered, and not sent back.
+  backordered: Size,
+}
 
 // The boxes that will count once the backorders have arrived.
 pub fn Tally.expected(self) -> Size { @kept + @backordered }
+
+pub fn Tally.earned(self) -> Size { @offer.earned_by(@kept) }
+pub fn Tally.earned_with_backorders(self) -> Size { @offer.earned_by(@expected()) }
