@@ -59,3 +59,20 @@ pub fn check_products(employee: Employee, edit tx: Tx, field: Str, ids: [Id<Prod
     fail invalid(field, "there's no product {id.value}")
   }
 }
+
+// A report's query string.
+pub data SupplierFilter is http.Query { supplier_id: Id<Suppliers>? = none }
+
+// A mistyped id is refused, since an empty report would say that nothing is owed.
+pub fn SupplierFilter.checked(self, employee: Employee, edit tx: Tx) -> Id<Suppliers>? {
+  if @supplier_id is some(id) { check_supplier(employee, edit tx, id) }
+  @supplier_id
+}
+
+pub fn suppliers_by_id(employee: Employee, edit tx: Tx) -> Map<Id<Suppliers>, Supplier> {
+  Map.of(tx.all<Supplier>("select * from {access.suppliers(employee)}"), row => (row.id, copy row))
+}
+
+pub fn products_by_id(employee: Employee, edit tx: Tx) -> Map<Id<Products>, Product> {
+  Map.of(tx.all<Product>("select * from {access.products(employee)}"), row => (row.id, copy row))
+}

@@ -7,6 +7,7 @@ fn chosen(offers: [(Offer, Size)], order: [(Int, Size)]) -> List<Int> {
   lines = order.map(((product, boxes)) => Line {
     id: Id<OrderLines>(1),
     order_id: Id<Orders>(1),
+    order_reference: "PO-1",
     supplier_id: Id<Suppliers>(1),
     placed_on: january(15),
     product_id: Id<Products>(product),

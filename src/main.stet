@@ -12,6 +12,7 @@ import ./access { Role }
 import ./accounts
 import ./catalog
 import ./database
+import ./owed
 import ./deliveries
 import ./assignments
 import ./offers
@@ -24,6 +25,7 @@ fn add_routes(edit router: http.Router<Text>) {
   offers.add_routes(edit router)
   assignments.add_routes(edit router)
   deliveries.add_routes(edit router)
+  owed.add_routes(edit router)
   router.health("/healthz", () => true)
 }
 

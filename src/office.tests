@@ -101,3 +101,13 @@ pub data Parcel is Json {
 pub fn boxes_of(line: Int, boxes: Int) -> LineBoxes { LineBoxes { order_line_id: line, boxes } }
 
 pub fn deliver(parcel: Parcel) -> Reply { manager().post("/deliveries", json.encode(parcel)) }
+
+// Records an order and its whole delivery, and returns the ids of its lines.
+pub fn buy(lines: [(Int, Int)], on: Str = "2027-01-10") -> List<Int> {
+  ids = order(lines, on)
+  paid = List.filled_by(ids.size, at => boxes_of(ids[at], lines[at].1))
+  expect deliver(Parcel { delivered_on: on, paid }).status() == 201
+  ids
+}
+
+pub fn boxes_owed() -> Int { manager().get("/owed").int_at("boxes_owed") }

@@ -12,6 +12,7 @@ import ./terms { Offer, Tally }
 pub data Line is Row {
   id: Id<OrderLines>,
   order_id: Id<Orders>,
+  order_reference: Text,
   supplier_id: Id<Suppliers>,
   placed_on: Date,
   product_id: Id<Products>,
@@ -31,7 +32,8 @@ pub fn Line.expected(self) -> Size { @delivered + @backordered }
 
 pub fn all(employee: Employee) -> sql.Rows<Line> {
   """
-    select order_line.*, purchase_order.supplier_id, purchase_order.placed_on,
+    select order_line.*, purchase_order.reference as order_reference,
+      purchase_order.supplier_id, purchase_order.placed_on,
       arrived.delivered, ordered - canceled - arrived.delivered as backordered
     from {access.order_lines(employee)}
     join {access.orders(employee)} on purchase_order.id = order_line.order_id

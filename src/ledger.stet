@@ -1,0 +1,44 @@
+// What suppliers' offers have earned and what they've sent. None of this is saved, so it can't go
+// stale when a record is added late, corrected or deleted.
+import sql
+import server/db { Tx }
+import server/row_ids { Id }
+import ./access { Employee, Offers, Suppliers }
+import ./matching { FreeLine, Matching }
+import ./order_lines
+import ./standing { Standing }
+import ./terms { Tally }
+
+pub data Ledger { tallies: List<Tally>, free_lines: List<FreeLine>, matching: Matching }
+
+pub fn free_lines(employee: Employee) -> sql.Rows<FreeLine> {
+  """
+    select free_line.*, delivery.supplier_id, delivery.delivered_on, free_line.boxes as kept
+    from {access.free_lines(employee)}
+    join {access.deliveries(employee)} on delivery.id = free_line.delivery_id
+    """
+}
+
+// Loads one supplier's ledger, or with none, every supplier's.
+pub fn load(employee: Employee, edit tx: Tx, supplier: Id<Suppliers>?) -> Ledger {
+  var offers = order_lines.tallies(employee), free = free_lines(employee)
+  if supplier is some(id) {
+    offers = offers.where("supplier_id = {id}")
+    free = free.where("supplier_id = {id}")
+  }
+
+  // An offer with fewer gifts to choose from goes first, or one that would be content with another
+  // size could take the only box that settles it. After that, the oldest debt is paid first.
+  tallies =
+    tx.all<Tally>("select * from {offers} order by cardinality(gift_ids), first_ordered_on, id")
+  lines = tx.all<FreeLine>("select * from {free} order by delivered_on, id")
+  Ledger { matching: matching.match_up(tallies, lines), tallies, free_lines: lines }
+}
+
+pub fn Ledger.position(self, offer: Id<Offers>) -> Size {
+  @tallies.find_where(tally => tally.offer.id == offer) else panic("its supplier was loaded")
+}
+
+pub fn Ledger.standing(self, at: Size) -> Standing {
+  Standing.of(@tallies[at], @matching.received[at])
+}
