@@ -8,14 +8,17 @@ import server/db { Tx }
 import server/http
 import server/row_ids { Id }
 import server/verbs { Verbs }
-import ./access { Employee, Manager, Offers, OrderLines, Suppliers }
+import ./access { Employee, FreeLines, Manager, Offers, OrderLines, Suppliers }
 import ./choice { Candidate }
 import ./fields { invalid }
+import ./ledger
+import ./matching { FreeLine }
 import ./order_lines { Line }
 import ./terms { Offer, Tally }
 
 pub fn add_routes(edit router: http.Router<Text>) {
   router.change("PUT /order-lines/:id/offer", move_line)
+  router.change("PUT /free-lines/:id/offer", name_offer)
 }
 
 // Finds offers for the lines that have none, in the supplier's orders from `first` to `last`.
@@ -78,11 +81,30 @@ data Move is Json { offer_id: Id<Offers> }
 fn move_line(manager: Manager, edit tx: Tx, id: Id<OrderLines>, move: Move) -> Line {
   employee = access.as_employee(manager)
   line = error.found(tx.find<Line>(order_lines.all(employee), id))
-  if not (tx.find<Offer>(access.offers(employee), move.offer_id) is some(offer)
-      and line.fits(offer)) {
+  found = tx.find<Offer>(access.offers(employee), move.offer_id)
+  if not (found is some(offer) and line.fits(offer)) {
     fail invalid("offer_id", "it isn't an offer that covers this line")
   }
 
   set_offer(employee, edit tx, [id], move.offer_id)
   Line { ..line, offer_id: move.offer_id }
+}
+
+// With none, the service goes back to matching the line by itself.
+data Named is Json { offer_id: Id<Offers>? }
+
+// For free boxes that the supplier sent for another offer than the one that they were matched to.
+fn name_offer(manager: Manager, edit tx: Tx, id: Id<FreeLines>, named: Named) -> FreeLine {
+  employee = access.as_employee(manager)
+  line = error.found(tx.find<FreeLine>(ledger.free_lines(employee), id))
+  if named.offer_id is some(offer_id) {
+    found = tx.find<Offer>(access.offers(employee), offer_id)
+    if not (found is some(offer) and offer.gives(line.supplier_id, line.product_id)) {
+      fail invalid("offer_id", "it isn't an offer of that supplier's that gives this product")
+    }
+  }
+
+  lines = access.editable_free_lines(employee)
+  tx.must_change("update {lines} set offer_id = {named.offer_id} where id = {id}")
+  FreeLine { ..line, offer_id: named.offer_id }
 }

@@ -1,6 +1,9 @@
 import keys
 import server/scenarios
-import ./office { Deal, add_offer, benson, manager, masks, medium, order, small, with_office }
+import ./office {
+  Deal, Gift, Parcel, add_offer, benson, buy, deliver, manager, masks, medium, order, small,
+  with_office,
+}
 
 with scenarios
 with Keys, KeyChecks = office.keys()
@@ -52,5 +55,24 @@ test "lines find another offer when theirs is corrected or deleted" {
     expect offers_of_lines() == "1 2 1"
     _ = manager().delete("/offers/1")
     expect offers_of_lines() == "2 2 null"
+  })
+}
+
+test "the manager can say which offer a free line was for, and take that back" {
+  with_office(ann => {
+    _ = add_offer()
+    _ = add_offer(Deal { name: "Masks", product_ids: [masks], gift_ids: [small, medium] })
+    _ = add_offer(Deal { name: "Other gift", gift_ids: [masks] })
+    _ = buy([(small, 10), (masks, 10)])
+    _ = deliver(Parcel { free: [Gift {}] })
+    expect ann.get("/owed").int_at("offers.0.offer_id") == 2
+
+    expect ann.put("/free-lines/1/offer", `{"offer_id":2}`).status() == 403
+    expect manager().put("/free-lines/1/offer", `{"offer_id":3}`).status() == 400
+    expect manager().put("/free-lines/1/offer", `{"offer_id":2}`).status() == 200
+    expect ann.get("/owed").int_at("offers.0.offer_id") == 1
+
+    expect manager().put("/free-lines/1/offer", `{"offer_id":null}`).status() == 200
+    expect ann.get("/owed").int_at("offers.0.offer_id") == 2
   })
 }
