@@ -139,3 +139,26 @@ pub FreeLines is row_ids.Table {
 
 pub fn free_lines(_: Employee) -> sql.Rows<FreeLines> { FreeLines.rows().read_only() }
 pub fn editable_free_lines(_: Employee) -> Editable<FreeLines> { FreeLines.rows() }
+
+pub type Returns {}
+Returns is tables.Shared { name = "goods_return" }
+
+pub Returns is row_ids.Table {
+  Key = Int
+  fn column() -> row_ids.Column { Returns.whole().ids_in("id") }
+}
+
+pub fn returns(_: Employee) -> sql.Rows<Returns> { Returns.rows().read_only() }
+pub fn editable_returns(_: Employee) -> Editable<Returns> { Returns.rows() }
+
+pub type PaidReturns {}
+PaidReturns is tables.Shared { name = "paid_return" }
+
+pub fn paid_returns(_: Employee) -> sql.Rows<PaidReturns> { PaidReturns.rows().read_only() }
+pub fn editable_paid_returns(_: Employee) -> Editable<PaidReturns> { PaidReturns.rows() }
+
+pub type FreeReturns {}
+FreeReturns is tables.Shared { name = "free_return" }
+
+pub fn free_returns(_: Employee) -> sql.Rows<FreeReturns> { FreeReturns.rows().read_only() }
+pub fn editable_free_returns(_: Employee) -> Editable<FreeReturns> { FreeReturns.rows() }

@@ -16,6 +16,8 @@ fn chosen(offers: [(Offer, Size)], order: [(Int, Size)]) -> List<Int> {
     canceled: 0,
     delivered: 0,
     backordered: boxes,
+    returned: 0,
+    kept: 0,
   })
 
   choose(candidates, lines).map(id => id?.value else 0)

@@ -120,5 +120,42 @@ pub Migrations is db.Schema {
           >= (select coalesce(sum(boxes), 0) from paid_line where order_line_id = order_line.id)
         """,
     ),
+    db.step(
+      "create_return",
+      """
+        create table goods_return (
+          id bigserial primary key,
+          supplier_id bigint not null references supplier,
+          reference text,
+          returned_on date not null,
+          unique (supplier_id, reference));
+        create table paid_return (
+          return_id bigint not null references goods_return on delete cascade,
+          order_line_id bigint not null references order_line,
+          boxes integer not null check (boxes > 0),
+          primary key (return_id, order_line_id));
+        create index on paid_return (order_line_id);
+        create table free_return (
+          return_id bigint not null references goods_return on delete cascade,
+          free_line_id bigint not null references free_line,
+          boxes integer not null check (boxes > 0),
+          primary key (return_id, free_line_id));
+        create index on free_return (free_line_id)
+        """,
+    ),
+    db_rules.always(
+      "paid_returned_once",
+      "order_line",
+      """
+        (select coalesce(sum(boxes), 0) from paid_return where order_line_id = order_line.id)
+          <= (select coalesce(sum(boxes), 0) from paid_line where order_line_id = order_line.id)
+        """,
+      message: "more boxes would have been sent back than were delivered",
+    ),
+    db_rules.always(
+      "free_returned_once",
+      "free_line",
+      "boxes >= (select coalesce(sum(boxes), 0) from free_return where free_line_id = free_line.id)",
+    ),
   ]
 }

@@ -115,6 +115,7 @@ fn check_free(employee: Employee, edit tx: Tx, new: NewDelivery) {
   }
 }
 
+// The database refuses this with 409 if a return needs its boxes to have arrived.
 fn delete_delivery(employee: Employee, edit tx: Tx, id: Id<Deliveries>) {
   tx.must_change("delete from {access.editable_deliveries(employee)} where id = {id}")
 }

@@ -13,9 +13,13 @@ pub data Ledger { tallies: List<Tally>, free_lines: List<FreeLine>, matching: Ma
 
 pub fn free_lines(employee: Employee) -> sql.Rows<FreeLine> {
   """
-    select free_line.*, delivery.supplier_id, delivery.delivered_on, free_line.boxes as kept
+    select free_line.*, delivery.supplier_id, delivery.delivered_on,
+      free_line.boxes - sent_back.boxes as kept
     from {access.free_lines(employee)}
     join {access.deliveries(employee)} on delivery.id = free_line.delivery_id
+    cross join lateral (
+      select coalesce(sum(free_return.boxes), 0) as boxes from {access.free_returns(employee)}
+      where free_line_id = free_line.id) sent_back
     """
 }
 

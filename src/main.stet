@@ -12,6 +12,7 @@ import ./access { Role }
 import ./accounts
 import ./catalog
 import ./database
+import ./returns
 import ./owed
 import ./deliveries
 import ./assignments
@@ -26,6 +27,7 @@ fn add_routes(edit router: http.Router<Text>) {
   assignments.add_routes(edit router)
   deliveries.add_routes(edit router)
   owed.add_routes(edit router)
+  returns.add_routes(edit router)
   router.health("/healthz", () => true)
 }
 

@@ -111,3 +111,15 @@ pub fn buy(lines: [(Int, Int)], on: Str = "2027-01-10") -> List<Int> {
 }
 
 pub fn boxes_owed() -> Int { manager().get("/owed").int_at("boxes_owed") }
+
+pub data FreeBack is Json { free_line_id: Int, boxes: Int }
+
+pub data SentBack is Json {
+  supplier_id: Int = acme,
+  reference: Text? = none,
+  returned_on: Text = "2027-03-01",
+  paid: List<LineBoxes> = [],
+  free: List<FreeBack> = [],
+}
+
+pub fn send_back(sent: SentBack) -> Reply { manager().post("/returns", json.encode(sent)) }

@@ -21,6 +21,8 @@ pub data Line is Row {
   canceled: Size,
   delivered: Size,
   backordered: Size,  // Neither delivered yet nor canceled.
+  returned: Size,
+  kept: Size,  // Delivered, and not sent back.
 }
 
 pub Line is Json { writes_null = true }
@@ -28,18 +30,22 @@ pub Line is Json { writes_null = true }
 pub fn Line.fits(self, offer: Offer) -> Bool { offer.covers(@supplier_id, @product_id, @placed_on) }
 
 // The boxes that the office will have once the backorder has arrived.
-pub fn Line.expected(self) -> Size { @delivered + @backordered }
+pub fn Line.expected(self) -> Size { @kept + @backordered }
 
 pub fn all(employee: Employee) -> sql.Rows<Line> {
   """
     select order_line.*, purchase_order.reference as order_reference,
       purchase_order.supplier_id, purchase_order.placed_on,
-      arrived.delivered, ordered - canceled - arrived.delivered as backordered
+      arrived.delivered, ordered - canceled - arrived.delivered as backordered,
+      sent_back.returned, arrived.delivered - sent_back.returned as kept
     from {access.order_lines(employee)}
     join {access.orders(employee)} on purchase_order.id = order_line.order_id
     cross join lateral (
       select coalesce(sum(boxes), 0) as delivered from {access.paid_lines(employee)}
       where order_line_id = order_line.id) arrived
+    cross join lateral (
+      select coalesce(sum(boxes), 0) as returned from {access.paid_returns(employee)}
+      where order_line_id = order_line.id) sent_back
     """
 }
 
@@ -73,7 +79,7 @@ pub fn tallies(employee: Employee) -> sql.Rows<Tally> {
     select offer.*, totals.* from {access.offers(employee)}
     cross join lateral (
       select min(line.placed_on) as first_ordered_on,
-        coalesce(sum(line.delivered), 0)::bigint as kept,
+        coalesce(sum(line.kept), 0)::bigint as kept,
         coalesce(sum(line.backordered), 0)::bigint as backordered
       from (select * from {all(employee)}) line where line.offer_id = offer.id) totals
     """
