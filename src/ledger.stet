@@ -3,13 +3,17 @@
 import sql
 import server/db { Tx }
 import server/row_ids { Id }
-import ./access { Employee, Offers, Suppliers }
+import ./access { Employee, FreeLines, Offers, Suppliers }
 import ./matching { FreeLine, Matching }
 import ./order_lines
 import ./standing { Standing }
 import ./terms { Tally }
 
 pub data Ledger { tallies: List<Tally>, free_lines: List<FreeLine>, matching: Matching }
+
+fn Ledger.of(take tallies: List<Tally>, take lines: List<FreeLine>) -> Ledger {
+  Ledger { matching: matching.match_up(tallies, lines), tallies, free_lines: lines }
+}
 
 pub fn free_lines(employee: Employee) -> sql.Rows<FreeLine> {
   """
@@ -36,7 +40,7 @@ pub fn load(employee: Employee, edit tx: Tx, supplier: Id<Suppliers>?) -> Ledger
   tallies =
     tx.all<Tally>("select * from {offers} order by cardinality(gift_ids), first_ordered_on, id")
   lines = tx.all<FreeLine>("select * from {free} order by delivered_on, id")
-  Ledger { matching: matching.match_up(tallies, lines), tallies, free_lines: lines }
+  Ledger.of(tallies, lines)
 }
 
 pub fn Ledger.position(self, offer: Id<Offers>) -> Size {
@@ -45,4 +49,16 @@ pub fn Ledger.position(self, offer: Id<Offers>) -> Size {
 
 pub fn Ledger.standing(self, at: Size) -> Standing {
   Standing.of(@tallies[at], @matching.received[at])
+}
+
+pub fn Ledger.boxes_owed(self) -> Int {
+  List.filled_by(@tallies.size, at => @standing(at).owed).sum()
+}
+
+// The ledger as it would be if these boxes were sent back.
+pub fn Ledger.without(self, paid: Map<Id<Offers>, Int>, free: Map<Id<FreeLines>, Int>) -> Ledger {
+  Ledger.of(
+    @tallies.map(tally => Tally { ..tally, kept: tally.kept - (paid.get(tally.offer.id) else 0) }),
+    @free_lines.map(line => FreeLine { ..line, kept: line.kept - (free.get(line.id) else 0) }),
+  )
 }

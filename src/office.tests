@@ -122,4 +122,5 @@ pub data SentBack is Json {
   free: List<FreeBack> = [],
 }
 
+pub fn try_return(sent: SentBack) -> Reply { manager().post("/returns/preview", json.encode(sent)) }
 pub fn send_back(sent: SentBack) -> Reply { manager().post("/returns", json.encode(sent)) }

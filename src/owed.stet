@@ -75,7 +75,7 @@ fn report(employee: Employee, edit tx: Tx, filter: catalog.SupplierFilter) -> Re
     if boxes > 0 { unmatched.push(FreeBoxes.of(books.free_lines[at], boxes)) }
   }
 
-  Report { boxes_owed: offers.sum(offer => offer.standing.value.owed), offers, unmatched }
+  Report { boxes_owed: books.boxes_owed(), offers, unmatched }
 }
 
 // What to show a supplier who disagrees.

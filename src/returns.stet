@@ -9,9 +9,10 @@ import server/db { Page, Tx }
 import server/http { Created }
 import server/row_ids { Id }
 import server/verbs { Verbs }
-import ./access { Employee, FreeLines, OrderLines, Returns, Suppliers }
+import ./access { Employee, FreeLines, Offers, OrderLines, Returns, Suppliers }
 import ./catalog
 import ./fields { Boxes, Day, Name, Paging, invalid }
+import ./forfeit { Forfeit }
 import ./ledger
 import ./matching { FreeLine }
 import ./order_lines { Line }
@@ -19,6 +20,7 @@ import ./order_lines { Line }
 pub fn add_routes(edit router: http.Router<Text>) {
   router.read("GET /returns", list_returns)
   router.change("POST /returns", add_return)
+  router.query("POST /returns/preview", preview)
   router.query("GET /returns/:id", show_return)
   router.change("DELETE /returns/:id", delete_return)
 }
@@ -61,7 +63,9 @@ data NewReturn is Json {
 data SavedPaid is Row { return_id: Id<Returns>, line: Paid }
 data SavedFree is Row { return_id: Id<Returns>, line: Free }
 
-fn add_return(employee: Employee, edit tx: Tx, new: NewReturn) -> Created<Return> {
+data Recorded is Json { saved: format.Flat<Return>, effect: Effect }
+
+fn add_return(employee: Employee, edit tx: Tx, new: NewReturn) -> Created<Recorded> {
   catalog.check_supplier(employee, edit tx, new.supplier_id)
   added = tx.execute_one<Id<Returns>>("""
     insert into {access.editable_returns(employee)} (supplier_id, reference, returned_on)
@@ -70,12 +74,55 @@ fn add_return(employee: Employee, edit tx: Tx, new: NewReturn) -> Created<Return
     """)
   return_id = added else fail error.conflict("that return is on record", code: "already_recorded")
 
-  _ = checked_lines(employee, edit tx, new)
+  effect = effect_of(employee, edit tx, new)
   paid = new.paid.map(line => SavedPaid { return_id, line })
   free = new.free.map(line => SavedFree { return_id, line })
   _ = tx.insert_all(access.editable_paid_returns(employee), paid)
   _ = tx.insert_all(access.editable_free_returns(employee), free)
-  Created(show_return(employee, edit tx, return_id))
+  Created(Recorded { saved: format.Flat(show_return(employee, edit tx, return_id)), effect })
+}
+
+data OfferForfeit is Json {
+  offer_id: Id<Offers>,
+  boxes_returned: Int,
+  forfeit: format.Flat<Forfeit>,
+}
+
+// What's owed is for all of the supplier's offers, since a gift that one no longer earns may settle
+// another.
+data Effect is Json {
+  boxes_forfeited: Int,
+  boxes_owed_before: Int,
+  boxes_owed_after: Int,
+  offers: List<OfferForfeit>,
+}
+
+fn preview(employee: Employee, edit tx: Tx, new: NewReturn) -> Effect {
+  catalog.check_supplier(employee, edit tx, new.supplier_id)
+  effect_of(employee, edit tx, new)
+}
+
+fn effect_of(employee: Employee, edit tx: Tx, new: NewReturn) -> Effect {
+  // Lines of one offer are taken together, since they may break a set that neither would alone.
+  var paid = Map<Id<Offers>, Int>()
+  for at, line in checked_lines(employee, edit tx, new) {
+    if line.offer_id is some(offer) { paid.get_or_insert(offer, 0) += new.paid[at].boxes }
+  }
+
+  books = ledger.load(employee, edit tx, new.supplier_id)
+  offers = paid.map((offer_id, boxes) => {
+    at = books.position(offer_id)
+    forfeit = Forfeit.of(books.tallies[at], books.matching.received[at], boxes)
+    OfferForfeit { offer_id, boxes_returned: boxes, forfeit: format.Flat(forfeit) }
+  })
+
+  free = Map.of(new.free, line => (line.free_line_id, Int(line.boxes)))
+  Effect {
+    boxes_forfeited: offers.sum(offer => offer.forfeit.value.forfeited),
+    boxes_owed_before: books.boxes_owed(),
+    boxes_owed_after: books.without(paid, free).boxes_owed(),
+    offers,
+  }
 }
 
 // Fails unless the office has all of the boxes. Returns the order line of each of `new.paid`.
