@@ -162,3 +162,19 @@ FreeReturns is tables.Shared { name = "free_return" }
 
 pub fn free_returns(_: Employee) -> sql.Rows<FreeReturns> { FreeReturns.rows().read_only() }
 pub fn editable_free_returns(_: Employee) -> Editable<FreeReturns> { FreeReturns.rows() }
+
+// Only a manager sees what things cost.
+pub type Invoices {}
+Invoices is tables.Shared { name = "invoice" }
+
+pub Invoices is row_ids.Table {
+  Key = Int
+  fn column() -> row_ids.Column { Invoices.whole().ids_in("id") }
+}
+
+pub fn invoices(_: Manager) -> Editable<Invoices> { Invoices.rows() }
+
+pub type InvoiceLines {}
+InvoiceLines is tables.Shared { name = "invoice_line" }
+
+pub fn invoice_lines(_: Manager) -> Editable<InvoiceLines> { InvoiceLines.rows() }

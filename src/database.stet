@@ -157,5 +157,43 @@ pub Migrations is db.Schema {
       "free_line",
       "boxes >= (select coalesce(sum(boxes), 0) from free_return where free_line_id = free_line.id)",
     ),
+    // A line's cost is its amount and its share of the shipping and tax.
+    db.step(
+      "create_invoice",
+      """
+        create table invoice (
+          id bigserial primary key,
+          supplier_id bigint not null references supplier,
+          number text not null,
+          issued_on date not null,
+          shipping_and_tax numeric(18, 2) not null,
+          total numeric(18, 2) not null,
+          unique (supplier_id, number));
+        create table invoice_line (
+          invoice_id bigint not null references invoice on delete cascade,
+          order_line_id bigint not null references order_line,
+          boxes integer not null,
+          amount numeric(18, 2) not null,
+          cost numeric(18, 2) not null,
+          primary key (invoice_id, order_line_id));
+        create index on invoice_line (order_line_id)
+        """,
+    ),
+    db_rules.always(
+      "invoice_adds_up",
+      "invoice",
+      "total = (select sum(cost) from invoice_line where invoice_id = invoice.id)",
+    ),
+    db_rules.always(
+      "billed_once",
+      "order_line",
+      """
+        (select coalesce(sum(boxes), 0) from invoice_line where order_line_id = order_line.id)
+          between 0 and ordered
+        and (select coalesce(sum(amount), 0) from invoice_line where order_line_id = order_line.id)
+          >= 0
+        """,
+      message: "a line would be billed for more than was ordered, or credited for more than was billed",
+    ),
   ]
 }

@@ -8,7 +8,7 @@ pub type Name = Text where 1 <= it.char_count() <= 200 and not it.is_blank()
 // A date from the paperwork. The database has no year 0, and such a year is a typing mistake.
 pub type Day = time.Date where 1900 <= it.year <= 9999
 
-const max_boxes = 100_000
+pub const max_boxes = 100_000
 
 // The boxes on one line of an order, a delivery, a return or an invoice.
 pub type Boxes = Int where 1 <= it <= max_boxes

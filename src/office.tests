@@ -6,6 +6,7 @@ import server/scenarios { Reply, TestClient, as_user }
 import server/test_db
 import ./database
 import ./main
+import ./money { Usd }
 
 const admin_token: Str = "the admin's token for tests"
 
@@ -124,3 +125,19 @@ pub data SentBack is Json {
 
 pub fn try_return(sent: SentBack) -> Reply { manager().post("/returns/preview", json.encode(sent)) }
 pub fn send_back(sent: SentBack) -> Reply { manager().post("/returns", json.encode(sent)) }
+
+pub data Charge is Json { order_line_id: Int, boxes: Int, amount: Usd }
+
+pub data Bill is Json {
+  supplier_id: Int = acme,
+  number: Text = "INV-1",
+  issued_on: Text = "2027-03-01",
+  shipping_and_tax: Usd = 0,
+  lines: List<Charge>,
+}
+
+pub fn charge(line: Int, boxes: Int, amount: Usd) -> Charge {
+  Charge { order_line_id: line, boxes, amount }
+}
+
+pub fn enter(bill: Bill) -> Reply { manager().post("/invoices", json.encode(bill)) }
