@@ -1,0 +1,77 @@
+// Spreads what was spent over the paid boxes and the free ones that they earned.
+import sql { Row }
+import server/row_ids { Id }
+import ./access { Offers, Products }
+import ./money { Usd }
+
+// All that was paid for of one product, under one offer or under none.
+pub data Purchase is Row {
+  offer_id: Id<Offers>?,
+  product_id: Id<Products>,
+  boxes: Size,
+  spent: Usd,
+}
+
+// Free boxes that have arrived, and the offer that they were matched to.
+pub data Gift { offer_id: Id<Offers>, product_id: Id<Products>, boxes: Size }
+
+pub type Costs = Map<Id<Products>, Usd>
+
+pub spec fn total_cents(costs: Costs) -> Int { costs.values().sum(cost => cost.units) }
+
+// Returns the part of the spending that each product bears.
+pub fn real_costs(purchases: [Purchase], gifts: [Gift]) -> Costs {
+  claim total_cents(result) == purchases.sum(purchase => purchase.spent.units)
+
+  var costs = Costs()
+  by_offer = purchases.group_by(purchase => purchase.offer_id)
+  groups = by_offer.entry_list()
+  for at, group in groups {
+    invariant total_cents(costs)
+      == groups[..at].sum(done => done.value.sum(purchase => purchase.spent.units))
+
+    spread_offer(edit costs, group.value, gifts.filter(gift => group.key == gift.offer_id))
+  }
+
+  proof sum_by_groups(purchases, each => each.offer_id, by_offer, each => each.spent.units)
+  costs
+}
+
+// Every purchase gives the same fraction of its cost to the free boxes, which is their fraction of
+// all the boxes. So if the prices are equal, every box comes out the same, and if they aren't, a
+// dear product stays dearer than a cheap one.
+fn spread_offer(edit costs: Costs, purchases: [Purchase], gifts: [Gift]) {
+  claim total_cents(costs)
+    == total_cents(old costs) + purchases.sum(purchase => purchase.spent.units)
+
+  paid_boxes = purchases.sum(purchase => purchase.boxes)
+  free_boxes = gifts.sum(gift => gift.boxes)
+  var given: Usd = 0
+  for at, purchase in purchases {
+    invariant total_cents(costs) + given.units
+      == total_cents(old costs) + purchases[..at].sum(done => done.spent.units)
+
+    part = free_part(purchase.spent, paid_boxes, free_boxes)
+    costs.get_or_insert(purchase.product_id, 0) += purchase.spent - part
+    given += part
+  }
+
+  if gifts.is_empty() { return }
+  shares = money.spread(given, gifts.map(gift => gift.boxes))
+  spec before = total_cents(costs)
+  for at, share in shares {
+    invariant total_cents(costs) == before + shares[..at].sum(done => done.units)
+
+    costs.get_or_insert(gifts[at].product_id, 0) += share
+  }
+}
+
+fn free_part(spent: Usd, paid_boxes: Size, free_boxes: Size) -> Usd {
+  claim if free_boxes == 0 { result == 0 }
+
+  // Gifts never make a paid box dearer, or its cost negative.
+  claim if spent >= 0 { 0 <= result <= spent }
+
+  if free_boxes == 0 { return 0 }
+  spent.mul_div(free_boxes, paid_boxes + free_boxes, :half_even) else panic("it's a fraction of it")
+}
