@@ -13,14 +13,14 @@ pub data Purchase is Row {
 }
 
 // Free boxes that have arrived, and the offer that they were matched to.
-pub data Gift { offer_id: Id<Offers>, product_id: Id<Products>, boxes: Size }
+pub data FreeGoods { offer_id: Id<Offers>, product_id: Id<Products>, boxes: Size }
 
 pub type Costs = Map<Id<Products>, Usd>
 
 pub spec fn total_cents(costs: Costs) -> Int { costs.values().sum(cost => cost.units) }
 
 // Returns the part of the spending that each product bears.
-pub fn real_costs(purchases: [Purchase], gifts: [Gift]) -> Costs {
+pub fn real_costs(purchases: [Purchase], gifts: [FreeGoods]) -> Costs {
   claim total_cents(result) == purchases.sum(purchase => purchase.spent.units)
 
   var costs = Costs()
@@ -40,7 +40,7 @@ pub fn real_costs(purchases: [Purchase], gifts: [Gift]) -> Costs {
 // Every purchase gives the same fraction of its cost to the free boxes, which is their fraction of
 // all the boxes. So if the prices are equal, every box comes out the same, and if they aren't, a
 // dear product stays dearer than a cheap one.
-fn spread_offer(edit costs: Costs, purchases: [Purchase], gifts: [Gift]) {
+fn spread_offer(edit costs: Costs, purchases: [Purchase], gifts: [FreeGoods]) {
   claim total_cents(costs)
     == total_cents(old costs) + purchases.sum(purchase => purchase.spent.units)
 

@@ -7,12 +7,12 @@ fn bought(product: Int, boxes: Size, spent: Usd, offer: Int? = 1) -> Purchase {
   }
 }
 
-fn gift(product: Int, boxes: Size, offer: Int = 1) -> Gift {
-  Gift { offer_id: Id<Offers>(offer), product_id: Id<Products>(product), boxes }
+fn gift(product: Int, boxes: Size, offer: Int = 1) -> FreeGoods {
+  FreeGoods { offer_id: Id<Offers>(offer), product_id: Id<Products>(product), boxes }
 }
 
 // The costs of products 1 to 3.
-fn costs_of(purchases: [Purchase], gifts: [Gift]) -> List<Usd> {
+fn costs_of(purchases: [Purchase], gifts: [FreeGoods]) -> List<Usd> {
   costs = real_costs(purchases, gifts)
   [1, 2, 3].map(id => costs.get(Id<Products>(id)) else 0)
 }

@@ -12,6 +12,7 @@ import ./access { Role }
 import ./accounts
 import ./catalog
 import ./database
+import ./costs
 import ./invoices
 import ./returns
 import ./owed
@@ -30,6 +31,7 @@ fn add_routes(edit router: http.Router<Text>) {
   owed.add_routes(edit router)
   returns.add_routes(edit router)
   invoices.add_routes(edit router)
+  costs.add_routes(edit router)
   router.health("/healthz", () => true)
 }
 

@@ -1,0 +1,104 @@
+// The report of what each product has really cost, once free boxes are counted.
+import json { Json }
+import sql { Row }
+import server/db { Tx }
+import server/http
+import server/row_ids { Id }
+import server/verbs { Verbs }
+import ./access { Manager, Offers, Products, Suppliers }
+import ./catalog { Product }
+import ./costing { FreeGoods, Purchase }
+import ./ledger { Ledger }
+import ./money { Usd }
+import ./order_lines
+
+pub fn add_routes(edit router: http.Router<Text>) { router.query("GET /costs", report) }
+
+data Billed is Row { purchase: Purchase, uninvoiced: Size }
+
+// A paid box counts once it has been invoiced, since until then it would look free. It stops
+// counting when it's credited, sent back or canceled. What isn't refunded is still a cost.
+fn load_billed(manager: Manager, edit tx: Tx, supplier: Id<Suppliers>?) -> List<Billed> {
+  var lines = order_lines.all(access.as_employee(manager))
+  if supplier is some(id) { lines = lines.where("supplier_id = {id}") }
+
+  tx.all<Billed>("""
+    select line.offer_id, line.product_id, sum(billed.spent) as spent,
+      sum(least(billed.boxes, line.kept + line.backordered))::bigint as boxes,
+      sum(greatest(line.kept - billed.boxes, 0))::bigint as uninvoiced
+    from (select * from {lines}) line
+    cross join lateral (
+      select coalesce(sum(boxes), 0) as boxes, coalesce(sum(cost), 0) as spent
+      from {access.invoice_lines(manager)} where order_line_id = line.id) billed
+    group by line.offer_id, line.product_id order by line.offer_id, line.product_id
+    """)
+}
+
+// Each offer's gifts, with one entry for each product, so that each is rounded only once.
+fn matched_gifts(books: Ledger) -> List<FreeGoods> {
+  var boxes = Map<(Id<Offers>, Id<Products>), Int>()
+  for pair in books.matching.matches {
+    key = (books.tallies[pair.offer].offer.id, books.free_lines[pair.line].product_id)
+    boxes.get_or_insert(key, 0) += pair.boxes
+  }
+
+  boxes.map((key, count) => FreeGoods { offer_id: key.0, product_id: key.1, boxes: count })
+}
+
+type PerBox = Decimal(4)
+
+data ProductCost {
+  product: Product,
+  paid_boxes: Int = 0,
+  free_boxes: Int = 0,
+  uninvoiced_boxes: Int = 0,  // Delivered, but left out of the rest until their invoice comes.
+  invoiced: Usd = 0,          // What was spent on this product's own lines.
+  real_cost: Usd = 0,         // Its part of all the spending.
+  cost_per_box: PerBox? = none,
+}
+
+ProductCost is Json { writes_null = true }
+
+data Report is Json { total_spent: Usd, products: List<ProductCost> }
+
+fn report(manager: Manager, edit tx: Tx, filter: catalog.SupplierFilter) -> Report {
+  employee = access.as_employee(manager)
+  supplier = filter.checked(employee, edit tx)
+  billed = load_billed(manager, edit tx, supplier)
+  books = ledger.load(employee, edit tx, supplier)
+  products = catalog.products_by_id(employee, edit tx)
+
+  var rows = Map<Id<Products>, ProductCost>()
+  for Billed { purchase, uninvoiced } in billed {
+    id = purchase.product_id
+    edit row = rows.get_or_insert(id, ProductCost { product: products[id] })
+    row.paid_boxes += purchase.boxes
+    row.uninvoiced_boxes += uninvoiced
+    row.invoiced += purchase.spent
+  }
+
+  // An unmatched box takes none of the cost, but it's still a box on the shelf.
+  for line in books.free_lines {
+    id = line.product_id
+    rows.get_or_insert(id, ProductCost { product: products[id] }).free_boxes += line.kept
+  }
+
+  for id, cost in costing.real_costs(billed.map(each => each.purchase), matched_gifts(books)) {
+    rows[id].real_cost = cost
+  }
+
+  for _, edit row in rows {
+    row.cost_per_box = per_box(row.real_cost, row.paid_boxes + row.free_boxes)
+  }
+
+  Report {
+    total_spent: billed.sum(each => each.purchase.spent),
+    products: rows.values().sorted_by(row => row.product.name[..]),
+  }
+}
+
+// This is rounded, so it's `real_cost` that adds up exactly.
+fn per_box(cost: Usd, boxes: Int) -> PerBox? {
+  if boxes == 0 { return none }
+  PerBox.from_ratio(cost.units, 100 * boxes, :half_even) else panic("no box costs $900 trillion")
+}

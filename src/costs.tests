@@ -1,0 +1,61 @@
+import keys
+import server/scenarios
+import ./office {
+  Bill, Deal, Gift, Parcel, SentBack, add_offer, benson, boxes_of, buy, charge, deliver, enter,
+  manager, masks, medium, order, send_back, small, with_office,
+}
+
+with scenarios
+with Keys, KeyChecks = office.keys()
+
+// One field of each product, in the order of their names.
+fn column(field: Str) -> Text {
+  costs = manager().get("/costs")
+  size = costs.int_at("products.size")
+  List.filled_by(size, at => costs.json_at("products.{at}.{field}")).join(" ")
+}
+
+test "a gift lowers the cost per box only once it has arrived" {
+  with_office(ann => {
+    _ = add_offer(Deal { gift_ids: [masks] })
+    lines = buy([(small, 6), (medium, 4)])
+    _ = enter(Bill { lines: [charge(lines[0], 6, 60), charge(lines[1], 4, 40)] })
+    expect column("cost_per_box") == "10.0000 10.0000"
+
+    _ = deliver(Parcel { free: [Gift { product_id: masks }] })
+    expect column("product.name") == `"Gloves M" "Gloves S" "Masks"`
+    expect column("invoiced") == "40.00 60.00 0.00"
+    expect column("real_cost") == "36.36 54.55 9.09"
+    expect column("cost_per_box") == "9.0900 9.0917 9.0900"
+    expect manager().get("/costs").json_at("total_spent") == "100.00"
+    expect manager().get("/costs?supplier_id={benson}").json_at("total_spent") == "0.00"
+    expect ann.get("/costs").status() == 403
+  })
+}
+
+test "a paid box counts from its invoice, whether that comes before it or after" {
+  with_office(_ => {
+    line = order([(small, 10)])[0]
+    _ = deliver(Parcel { paid: [boxes_of(line, 6)] })
+    expect column("cost_per_box") == "null" and column("uninvoiced_boxes") == "6"
+
+    _ = enter(Bill { number: "A", lines: [charge(line, 4, 40)] })
+    expect column("cost_per_box") == "10.0000" and column("uninvoiced_boxes") == "2"
+
+    _ = enter(Bill { number: "B", lines: [charge(line, 6, 60)] })
+    expect column("cost_per_box") == "10.0000" and column("paid_boxes") == "10"
+  })
+}
+
+test "what a return doesn't get back is borne by the boxes that are kept" {
+  with_office(_ => {
+    line = buy([(small, 10)])[0]
+    _ = enter(Bill { lines: [charge(line, 10, 100)] })
+    _ = send_back(SentBack { paid: [boxes_of(line, 2)] })
+    expect column("cost_per_box") == "12.5000"
+
+    // The supplier keeps a restocking fee.
+    _ = enter(Bill { number: "CR-1", shipping_and_tax: 4, lines: [charge(line, -2, -20)] })
+    expect column("real_cost") == "84.00" and column("cost_per_box") == "10.5000"
+  })
+}
