@@ -1,5 +1,12 @@
+import json
+import server/access_test { Customer }
+import server/request_search
 import server/scenarios { anonymous }
-import ./office { add_assistant, manager, with_server }
+import server/test_db
+import ./office {
+  Bill, Deal, FreeBack, Gift, Parcel, SentBack, add_assistant, add_offer, boxes_of, cancel, charge,
+  deliver, enter, manager, order_body, send_back, try_return, with_server,
+}
 
 with scenarios
 with Keys, KeyChecks = office.keys()
@@ -22,4 +29,60 @@ test "someone who has left is locked out" {
     expect manager().delete("/accounts/2/token").status() == 204
     expect ann.get("/suppliers").status() == 401
   })
+}
+
+// Passes one purchase through every kind of record, for the two searches below to start from.
+fn set_up_buyer(name: Str) -> Customer {
+  assistant = add_assistant(name)
+  named = json.object().put("name", name).finish()
+  supplier_id = assistant.post("/suppliers", named).int_at("id")
+  product_id = assistant.post("/products", named).int_at("id")
+  deal = Deal { supplier_id, name, buy: 2, product_ids: [product_id] }
+  offer_id = add_offer(deal)
+  _ = manager().put("/offers/{offer_id}", json.encode(deal))
+
+  placed = assistant.post("/orders", order_body(name, supplier_id, "2027-01-10", [(product_id, 6)]))
+  line = placed.int_at("lines.0.id")
+  _ = cancel(line, 1)
+  parcel = Parcel { supplier_id, paid: [boxes_of(line, 4)], free: [Gift { product_id, boxes: 2 }] }
+  free_line_id = deliver(parcel).int_at("free.0.id")
+
+  to_offer = json.object().put("offer_id", offer_id).finish()
+  _ = manager().put("/order-lines/{line}/offer", to_offer)
+  _ = manager().put("/free-lines/{free_line_id}/offer", to_offer)
+
+  free = [FreeBack { free_line_id, boxes: 1 }]
+  sent = SentBack { supplier_id, paid: [boxes_of(line, 1)], free }
+  _ = try_return(sent)
+  _ = send_back(sent)
+  _ = enter(Bill { supplier_id, lines: [charge(line, 4, 40)] })
+
+  Customer {
+    people: [manager(), assistant],
+    refused: [
+      (assistant, "/accounts/*"),
+      (assistant, "/invoices/*"),
+      (assistant, "/costs"),
+      (assistant, "POST PUT DELETE /offers/*"),
+      (assistant, "PUT /order-lines/:id/offer"),
+      (assistant, "PUT /free-lines/:id/offer"),
+    ],
+    never_changes: [
+      ([assistant], "select id, name, role, token_hash::text from account"),
+      ([assistant], "select * from offer"),
+      ([assistant], "select * from invoice"),
+      ([assistant], "select * from invoice_line"),
+    ],
+  }
+}
+
+// This finds each route by itself, including any that are added later.
+test "an assistant can't do a manager's work" {
+  set_time_limit(5m)
+  access_test.run(with_server, set_up_buyer, [:shared("/*")], read_rows: test_db.rows)
+}
+
+test "no sequence of requests breaks the server" (seed: request_search.Seed) {
+  set_time_limit(5m)
+  request_search.run(with_server, seed, set_up_buyer)
 }
