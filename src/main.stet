@@ -45,7 +45,8 @@ fn main() {
     fail config.invalid("ADMIN_TOKEN", "it's under 16 bytes, so it could be guessed")
   }
 
-  http_config = http.Config { max_body: 65_536, staff_role: Int(Role.manager) }
+  // A report goes through the office's whole history, which can outgrow the usual CPU limit.
+  http_config = http.Config { max_body: 65_536, cpu: 5s, staff_role: Int(Role.manager) }
 
   // Check the settings first, since a migration can't be undone.
   http_config.validate(host)

@@ -22,7 +22,7 @@ pub data Offer is Json, Row {
 
 // It isn't told when the boxes arrive, so a late delivery can't change the answer.
 pub fn Offer.covers(self, supplier: Id<Suppliers>, product: Id<Products>, placed_on: Date) -> Bool {
-  supplier == @supplier_id and @product_ids.has(product) and @starts_on <= placed_on <= @ends_on
+  supplier == @supplier_id and @starts_on <= placed_on <= @ends_on and @product_ids.has(product)
 }
 
 pub fn Offer.gives(self, supplier: Id<Suppliers>, product: Id<Products>) -> Bool {

@@ -1,0 +1,145 @@
+#!/usr/bin/env python3
+"""Runs the built server through three years of a busy office, and then the largest requests.
+
+Several clients write at once. Give a number of weeks as an argument for a longer history.
+"""
+import http.client
+import json
+import os
+import subprocess
+import sys
+import time
+from concurrent.futures import ThreadPoolExecutor
+from datetime import date, timedelta
+from decimal import Decimal
+
+WEEKS = int(sys.argv[1]) if len(sys.argv) > 1 else 156
+TOKEN = "the-admin-token-for-this-script"
+MAX_BODY = 65_536
+FIRST_DAY = date(2017, 1, 2)
+
+
+def encode(body):
+    return json.dumps(body, separators=(",", ":"), default=str)
+
+
+def call(method, path, body=None):
+    """Sends a request, and sends it again if the server says that it's busy."""
+    headers = {"authorization": f"Bearer {TOKEN}", "content-type": "application/json"}
+    for _ in range(20):
+        connection = http.client.HTTPConnection("127.0.0.1", int(os.environ["PORT"]), timeout=60)
+        connection.request(method, path, body and encode(body), headers)
+        reply = connection.getresponse()
+        text = reply.read()
+        connection.close()
+        if reply.status != 503 or not reply.getheader("retry-after"):
+            break
+        print(f"busy: {method} {path}")
+        time.sleep(0.1)
+    assert reply.status < 300, (method, path, reply.status, text)
+    return json.loads(text, parse_float=Decimal) if text else None
+
+
+def timed(method, path, body=None):
+    start = time.monotonic()
+    reply = call(method, path, body)
+    print(f"{method} {path}: {time.monotonic() - start:.2f} s")
+    return reply
+
+
+def wait_until_up(server):
+    for _ in range(600):
+        assert server.poll() is None, "the server stopped"
+        try:
+            return call("GET", "/suppliers")
+        except ConnectionError:
+            time.sleep(0.1)
+    raise AssertionError("the server didn't start")
+
+
+def offer(supplier, name, first, last, products):
+    return dict(supplier_id=supplier, name=name, starts_on=first, ends_on=last, buy=10, get=1,
+                product_ids=products)
+
+
+def purchase(send, supplier, name, day, products, boxes, gifts):
+    """Orders, receives and pays for each product at $9.99 a line, plus $7.77 for shipping."""
+    lines = send("POST", "/orders", dict(
+        supplier_id=supplier, reference=name, placed_on=day,
+        lines=[dict(product_id=product, boxes=boxes) for product in products]))["lines"]
+    paid = [dict(order_line_id=line["id"], boxes=boxes) for line in lines]
+    send("POST", "/deliveries", dict(
+        supplier_id=supplier, delivered_on=day, paid=paid,
+        free=[dict(product_id=products[0], boxes=gifts)]))
+    invoice = dict(supplier_id=supplier, number=name, issued_on=day, shipping_and_tax=7.77,
+                   lines=[dict(line, amount=9.99) for line in paid])
+    send("POST", "/invoices", invoice)
+    return paid, invoice
+
+
+def one_suppliers_history(supplier, products):
+    """Each week has an offer, under which 25 lines of 4 boxes earn 10, and 9 are sent.
+
+    The week's order has 5 more lines, which no offer covers.
+    """
+    for week in range(WEEKS):
+        day = FIRST_DAY + timedelta(weeks=week)
+        bought = products[week % 100:][:30]
+        weekly = offer(supplier, f"Week {week}", day, day + timedelta(6), bought[:25])
+        call("POST", "/offers", weekly)
+        purchase(call, supplier, f"W{week}", day, bought, boxes=4, gifts=9)
+
+
+def check_reports(owed, spent):
+    assert timed("GET", "/owed")["boxes_owed"] == owed
+    costs = timed("GET", "/costs")
+    assert costs["total_spent"] == spent == sum(row["real_cost"] for row in costs["products"])
+
+
+def run():
+    suppliers = [call("POST", "/suppliers", dict(name=name))["id"] for name in "ABC"]
+    products = [call("POST", "/products", dict(name=f"P{n}"))["id"] for n in range(1100)]
+    start = time.monotonic()
+    with ThreadPoolExecutor() as pool:
+        list(pool.map(lambda supplier: one_suppliers_history(supplier, products), suppliers))
+    print(f"history: {time.monotonic() - start:.1f} s")
+
+    owed = 3 * WEEKS
+    spent = 3 * WEEKS * (30 * Decimal("9.99") + Decimal("7.77"))
+    check_reports(owed, spent)
+
+    # An offer that covers everything is entered late, and takes just the lines that had none.
+    supplier, last_day = suppliers[0], date(9999, 12, 31)
+    everything = offer(supplier, "Everything", FIRST_DAY, last_day, products)
+    offer_id = timed("POST", "/offers", everything)["id"]
+    assert timed("GET", f"/offers/{offer_id}")["boxes_counted"] == 20 * WEEKS
+    owed += 2 * WEEKS
+
+    # As many lines as an invoice's body can hold, with the most boxes that a line can.
+    paid, invoice = purchase(timed, supplier, "Big", last_day, products, boxes=100_000, gifts=1)
+    assert 0.85 * MAX_BODY < len(encode(invoice)) <= MAX_BODY
+    spent += len(products) * Decimal("9.99") + Decimal("7.77")
+    earned = len(products) * 10_000
+    check_reports(owed + earned - 1, spent)
+
+    timed("PUT", f"/offers/{offer_id}", dict(everything, get=2))
+    sent_back = dict(supplier_id=supplier, returned_on=last_day, paid=paid)
+    told = timed("POST", "/returns/preview", sent_back)
+    assert told["boxes_forfeited"] == 2 * earned
+    assert timed("POST", "/returns", sent_back)["effect"] == told
+    timed("DELETE", f"/offers/{offer_id}")
+    assert timed("GET", "/backorders")["items"] == []
+
+
+with open("server.log", "w") as log:
+    server = subprocess.Popen(
+        [os.environ["PROGRAM"]], env=dict(os.environ, ADMIN_TOKEN=TOKEN), stderr=log)
+try:
+    wait_until_up(server)
+    run()
+except BaseException:
+    print(open("server.log").read()[-2000:])
+    raise
+finally:
+    server.terminate()
+    server.wait()
