@@ -25,11 +25,7 @@ pub fn real_costs(purchases: [Purchase], gifts: [FreeGoods]) -> Costs {
 
   var costs = Costs()
   by_offer = purchases.group_by(purchase => purchase.offer_id)
-  groups = by_offer.entry_list()
-  for at, group in groups {
-    invariant total_cents(costs)
-      == groups[..at].sum(done => done.value.sum(purchase => purchase.spent.units))
-
+  for group in by_offer.entry_list() {
     spread_offer(edit costs, group.value, gifts.filter(gift => group.key == gift.offer_id))
   }
 

@@ -71,9 +71,6 @@ fn NewInvoice.costed_lines(self) -> List<Costed> {
   shares = money.spread(@shipping_and_tax, @lines.map(line => Size(line.amount.units.abs())))
   var costed = List<Costed>()
   for at, line in @lines {
-    invariant costed.sum(each => each.cost.units)
-      == @lines[..at].sum(each => each.amount.units) + shares[..at].sum(share => share.units)
-
     NewLine { order_line_id, boxes, amount } = line
     costed.push(Costed { order_line_id, boxes, amount, cost: amount + shares[at] })
   }

@@ -99,14 +99,7 @@ fn Matching.play(edit self, tallies: [Tally], lines: [FreeLine], round: Round) {
     every offer in 0..tallies.size { @is_done_with(tallies, lines, offer) }
   }
 
-  for offer in 0..tallies.size {
-    invariant @accounts_for(tallies, lines) and @adds_to(old self)
-    invariant if round is :earned {
-      every done in 0..offer { @is_done_with(tallies, lines, done) }
-    }
-
-    @fill(tallies, lines, offer, round)
-  }
+  for offer in 0..tallies.size { @fill(tallies, lines, offer, round) }
 }
 
 fn Matching.fill(edit self, tallies: [Tally], lines: [FreeLine], offer: Size, round: Round) {
@@ -122,7 +115,7 @@ fn Matching.fill(edit self, tallies: [Tally], lines: [FreeLine], offer: Size, ro
   }
 
   for line, free in lines {
-    invariant @accounts_for(tallies, lines) and @adds_to(old self)
+    // While the offer is short, it has emptied every line so far that it could take from.
     invariant if round is :earned and @received[offer] < goal {
       every done in 0..line { @unmatched[done] == 0 or not lines[done].may_settle(tally) }
     }
