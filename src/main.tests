@@ -84,5 +84,5 @@ test "an assistant can't do a manager's work" {
 
 test "no sequence of requests breaks the server" (seed: request_search.Seed) {
   set_time_limit(5m)
-  request_search.run(with_server, seed, set_up_buyer)
+  request_search.run(with_server, seed, set_up_buyer, requests: 100)
 }
