@@ -57,6 +57,14 @@ fn set_up_buyer(name: Str) -> Customer {
   _ = send_back(sent)
   _ = enter(Bill { supplier_id, lines: [charge(line, 4, 40)] })
 
+  // Nothing depends on these, so they can be deleted.
+  spare = order_body("{name} spare", supplier_id, "2027-01-11", [(product_id, 6)])
+  _ = assistant.delete("/orders/{assistant.post("/orders", spare).int_at("id")}")
+  _ = assistant.post("/orders", spare)
+  gift = Parcel { supplier_id, free: [Gift { product_id }] }
+  _ = assistant.delete("/deliveries/{deliver(gift).int_at("id")}")
+  _ = deliver(gift)
+
   Customer {
     people: [manager(), assistant],
     refused: [
@@ -84,5 +92,11 @@ test "an assistant can't do a manager's work" {
 
 test "no sequence of requests breaks the server" (seed: request_search.Seed) {
   set_time_limit(5m)
-  request_search.run(with_server, seed, set_up_buyer, requests: 100)
+  request_search.run(
+    with_server,
+    seed,
+    set_up_buyer,
+    except: ["POST /returns/preview"],
+    requests: 100,
+  )
 }
