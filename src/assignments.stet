@@ -56,7 +56,7 @@ pub fn assign_lines(
 
 pub fn release_lines(employee: Employee, edit tx: Tx, offer: Id<Offers>) {
   lines = access.editable_order_lines(employee)
-  tx.execute("update {lines} set offer_id = null where offer_id = {offer}")
+  tx.execute("update {lines} set offer_id = null, is_pinned = false where offer_id = {offer}")
 }
 
 // For an offer whose terms have changed.
@@ -70,9 +70,15 @@ pub fn release_uncovered_lines(employee: Employee, edit tx: Tx, offer: Offer) {
   )
 }
 
-fn set_offer(employee: Employee, edit tx: Tx, ids: [Id<OrderLines>], offer: Id<Offers>?) {
+fn set_offer(
+  employee: Employee,
+  edit tx: Tx,
+  ids: [Id<OrderLines>],
+  offer: Id<Offers>?,
+  is_pinned: Bool = false,
+) {
   lines = access.editable_order_lines(employee)
-  tx.execute("update {lines} set offer_id = {offer} where id = any({ids})")
+  tx.execute("update {lines} set offer_id = {offer}, is_pinned = {is_pinned} where id = any({ids})")
 }
 
 data Move is Json { offer_id: Id<Offers> }
@@ -86,7 +92,7 @@ fn move_line(manager: Manager, edit tx: Tx, id: Id<OrderLines>, move: Move) -> L
     fail invalid("offer_id", "it isn't an offer that covers this line")
   }
 
-  set_offer(employee, edit tx, [id], move.offer_id)
+  set_offer(employee, edit tx, [id], move.offer_id, is_pinned: true)
   Line { ..line, offer_id: move.offer_id }
 }
 

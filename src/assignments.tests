@@ -1,5 +1,6 @@
 import keys
 import server/scenarios
+import server/test_db
 import ./office {
   Deal, Gift, Parcel, add_offer, benson, buy, deliver, manager, masks, medium, order, small,
   with_office,
@@ -55,6 +56,27 @@ test "lines find another offer when theirs is corrected or deleted" {
     expect offers_of_lines() == "1 2 1"
     _ = manager().delete("/offers/1")
     expect offers_of_lines() == "2 2 null"
+  })
+}
+
+fn pinned_lines() -> Int {
+  test_db.rows("select id from order_line where is_pinned").size
+}
+
+test "the manager's choice is remembered until its offer stops covering the line" {
+  with_office(_ => {
+    _ = add_offer()
+    _ = add_offer(Deal { name: "Fallback" })
+    lines = order([(small, 10), (medium, 10), (medium, 10)])
+    for line in lines[..2] {
+      _ = manager().put("/order-lines/{line}/offer", `{"offer_id":1}`)
+    }
+
+    expect pinned_lines() == 2
+
+    _ = manager().put("/offers/1", json.encode(Deal { product_ids: [small] }))
+    expect pinned_lines() == 1
+    expect manager().delete("/offers/1").status() == 204 and pinned_lines() == 0
   })
 }
 

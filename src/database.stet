@@ -195,5 +195,13 @@ pub Migrations is db.Schema {
         """,
       message: "a line would be billed for more than was ordered, or credited for more than was billed",
     ),
+    // A pinned line is one that the manager put under its offer.
+    db.step(
+      "pin_lines",
+      """
+        alter table order_line add is_pinned boolean not null default false,
+          add check (offer_id is not null or not is_pinned)
+        """,
+    ),
   ]
 }

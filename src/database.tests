@@ -30,6 +30,7 @@ test "the database keeps its rules whatever writes to it" {
     expect not is_refused("update offer set ends_on = '2027-01-10'")
     expect is_refused("update offer set ends_on = '2027-01-09'")
     expect is_refused("update order_line set offer_id = 1")
+    expect is_refused("update order_line set is_pinned = true")
     expect is_refused("update paid_line set boxes = 11")
     expect is_refused("update order_line set canceled = 1")
     expect is_refused("update free_return set boxes = 2")
