@@ -2,14 +2,10 @@
 
 ## Open questions about the spec
 
-- **Which offer gets a purchase that several cover?** A whole order line goes to the offer under
-  which its order earns the most, and stays there, so that gifts already sent aren't claimed again
-  under another offer. The supplier may count differently, so the manager can move a line. To share
-  one product between two offers, record it as two lines.
-- **Is a gift earned by ordering, or by receiving?** By receiving and keeping. What a backorder
-  will earn is shown apart, as pending.
-- **How is cost spread when an offer mixes prices?** Each paid box gives the same fraction of its
-  cost to the free boxes, so a dear product stays dearer than a cheap one.
+- **Should a gift stay with the offer that it was first matched to?** Today it doesn't, unless its
+  free line names the offer. Where two offers give the same product, a move can make the gift count
+  toward the other one. It then holds that offer's lines, and the first one's may move. If their
+  gifts only partly overlap, it can be left unmatched (see Free boxes), and then it holds none.
 
 ## Rules that must always hold
 
@@ -20,18 +16,37 @@
 5. What we're told a return would forfeit is what it does forfeit.
 6. The products' costs add up to exactly what we spent, to the cent.
 7. No box is received, sent back or billed twice, even if two people enter it at once.
+8. Just after an order, a cancellation or an offer is entered, corrected or deleted, none of that
+   supplier's offers could earn more in all by taking the movable lines that it covers.
+9. The service never moves boxes that are needed to earn a gift that we've received.
+10. A line stays where the manager put it, while that offer covers it.
 
 ## Other rules
 
 Offers
 - An offer's first and last days both count, and its sets repeat without a limit. Boxes that fall
   short of a set don't carry over to another offer.
-- Of the offers that cover an order, the one that would give the most free boxes for each box that
-  it uses takes all the lines that it covers. A tie goes to the better rate, and then to the offer
-  that was entered first. Gifts are compared by count, and not by value.
+- A gift is earned by receiving boxes and keeping them. What a backorder will earn is pending.
+- At first, of the offers that cover an order, the one that would give the most free boxes for each
+  box that it uses takes all the lines that it covers. A tie goes to the better rate, and then to
+  the offer that was entered first. Gifts are compared by count, and not by value.
 - An offer that's entered late takes the lines that it covers and that have no offer.
 - When an offer is corrected or deleted, the lines that it no longer covers are assigned afresh. Its
   supplier can't be changed.
+
+Moving lines
+- After each change in rule 8, the offer that would raise the total most takes every movable line
+  that it covers, until none would raise it. The total is what all of the supplier's offers earn,
+  counting backorders. A tie goes to the offer that was entered first.
+- Deliveries, returns, invoices and the manager's moves cause no other move. What they leave to gain
+  is picked up at that supplier's next change in rule 8, whichever dates it's about.
+- A line that the manager put under an offer isn't movable. That's forgotten once the offer stops
+  covering it. Lines that were saved before the service recorded this count as placed by the service.
+- An offer keeps its oldest lines, by order date and then as entered, until they earn the gifts that
+  it has received, counting backorders. If they fall short, it keeps them all. A newer line that the
+  manager put there doesn't free an older one.
+- What an offer has received is what its statement would show after the change and before the moves.
+  Once lines have moved, gifts are matched afresh, and the service looks again.
 
 Free boxes
 - A free line that names an offer goes to that one, even beyond what it has earned. It's unmatched
@@ -48,6 +63,8 @@ Returns
   earned is owed again.
 
 Costs
+- Each paid box under an offer gives the same fraction of its cost to the free boxes, so a dear
+  product stays dearer than a cheap one.
 - Money is in dollars and cents. Shipping and tax are shared among an invoice's lines by the size of
   their amounts. A line can't be credited for more boxes, or a larger amount, than it was billed.
 - A paid box counts toward the cost per box from when it's invoiced until it's credited, returned or

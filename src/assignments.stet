@@ -1,6 +1,5 @@
-// Saves which offer each order line counts toward. A line keeps its offer for as long as that
-// covers it, even if a better one is entered later, since the supplier may already have sent its
-// gifts.
+// Saves which offer each order line counts toward. choice.stet picks a line's first offer, and
+// division.stet moves it when another would earn more.
 import error
 import json { Json }
 import time { Date }
@@ -10,6 +9,7 @@ import server/row_ids { Id }
 import server/verbs { Verbs }
 import ./access { Employee, FreeLines, Manager, Offers, OrderLines, Suppliers }
 import ./choice { Candidate }
+import ./division { Lot, Rival }
 import ./fields { invalid }
 import ./ledger
 import ./matching { FreeLine }
@@ -21,7 +21,8 @@ pub fn add_routes(edit router: http.Router<Text>) {
   router.change("PUT /free-lines/:id/offer", name_offer)
 }
 
-// Finds offers for the lines that have none, in the supplier's orders from `first` to `last`.
+// Finds offers for the lines that have none, in the supplier's orders from `first` to `last`, and
+// then reconsiders all of its lines.
 pub fn assign_lines(
   employee: Employee,
   edit tx: Tx,
@@ -52,6 +53,48 @@ pub fn assign_lines(
   }
 
   for offer, lines in taken { set_offer(employee, edit tx, lines, offer) }
+  reconsider(employee, edit tx, supplier)
+}
+
+// Looks again at all of the supplier's offers, and moves lines to where they earn more. It has to
+// follow each change to an order, a cancellation or an offer, and no other change.
+pub fn reconsider(employee: Employee, edit tx: Tx, supplier: Id<Suppliers>) {
+  all = tx.all<Offer>(
+    "select * from {access.offers(employee)} where supplier_id = {supplier} order by id"
+  )
+  offers = all.filter(offer => all.any(other => other.id != offer.id and other.overlaps(offer)))
+  if offers.is_empty() { return }
+
+  // Moves can change which offer a gift is matched to, and so which lines may move. Each pass
+  // raises the total, so this ends.
+  var lots = load_lots(employee, edit tx, offers.map(offer => offer.id))
+  loop {
+    books = ledger.load(employee, edit tx, supplier)
+    rivals = offers.map(offer => {
+      Rival { offer, received: books.matching.received[books.position(offer.id)] }
+    })
+
+    before = lots.map(lot => lot.rival)
+    division.improve(rivals, edit lots)
+
+    var taken = Map<Id<Offers>, List<Id<OrderLines>>>()
+    for at, lot in lots {
+      if lot.rival != before[at] { taken.get_or_insert(offers[lot.rival].id, []).push(lot.id) }
+    }
+
+    if taken.is_empty() { return }
+    for offer, lines in taken { set_offer(employee, edit tx, lines, offer) }
+  }
+}
+
+fn load_lots(employee: Employee, edit tx: Tx, rivals: [Id<Offers>]) -> List<Lot> {
+  tx.all<Lot>("""
+    select id, line.product_id, placed_on, kept + backordered as boxes, number - 1 as rival, is_pinned
+    from (select * from {order_lines.all(employee)}) line
+    join unnest({rivals}::bigint[]) with ordinality as rivals (offer_id, number) using (offer_id)
+    join {access.order_lines(employee)} using (id)
+    order by placed_on, id
+    """)
 }
 
 pub fn release_lines(employee: Employee, edit tx: Tx, offer: Id<Offers>) {

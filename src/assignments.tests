@@ -28,18 +28,18 @@ test "an offer takes the lines that it covers, whether it's entered before or af
   })
 }
 
-test "a line keeps its offer until the manager moves it" {
+test "a line keeps its offer against one that's no better, until the manager moves it" {
   with_office(ann => {
     _ = add_offer()
     lines = order([(small, 10), (masks, 1)])
-    _ = add_offer(Deal { name: "Better", get: 2 })
+    _ = add_offer(Deal { name: "As good" })
     _ = order([(small, 10)])
-    expect offers_of_lines() == "1 null 2"
+    expect offers_of_lines() == "1 null 1"
 
     expect ann.put("/order-lines/{lines[0]}/offer", `{"offer_id":2}`).status() == 403
     expect manager().put("/order-lines/{lines[1]}/offer", `{"offer_id":2}`).status() == 400
     expect manager().put("/order-lines/{lines[0]}/offer", `{"offer_id":2}`).status() == 200
-    expect offers_of_lines() == "2 null 2"
+    expect offers_of_lines() == "2 null 1"
   })
 }
 

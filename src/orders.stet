@@ -77,7 +77,9 @@ fn add_order(employee: Employee, edit tx: Tx, new: NewOrder) -> Created<Order> {
 
 // The database refuses this with 409 while another record names one of its lines.
 fn delete_order(employee: Employee, edit tx: Tx, id: Id<Orders>) {
-  tx.must_change("delete from {access.editable_orders(employee)} where id = {id}")
+  order = error.found(tx.find<Heading>(access.orders(employee), id))
+  tx.delete(access.editable_orders(employee), order)
+  assignments.reconsider(employee, edit tx, order.supplier_id)
 }
 
 fn list_backorders(employee: Employee, paging: Paging) -> Page<Line> {
@@ -96,5 +98,6 @@ fn set_canceled(employee: Employee, edit tx: Tx, id: Id<OrderLines>, canceled: C
 
   lines = access.editable_order_lines(employee)
   tx.must_change("update {lines} set canceled = {canceled.boxes} where id = {id}")
+  assignments.reconsider(employee, edit tx, line.supplier_id)
   error.found(tx.find<Line>(order_lines.all(employee), id))
 }

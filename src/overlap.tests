@@ -1,7 +1,10 @@
 // How the running server divides lines among offers that cover the same purchases.
 import keys
 import server/scenarios
-import ./office { Deal, add_offer, boxes_owed, buy, manager, small, with_office }
+import ./office {
+  Deal, Gift, Parcel, SentBack, add_offer, boxes_of, boxes_owed, buy, cancel, deliver, manager,
+  masks, order, send_back, small, try_return, with_office,
+}
 
 with scenarios
 with Keys, KeyChecks = office.keys()
@@ -24,5 +27,95 @@ test "a bigger offer doesn't hide the gifts that small orders earned" {
 
     for _ in 0..5 { _ = buy([(small, 6)]) }
     expect boxes_owed() == 15 and lines_under(b).size == 17
+  })
+}
+
+// A is "buy 10, get 1", and B is "buy 20, get 3".
+fn add_both(gifts_of_a: List<Int> = [small]) -> (Int, Int) {
+  a = add_offer(Deal { ..quarterly("A", 10, 1), gift_ids: gifts_of_a })
+  (a, add_offer(quarterly("B", 20, 3)))
+}
+
+fn buy_gloves(boxes: Int) -> Int { buy([(small, boxes)])[0] }
+
+fn put_under(offer: Int, line: Int) {
+  expect manager().put("/order-lines/{line}/offer", "\{\"offer_id\":{offer}}").status() == 200
+}
+
+test "lines move to the smaller offer, and back once they reach the bigger" {
+  with_office(_ => {
+    (a, b) = add_both()
+    for boxes in [6, 4] { _ = buy_gloves(boxes) }
+    expect lines_under(a) == [1, 2] and boxes_owed() == 1
+    _ = buy_gloves(10)
+    expect lines_under(b) == [1, 2, 3] and boxes_owed() == 3
+  })
+}
+
+test "a better offer that's entered late takes the lines" {
+  with_office(_ => {
+    _ = add_offer(quarterly("A", 10, 1))
+    for boxes in [10, 10] { _ = buy_gloves(boxes) }
+    expect boxes_owed() == 2
+    b = add_offer(quarterly("B", 20, 3))
+    expect lines_under(b) == [1, 2] and boxes_owed() == 3
+  })
+}
+
+test "an offer keeps the line that earned a gift which has arrived" {
+  with_office(ann => {
+    (a, b) = add_both(gifts_of_a: [masks])
+    _ = buy_gloves(10)
+    _ = deliver(Parcel { free: [Gift { product_id: masks }] })
+    _ = buy_gloves(10)
+    expect lines_under(a) == [1, 2] and boxes_owed() == 1
+
+    _ = buy_gloves(10)
+    expect lines_under(a) == [1] and lines_under(b) == [2, 3] and boxes_owed() == 3
+    statement = ann.get("/offers/{a}")
+    expect statement.int_at("earned") == 1 and statement.int_at("received") == 1
+  })
+}
+
+test "a line stays where the manager put it, even if it was there already" {
+  with_office(_ => {
+    (a, b) = add_both()
+    first = buy_gloves(6)
+    expect lines_under(b) == [first]
+    put_under(b, first)
+
+    _ = buy_gloves(4)
+    expect lines_under(b) == [1, 2] and boxes_owed() == 0
+    _ = buy_gloves(6)
+    expect lines_under(b) == [1] and lines_under(a) == [2, 3] and boxes_owed() == 1
+  })
+}
+
+test "a cancellation moves a line, and so does taking it back" {
+  with_office(ann => {
+    (a, b) = add_both()
+    line = order([(small, 20)])[0]
+    expect lines_under(b) == [line] and ann.get("/offers/{b}").int_at("pending") == 3
+    expect cancel(line, 5).int_at("offer_id") == a and ann.get("/offers/{a}").int_at("pending") == 1
+    expect cancel(line, 0).int_at("offer_id") == b and ann.get("/offers/{b}").int_at("pending") == 3
+  })
+}
+
+test "a return moves nothing, so it does what its preview said" {
+  with_office(_ => {
+    (_, b) = add_both()
+    sent = SentBack { paid: [boxes_of(buy_gloves(20), 1)] }
+    told = try_return(sent)
+    expect told.int_at("boxes_forfeited") == 3 and told.int_at("boxes_owed_after") == 0
+    expect send_back(sent).json_at("effect") == told.body
+    expect lines_under(b) == [1] and boxes_owed() == 0
+  })
+}
+
+test "an equal total moves nothing, and a line isn't split" {
+  with_office(_ => {
+    (_, b) = add_both()
+    _ = buy_gloves(30)
+    expect lines_under(b) == [1] and boxes_owed() == 3
   })
 }

@@ -25,6 +25,14 @@ pub fn Offer.covers(self, supplier: Id<Suppliers>, product: Id<Products>, placed
   supplier == @supplier_id and @starts_on <= placed_on <= @ends_on and @product_ids.has(product)
 }
 
+// Whether there could be a purchase that both cover.
+pub fn Offer.overlaps(self, other: Offer) -> Bool {
+  @supplier_id == other.supplier_id
+    and @starts_on <= other.ends_on
+    and other.starts_on <= @ends_on
+    and @product_ids.any(product => other.product_ids.has(product))
+}
+
 pub fn Offer.gives(self, supplier: Id<Suppliers>, product: Id<Products>) -> Bool {
   supplier == @supplier_id and @gift_ids.has(product)
 }
