@@ -26,3 +26,18 @@ test "an offer covers its own supplier's products, from its first day to its las
   is_covered = gloves.covers(Id<Suppliers>(supplier), Id<Products>(product), january(day))
   expect is_covered == (supplier == 1 and product != 3 and day is 10 | 20)
 }
+
+test "two offers overlap if they share a supplier, a product and a day" {
+  (supplier, product) = (each(1, 2), each(2, 3))
+  (first, last) = each((1, 9), (1, 10), (12, 14), (1, 31), (20, 31), (21, 31))
+  gloves = offer(1, buy: 10, get: 1, products: [1, 2])
+  other = Offer {
+    ..offer(2, buy: 10, get: 1, products: [4, product]),
+    supplier_id: Id<Suppliers>(supplier),
+    starts_on: january(first),
+    ends_on: january(last),
+  }
+
+  expect gloves.overlaps(other) == (supplier == 1 and product == 2 and last != 9 and first != 21)
+  expect other.overlaps(gloves) == gloves.overlaps(other)
+}
