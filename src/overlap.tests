@@ -1,9 +1,11 @@
 // How the running server divides lines among offers that cover the same purchases.
+import json
 import keys
+import tasks
 import server/scenarios
 import ./office {
-  Deal, Gift, Parcel, SentBack, add_offer, boxes_of, boxes_owed, buy, cancel, deliver, manager,
-  masks, order, send_back, small, try_return, with_office,
+  Deal, Gift, Parcel, SentBack, acme, add_offer, benson, boxes_of, boxes_owed, buy, cancel, deliver,
+  manager, masks, medium, order, order_body, send_back, small, try_return, with_office,
 }
 
 with scenarios
@@ -117,5 +119,81 @@ test "an equal total moves nothing, and a line isn't split" {
     (_, b) = add_both()
     _ = buy_gloves(30)
     expect lines_under(b) == [1] and boxes_owed() == 3
+  })
+}
+
+test "deleting an order moves the lines that are left, and so does correcting an offer" {
+  with_office(ann => {
+    (a, b) = add_both()
+    for boxes in [10, 10] { _ = order([(small, boxes)]) }
+    expect lines_under(b) == [1, 2]
+    expect ann.delete("/orders/2").status() == 204 and lines_under(a) == [1]
+
+    _ = manager().put("/offers/{b}", json.encode(quarterly("B", 5, 1)))
+    expect lines_under(b) == [1]
+  })
+}
+
+test "the lines of a deleted offer go where they earn most together" {
+  with_office(_ => {
+    (a, _) = add_both()
+    c = add_offer(quarterly("C", 1, 1))
+    for boxes in [6, 4] { _ = buy_gloves(boxes) }
+    expect lines_under(c) == [1, 2]
+    expect manager().delete("/offers/{c}").status() == 204 and lines_under(a) == [1, 2]
+  })
+}
+
+test "what a return leaves to gain is picked up at that supplier's next order, of any date" {
+  with_office(_ => {
+    (a, b) = add_both()
+    _ = send_back(SentBack { paid: [boxes_of(buy_gloves(20), 1)] })
+    _ = deliver(Parcel { free: [Gift { product_id: masks }] })
+    _ = order([(small, 1)], supplier: benson)
+    expect lines_under(b) == [1]
+
+    _ = order([(masks, 1)], on: "2030-01-01")
+    expect lines_under(a) == [1] and boxes_owed() == 1
+  })
+}
+
+test "the line that a gift holds is the oldest by its order's date" {
+  with_office(_ => {
+    a = add_offer(Deal { ..quarterly("A", 10, 1), gift_ids: [masks] })
+    for day in ["2027-01-12", "2027-01-11", "2027-01-11"] { _ = buy([(small, 10)], on: day) }
+    _ = deliver(Parcel { free: [Gift { product_id: masks }] })
+    _ = add_offer(quarterly("B", 20, 3))
+    expect lines_under(a) == [2]
+  })
+}
+
+test "a gift holds the lines of the offer that it's matched to, even if a move changes that" {
+  is_named = each(true, false)
+  with_office(ann => {
+    a = add_offer(Deal { ..quarterly("A", 10, 1), gift_ids: [small, medium] })
+    for boxes in [10, 30] { _ = buy_gloves(boxes) }
+    _ = deliver(Parcel { free: [Gift { offer_id: if is_named { a } else { none } }] })
+
+    // B has fewer gifts to choose from, so it's settled first once it has taken the second line.
+    b = add_offer(quarterly("B", 20, 4))
+    expect lines_under(b) == if is_named { [2] } else { [1, 2] }
+    expect boxes_owed() == if is_named { 4 } else { 8 - 1 }
+    expect ann.get("/owed").int_at("unmatched.size") == 0
+  })
+}
+
+test "orders that are entered at once count together, and the manager's move among them holds" {
+  with_office(ann => {
+    (a, b) = add_both()
+    first = buy_gloves(1)
+    simulate(only: [], () => {
+      _ = tasks.map_index(4, at => {
+        if at == 1 { return put_under(b, first) }
+        body = order_body("At once {at}", acme, "2027-01-10", [(small, 4)])
+        expect ann.post("/orders", body).status() == 201
+      })
+    })
+
+    expect lines_under(b) == [first] and lines_under(a).size == 3
   })
 }
