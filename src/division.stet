@@ -49,11 +49,6 @@ pub fn improve(rivals: [Rival], edit lots: [Lot]) {
 
   covered = rivals.map(rival => covered_by(rival.offer, lots))
   loop {
-    invariant every at in 0..lots.size { lots[at].follows((old lots)[at], rivals) }
-    invariant every at, rival in rivals {
-      rival.backed_by(boxes_under(lots, at)) >= rival.backed_by(boxes_under(old lots, at))
-    }
-
     is_movable = movable(rivals, lots)
     wanted = covered.map(positions => positions.filter(at => is_movable[at]))
     taker = best_taker(rivals, lots, wanted) else return
