@@ -90,6 +90,27 @@ def one_suppliers_history(supplier, products):
         purchase(call, supplier, f"W{week}", day, bought, boxes=4, gifts=9)
 
 
+def small_orders_at_once(suppliers, product):
+    """Each supplier runs two offers before its history, and gets twelve orders of 6 at once."""
+    day = FIRST_DAY - timedelta(1)
+    for supplier in suppliers:
+        tens = offer(supplier, "Tens", day, day, [product])
+        call("POST", "/offers", tens)
+        call("POST", "/offers", dict(tens, name="Hundreds", buy=100, get=15))
+
+    def buy(supplier, number):
+        [line] = call("POST", "/orders", dict(
+            supplier_id=supplier, reference=f"S{number}", placed_on=day,
+            lines=[dict(product_id=product, boxes=6)]))["lines"]
+        call("POST", "/deliveries", dict(
+            supplier_id=supplier, delivered_on=day, paid=[dict(order_line_id=line["id"], boxes=6)]))
+
+    start = time.monotonic()
+    with ThreadPoolExecutor(4) as pool:
+        list(pool.map(buy, suppliers * 12, range(36)))
+    print(f"small orders: {time.monotonic() - start:.1f} s")
+
+
 def check_reports(owed, spent):
     assert timed("GET", "/owed")["boxes_owed"] == owed
     costs = timed("GET", "/costs")
@@ -108,12 +129,25 @@ def run():
     spent = 3 * WEEKS * (30 * Decimal("9.99") + Decimal("7.77"))
     check_reports(owed, spent)
 
+    small_orders_at_once(suppliers, products[-1])
+    owed += 3 * 7
+    check_reports(owed, spent)
+
     # An offer that covers everything is entered late, and takes just the lines that had none.
     supplier, last_day = suppliers[0], date(9999, 12, 31)
     everything = offer(supplier, "Everything", FIRST_DAY, last_day, products)
     offer_id = timed("POST", "/offers", everything)["id"]
     assert timed("GET", f"/offers/{offer_id}")["boxes_counted"] == 20 * WEEKS
     owed += 2 * WEEKS
+
+    # At a better rate, it takes the lines of 4 that each week's gifts don't need. At a poor rate,
+    # the weeks take them back, one move each.
+    unsettled = call("GET", f"/owed?supplier_id={supplier}")["offers"]
+    spare = sum(10 * week["owed"] // 4 * 4 for week in unsettled if week["name"].startswith("Week"))
+    assert spare > 0
+    for terms, taken in (dict(get=2), spare), (dict(buy=100_000), 0), ({}, 0):
+        timed("PUT", f"/offers/{offer_id}", dict(everything, **terms))
+        assert call("GET", f"/offers/{offer_id}")["boxes_counted"] == 20 * WEEKS + taken
 
     # As many lines as an invoice's body can hold, with the most boxes that a line can.
     paid, invoice = purchase(timed, supplier, "Big", last_day, products, boxes=100_000, gifts=1)
