@@ -62,6 +62,8 @@ pub fn reconsider(employee: Employee, edit tx: Tx, supplier: Id<Suppliers>) {
   all = tx.all<Offer>(
     "select * from {access.offers(employee)} where supplier_id = {supplier} order by id"
   )
+
+  // Only offers that overlap can exchange lines, so without any there's no history to read.
   offers = all.filter(offer => all.any(other => other.id != offer.id and other.overlaps(offer)))
   if offers.is_empty() { return }
 
@@ -89,7 +91,8 @@ pub fn reconsider(employee: Employee, edit tx: Tx, supplier: Id<Suppliers>) {
 
 fn load_lots(employee: Employee, edit tx: Tx, rivals: [Id<Offers>]) -> List<Lot> {
   tx.all<Lot>("""
-    select id, line.product_id, placed_on, kept + backordered as boxes, number - 1 as rival, is_pinned
+    select id, line.product_id, placed_on, kept + backordered as boxes,
+      number - 1 as rival, is_pinned
     from (select * from {order_lines.all(employee)}) line
     join unnest({rivals}::bigint[]) with ordinality as rivals (offer_id, number) using (offer_id)
     join {access.order_lines(employee)} using (id)
@@ -126,7 +129,8 @@ fn set_offer(
 
 data Move is Json { offer_id: Id<Offers> }
 
-// For a line that the supplier counts toward another offer than the one that was chosen.
+// For a line that the supplier counts toward another offer than the one that was chosen. The
+// service then leaves it there.
 fn move_line(manager: Manager, edit tx: Tx, id: Id<OrderLines>, move: Move) -> Line {
   employee = access.as_employee(manager)
   line = error.found(tx.find<Line>(order_lines.all(employee), id))

@@ -1,4 +1,4 @@
-// Chooses the offer that each line of an order counts toward.
+// Chooses the offer that each line of an order counts toward at first.
 import server/row_ids { Id }
 import ./access { Offers }
 import ./order_lines { Line }

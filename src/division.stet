@@ -73,17 +73,6 @@ fn hand_over(edit lots: [Lot], positions: [Size], taker: Size) {
   for at in positions { lots[at].rival = taker }
 }
 
-proof fn more_backs_more(rival: Rival, fewer: Int, more: Int) {
-  require 0 <= fewer <= more
-  claim rival.backed_by(fewer) <= rival.backed_by(more)
-}
-
-proof fn keeps_the_rest(before: [Lot], after: [Lot], is_movable: [Bool], rival: Int) {
-  require before.size == after.size == is_movable.size
-  require every at in 0..before.size { is_movable[at] or after[at] == before[at] }
-  claim 0 <= staying(before, is_movable, rival) <= boxes_under(after, rival)
-}
-
 // Returns the positions of the lots that the offer covers.
 fn covered_by(offer: Offer, lots: [Lot]) -> List<Size> {
   claim every at in result { at < lots.size and lots[at].fits(offer) }
@@ -155,4 +144,15 @@ fn best_taker(rivals: [Rival], lots: [Lot], wanted: [List<Size>]) -> Size? {
   }
 
   best
+}
+
+proof fn more_backs_more(rival: Rival, fewer: Int, more: Int) {
+  require 0 <= fewer <= more
+  claim rival.backed_by(fewer) <= rival.backed_by(more)
+}
+
+proof fn keeps_the_rest(before: [Lot], after: [Lot], is_movable: [Bool], rival: Int) {
+  require before.size == after.size == is_movable.size
+  require every at in 0..before.size { is_movable[at] or after[at] == before[at] }
+  claim 0 <= staying(before, is_movable, rival) <= boxes_under(after, rival)
 }
