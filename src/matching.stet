@@ -4,7 +4,7 @@ import sql { Row }
 import time { Date }
 import server/row_ids { Id }
 import ./access { Deliveries, FreeLines, Offers, Products, Suppliers }
-import ./terms { Tally }
+import ./terms { Tally, is_by }
 
 pub data FreeLine is Row {
   id: Id<FreeLines>,
@@ -21,6 +21,20 @@ pub FreeLine is Json { writes_null = true }
 // Boxes that came before anything was ordered under an offer weren't sent for it, unless somebody
 // says that they were.
 pub fn FreeLine.may_settle(self, tally: Tally) -> Bool {
+  spec is_its_gift =
+    @supplier_id == tally.offer.supplier_id and tally.offer.gift_ids.has(@product_id)
+
+  // A debt is never written off for another supplier's box, or for the wrong product.
+  claim if result { is_its_gift }
+
+  // A gift that names an offer is for that one alone.
+  claim if is_its_gift and @offer_id is some(named) { result == (named == tally.offer.id) }
+
+  // Any other counts from the day of the offer's first order, however long after the offer's end.
+  claim if is_its_gift and @offer_id is none {
+    result == (tally.first_ordered_on is some(first) and is_by(first, @delivered_on))
+  }
+
   if not tally.offer.gives(@supplier_id, @product_id) { return false }
   if @offer_id is some(named) { return named == tally.offer.id }
   tally.first_ordered_on is some(first) and first <= @delivered_on

@@ -7,7 +7,7 @@ import server/db { Tx }
 import server/row_ids { Id }
 import ./access { Employee, Offers, OrderLines, Orders, Products, Suppliers }
 import ./fields { invalid }
-import ./terms { Offer, Tally }
+import ./terms { Offer, Tally, is_by }
 
 pub data Line is Row {
   id: Id<OrderLines>,
@@ -27,7 +27,16 @@ pub data Line is Row {
 
 pub Line is Json { writes_null = true }
 
-pub fn Line.fits(self, offer: Offer) -> Bool { offer.covers(@supplier_id, @product_id, @placed_on) }
+pub fn Line.fits(self, offer: Offer) -> Bool {
+  // What was ordered, from whom and when is all that matters, and not what has been delivered.
+  claim result
+    == (@supplier_id == offer.supplier_id
+      and offer.product_ids.has(@product_id)
+      and is_by(offer.starts_on, @placed_on)
+      and is_by(@placed_on, offer.ends_on))
+
+  offer.covers(@supplier_id, @product_id, @placed_on)
+}
 
 // The boxes that the office will have once the backorder has arrived.
 pub fn Line.expected(self) -> Size { @kept + @backordered }

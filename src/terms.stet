@@ -20,13 +20,33 @@ pub data Offer is Json, Row {
   gift_ids: List<Id<Products>>,
 }
 
+// Whether `day` is `other` or comes before it in the calendar.
+pub spec fn is_by(day: Date, other: Date) -> Bool {
+  day.year * 10_000 + day.month * 100 + day.day
+    <= other.year * 10_000 + other.month * 100 + other.day
+}
+
 // It isn't told when the boxes arrive, so a late delivery can't change the answer.
 pub fn Offer.covers(self, supplier: Id<Suppliers>, product: Id<Products>, placed_on: Date) -> Bool {
+  // An order counts if it's placed during the offer, even on its first or last day.
+  claim if supplier == @supplier_id and any listed in @product_ids { listed == product } {
+    result == (is_by(@starts_on, placed_on) and is_by(placed_on, @ends_on))
+  } else {
+    not result
+  }
+
   supplier == @supplier_id and @starts_on <= placed_on <= @ends_on and @product_ids.has(product)
 }
 
 // Whether there could be a purchase that both cover.
 pub fn Offer.overlaps(self, other: Offer) -> Bool {
+  // Offers that don't overlap are left out of the moves, so they mustn't share a purchase.
+  claim every product: Id<Products> {
+    every day: Date {
+      if @covers(@supplier_id, product, day) and other.covers(@supplier_id, product, day) { result }
+    }
+  }
+
   @supplier_id == other.supplier_id
     and @starts_on <= other.ends_on
     and other.starts_on <= @ends_on
@@ -34,6 +54,8 @@ pub fn Offer.overlaps(self, other: Offer) -> Bool {
 }
 
 pub fn Offer.gives(self, supplier: Id<Suppliers>, product: Id<Products>) -> Bool {
+  claim result == (supplier == @supplier_id and any gift in @gift_ids { gift == product })
+
   supplier == @supplier_id and @gift_ids.has(product)
 }
 
