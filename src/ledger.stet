@@ -9,9 +9,17 @@ import ./order_lines
 import ./standing { Standing }
 import ./terms { Tally }
 
-pub data Ledger { tallies: List<Tally>, free_lines: List<FreeLine>, matching: Matching }
+pub type Ledger {
+  pub readonly tallies: List<Tally>,
+  pub readonly free_lines: List<FreeLine>,
+  pub readonly matching: Matching,
+}
+  claim @matching.accounts_for(@tallies, @free_lines)
+  claim every offer in 0..@tallies.size { @matching.is_done_with(@tallies, @free_lines, offer) }
 
-fn Ledger.of(take tallies: List<Tally>, take lines: List<FreeLine>) -> Ledger {
+pub fn Ledger.of(take tallies: List<Tally>, take lines: List<FreeLine>) -> Ledger {
+  claim result.tallies == tallies and result.free_lines == lines
+
   Ledger { matching: matching.match_up(tallies, lines), tallies, free_lines: lines }
 }
 
@@ -29,6 +37,11 @@ pub fn free_lines(employee: Employee) -> sql.Rows<FreeLine> {
 
 // Loads one supplier's ledger, or with none, every supplier's.
 pub fn load(employee: Employee, edit tx: Tx, supplier: Id<Suppliers>?) -> Ledger {
+  // The boxes that earn are just those that the query counted. No free line is added to them.
+  claim if succeeds {
+    any Tx.all<Tally>(_, _) returned counted { result.tallies == counted }
+  }
+
   var offers = order_lines.tallies(employee), free = free_lines(employee)
   if supplier is some(id) {
     offers = offers.where("supplier_id = {id}")
@@ -44,14 +57,27 @@ pub fn load(employee: Employee, edit tx: Tx, supplier: Id<Suppliers>?) -> Ledger
 }
 
 pub fn Ledger.position(self, offer: Id<Offers>) -> Size {
+  claim result < @tallies.size and @tallies[result].offer.id == offer
+
   @tallies.find_where(tally => tally.offer.id == offer) else panic("its supplier was loaded")
 }
 
 pub fn Ledger.standing(self, at: Size) -> Standing {
+  // What an offer has earned comes from its paid boxes alone, however many free ones have arrived.
+  claim result.earned == @tallies[at].gifts_earned()
+  claim result.owed == @owed_by(at)
+
   Standing.of(@tallies[at], @matching.received[at])
 }
 
+pub spec fn Ledger.owed_by(self, at: Int) -> Int {
+  max(@tallies[at].gifts_earned() - @matching.received[at], 0)
+}
+
 pub fn Ledger.boxes_owed(self) -> Int {
+  // One offer's surplus never hides another's debt.
+  claim result == range_list(0, @tallies.size).sum(at => @owed_by(at))
+
   List.filled_by(@tallies.size, at => @standing(at).owed).sum()
 }
 

@@ -42,6 +42,14 @@ pub fn Line.fits(self, offer: Offer) -> Bool {
 pub fn Line.expected(self) -> Size { @kept + @backordered }
 
 pub fn all(employee: Employee) -> sql.Rows<Line> {
+  // A line's boxes are counted without looking at a free box, or at the date of a delivery.
+  claim never uses sql.any_owned except [
+    access.order_lines,
+    access.orders,
+    access.paid_lines,
+    access.paid_returns,
+  ]
+
   """
     select order_line.*, purchase_order.reference as order_reference,
       purchase_order.supplier_id, purchase_order.placed_on,
@@ -84,6 +92,9 @@ pub fn named_in(
 
 // Every offer, with the totals of the lines that count toward it.
 pub fn tallies(employee: Employee) -> sql.Rows<Tally> {
+  // So free boxes earn nothing, and a box that comes late counts like any other.
+  claim never uses sql.any_owned except [access.offers, all]
+
   """
     select offer.*, totals.* from {access.offers(employee)}
     cross join lateral (

@@ -78,6 +78,9 @@ pub data Tally is Row {
   backordered: Size,
 }
 
+// What the claims mean by the gifts that an offer has earned.
+pub spec fn Tally.gifts_earned(self) -> Int { @kept / @offer.buy * @offer.get }
+
 // The boxes that will count once the backorders have arrived.
 pub fn Tally.expected(self) -> Size { @kept + @backordered }
 
