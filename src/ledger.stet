@@ -70,6 +70,17 @@ pub fn Ledger.standing(self, at: Size) -> Standing {
   Standing.of(@tallies[at], @matching.received[at])
 }
 
+// An offer's id is its table's primary key, so this is true of any ledger that's loaded.
+pub spec fn Ledger.lists_offers_once(self) -> Bool {
+  every at in 0..@tallies.size {
+    every earlier in 0..at { @tallies[earlier].offer.id != @tallies[at].offer.id }
+  }
+}
+
+pub spec fn Ledger.gifts_earned(self) -> Int {
+  range_list(0, @tallies.size).sum(at => @tallies[at].gifts_earned())
+}
+
 pub spec fn Ledger.owed_by(self, at: Int) -> Int {
   max(@tallies[at].gifts_earned() - @matching.received[at], 0)
 }
@@ -83,6 +94,17 @@ pub fn Ledger.boxes_owed(self) -> Int {
 
 // The ledger as it would be if these boxes were sent back.
 pub fn Ledger.without(self, paid: Map<Id<Offers>, Int>, free: Map<Id<FreeLines>, Int>) -> Ledger {
+  claim result.tallies.size == @tallies.size and result.free_lines.size == @free_lines.size
+  claim every at, left in result.tallies {
+    left.kept + (paid.get(left.offer.id) else 0) == @tallies[at].kept
+      and Tally { ..left, kept: @tallies[at].kept } == @tallies[at]
+  }
+
+  claim every at, left in result.free_lines {
+    left.kept + (free.get(left.id) else 0) == @free_lines[at].kept
+      and FreeLine { ..left, kept: @free_lines[at].kept } == @free_lines[at]
+  }
+
   Ledger.of(
     @tallies.map(tally => Tally { ..tally, kept: tally.kept - (paid.get(tally.offer.id) else 0) }),
     @free_lines.map(line => FreeLine { ..line, kept: line.kept - (free.get(line.id) else 0) }),

@@ -76,6 +76,12 @@ pub fn named_in(
   supplier: Id<Suppliers>,
   dated: Date,
 ) -> List<Line> {
+  claim if succeeds {
+    result.size == ids.size and every at, line in result {
+      line.id == ids[at] and line.supplier_id == supplier and is_by(line.placed_on, dated)
+    }
+  }
+
   if Set.of(ids).size < ids.size { fail invalid(field, "an order line is listed twice") }
 
   found = tx.all<Line>("select * from {all(employee)} where id = any({ids})")

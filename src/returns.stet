@@ -12,7 +12,7 @@ import server/verbs { Verbs }
 import ./access { Employee, FreeLines, Offers, OrderLines, Returns, Suppliers }
 import ./catalog
 import ./fields { Boxes, Day, Name, Paging, invalid }
-import ./forfeit { Forfeit }
+import ./forfeit { Effect }
 import ./ledger
 import ./matching { FreeLine }
 import ./order_lines { Line }
@@ -66,6 +66,29 @@ data SavedFree is Row { return_id: Id<Returns>, line: Free }
 data Recorded is Json { saved: format.Flat<Return>, effect: Effect }
 
 fn add_return(employee: Employee, edit tx: Tx, new: NewReturn) -> Created<Recorded> {
+  claim if succeeds { is_effect_of(new, result.value.effect) }
+
+  // The effect is worked out before the boxes are saved, and just those boxes are saved.
+  claim before effect_of(_, _, _) { Tx.insert_all never called }
+  claim if succeeds {
+    any Tx.insert_all<access.PaidReturns, sql.Everyone, SavedPaid>(_, _, items) returned _ {
+      items.map(row => row.line) == new.paid
+    }
+      and any Tx.insert_all<access.FreeReturns, sql.Everyone, SavedFree>(_, _, items) returned _ {
+        items.map(row => row.line) == new.free
+      }
+  }
+
+  // It changes nothing else that the effect depends on, such as a line's offer.
+  claim never uses sql.any_owned except [
+    catalog.check_supplier,
+    effect_of,
+    show_return,
+    access.editable_returns,
+    access.editable_paid_returns,
+    access.editable_free_returns,
+  ]
+
   catalog.check_supplier(employee, edit tx, new.supplier_id)
   added = tx.execute_one<Id<Returns>>("""
     insert into {access.editable_returns(employee)} (supplier_id, reference, returned_on)
@@ -82,51 +105,60 @@ fn add_return(employee: Employee, edit tx: Tx, new: NewReturn) -> Created<Record
   Created(Recorded { saved: format.Flat(show_return(employee, edit tx, return_id)), effect })
 }
 
-data OfferForfeit is Json {
-  offer_id: Id<Offers>,
-  boxes_returned: Int,
-  forfeit: format.Flat<Forfeit>,
-}
-
-// What's owed is for all of the supplier's offers, since a gift that one no longer earns may settle
-// another.
-data Effect is Json {
-  boxes_forfeited: Int,
-  boxes_owed_before: Int,
-  boxes_owed_after: Int,
-  offers: List<OfferForfeit>,
-}
-
 fn preview(employee: Employee, edit tx: Tx, new: NewReturn) -> Effect {
+  claim if succeeds { is_effect_of(new, result) }
+
   catalog.check_supplier(employee, edit tx, new.supplier_id)
   effect_of(employee, edit tx, new)
 }
 
+// A return and its preview both answer with what this one function said.
+spec fn is_effect_of(new: NewReturn, effect: Effect) -> Bool {
+  any effect_of(_, _, asked) returned told { asked == new and told == effect }
+}
+
 fn effect_of(employee: Employee, edit tx: Tx, new: NewReturn) -> Effect {
-  // Lines of one offer are taken together, since they may break a set that neither would alone.
-  var paid = Map<Id<Offers>, Int>()
-  for at, line in checked_lines(employee, edit tx, new) {
-    if line.offer_id is some(offer) { paid.get_or_insert(offer, 0) += new.paid[at].boxes }
+  claim before ledger.load(_, _, supplier) { supplier == new.supplier_id }
+  claim before Effect.of(books, paid, free) {
+    ledger.load returned books
+      and any checked_lines(_, _, asked) returned lines {
+        asked == new and paid == boxes_by_offer(new.paid, lines)
+      }
+      and every sent in new.free { free.get(sent.free_line_id) == sent.boxes }
   }
 
-  books = ledger.load(employee, edit tx, new.supplier_id)
-  offers = paid.map((offer_id, boxes) => {
-    at = books.position(offer_id)
-    forfeit = Forfeit.of(books.tallies[at], books.matching.received[at], boxes)
-    OfferForfeit { offer_id, boxes_returned: boxes, forfeit: format.Flat(forfeit) }
-  })
+  claim if succeeds { Effect.of returned result }
 
+  paid = boxes_by_offer(new.paid, checked_lines(employee, edit tx, new))
   free = Map.of(new.free, line => (line.free_line_id, Int(line.boxes)))
-  Effect {
-    boxes_forfeited: offers.sum(offer => offer.forfeit.value.forfeited),
-    boxes_owed_before: books.boxes_owed(),
-    boxes_owed_after: books.without(paid, free).boxes_owed(),
-    offers,
+  Effect.of(ledger.load(employee, edit tx, new.supplier_id), paid, free)
+}
+
+// Lines of one offer are taken together, since they may break a set that neither would alone.
+fn boxes_by_offer(paid: [Paid], lines: [Line]) -> Map<Id<Offers>, Int> {
+  require paid.size == lines.size
+  claim every offer: Id<Offers> {
+    (result.get(offer) else 0)
+      == range_list(0, lines.size)
+        .sum(at => if lines[at].offer_id == offer { paid[at].boxes } else { 0 })
   }
+
+  var boxes = Map<Id<Offers>, Int>()
+  for at, line in lines {
+    if line.offer_id is some(offer) { boxes.get_or_insert(offer, 0) += paid[at].boxes }
+  }
+
+  boxes
 }
 
 // Fails unless the office has all of the boxes. Returns the order line of each of `new.paid`.
 fn checked_lines(employee: Employee, edit tx: Tx, new: NewReturn) -> List<Line> {
+  claim if succeeds {
+    result.size == new.paid.size
+      and every at, line in result { line.id == new.paid[at].order_line_id }
+      and new.free.all_distinct(free => free.free_line_id)
+  }
+
   if new.paid.is_empty() and new.free.is_empty() { fail error.bad_request("nothing is sent back") }
   check_free(employee, edit tx, new)
 
@@ -145,6 +177,8 @@ fn checked_lines(employee: Employee, edit tx: Tx, new: NewReturn) -> List<Line> 
 }
 
 fn check_free(employee: Employee, edit tx: Tx, new: NewReturn) {
+  claim if succeeds { new.free.all_distinct(free => free.free_line_id) }
+
   ids = new.free.map(free => free.free_line_id)
   if Set.of(ids).size < ids.size { fail invalid("free", "a free line is listed twice") }
 
