@@ -4,7 +4,7 @@ import sql { Row }
 import time { Date }
 import server/row_ids { Id }
 import ./access { OrderLines, Products }
-import ./terms { Offer }
+import ./terms { Offer, is_by }
 
 // An offer that competes with another for lines, and the gifts that it has received.
 pub data Rival { offer: Offer, received: Size }
@@ -19,7 +19,15 @@ pub data Lot is Row {
   is_pinned: Bool,  // The manager put it there.
 }
 
-fn Lot.fits(self, offer: Offer) -> Bool { offer.covers(offer.supplier_id, @product_id, @placed_on) }
+fn Lot.fits(self, offer: Offer) -> Bool {
+  claim result == is_covered(offer, @product_id, @placed_on)
+
+  offer.covers(offer.supplier_id, @product_id, @placed_on)
+}
+
+spec fn is_covered(offer: Offer, product: Id<Products>, day: Date) -> Bool {
+  offer.product_ids.has(product) and is_by(offer.starts_on, day) and is_by(day, offer.ends_on)
+}
 
 // The lot is as it was, or has moved whole to an offer that covers it. The manager's never moves.
 spec fn Lot.follows(self, before: Lot, rivals: [Rival]) -> Bool {
@@ -34,13 +42,72 @@ spec fn boxes_under(lots: [Lot], rival: Int) -> Int {
   range_list(0, lots.size).sum(at => if lots[at].rival == rival { lots[at].boxes } else { 0 })
 }
 
+spec fn all_boxes(lots: [Lot]) -> Int { range_list(0, lots.size).sum(at => lots[at].boxes) }
+
+spec fn Rival.earns(self, boxes: Int) -> Int { boxes / @offer.buy * @offer.get }
+
 // How many of the gifts that have arrived these boxes earn.
-spec fn Rival.backed_by(self, boxes: Int) -> Int { min(@received, boxes / @offer.buy * @offer.get) }
+spec fn Rival.backed_by(self, boxes: Int) -> Int { min(@received, @earns(boxes)) }
+
+// What all of the rivals earn.
+spec fn total(rivals: [Rival], lots: [Lot]) -> Int {
+  range_list(0, rivals.size).sum(at => rivals[at].earns(boxes_under(lots, at)))
+}
+
+// The manager didn't place the lot, and its rival's older lots earn the gifts that have arrived.
+spec fn may_move(rivals: [Rival], lots: [Lot], at: Int) -> Bool {
+  0 <= at < lots.size
+    and not lots[at].is_pinned
+    and rivals.get(lots[at].rival) is some(rival)
+    and rival.earns(boxes_under(lots[..at], lots[at].rival)) >= rival.received
+}
+
+spec fn positions_covered(offer: Offer, lots: [Lot]) -> [Int] {
+  range_list(0, lots.size).filter(at => lots[at].fits(offer))
+}
+
+// The positions of the movable lots that the taker covers.
+spec fn wanted_by(rivals: [Rival], lots: [Lot], taker: Int) -> [Int] {
+  rival = rivals.get(taker) else return []
+  positions_covered(rival.offer, lots).filter(at => may_move(rivals, lots, at))
+}
+
+spec fn handed_over(lots: [Lot], positions: [Int], taker: Size) -> [Lot] {
+  range_list(0, lots.size)
+    .map(at => if positions.has(at) { Lot { ..lots[at], rival: taker } } else { lots[at] })
+}
+
+// The total, if this rival took all the movable lots that it covers.
+spec fn total_if_taken(rivals: [Rival], lots: [Lot], taker: Size) -> Int {
+  total(rivals, handed_over(lots, wanted_by(rivals, lots, taker), taker))
+}
+
+pub spec fn leaves_no_gain(rivals: [Rival], lots: [Lot]) -> Bool {
+  every taker in 0..rivals.size { total_if_taken(rivals, lots, taker) <= total(rivals, lots) }
+}
+
+spec fn is_best_taker(rivals: [Rival], lots: [Lot], taker: Size) -> Bool {
+  best = total_if_taken(rivals, lots, taker)
+  taker < rivals.size
+    and best > total(rivals, lots)
+    and every other in 0..rivals.size { total_if_taken(rivals, lots, other) <= best }
+    and every earlier in 0..taker { total_if_taken(rivals, lots, earlier) < best }
+}
 
 // The rival that would raise the total most takes all the movable lots that it covers, until none
 // would raise it. The first rival wins a tie. The lots have to be listed oldest first.
 pub fn improve(rivals: [Rival], edit lots: [Lot]) {
+  require lots.is_sorted_by(lot => lot.placed_on)
   claim every at in 0..lots.size { lots[at].follows((old lots)[at], rivals) }
+
+  claim terminates
+
+  // No gift is left hidden, and nothing moves unless that earns more.
+  claim leaves_no_gain(rivals, lots)
+  claim lots == old lots or total(rivals, lots) > total(rivals, old lots)
+  claim before hand_over(now, positions, taker) {
+    is_best_taker(rivals, now, taker) and positions == wanted_by(rivals, now, taker)
+  }
 
   // The gifts that have arrived stay earned, so their boxes can't earn again elsewhere.
   claim every at, rival in rivals {
@@ -48,13 +115,48 @@ pub fn improve(rivals: [Rival], edit lots: [Lot]) {
   }
 
   covered = rivals.map(rival => covered_by(rival.offer, lots))
+  spec most = rivals.sum(rival => rival.earns(all_boxes(lots)))
+  proof total_is_limited(rivals, lots, all_boxes(lots))
   loop {
+    decreases most - total(rivals, lots)
+    invariant all_boxes(lots) == all_boxes(old lots)
+    invariant total(rivals, lots) <= most
+    invariant lots.is_sorted_by(lot => lot.placed_on)
+    invariant covered.size == rivals.size
+    invariant every taker, rival in rivals {
+      covered[taker] == positions_covered(rival.offer, lots)
+    }
+
+    invariant lots == old lots or total(rivals, lots) > total(rivals, old lots)
+
     is_movable = movable(rivals, lots)
     wanted = covered.map(positions => positions.filter(at => is_movable[at]))
+    prove every taker in 0..rivals.size { wanted[taker] == wanted_by(rivals, lots, taker) } by {
+      narrows_to_wanted(rivals, lots, is_movable, taker, covered[taker], wanted[taker])
+    }
+
+    prove every taker, positions in wanted {
+      every at in positions {
+        at < lots.size and is_movable[at] and lots[at].fits(rivals[taker].offer)
+      }
+    }
+
     taker = best_taker(rivals, lots, wanted) else return
 
     spec before = lots
     hand_over(edit lots, wanted[taker], taker)
+    prove total(rivals, lots) > total(rivals, before)
+    proof total_is_limited(rivals, lots, all_boxes(old lots))
+    prove every rival in rivals {
+      positions_covered(rival.offer, lots) == positions_covered(rival.offer, before)
+    } by {
+      filter_same(
+        range_list(0, lots.size),
+        at => lots[at].fits(rival.offer),
+        at => before[at].fits(rival.offer),
+      )
+    }
+
     prove every at, rival in rivals {
       rival.backed_by(boxes_under(lots, at)) >= rival.backed_by(boxes_under(before, at))
     } by {
@@ -65,6 +167,7 @@ pub fn improve(rivals: [Rival], edit lots: [Lot]) {
 }
 
 fn hand_over(edit lots: [Lot], positions: [Size], taker: Size) {
+  claim lots == handed_over(old lots, positions, taker)
   claim every at in 0..lots.size {
     lots[at]
       == if positions.has(at) { Lot { ..(old lots)[at], rival: taker } } else { (old lots)[at] }
@@ -75,13 +178,27 @@ fn hand_over(edit lots: [Lot], positions: [Size], taker: Size) {
 
 // Returns the positions of the lots that the offer covers.
 fn covered_by(offer: Offer, lots: [Lot]) -> List<Size> {
-  claim every at in result { at < lots.size and lots[at].fits(offer) }
+  proved require lots.is_sorted_by(lot => lot.placed_on)
+  claim result == positions_covered(offer, lots)
 
   first = lots.partition_point(lot => lot.placed_on < offer.starts_on)
   end = lots.partition_point(lot => lot.placed_on <= offer.ends_on)
   var covered = List<Size>()
+  prove every at in 0..first { not lots[at].fits(offer) }
+  prove every at in end..lots.size { not lots[at].fits(offer) }
   for at in first..end {
     if lots[at].fits(offer) { covered.push(at) }
+  }
+
+  prove first <= end or range_list(0, lots.size).filter(at => lots[at].fits(offer)) == []
+  prove if first <= end {
+    covered == range_list(0, lots.size).filter(at => lots[at].fits(offer))
+  } by {
+    prove covered == range_list(first, end).filter(at => lots[at].fits(offer))
+    prove range_list(0, lots.size)
+      == range_list(0, first) + range_list(first, end) + range_list(end, lots.size)
+    prove range_list(0, first).filter(at => lots[at].fits(offer)) == []
+    prove range_list(end, lots.size).filter(at => lots[at].fits(offer)) == []
   }
 
   covered
@@ -98,6 +215,7 @@ spec fn staying(lots: [Lot], is_movable: [Bool], rival: Int) -> Int {
 fn movable(rivals: [Rival], lots: [Lot]) -> List<Bool> {
   claim result.size == lots.size
   claim every at, lot in lots { not (lot.is_pinned and result[at]) }
+  claim every at in 0..lots.size { result[at] == may_move(rivals, lots, at) }
   claim every at, rival in rivals {
     rival.backed_by(staying(lots, result, at)) >= rival.backed_by(boxes_under(lots, at))
   }
@@ -105,12 +223,15 @@ fn movable(rivals: [Rival], lots: [Lot]) -> List<Bool> {
   var needed: List<Size> = List.filled(rivals.size, 0), is_movable = List<Bool>()
   for done, lot in lots {
     invariant is_movable.size == done
+    invariant every at in 0..done { is_movable[at] == may_move(rivals, lots, at) }
+    invariant every at in 0..rivals.size { needed[at] <= boxes_under(lots[..done], at) }
     invariant every at in 0..rivals.size { needed[at] <= staying(lots, is_movable, at) }
     invariant every at, each in rivals {
       each.backed_by(needed[at]) == each.received or needed[at] == boxes_under(lots[..done], at)
     }
 
     rival = rivals[lot.rival]
+    proof more_backs_more(rival, needed[lot.rival], boxes_under(lots[..done], lot.rival))
     is_needed = rival.offer.earned_by(needed[lot.rival]) < rival.received
     if is_needed { needed[lot.rival] += lot.boxes }
     is_movable.push(not is_needed and not lot.is_pinned)
@@ -121,33 +242,129 @@ fn movable(rivals: [Rival], lots: [Lot]) -> List<Bool> {
 
 // Returns the rival that would raise the total most by taking the lots that it wants, if any would.
 fn best_taker(rivals: [Rival], lots: [Lot], wanted: [List<Size>]) -> Size? {
+  proved require wanted.size == rivals.size
+  proved require every taker in 0..rivals.size { wanted[taker] == wanted_by(rivals, lots, taker) }
+  claim (result is none) == leaves_no_gain(rivals, lots)
+  claim if result is some(taker) { is_best_taker(rivals, lots, taker) }
+
   var boxes: List<Size> = List.filled(rivals.size, 0)
-  for lot in lots { boxes[lot.rival] += lot.boxes }
+  for done, lot in lots {
+    invariant every at in 0..rivals.size { boxes[at] == boxes_under(lots[..done], at) }
+
+    boxes[lot.rival] += lot.boxes
+  }
 
   var best: Size? = none, best_rise = 0
   for taker, positions in wanted {
-    var changes = Map<Size, Int>(), taken = 0
-    for at in positions {
-      changes.get_or_insert(lots[at].rival, 0) -= lots[at].boxes
-      taken += lots[at].boxes
+    invariant every other in 0..taker {
+      total_if_taken(rivals, lots, other) <= total(rivals, lots) + best_rise
     }
 
-    changes.get_or_insert(taker, 0) += taken
-
-    var rise = 0
-    for at, change in changes {
-      offer = rivals[at].offer
-      rise += offer.earned_by(boxes[at] + change) - offer.earned_by(boxes[at])
+    invariant if best is some(found) {
+      found < taker
+        and best_rise > 0
+        and total_if_taken(rivals, lots, found) == total(rivals, lots) + best_rise
+        and every earlier in 0..found {
+          total_if_taken(rivals, lots, earlier) < total(rivals, lots) + best_rise
+        }
+    } else {
+      best_rise == 0
     }
 
+    changes = changes_if_taken(lots, positions, taker)
+    rise = rise_from(rivals, boxes, changes)
+    spec after = handed_over(lots, positions, taker)
+    prove after == handed_over(lots, wanted_by(rivals, lots, taker), taker)
+    prove every at in 0..rivals.size {
+      boxes[at] == boxes_under(lots, at)
+        and boxes[at] + (changes.get(at) else 0) == boxes_under(after, at)
+    }
+
+    prove rise == range_list(0, rivals.size)
+      .sum(at => rivals[at].earns(boxes_under(after, at)) - rivals[at].earns(boxes_under(lots, at)))
+    prove rise == total(rivals, after) - total(rivals, lots)
     if rise > best_rise { (best, best_rise) = (taker, rise) }
   }
 
   best
 }
 
+// Returns the boxes that each rival would gain or lose, for just those that are affected.
+fn changes_if_taken(lots: [Lot], positions: [Size], taker: Size) -> Map<Size, Int> {
+  proved require positions.all_distinct(at => at)
+  claim every rival: Size {
+    boxes_under(handed_over(lots, positions, taker), rival)
+      == boxes_under(lots, rival) + (result.get(rival) else 0)
+  }
+
+  var changes = Map<Size, Int>(), taken = 0
+  for done, at in positions {
+    invariant every rival: Size {
+      boxes_under(handed_over(lots, positions[..done], taker), rival)
+        == boxes_under(lots, rival)
+          + (changes.get(rival) else 0)
+          + if rival == taker { taken } else { 0 }
+    }
+
+    changes.get_or_insert(lots[at].rival, 0) -= lots[at].boxes
+    taken += lots[at].boxes
+    prove handed_over(lots, positions[..done + 1], taker)
+      == handed_over(lots, positions[..done], taker)
+        .with_item_at(at, Lot { ..lots[at], rival: taker })
+    prove handed_over(lots, positions[..done], taker)[at] == lots[at]
+  }
+
+  changes.get_or_insert(taker, 0) += taken
+  changes
+}
+
+spec fn gain(rivals: [Rival], boxes: [Size], changes: Map<Size, Int>, at: Int) -> Int {
+  if not (0 <= at < rivals.size == boxes.size) { return 0 }
+  rivals[at].earns(boxes[at] + (changes.get(at) else 0)) - rivals[at].earns(boxes[at])
+}
+
+fn rise_from(rivals: [Rival], boxes: [Size], changes: Map<Size, Int>) -> Int {
+  proved require boxes.size == rivals.size
+  claim result == range_list(0, rivals.size).sum(at => gain(rivals, boxes, changes, at))
+
+  var rise = 0
+  spec var counted = range_list(0, rivals.size).map(_ => 0)
+  for at, change in changes {
+    invariant rise == counted.sum() and counted.size == rivals.size
+    invariant every each in 0..rivals.size {
+      counted[each] == if _rest.has(each) { 0 } else { gain(rivals, boxes, changes, each) }
+    }
+
+    offer = rivals[at].offer
+    rise += offer.earned_by(boxes[at] + change) - offer.earned_by(boxes[at])
+    spec counted = counted.with_item_at(at, gain(rivals, boxes, changes, at))
+  }
+
+  prove counted == range_list(0, rivals.size).map(at => gain(rivals, boxes, changes, at))
+  rise
+}
+
+proof fn narrows_to_wanted(
+  rivals: [Rival],
+  lots: [Lot],
+  is_movable: [Bool],
+  taker: Int,
+  covered: [Size],
+  wanted: [Size],
+) {
+  require 0 <= taker < rivals.size and is_movable.size == lots.size
+  require every at in 0..lots.size { is_movable[at] == may_move(rivals, lots, at) }
+  require covered == positions_covered(rivals[taker].offer, lots)
+  require wanted == covered.filter(at => is_movable[at])
+  claim wanted == wanted_by(rivals, lots, taker)
+
+  filter_same(covered, at => is_movable[at], at => may_move(rivals, lots, at))
+  prove wanted == covered.filter(at => may_move(rivals, lots, at))
+}
+
 proof fn more_backs_more(rival: Rival, fewer: Int, more: Int) {
   require 0 <= fewer <= more
+  claim rival.earns(fewer) <= rival.earns(more)
   claim rival.backed_by(fewer) <= rival.backed_by(more)
 }
 
@@ -155,4 +372,16 @@ proof fn keeps_the_rest(before: [Lot], after: [Lot], is_movable: [Bool], rival: 
   require before.size == after.size == is_movable.size
   require every at in 0..before.size { is_movable[at] or after[at] == before[at] }
   claim 0 <= staying(before, is_movable, rival) <= boxes_under(after, rival)
+}
+
+proof fn total_is_limited(rivals: [Rival], lots: [Lot], boxes: Int) {
+  require boxes == all_boxes(lots)
+  claim total(rivals, lots) <= rivals.sum(rival => rival.earns(boxes))
+
+  prove every at, rival in rivals { rival.earns(boxes_under(lots, at)) <= rival.earns(boxes) } by {
+    prove 0 <= boxes_under(lots, at) <= boxes
+    more_backs_more(rival, boxes_under(lots, at), boxes)
+  }
+
+  prove total(rivals, lots) <= range_list(0, rivals.size).sum(at => rivals[at].earns(boxes))
 }
