@@ -4,36 +4,97 @@ import sql
 import server/scenarios
 import server/test_db
 import ./office {
-  Bill, FreeBack, Gift, Parcel, SentBack, add_offer, buy, charge, deliver, enter, masks, send_back,
-  small, with_office,
+  Bill, FreeBack, Gift, Parcel, SentBack, add_offer, boxes_of, buy, charge, deliver, enter, masks,
+  send_back, small, with_office,
 }
 
 with scenarios
 with Keys, KeyChecks = office.keys()
 
-fn is_refused(statement: sql.Statement) -> Bool {
+// Returns why the database refused the statement, or none if it didn't.
+fn refusal(statement: sql.Statement) -> Text? {
   with db.Pool = db.new_pool(), db.Db = test_db.of_scene() {
-    _ = db.execute(statement) catch _ { return true }
+    _ = db.execute(statement) catch e { return "{e.detail()}" }
   }
 
-  false
+  none
 }
 
-test "the database keeps its rules whatever writes to it" {
+// It has to be this rule that refuses it, and not another one or a mistake in the statement.
+fn breaks(rule: Str, statement: sql.Statement) {
+  expect (refusal(statement) else "it was saved").contains(rule)
+}
+
+fn is_saved(statement: sql.Statement) { expect refusal(statement) is none }
+
+// Line 1 is under offer 1, and has 10 boxes that were delivered and billed. Line 2 has no offer.
+fn with_records(scene: fn()) {
   with_office(_ => {
     _ = add_offer()
     lines = buy([(small, 10), (masks, 10)])
     _ = deliver(Parcel { free: [Gift {}] })
-    _ = send_back(SentBack { free: [FreeBack { free_line_id: 1, boxes: 1 }] })
+    free = [FreeBack { free_line_id: 1, boxes: 1 }]
+    _ = send_back(SentBack { paid: [boxes_of(lines[0], 4)], free })
     _ = enter(Bill { lines: [charge(lines[0], 10, 100)] })
+    _ = enter(Bill { number: "CR-1", lines: [charge(lines[0], -4, -40)] })
+    scene()
+  })
+}
 
-    expect not is_refused("update offer set ends_on = '2027-01-10'")
-    expect is_refused("update offer set ends_on = '2027-01-09'")
-    expect is_refused("update order_line set offer_id = 1")
-    expect is_refused("update order_line set is_pinned = true")
-    expect is_refused("update paid_line set boxes = 11")
-    expect is_refused("update order_line set canceled = 1")
-    expect is_refused("update free_return set boxes = 2")
-    expect is_refused("update invoice_line set cost = 99.99")
+test "a line only counts toward an offer that covers it" {
+  with_records(() => {
+    is_saved("update offer set starts_on = '2027-01-10', ends_on = '2027-01-10'")
+    breaks("line_is_covered", "update offer set starts_on = '2027-01-01', ends_on = '2027-01-09'")
+    breaks("line_is_covered", "update purchase_order set placed_on = '2027-01-09'")
+    breaks("line_is_covered", "update purchase_order set supplier_id = 2")
+    breaks("line_is_covered", "update order_line set offer_id = 1")
+    breaks("order_line_check", "update order_line set is_pinned = true")
+  })
+}
+
+test "no box is delivered twice" {
+  with_records(() => {
+    breaks("delivered_once", "update paid_line set boxes = 11")
+    breaks("delivered_once", "insert into paid_line values (2, 1, 1)")
+    breaks("delivered_once", "update order_line set canceled = 1")
+    is_saved("update order_line set ordered = 11, canceled = 1")
+  })
+}
+
+const returned_twice: Str = "more boxes would have been sent back"
+
+test "no box is sent back twice" {
+  with_records(() => {
+    breaks("free_returned_once", "update free_return set boxes = 2")
+    breaks(returned_twice, "update paid_return set boxes = 11")
+    breaks(returned_twice, "update paid_line set boxes = 3")
+    breaks(returned_twice, "delete from paid_line")
+
+    is_saved("insert into goods_return (supplier_id, returned_on) values (1, '2027-03-02')")
+    breaks("free_returned_once", "insert into free_return values (2, 1, 1)")
+    breaks(returned_twice, "insert into paid_return values (2, 1, 7)")
+    is_saved("insert into paid_return values (2, 1, 6)")
+  })
+}
+
+const billed_twice: Str = "billed for more than was ordered, or credited for more than was billed"
+
+test "no box is billed twice, and nothing is credited that wasn't billed" {
+  with_records(() => {
+    breaks(billed_twice, "update invoice_line set boxes = 1 where invoice_id = 2")
+    breaks(billed_twice, "update invoice_line set boxes = -11 where invoice_id = 2")
+    breaks(billed_twice, "update invoice_line set amount = -100.01 where invoice_id = 2")
+    breaks(billed_twice, "insert into invoice_line values (1, 2, 11, 0, 0)")
+    breaks(billed_twice, "delete from invoice where id = 1")
+    is_saved("update invoice_line set boxes = -10, amount = -100 where invoice_id = 2")
+    is_saved("update invoice_line set boxes = 0 where invoice_id = 2")
+  })
+}
+
+test "an invoice's lines add up to its total" {
+  with_records(() => {
+    breaks("invoice_adds_up", "update invoice_line set cost = 99.99 where invoice_id = 1")
+    breaks("invoice_adds_up", "update invoice set total = 100.01 where id = 1")
+    breaks("invoice_adds_up", "delete from invoice_line where invoice_id = 2")
   })
 }
