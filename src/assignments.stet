@@ -116,15 +116,10 @@ pub fn release_uncovered_lines(employee: Employee, edit tx: Tx, offer: Offer) {
   )
 }
 
-fn set_offer(
-  employee: Employee,
-  edit tx: Tx,
-  ids: [Id<OrderLines>],
-  offer: Id<Offers>?,
-  is_pinned: Bool = false,
-) {
+// The database refuses this for a line that the manager put under an offer which still covers it.
+fn set_offer(employee: Employee, edit tx: Tx, ids: [Id<OrderLines>], offer: Id<Offers>?) {
   lines = access.editable_order_lines(employee)
-  tx.execute("update {lines} set offer_id = {offer}, is_pinned = {is_pinned} where id = any({ids})")
+  tx.execute("update {lines} set offer_id = {offer}, is_pinned = false where id = any({ids})")
 }
 
 data Move is Json { offer_id: Id<Offers> }
@@ -139,7 +134,8 @@ fn move_line(manager: Manager, edit tx: Tx, id: Id<OrderLines>, move: Move) -> L
     fail invalid("offer_id", "it isn't an offer that covers this line")
   }
 
-  set_offer(employee, edit tx, [id], move.offer_id, is_pinned: true)
+  lines = access.editable_order_lines(employee)
+  tx.must_change("update {lines} set offer_id = {move.offer_id}, is_pinned = true where id = {id}")
   Line { ..line, offer_id: move.offer_id }
 }
 

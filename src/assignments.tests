@@ -80,6 +80,18 @@ test "the manager's choice is remembered until its offer stops covering the line
   })
 }
 
+test "the manager's line is let go when its offer's dates no longer cover it" {
+  corrected = each(Deal { starts_on: "2027-01-11" }, Deal { ends_on: "2027-01-09" })
+  with_office(_ => {
+    _ = add_offer()
+    _ = add_offer(Deal { name: "Fallback" })
+    line = order([(small, 10)])[0]
+    expect manager().put("/order-lines/{line}/offer", `{"offer_id":1}`).status() == 200
+    expect manager().put("/offers/1", json.encode(corrected)).status() == 200
+    expect offers_of_lines() == "2" and pinned_lines() == 0
+  })
+}
+
 test "the manager can say which offer a free line was for, and take that back" {
   with_office(ann => {
     _ = add_offer()

@@ -203,5 +203,17 @@ pub Migrations is db.Schema {
           add check (offer_id is not null or not is_pinned)
         """,
     ),
+    // The service unpins each line that it writes, so this stops it from moving the manager's.
+    db_rules.on_update(
+      "pinned_line_stays",
+      "order_line",
+      """
+        new.is_pinned or not old.is_pinned or not exists (
+          select 1 from offer, purchase_order
+          where offer.id = old.offer_id and purchase_order.id = new.order_id
+            and purchase_order.placed_on between offer.starts_on and offer.ends_on
+            and new.product_id = any(offer.product_ids))
+        """,
+    ),
   ]
 }

@@ -4,8 +4,8 @@ import sql
 import server/scenarios
 import server/test_db
 import ./office {
-  Bill, FreeBack, Gift, Parcel, SentBack, add_offer, boxes_of, buy, charge, deliver, enter, masks,
-  send_back, small, with_office,
+  Bill, Deal, FreeBack, Gift, Parcel, SentBack, add_offer, boxes_of, buy, charge, deliver, enter,
+  masks, send_back, small, with_office,
 }
 
 with scenarios
@@ -49,6 +49,23 @@ test "a line only counts toward an offer that covers it" {
     breaks("line_is_covered", "update purchase_order set supplier_id = 2")
     breaks("line_is_covered", "update order_line set offer_id = 1")
     breaks("order_line_check", "update order_line set is_pinned = true")
+  })
+}
+
+test "a line isn't taken from where the manager put it, while that offer covers it" {
+  with_records(() => {
+    _ = add_offer(Deal { name: "Other" })
+    is_saved("update order_line set is_pinned = true where id = 1")
+    is_saved("update offer set starts_on = '2027-01-10', ends_on = '2027-01-10'")
+    for offer in [none, some(1), some(2)] {
+      breaks(
+        "pinned_line_stays",
+        "update order_line set offer_id = {offer}, is_pinned = false where id = 1",
+      )
+    }
+
+    is_saved("update order_line set ordered = 11")
+    is_saved("update order_line set offer_id = 2, is_pinned = true where id = 1")
   })
 }
 

@@ -21,6 +21,16 @@ import ./assignments
 import ./offers
 import ./orders
 
+// These are the only writes to an order's lines, apart from deleting the order. Of those that can
+// change a line's offer, only the manager's `move_line` leaves it pinned.
+claim never uses access.editable_order_lines except [
+  orders.save_lines,
+  orders.save_canceled,
+  assignments.set_offer,
+  assignments.release_lines,
+  assignments.move_line,
+]
+
 fn add_routes(edit router: http.Router<Text>) {
   accounts.add_routes(edit router)
   catalog.add_routes(edit router)

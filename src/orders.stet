@@ -66,13 +66,14 @@ fn add_order(employee: Employee, edit tx: Tx, new: NewOrder) -> Created<Order> {
     """)
   order_id = added else fail error.conflict("that order is on record", code: "already_recorded")
 
-  lines = new.lines.map(line => {
-    SavedLine { order_id, product_id: line.product_id, ordered: line.boxes }
-  })
-
-  _ = tx.insert_all(access.editable_order_lines(employee), lines)
+  save_lines(employee, edit tx, order_id, new.lines)
   assignments.assign_lines(employee, edit tx, new.supplier_id, new.placed_on, new.placed_on)
   Created(show_order(employee, edit tx, order_id))
+}
+
+fn save_lines(employee: Employee, edit tx: Tx, order_id: Id<Orders>, new: [NewLine]) {
+  lines = new.map(line => SavedLine { order_id, product_id: line.product_id, ordered: line.boxes })
+  _ = tx.insert_all(access.editable_order_lines(employee), lines)
 }
 
 // The database refuses this with 409 while another record names one of its lines.
@@ -96,8 +97,12 @@ fn set_canceled(employee: Employee, edit tx: Tx, id: Id<OrderLines>, canceled: C
     fail error.conflict("only {undelivered} boxes haven't been delivered", code: "too_many")
   }
 
-  lines = access.editable_order_lines(employee)
-  tx.must_change("update {lines} set canceled = {canceled.boxes} where id = {id}")
+  save_canceled(employee, edit tx, id, canceled.boxes)
   assignments.reconsider(employee, edit tx, line.supplier_id)
   error.found(tx.find<Line>(order_lines.all(employee), id))
+}
+
+fn save_canceled(employee: Employee, edit tx: Tx, id: Id<OrderLines>, boxes: Int) {
+  lines = access.editable_order_lines(employee)
+  tx.must_change("update {lines} set canceled = {boxes} where id = {id}")
 }
