@@ -4,8 +4,8 @@
 
 - **Should a gift stay with the offer that it was first matched to?** Today it doesn't, unless its
   free line names the offer. Where two offers give the same product, a move can make the gift count
-  toward the other one. It then holds that offer's lines, and the first one's may move. If their
-  gifts only partly overlap, it can be left unmatched (see Free boxes), and then it holds none.
+  toward the other one. It then holds that offer's lines, and the first one's may move. Just as many
+  of the gifts stay earned, but the supplier may disagree about which offer they were for.
 
 ## Rules that must always hold
 
@@ -54,8 +54,8 @@ Free boxes
 - Any other free line can settle its supplier's offers that give its product, if it came on or after
   the day of their first order. So a sample that's recorded as a free line may be taken for a gift.
 - What's earned is settled before what's pending. Offers with the fewest gifts to choose from go
-  first, and then the one whose first order is oldest. If two offers' gifts only partly overlap,
-  that can leave one owed and a box unmatched, until the manager names the lines' offers.
+  first, and then the one whose first order is oldest. But an offer takes another box that it gives,
+  if that frees one for an offer which would go short. So as many boxes are matched as can be.
 
 Returns
 - A returned box doesn't go back on order. A like-for-like exchange isn't recorded at all.

@@ -79,7 +79,17 @@ pub spec fn Matching.is_done_with(self, tallies: [Tally], lines: [FreeLine], off
 // been earned, and then count as sent ahead of a backorder.
 type Round = named | earned | ahead
 
+// The offer wants boxes until it has received this many.
+fn Round.goal(self, tally: Tally) -> Size {
+  match self {
+    :named => 0
+    :earned => tally.earned()
+    :ahead => tally.earned_with_backorders()
+  }
+}
+
 // In each round, the offers take turns in the order given, and each takes from the earliest lines.
+// Then they exchange boxes, if that settles more.
 pub fn match_up(tallies: [Tally], lines: [FreeLine]) -> Matching {
   claim result.accounts_for(tallies, lines)
 
@@ -94,7 +104,10 @@ pub fn match_up(tallies: [Tally], lines: [FreeLine]) -> Matching {
 
   matching.play(tallies, lines, :named)
   matching.play(tallies, lines, :earned)
+  matching.make_room(tallies, lines, :earned)
   matching.play(tallies, lines, :ahead)
+  matching.make_room(tallies, lines, :ahead)
+  matching.drop_empty_matches(tallies, lines)
   matching
 }
 
@@ -122,12 +135,7 @@ fn Matching.fill(edit self, tallies: [Tally], lines: [FreeLine], offer: Size, ro
   claim if round is :earned { @is_done_with(tallies, lines, offer) }
 
   tally = tallies[offer]
-  goal = match round {
-    :named => 0
-    :earned => tally.earned()
-    :ahead => tally.earned_with_backorders()
-  }
-
+  goal = round.goal(tally)
   for line, free in lines {
     // While the offer is short, it has emptied every line so far that it could take from.
     invariant if round is :earned and @received[offer] < goal {
@@ -140,10 +148,170 @@ fn Matching.fill(edit self, tallies: [Tally], lines: [FreeLine], offer: Size, ro
     }
 
     boxes = min(wanted, @unmatched[line])
-    if boxes > 0 and free.may_settle(tally) {
-      @matches.push(Match { line, offer, boxes })
-      @received[offer] += boxes
-      @unmatched[line] -= boxes
+    if boxes > 0 and free.may_settle(tally) { @add(tallies, lines, Match { line, offer, boxes }) }
+  }
+}
+
+fn Matching.add(edit self, tallies: [Tally], lines: [FreeLine], pair: Match) {
+  proved require @accounts_for(tallies, lines)
+    and pair.line < lines.size
+    and pair.offer < tallies.size
+  proved require lines[pair.line].may_settle(tallies[pair.offer])
+  claim @accounts_for(tallies, lines)
+
+  @matches.push(pair)
+  @received[pair.offer] += pair.boxes
+  @unmatched[pair.line] -= pair.boxes
+}
+
+// ## Exchanges
+// An offer may have taken the only boxes that would settle another, though it could have had some
+// that are unmatched. The other would then be owed a gift that has arrived, and the lines that
+// earned it would be free to move and earn again.
+
+fn Matching.make_room(edit self, tallies: [Tally], lines: [FreeLine], round: Round) {
+  proved require @accounts_for(tallies, lines)
+  claim @accounts_for(tallies, lines) and @adds_to(old self)
+
+  if @unmatched.all(boxes => boxes == 0) { return }
+  var is_stuck = List.filled(tallies.size, false)
+  for offer, tally in tallies {
+    goal = round.goal(tally)
+    while @received[offer] < goal {
+      chain = @find_chain(tallies, lines, offer, edit is_stuck) else break
+      @exchange(tallies, lines, offer, chain, goal - @received[offer])
     }
   }
+}
+
+// The offer of the first match takes boxes from the line, and gives up as many of its own to the
+// offer of the next, and so on. `links` are positions in `matches`.
+data Chain { line: Size, links: List<Size> }
+
+// The offer that takes the boxes which come to this point in the chain.
+spec fn taker_at(matches: [Match], links: [Size], at: Int, last: Size) -> Size {
+  if links.get(at) is some(link) and matches.get(link) is some(pair) { pair.offer } else { last }
+}
+
+spec fn may_take(tallies: [Tally], lines: [FreeLine], offer: Int, line: Int) -> Bool {
+  tallies.get(offer) is some(tally) and lines.get(line) is some(free) and free.may_settle(tally)
+}
+
+// Each match's boxes may settle the next offer.
+spec fn leads_to(
+  tallies: [Tally],
+  lines: [FreeLine],
+  matches: [Match],
+  links: [Size],
+  last: Size,
+) -> Bool {
+  every at, link in links {
+    link < matches.size
+      and may_take(tallies, lines, taker_at(matches, links, at + 1, last), matches[link].line)
+  }
+}
+
+// Returns a shortest chain that frees a box for the offer. If there's none, the offers that were
+// searched are marked as stuck, since they won't lead to an unmatched box for a later offer either.
+fn Matching.find_chain(
+  self,
+  tallies: [Tally],
+  lines: [FreeLine],
+  offer: Size,
+  edit is_stuck: [Bool],
+) -> Chain? {
+  claim if result is some(chain) {
+    may_take(tallies, lines, taker_at(@matches, chain.links, 0, offer), chain.line)
+      and leads_to(tallies, lines, @matches, chain.links, offer)
+  }
+
+  if is_stuck[offer] { return none }
+
+  // Each offer that's reached, and the matches that lead from it to the first.
+  var reached: List<(Size, List<Size>)> = [(offer, [])], seen = Set.of([offer]), next = 0
+  while next < reached.size {
+    invariant every each in reached {
+      each.0 == taker_at(@matches, each.1, 0, offer)
+        and leads_to(tallies, lines, @matches, each.1, offer)
+    }
+
+    (taker, links) = copy reached[next]
+    next += 1
+    for line, free in lines {
+      if @unmatched[line] > 0 and free.may_settle(tallies[taker]) { return Chain { line, links } }
+    }
+
+    for link, pair in @matches {
+      invariant every each in reached {
+        each.0 == taker_at(@matches, each.1, 0, offer)
+          and leads_to(tallies, lines, @matches, each.1, offer)
+      }
+
+      if pair.boxes == 0 or is_stuck[pair.offer] { continue }
+      if lines[pair.line].may_settle(tallies[taker]) and not seen.has(pair.offer) {
+        seen.add(pair.offer)
+        prove leads_to(tallies, lines, @matches, [link] + links, offer)
+        reached.push((pair.offer, [link] + links))
+      }
+    }
+  }
+
+  for searched in seen { is_stuck[searched] = true }
+  none
+}
+
+// Passes as many boxes as it can along the chain, up to those that the offer wants.
+fn Matching.exchange(
+  edit self,
+  tallies: [Tally],
+  lines: [FreeLine],
+  offer: Size,
+  chain: Chain,
+  wanted: Size,
+) {
+  proved require @accounts_for(tallies, lines)
+  proved require may_take(tallies, lines, taker_at(@matches, chain.links, 0, offer), chain.line)
+  proved require leads_to(tallies, lines, @matches, chain.links, offer)
+  claim @accounts_for(tallies, lines) and @adds_to(old self)
+
+  pairs = chain.links.map(link => @matches[link])
+  var boxes = min(wanted, @unmatched[chain.line])
+  for pair in pairs { boxes = min(boxes, pair.boxes) }
+
+  var line = chain.line
+  for done, given_up in pairs {
+    invariant @accounts_for(tallies, lines) and @received == old @received
+    invariant may_take(tallies, lines, taker_at(old @matches, chain.links, done, offer), line)
+    invariant every at in 0..lines.size {
+      @unmatched[at] - (if at == line { boxes } else { 0 }) <= (old @unmatched)[at]
+    }
+
+    invariant @matches.size >= (old @matches).size
+    invariant every at, pair in old @matches {
+      @matches[at].line == pair.line and @matches[at].offer == pair.offer
+    }
+
+    @take_back(tallies, lines, chain.links[done], boxes)
+    @add(tallies, lines, Match { line, offer: given_up.offer, boxes })
+    line = given_up.line
+  }
+
+  @add(tallies, lines, Match { line, offer, boxes })
+}
+
+fn Matching.take_back(edit self, tallies: [Tally], lines: [FreeLine], link: Size, boxes: Size) {
+  proved require @accounts_for(tallies, lines)
+  claim @accounts_for(tallies, lines)
+
+  pair = @matches[link]
+  @matches[link].boxes -= boxes
+  @received[pair.offer] -= boxes
+  @unmatched[pair.line] += boxes
+}
+
+fn Matching.drop_empty_matches(edit self, tallies: [Tally], lines: [FreeLine]) {
+  proved require @accounts_for(tallies, lines)
+  claim @accounts_for(tallies, lines) and @adds_to(old self)
+
+  @matches.retain(pair => pair.boxes > 0)
 }

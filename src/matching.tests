@@ -47,3 +47,63 @@ test "another product, another supplier's box or an earlier one settles nothing"
   expect outcome([tally(1, 10)], [free(1, day: 11)]) == "[0] [1]"
   expect outcome([tally(1, 10)], [free(1, day: 12)]) == "[1] [0]"
 }
+
+test "an offer takes another box that it gives, if that lets a later offer be settled" {
+  tallies = [tally(1, 30, gifts: [1, 2]), tally(2, 20, gifts: [1, 3])]
+  expect outcome(tallies, [free(3), free(5, product: 2)]) == "[3, 2] [0, 3]"
+  expect outcome(tallies, [free(3), free(1, product: 2)]) == "[3, 1] [0, 0]"
+  expect outcome(tallies, [free(3, named: 1), free(5, product: 2)]) == "[3, 0] [0, 5]"
+
+  three = [tally(1, 10, gifts: [2, 3]), tally(2, 10, gifts: [1, 2]), tally(3, 10, gifts: [1, 4])]
+  matches = match_up(three, [free(1), free(1, product: 2), free(1, product: 3)]).matches
+  expect matches.map(pair => (pair.offer, pair.line, pair.boxes))
+    == [(0, 2, 1), (1, 1, 1), (2, 0, 1)]
+}
+
+// ## Against the most that any matching could settle
+
+type Few = Int where 0 <= it <= 4
+type Product = Int where 1 <= it <= 4
+type Day = Int where 11 <= it <= 13
+
+data Due { earned: Few, pending: Few, gifts: [Product; 2], first_day: Day }
+data Sent { boxes: Few, product: Product, day: Day, named: Product? }
+
+// For any group of the offers, that's at most what they want plus the boxes that could go to the
+// others, and the smallest such limit can always be reached (the max-flow min-cut theorem).
+fn most_settled(tallies: [Tally], lines: [FreeLine], wants: [Int]) -> Int {
+  limits = List.filled_by(1 << tallies.size, group => {
+    var limit = 0, others = List<Tally>()
+    for at, tally in tallies {
+      if (group >> at) % 2 == 1 { limit += wants[at] } else { others.push(tally) }
+    }
+
+    limit
+      + lines.sum(line => if others.any(other => line.may_settle(other)) { line.kept } else { 0 })
+  })
+
+  limits.min() else panic("there's always the empty group")
+}
+
+test "no other matching would settle more of what's earned, or of what's pending" (
+  due: [Due; 4],
+  sent: [Sent; 6],
+) {
+  tallies = List.filled_by(due.size, at => Tally {
+    ..tally(
+      at + 1,
+      10 * due[at].earned,
+      10 * due[at].pending,
+      due[at].gifts.map(gift => Int(gift)),
+    ),
+    first_ordered_on: january(due[at].first_day),
+  })
+
+  lines = sent.map(line => free(line.boxes, line.product, line.day, line.named.map(id => Int(id))))
+  received = match_up(tallies, lines).received
+
+  for wants in [due.map(each => Int(each.earned)), due.map(each => each.earned + each.pending)] {
+    expect List.filled_by(due.size, at => min(received[at], wants[at])).sum()
+      == most_settled(tallies, lines, wants)
+  }
+}

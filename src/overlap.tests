@@ -182,6 +182,21 @@ test "a gift holds the lines of the offer that it's matched to, even if a move c
   })
 }
 
+test "a gift still holds its line when another offer could have been settled with it" {
+  with_office(ann => {
+    _ = add_offer(Deal { name: "Masks", product_ids: [masks], gift_ids: [small, medium] })
+    a = add_offer(Deal { ..quarterly("A", 10, 1), gift_ids: [small, masks] })
+    (backorder, gloves) = (order([(masks, 10)])[0], buy_gloves(10))
+    _ = deliver(Parcel { free: [Gift { product_id: small }, Gift { product_id: medium }] })
+    expect ann.get("/offers/{a}").int_at("received") == 1
+
+    // The offer on masks now goes first, and mustn't keep the only box that A gives.
+    _ = deliver(Parcel { paid: [boxes_of(backorder, 10)] })
+    _ = add_offer(quarterly("B", 5, 1))
+    expect lines_under(a) == [gloves] and boxes_owed() == 0
+  })
+}
+
 test "orders that are entered at once count together, and the manager's move among them holds" {
   with_office(ann => {
     (a, b) = add_both()
