@@ -17,9 +17,21 @@ type Pick = Int where 0 <= it <= 5
 type Day = Int where 1 <= it <= 3
 type Glove = Int where small <= it <= medium
 
-// There are up to three offers, and each gives a different product. So there's no doubt which offer
-// a gift was for.
-type GiftProduct = Int where 1 <= it <= 3
+type Product = Int where 1 <= it <= 3
+
+// There are up to three offers at a time.
+type Slot = Int where 1 <= it <= 3
+
+// What the offers give. With `different`, there's no doubt which offer a gift was for.
+type Gifts = different | same | overlapping
+
+fn Gifts.of(self, slot: Slot) -> List<Int> {
+  match self {
+    :different => [slot]
+    :same => [small, medium]
+    :overlapping => [slot, slot % 3 + 1]
+  }
+}
 
 type SetSize = Int where 1 <= it <= 14
 data Terms { buy: SetSize, get: Few, last_day: Day = 3, only: Glove? = none }
@@ -28,12 +40,12 @@ type Step =
   | place(Glove, Few, Day)
   | delete_order(Pick)
   | give_up(Pick, Pick)
-  | set_offer(GiftProduct, Terms)
-  | delete_offer(GiftProduct)
+  | set_offer(Slot, Terms)
+  | delete_offer(Slot)
   | receive(Pick, Few)
   | return_paid(Pick, Few)
-  | receive_free(GiftProduct, Few, is_named: Bool)
-  | put_under(Pick, GiftProduct)
+  | receive_free(Product, Few, Day, is_named: Bool)
+  | put_under(Pick, Slot)
 
 type Steps = List<Step> where it.size <= 14
 
@@ -53,6 +65,7 @@ data Statement is Json {
   buy: Int,
   get: Int,
   product_ids: List<Int>,
+  gift_ids: List<Int>,
   received: Int,
   purchases: List<Line>,
 }
@@ -77,8 +90,21 @@ fn Statement.needed(self) -> List<Line> {
   needed
 }
 
+data Free { product: Int, boxes: Int, on: Text, named: Int? }
+
+fn Free.may_settle(self, offer: Statement) -> Bool {
+  offer.gift_ids.has(@product)
+    and if @named is none {
+      offer.purchases.any(line => line.placed_on <= @on)
+    } else {
+      @named == offer.id
+    }
+}
+
 data History {
-  offers: Map<Int, Int> = Map(),     // By the product that each gives.
+  gifts: Gifts,
+  offers: Map<Int, Int> = Map(),  // By slot.
+  free: List<Free> = [],
   lines: List<Line> = [],            // As they were ordered.
   put_under: Map<Int, Int> = Map(),  // The manager's choice of offer, by line.
 }
@@ -108,26 +134,30 @@ fn History.take_step(edit self, step: Step, number: Int) -> Bool {
     :give_up(pick, boxes) => if @line(pick) is some(line) {
       return cancel(line.id, boxes).status() != 409
     }
-    :set_offer(gift, terms) => {
+    :set_offer(slot, terms) => {
       deal = Deal {
-        name: "Gives {gift}",
+        name: "Offer {slot}",
         ends_on: "2027-01-0{terms.last_day}",
         buy: terms.buy,
         get: terms.get,
         product_ids: if terms.only is some(glove) { [glove] } else { [small, medium] },
-        gift_ids: [gift],
+        gift_ids: @gifts.of(slot),
       }
 
-      if @offers.get(gift) is some(id) {
+      if @offers.get(slot) is some(id) {
         expect manager().put("/offers/{id}", json.encode(deal)).status() == 200
       } else {
-        @offers[gift] = add_offer(deal)
+        @offers[slot] = add_offer(deal)
       }
 
       return true
     }
-    :delete_offer(gift) => if @offers.swap_remove(gift) is some(id) {
+    :delete_offer(slot) => if @offers.swap_remove(slot) is some(id) {
       expect manager().delete("/offers/{id}").status() == 204
+      for edit free in @free {
+        if free.named == id { free.named = none }
+      }
+
       return true
     }
     :receive(pick, boxes) => if @line(pick) is some(line) {
@@ -136,11 +166,18 @@ fn History.take_step(edit self, step: Step, number: Int) -> Bool {
     :return_paid(pick, boxes) => if @line(pick) is some(line) {
       _ = send_back(SentBack { paid: [boxes_of(line.id, boxes)] })
     }
-    :receive_free(product_id, boxes, is_named) => {
-      offer_id = if is_named { @offers.get(product_id) } else { none }
-      expect deliver(Parcel { free: [Gift { product_id, boxes, offer_id }] }).status() == 201
+    :receive_free(product_id, boxes, day, is_named) => {
+      giver = @offers.keys().first_where(slot => @gifts.of(slot).has(product_id))
+      offer_id = if is_named and giver is some(slot) { @offers.get(slot) } else { none }
+      parcel = Parcel {
+        delivered_on: "2027-01-0{day}",
+        free: [Gift { product_id, boxes, offer_id }],
+      }
+
+      expect deliver(parcel).status() == 201
+      @free.push(Free { product: product_id, boxes, on: parcel.delivered_on, named: offer_id })
     }
-    :put_under(pick, gift) => if @line(pick) is some(line) and @offers.get(gift) is some(offer) {
+    :put_under(pick, slot) => if @line(pick) is some(line) and @offers.get(slot) is some(offer) {
       body = json.object().put("offer_id", offer).finish()
       if manager().put("/order-lines/{line.id}/offer", body).status() != 400 {
         @put_under[line.id] = offer
@@ -180,20 +217,69 @@ fn History.check_nothing_is_hidden(self, offers: [Statement]) {
   }
 }
 
-// An offer still earns the gifts that it had received, as far as the lines that it had can.
-fn check_nothing_is_claimed_twice(before: [Statement], after: [Statement]) {
+// The most free boxes that could each be paired with a gift that these purchases earn. For any
+// group of the offers, it's at most what they earn plus the boxes that could go to the others, and
+// the smallest such limit can always be reached (the max-flow min-cut theorem).
+fn History.most_gifts_earned(self, offers: [Statement]) -> Int {
+  limits = List.filled_by(1 << offers.size, group => {
+    var earned = 0, others = List<Statement>()
+    for at, offer in offers {
+      if (group >> at) % 2 == 1 {
+        earned += offer.earned_by(offer.purchases)
+      } else {
+        others.push(offer)
+      }
+    }
+
+    earned
+      + @free.filter(free => others.any(offer => free.may_settle(offer))).sum(free => free.boxes)
+  })
+
+  limits.min() else panic("there's always the empty group")
+}
+
+fn History.check_nothing_is_claimed_twice(self, before: [Statement], after: [Statement]) {
   lines = after.flat_map(offer => copy offer.purchases)
+  var unmoved = List<Statement>()
   for offer in after {
     earlier = before.first_where(each => each.id == offer.id) else continue
     had = lines.filter(line => earlier.has(line.id) and offer.covers(line))
-    expect offer.earned_by(offer.purchases) >= min(earlier.received, offer.earned_by(had))
+    unmoved.push(Statement { ..offer, purchases: had })
+
+    // An offer still earns the gifts that were surely its own, as far as the lines that it had can.
+    named = @free.filter(free => free.named == offer.id).sum(free => free.boxes)
+    its_own = if @gifts is :different { earlier.received } else { named }
+    expect offer.earned_by(offer.purchases) >= min(its_own, offer.earned_by(had))
   }
+
+  // The other gifts may now count toward another offer, but no fewer of them are earned.
+  expect after.sum(offer => min(offer.received, offer.earned_by(offer.purchases)))
+    >= @most_gifts_earned(unmoved)
 }
 
 fn History.check_nothing_moved(self, before: [Statement], after: [Statement]) {
   for line in @lines.filter(line => not @put_under.has(line.id)) {
     expect after.map(offer => offer.has(line.id)) == before.map(offer => offer.has(line.id))
   }
+}
+
+fn check_history(gifts: Gifts, steps: [Step]) {
+  with_office(_ => {
+    var history = History { gifts }, before = List<Statement>()
+    for number, step in steps {
+      looks_again = history.take_step(step, number)
+      after = history.statements()
+      history.check_managers_lines(after)
+      if looks_again {
+        history.check_nothing_is_hidden(after)
+        history.check_nothing_is_claimed_twice(before, after)
+      } else {
+        history.check_nothing_moved(before, after)
+      }
+
+      before = after
+    }
+  })
 }
 
 test "no history leaves a gift hidden, a box claimed twice or a manager's line moved" (
@@ -208,20 +294,57 @@ test "no history leaves a gift hidden, a box claimed twice or a manager's line m
     :place(small, 3, 2),
   ]
 
-  with_office(_ => {
-    var history = History {}, before = List<Statement>()
-    for number, step in opening + steps {
-      looks_again = history.take_step(step, number)
-      after = history.statements()
-      history.check_managers_lines(after)
-      if looks_again {
-        history.check_nothing_is_hidden(after)
-        check_nothing_is_claimed_twice(before, after)
-      } else {
-        history.check_nothing_moved(before, after)
-      }
+  check_history(:different, opening + steps)
+}
 
-      before = after
-    }
+// The first offer has the gift. Once a move lets the second earn one, the gift counts toward that,
+// since its first order is older.
+fn before_gift_changes_offer() -> List<Step> {
+  [
+    :set_offer(1, Terms { buy: 5, get: 1, only: small }),
+    :set_offer(2, Terms { buy: 11, get: 3 }),
+    :place(medium, 3, 1),
+    :place(small, 5, 2),
+    :receive_free(medium, 1, 3, false),
+    :place(small, 7, 2),
+  ]
+}
+
+test "no history of offers that give the same products claims a box twice" (steps: Steps) {
+  set_time_limit(5m)
+  check_history(:same, before_gift_changes_offer() + steps)
+}
+
+test "no history of offers that share some of their gifts claims a box twice" (steps: Steps) {
+  set_time_limit(5m)
+  check_history(:overlapping, before_gift_changes_offer() + steps)
+}
+
+test "one more box is enough for a move to change the gift's offer" {
+  with_office(_ => {
+    var history = History { gifts: :same }
+    for number, step in before_gift_changes_offer() { _ = history.take_step(step, number) }
+    expect history.statements().map(offer => (offer.purchases.size, offer.received))
+      == [(2, 1), (1, 0)]
+
+    _ = history.take_step(:place(medium, 1, 3), 9)
+    expect history.statements().map(offer => (offer.purchases.size, offer.received))
+      == [(1, 0), (3, 1)]
   })
+}
+
+test "deleting an order leaves both gifts earned, though one offer could take either" {
+  check_history(:overlapping, [
+    :set_offer(1, Terms { buy: 5, get: 1 }),
+    :set_offer(2, Terms { buy: 12, get: 4 }),
+    :place(small, 3, 2),
+    :set_offer(2, Terms { buy: 14, get: 2 }),
+    :place(small, 7, 2),
+    :receive_free(small, 1, 3, false),
+    :receive_free(medium, 1, 3, false),
+    :place(medium, 6, 1),
+    :set_offer(3, Terms { buy: 1, get: 1, last_day: 2 }),
+    :put_under(1, 3),
+    :delete_order(0),
+  ])
 }
