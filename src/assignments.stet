@@ -30,6 +30,8 @@ pub fn assign_lines(
   first: Date,
   last: Date,
 ) {
+  claim if succeeds { reconsider(supplier: supplier) returned _ }
+
   tallies = tx.all<Tally>("""
     select * from {order_lines.tallies(employee)}
     where supplier_id = {supplier} and starts_on <= {last} and ends_on >= {first} order by id
@@ -59,34 +61,87 @@ pub fn assign_lines(
 // Looks again at all of the supplier's offers, and moves lines to where they earn more. It has to
 // follow each change to an order, a cancellation or an offer, and no other change.
 pub fn reconsider(employee: Employee, edit tx: Tx, supplier: Id<Suppliers>) {
-  all = tx.all<Offer>(
-    "select * from {access.offers(employee)} where supplier_id = {supplier} order by id"
-  )
+  // Each pass is told the gifts that the offers have now, with every earlier move saved.
+  claim before division.make_moves(rivals, _) {
+    after save_moves(_, _, _) returned _ { ledger.load returned _ }
+      and last ledger.load(_, _, whose) returned books
+      and whose == supplier
+      and every rival in rivals { books.shows(rival.offer.id, rival.received) }
+      and any competing(_) returned offers { rivals.map(rival => rival.offer) == offers }
+  }
+
+  // It saves just the moves that were worked out, and all of them.
+  claim never uses access.editable_order_lines except [save_moves]
+  claim before save_moves(_, _, moves) { last division.make_moves returned made and made == moves }
+  claim if succeeds { are_moves_saved() }
+
+  // It stops only when a pass moves nothing, unless no offers compete.
+  claim if succeeds {
+    competing returned [] or last division.make_moves returned []
+  }
+
+  // However many passes it takes, no fewer of the gifts that have arrived are earned.
+  claim if succeeds {
+    every ledger.load(_, _, _) returned earlier {
+      last ledger.load returned books and books.gifts_backed() >= earlier.gifts_backed()
+    }
+  }
 
   // Only offers that overlap can exchange lines, so without any there's no history to read.
-  offers = all.filter(offer => all.any(other => other.id != offer.id and other.overlaps(offer)))
+  offers = competing(
+    tx.all<Offer>(
+      "select * from {access.offers(employee)} where supplier_id = {supplier} order by id"
+    )
+  )
   if offers.is_empty() { return }
 
   // Moves can change which offer a gift is matched to, and so which lines may move. Each pass
   // raises the total, so this ends.
-  var lots = load_lots(employee, edit tx, offers.map(offer => offer.id))
+  var lots = load_lots(employee, edit tx, offers.map(offer => offer.id)), backed = 0
   loop {
+    invariant are_moves_saved()
+    invariant every ledger.load(_, _, _) returned earlier { earlier.gifts_backed() <= backed }
+
     books = ledger.load(employee, edit tx, supplier)
+
+    // The last matching is still possible after the moves, and the ledger finds one that's as good.
+    if books.gifts_backed() < backed { panic("a move left a gift that has arrived unearned") }
+    backed = books.gifts_backed()
+
     rivals = offers.map(offer => {
       Rival { offer, received: books.matching.received[books.position(offer.id)] }
     })
 
-    before = lots.map(lot => lot.rival)
-    division.improve(rivals, edit lots)
-
-    var taken = Map<Id<Offers>, List<Id<OrderLines>>>()
-    for at, lot in lots {
-      if lot.rival != before[at] { taken.get_or_insert(offers[lot.rival].id, []).push(lot.id) }
-    }
-
-    if taken.is_empty() { return }
-    for offer, lines in taken { set_offer(employee, edit tx, lines, offer) }
+    moves = division.make_moves(rivals, edit lots)
+    if moves.is_empty() { return }
+    save_moves(employee, edit tx, moves)
   }
+}
+
+spec fn are_moves_saved() -> Bool {
+  after division.make_moves(_, _) returned made {
+    made.is_empty() or save_moves(moves: made) returned _
+  }
+}
+
+fn save_moves(employee: Employee, edit tx: Tx, moves: [division.Move]) {
+  claim before set_offer(_, _, ids, offer) {
+    any move in moves { move.line_ids == ids and move.offer_id == offer }
+  }
+
+  claim every move in moves {
+    set_offer(ids: move.line_ids, offer: move.offer_id) returned _
+  }
+
+  for move in moves { set_offer(employee, edit tx, move.line_ids, move.offer_id) }
+}
+
+fn competing(all: [Offer]) -> List<Offer> {
+  claim every offer in all {
+    result.has(offer) == any other in all { other.id != offer.id and other.overlaps(offer) }
+  }
+
+  all.filter(offer => all.any(other => other.id != offer.id and other.overlaps(offer)))
 }
 
 fn load_lots(employee: Employee, edit tx: Tx, rivals: [Id<Offers>]) -> List<Lot> {
@@ -107,6 +162,16 @@ pub fn release_lines(employee: Employee, edit tx: Tx, offer: Id<Offers>) {
 
 // For an offer whose terms have changed.
 pub fn release_uncovered_lines(employee: Employee, edit tx: Tx, offer: Offer) {
+  // A correction lets go of just the lines that the offer no longer covers.
+  claim before set_offer(_, _, ids, to) {
+    to is none
+      and any Tx.all<Line>(_, _) returned lines {
+        every id in ids {
+          any line in lines { line.id == id and not line.fits(offer) }
+        }
+      }
+  }
+
   lines = tx.all<Line>("select * from {order_lines.all(employee)} where offer_id = {offer.id}")
   set_offer(
     employee,

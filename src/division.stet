@@ -3,7 +3,7 @@
 import sql { Row }
 import time { Date }
 import server/row_ids { Id }
-import ./access { OrderLines, Products }
+import ./access { Offers, OrderLines, Products }
 import ./terms { Offer, is_by }
 
 // An offer that competes with another for lines, and the gifts that it has received.
@@ -49,6 +49,13 @@ spec fn Rival.earns(self, boxes: Int) -> Int { boxes / @offer.buy * @offer.get }
 // How many of the gifts that have arrived these boxes earn.
 spec fn Rival.backed_by(self, boxes: Int) -> Int { min(@received, @earns(boxes)) }
 
+// The gifts that have arrived stay earned, so their boxes can't earn again elsewhere.
+spec fn keeps_gifts_earned(rivals: [Rival], before: [Lot], after: [Lot]) -> Bool {
+  every at, rival in rivals {
+    rival.backed_by(boxes_under(after, at)) >= rival.backed_by(boxes_under(before, at))
+  }
+}
+
 // What all of the rivals earn.
 spec fn total(rivals: [Rival], lots: [Lot]) -> Int {
   range_list(0, rivals.size).sum(at => rivals[at].earns(boxes_under(lots, at)))
@@ -82,7 +89,7 @@ spec fn total_if_taken(rivals: [Rival], lots: [Lot], taker: Size) -> Int {
   total(rivals, handed_over(lots, wanted_by(rivals, lots, taker), taker))
 }
 
-pub spec fn leaves_no_gain(rivals: [Rival], lots: [Lot]) -> Bool {
+spec fn leaves_no_gain(rivals: [Rival], lots: [Lot]) -> Bool {
   every taker in 0..rivals.size { total_if_taken(rivals, lots, taker) <= total(rivals, lots) }
 }
 
@@ -94,9 +101,64 @@ spec fn is_best_taker(rivals: [Rival], lots: [Lot], taker: Size) -> Bool {
     and every earlier in 0..taker { total_if_taken(rivals, lots, earlier) < best }
 }
 
+pub data Move { offer_id: Id<Offers>, line_ids: List<Id<OrderLines>> }
+
+// Improves the lots, and returns the lines that each offer has gained.
+pub fn make_moves(rivals: [Rival], edit lots: [Lot]) -> List<Move> {
+  claim every at in 0..lots.size { lots[at].follows((old lots)[at], rivals) }
+  claim keeps_gifts_earned(rivals, old lots, lots)
+  claim if result.is_empty() { lots == old lots and leaves_no_gain(rivals, lots) }
+  claim if not result.is_empty() { total(rivals, lots) > total(rivals, old lots) }
+
+  // The lines that are listed are just those that moved, so none of the manager's is.
+  claim every move in result {
+    every id in move.line_ids {
+      any at, lot in lots {
+        lot.id == id
+          and lot.has_moved_to(move.offer_id, (old lots)[at], rivals)
+          and not lot.is_pinned
+      }
+    }
+  }
+
+  claim every at, lot in lots {
+    lot == (old lots)[at] or any move in result {
+      move.line_ids.has(lot.id) and lot.has_moved_to(move.offer_id, (old lots)[at], rivals)
+    }
+  }
+
+  before = lots.map(lot => lot.rival)
+  improve(rivals, edit lots)
+
+  var gained = List.filled(rivals.size, List<Id<OrderLines>>())
+  for done, lot in lots {
+    invariant every rival in 0..rivals.size {
+      every id in gained[rival] {
+        any at in 0..done {
+          lots[at].id == id and lots[at].rival == rival and before[at] != rival
+        }
+      }
+    }
+
+    invariant every at in 0..done {
+      lots[at].rival == before[at] or gained[lots[at].rival].has(lots[at].id)
+    }
+
+    if lot.rival != before[done] { gained[lot.rival].push(lot.id) }
+  }
+
+  List
+    .filled_by(rivals.size, at => Move { offer_id: rivals[at].offer.id, line_ids: gained[at] })
+    .filter(move => not move.line_ids.is_empty())
+}
+
+spec fn Lot.has_moved_to(self, offer: Id<Offers>, before: Lot, rivals: [Rival]) -> Bool {
+  @rival != before.rival and rivals.get(@rival) is some(rival) and rival.offer.id == offer
+}
+
 // The rival that would raise the total most takes all the movable lots that it covers, until none
 // would raise it. The first rival wins a tie. The lots have to be listed oldest first.
-pub fn improve(rivals: [Rival], edit lots: [Lot]) {
+fn improve(rivals: [Rival], edit lots: [Lot]) {
   require lots.is_sorted_by(lot => lot.placed_on)
   claim every at in 0..lots.size { lots[at].follows((old lots)[at], rivals) }
 
@@ -109,10 +171,7 @@ pub fn improve(rivals: [Rival], edit lots: [Lot]) {
     is_best_taker(rivals, now, taker) and positions == wanted_by(rivals, now, taker)
   }
 
-  // The gifts that have arrived stay earned, so their boxes can't earn again elsewhere.
-  claim every at, rival in rivals {
-    rival.backed_by(boxes_under(lots, at)) >= rival.backed_by(boxes_under(old lots, at))
-  }
+  claim keeps_gifts_earned(rivals, old lots, lots)
 
   covered = rivals.map(rival => covered_by(rival.offer, lots))
   spec most = rivals.sum(rival => rival.earns(all_boxes(lots)))

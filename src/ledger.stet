@@ -92,6 +92,30 @@ pub fn Ledger.boxes_owed(self) -> Int {
   List.filled_by(@tallies.size, at => @standing(at).owed).sum()
 }
 
+pub spec fn Ledger.shows(self, offer: Id<Offers>, received: Int) -> Bool {
+  any at, tally in @tallies {
+    tally.offer.id == offer and @matching.received[at] == received
+  }
+}
+
+// The free boxes that have arrived and are earned, counting backorders.
+pub fn Ledger.gifts_backed(self) -> Size {
+  claim result == range_list(0, @tallies.size).sum(at => {
+    tally = @tallies[at]
+    min(
+      @matching.received[at],
+      (tally.kept + tally.backordered) / tally.offer.buy * tally.offer.get,
+    )
+  })
+
+  List
+    .filled_by(
+      @tallies.size,
+      at => min(@matching.received[at], @tallies[at].earned_with_backorders()),
+    )
+    .sum()
+}
+
 // The ledger as it would be if these boxes were sent back.
 pub fn Ledger.without(self, paid: Map<Id<Offers>, Int>, free: Map<Id<FreeLines>, Int>) -> Ledger {
   claim result.tallies.size == @tallies.size and result.free_lines.size == @free_lines.size
