@@ -31,6 +31,25 @@ claim never uses access.editable_order_lines except [
   assignments.move_line,
 ]
 
+// Only these changes make the service move a line, and each claims that it then looks for moves.
+claim never uses assignments.set_offer except [
+  orders.add_order,
+  orders.delete_order,
+  orders.set_canceled,
+  offers.add_offer,
+  offers.replace_offer,
+  offers.delete_offer,
+]
+
+// A new way to change an order or an offer has to look for moves too, before it's listed here.
+claim never uses access.editable_orders except [orders.add_order, orders.delete_order]
+
+claim never uses access.editable_offers except [
+  offers.add_offer,
+  offers.replace_offer,
+  offers.delete_offer,
+]
+
 fn add_routes(edit router: http.Router<Text>) {
   accounts.add_routes(edit router)
   catalog.add_routes(edit router)

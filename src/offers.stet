@@ -1,6 +1,7 @@
 // The manager enters suppliers' offers, and corrects them.
 import error
 import json { Json }
+import sql
 import server/db { Page, Tx }
 import server/http { Created }
 import server/row_ids { Id }
@@ -51,7 +52,18 @@ fn NewOffer.checked_products(
   (products, gifts)
 }
 
+// Lines were assigned and moved, for all of the offer's days.
+spec fn is_looked_at_again(offer: Offer) -> Bool {
+  any assignments.assign_lines(_, _, supplier, first, last) returned _ {
+    supplier == offer.supplier_id and first <= offer.starts_on and offer.ends_on <= last
+  }
+}
+
 fn add_offer(manager: Manager, edit tx: Tx, new: NewOffer) -> Created<Offer> {
+  claim if succeeds {
+    after Tx.execute_one(_, _) returned _ { is_looked_at_again(result.value) }
+  }
+
   employee = access.as_employee(manager)
   (products, gifts) = new.checked_products(employee, edit tx)
   added = tx.execute_one<Offer>("""
@@ -67,6 +79,11 @@ fn add_offer(manager: Manager, edit tx: Tx, new: NewOffer) -> Created<Offer> {
 }
 
 fn replace_offer(manager: Manager, edit tx: Tx, id: Id<Offers>, new: NewOffer) -> Offer {
+  claim if succeeds {
+    after assignments.release_uncovered_lines(_, _, _) returned _ { is_looked_at_again(result) }
+      and any Tx.find<Offer>(_, _, _) returned some(before) { is_looked_at_again(before) }
+  }
+
   employee = access.as_employee(manager)
   before = error.found(tx.find<Offer>(access.offers(employee), id))
   if new.supplier_id != before.supplier_id { fail invalid("supplier_id", "it can't be changed") }
@@ -93,6 +110,12 @@ fn replace_offer(manager: Manager, edit tx: Tx, id: Id<Offers>, new: NewOffer) -
 }
 
 fn delete_offer(manager: Manager, edit tx: Tx, id: Id<Offers>) {
+  claim if succeeds {
+    after Tx.delete<Offers, sql.Everyone, Offer>(_, _, offer) returned _ {
+      is_looked_at_again(offer)
+    }
+  }
+
   employee = access.as_employee(manager)
   offer = error.found(tx.find<Offer>(access.offers(employee), id))
   assignments.release_lines(employee, edit tx, id)

@@ -56,6 +56,16 @@ data NewOrder is Json {
 data SavedLine is Row { order_id: Id<Orders>, product_id: Id<Products>, ordered: Int }
 
 fn add_order(employee: Employee, edit tx: Tx, new: NewOrder) -> Created<Order> {
+  claim if succeeds {
+    after save_lines(_, _, _, _) returned _ {
+      assignments.assign_lines(
+        supplier: new.supplier_id,
+        first: new.placed_on,
+        last: new.placed_on,
+      ) returned _
+    }
+  }
+
   catalog.check_supplier(employee, edit tx, new.supplier_id)
   catalog.check_products(employee, edit tx, "lines", new.lines.map(line => line.product_id))
 
@@ -78,6 +88,12 @@ fn save_lines(employee: Employee, edit tx: Tx, order_id: Id<Orders>, new: [NewLi
 
 // The database refuses this with 409 while another record names one of its lines.
 fn delete_order(employee: Employee, edit tx: Tx, id: Id<Orders>) {
+  claim if succeeds {
+    after Tx.delete<Orders, sql.Everyone, Heading>(_, _, order) returned _ {
+      assignments.reconsider(supplier: order.supplier_id) returned _
+    }
+  }
+
   order = error.found(tx.find<Heading>(access.orders(employee), id))
   tx.delete(access.editable_orders(employee), order)
   assignments.reconsider(employee, edit tx, order.supplier_id)
@@ -91,6 +107,10 @@ fn list_backorders(employee: Employee, paging: Paging) -> Page<Line> {
 data Canceled is Json { boxes: BoxesOrZero }
 
 fn set_canceled(employee: Employee, edit tx: Tx, id: Id<OrderLines>, canceled: Canceled) -> Line {
+  claim if succeeds {
+    after save_canceled(_, _, _, _) returned _ { assignments.reconsider returned _ }
+  }
+
   line = error.found(tx.find<Line>(order_lines.all(employee), id))
   undelivered = line.backordered + line.canceled
   if canceled.boxes > undelivered {
