@@ -1,12 +1,12 @@
 // Runs generated histories through the server and through a plain model, which is written from the
 // rules in NOTES.md and shares no code with the server.
-import json
+import json { Json }
 import keys
 import server/scenarios { kill, start }
 import ./money { Usd }
 import ./office {
-  Bill, Deal, FreeBack, Gift, Parcel, SentBack, add_offer, boxes_of, boxes_owed, cancel, charge,
-  deliver, enter, manager, masks, medium, order, send_back, small, try_return, with_office,
+  Bill, Charge, Deal, FreeBack, Gift, Parcel, SentBack, add_offer, boxes_of, boxes_owed, cancel,
+  charge, deliver, enter, manager, masks, medium, order, send_back, small, try_return, with_office,
 }
 
 with scenarios
@@ -25,6 +25,11 @@ type Step =
   | return_paid(Pick, Few)
   | return_free(Pick, Few)
   | bill(Pick, Few, Cents)
+  | bill_two(Pick, Cents, Cents, shipping: Cents)
+  | credit(Pick, Pick, Cents, refunds_shipping: Bool)
+  | delete_delivery(Pick)
+  | delete_return(Pick)
+  | delete_invoice(Pick)
   | enter_next_offer
   | crash
 
@@ -38,16 +43,23 @@ data Line {
   canceled: Int = 0,
   delivered: Int = 0,
   returned: Int = 0,
-  billed: Int = 0,
 }
 
 data Free { id: Int, product: Int, kept: Int }
+
+// A delivery or a return. `line` is the id of an order line, or of a free line.
+data Shipment { id: Int, is_free: Bool, line: Int, boxes: Int }
+
+data Billed is Json { order_line_id: Int, boxes: Int, amount: Usd, cost: Usd }
+data Invoice is Json { id: Int, shipping_and_tax: Usd, lines: List<Billed> }
 
 data Model {
   deals: List<Deal> = [],  // An offer's id is its position, from 1.
   lines: List<Line> = [],  // So is a line's.
   free: List<Free> = [],
-  cents_spent: Int = 0,
+  deliveries: List<Shipment> = [],
+  returns: List<Shipment> = [],
+  invoices: List<Invoice> = [],
 }
 
 // They overlap in products, dates and gifts.
@@ -75,7 +87,9 @@ fn Model.take_step(edit self, step: Step, number: Int) {
       fits = line.delivered + line.canceled + boxes <= line.ordered
       reply = deliver(Parcel { delivered_on: later, paid: [boxes_of(line.id, boxes)] })
       expect reply.status() == if fits { 201 } else { 409 }
-      if fits { line.delivered += boxes }
+      if not fits { return }
+      line.delivered += boxes
+      @deliveries.push(Shipment { id: reply.int_at("id"), is_free: false, line: line.id, boxes })
     }
     :give_up(pick, boxes) => {
       edit line = @lines[pick % @lines.size]
@@ -85,33 +99,43 @@ fn Model.take_step(edit self, step: Step, number: Int) {
     }
     :receive_free(product, boxes) => {
       reply = deliver(Parcel { delivered_on: later, free: [Gift { product_id: product, boxes }] })
-      @free.push(Free { id: reply.int_at("free.0.id"), product, kept: boxes })
+      line = reply.int_at("free.0.id")
+      @free.push(Free { id: line, product, kept: boxes })
+      @deliveries.push(Shipment { id: reply.int_at("id"), is_free: true, line, boxes })
     }
     :return_paid(pick, boxes) => {
       edit line = @lines[pick % @lines.size]
       fits = line.returned + boxes <= line.delivered
-      return_as_told(SentBack { paid: [boxes_of(line.id, boxes)] }, fits, @deals.size)
-      if fits { line.returned += boxes }
+      sent = SentBack { paid: [boxes_of(line.id, boxes)] }
+      id = return_as_told(sent, fits, @deals.size) else return
+      line.returned += boxes
+      @returns.push(Shipment { id, is_free: false, line: line.id, boxes })
     }
     :return_free(pick, boxes) => {
       if @free.is_empty() { return }
       edit line = @free[pick % @free.size]
       fits = boxes <= line.kept
       sent = SentBack { free: [FreeBack { free_line_id: line.id, boxes }] }
-      return_as_told(sent, fits, @deals.size)
-      if fits { line.kept -= boxes }
+      id = return_as_told(sent, fits, @deals.size) else return
+      line.kept -= boxes
+      @returns.push(Shipment { id, is_free: true, line: line.id, boxes })
     }
-    :bill(pick, boxes, cents) => {
-      edit line = @lines[pick % @lines.size]
-      fits = line.billed + boxes <= line.ordered
-      lines = [charge(line.id, boxes, Usd.units(cents))]
-      reply = enter(Bill { number: "INV-{number}", shipping_and_tax: 0.07, lines })
-      expect reply.status() == if fits { 201 } else { 409 }
-      if fits {
-        line.billed += boxes
-        @cents_spent += cents + 7
-      }
+    :bill(pick, boxes, cents) => @bill(number, [@charge(pick, boxes, cents)], shipping: 7)
+    :bill_two(pick, first, second, shipping) => {
+      @bill(number, [@charge(pick, 1, first), @charge(pick + 1, 2, second)], shipping)
     }
+    :credit(pick, boxes, cents, refunds_shipping) => {
+      @bill(
+        number,
+        [@charge(pick, -boxes, -cents)],
+        shipping: if refunds_shipping { -7 } else { 0 },
+      )
+    }
+    :delete_delivery(pick) => if not @deliveries.is_empty() {
+      @delete_delivery(pick % @deliveries.size)
+    }
+    :delete_return(pick) => if not @returns.is_empty() { @delete_return(pick % @returns.size) }
+    :delete_invoice(pick) => if not @invoices.is_empty() { @delete_invoice(pick % @invoices.size) }
     :enter_next_offer => if all_deals().get(@deals.size) is some(deal) {
       _ = add_offer(deal)
       @deals.push(deal)
@@ -123,19 +147,102 @@ fn Model.take_step(edit self, step: Step, number: Int) {
   }
 }
 
+fn Model.charge(self, pick: Int, boxes: Int, cents: Int) -> Charge {
+  charge(@lines[pick % @lines.size].id, boxes, Usd.units(cents))
+}
+
+fn billed_for(invoices: [Invoice], line: Line) -> List<Billed> {
+  invoices.flat_map(invoice => invoice.lines.filter(billed => billed.order_line_id == line.id))
+}
+
+// No line is billed for more than was ordered, or credited for more than was billed.
+fn Model.allows(self, invoices: [Invoice]) -> Bool {
+  @lines.all(line => {
+    billed = billed_for(invoices, line)
+    0 <= billed.sum(each => each.boxes) <= line.ordered and billed.sum(each => each.amount) >= 0
+  })
+}
+
+fn Model.bill(edit self, number: Int, charges: [Charge], shipping: Int) {
+  lines = charges.map(each => Billed {
+    order_line_id: each.order_line_id,
+    boxes: each.boxes,
+    amount: each.amount,
+    cost: 0,
+  })
+
+  var invoice = Invoice { id: 0, shipping_and_tax: Usd.units(shipping), lines }
+  fits = @allows(@invoices + [invoice])
+  reply = enter(Bill {
+    number: "INV-{number}",
+    shipping_and_tax: invoice.shipping_and_tax,
+    lines: charges,
+  })
+
+  expect reply.status() == if fits { 201 } else { 409 }
+  if not fits { return }
+
+  // The rules don't say which line gets an odd cent, so the model takes that from the server.
+  saved = json.decode<Invoice>(reply.body)
+  size = charges.sum(each => each.amount.units.abs())
+  for edit line in invoice.lines {
+    line.cost = saved.lines.filter(each => each.order_line_id == line.order_line_id)[0].cost
+    share = line.cost.units - line.amount.units
+    expect size == 0 or (share * size - shipping * line.amount.units.abs()).abs() < size
+  }
+
+  @invoices.push(Invoice { ..invoice, id: saved.id })
+}
+
+fn Model.delete_invoice(edit self, at: Int) {
+  id = @invoices[at].id
+  rest = @invoices.filter(invoice => invoice.id != id)
+  expect manager().delete("/invoices/{id}").status() == if @allows(rest) { 204 } else { 409 }
+  if @allows(rest) { @invoices = rest }
+}
+
+fn Model.delete_delivery(edit self, at: Int) {
+  Shipment { id, is_free, line, boxes } = copy @deliveries[at]
+  fits = if is_free {
+    not @returns.any(sent => sent.is_free and sent.line == line)
+  } else {
+    @lines[line - 1].returned <= @lines[line - 1].delivered - boxes
+  }
+
+  expect manager().delete("/deliveries/{id}").status() == if fits { 204 } else { 409 }
+  if not fits { return }
+  _ = @deliveries.remove(at)
+  if is_free { @free.retain(free => free.id != line) } else { @lines[line - 1].delivered -= boxes }
+}
+
+fn Model.delete_return(edit self, at: Int) {
+  sent = @returns.remove(at)
+  expect manager().delete("/returns/{sent.id}").status() == 204
+  if sent.is_free {
+    edit free = @free.first_where(each => each.id == sent.line) else panic("it can't be deleted")
+    free.kept += sent.boxes
+  } else {
+    @lines[sent.line - 1].returned -= sent.boxes
+  }
+}
+
 fn total_earned(offers: Int) -> Int {
   List.filled_by(offers, at => manager().get("/offers/{at + 1}").int_at("earned")).sum()
 }
 
-fn return_as_told(sent: SentBack, fits: Bool, offers: Int) {
+// Returns the return's id, if it was saved.
+fn return_as_told(sent: SentBack, fits: Bool, offers: Int) -> Int? {
   (told, earned, owed) = (try_return(sent), total_earned(offers), boxes_owed())
   expect told.status() == if fits { 200 } else { 409 }
-  expect send_back(sent).status() == if fits { 201 } else { 409 }
-  if not fits { return }
+  done = send_back(sent)
+  expect done.status() == if fits { 201 } else { 409 }
+  if not fits { return none }
 
+  expect done.json_at("effect") == told.body
   expect told.int_at("boxes_forfeited") == earned - total_earned(offers)
   expect told.int_at("boxes_owed_before") == owed
   expect told.int_at("boxes_owed_after") == boxes_owed() <= owed + sent.free.sum(free => free.boxes)
+  done.int_at("id")
 }
 
 fn is_covered(deal: Deal, line: Line) -> Bool {
@@ -191,31 +298,49 @@ fn Model.check_costs(self) {
   var cents = 0, free_boxes = 0
   for at in 0..report.int_at("products.size") {
     cost = json.decode<Usd>(report.json_at("products.{at}.real_cost"))
-    expect cost >= 0
+    expect cost >= 0 or @invoices.any(invoice => invoice.shipping_and_tax < 0)
     cents += cost.units
     free_boxes += report.int_at("products.{at}.free_boxes")
   }
 
-  expect cents == @cents_spent and json.decode<Usd>(report.json_at("total_spent")).units == cents
+  spent =
+    @invoices.sum(invoice => invoice.shipping_and_tax + invoice.lines.sum(line => line.amount))
+  expect cents == spent.units and json.decode<Usd>(report.json_at("total_spent")).units == cents
   expect free_boxes == @free.sum(line => line.kept)
+}
+
+fn check_history(steps: [Step]) {
+  with_office(_ => {
+    var model = Model {}
+    for number, step in steps { model.take_step(step, number) }
+    model.check_gifts()
+    model.check_costs()
+  })
+}
+
+// Begin with something earned, so that a short history has something to forfeit.
+fn opening() -> List<Step> {
+  [:enter_next_offer, :place(1, 7, false), :place(2, 7, false), :receive(0, 5), :receive(1, 4)]
 }
 
 test "the server agrees with a plain model" (steps: Steps) {
   set_time_limit(5m)
+  check_history(opening() + steps)
+}
 
-  // Begin with something earned, so that a short history has something to forfeit.
-  opening: List<Step> = [
-    :enter_next_offer,
-    :place(1, 7, false),
-    :place(2, 7, false),
-    :receive(0, 5),
-    :receive(1, 4),
+test "the server agrees with a plain model once there are records to credit and delete" (
+  steps: Steps,
+) {
+  set_time_limit(5m)
+  records: List<Step> = [
+    :bill(0, 5, 5_000),
+    :bill(1, 4, 9_999),
+    :receive_free(1, 1),
+    :receive_free(2, 3),
+    :return_paid(0, 1),
+    :return_free(1, 1),
+    :credit(0, 1, 1_000, true),
   ]
 
-  with_office(_ => {
-    var model = Model {}
-    for number, step in opening + steps { model.take_step(step, number) }
-    model.check_gifts()
-    model.check_costs()
-  })
+  check_history(opening() + records + steps)
 }
