@@ -259,11 +259,12 @@ fn Model.check_gifts(self) {
 
   for position, deal in @deals {
     statement = manager().get("/offers/{position + 1}")
-    var unrewarded = 0, earned = 0, received = 0
+    var unrewarded = 0, earned = 0, received = 0, expected = 0
     for at in 0..statement.int_at("purchases.size") {
       line = @lines[statement.int_at("purchases.{at}.id") - 1]
       expect is_covered(deal, line)
       counted.push(line.id)
+      expected += line.ordered - line.canceled - line.returned
       for _ in line.returned..line.delivered {
         unrewarded += 1
         if unrewarded == deal.buy { (unrewarded, earned) = (0, earned + deal.get) }
@@ -282,6 +283,8 @@ fn Model.check_gifts(self) {
 
     expect statement.int_at("earned") == earned and statement.int_at("unearned") == 0
     expect received >= earned or not gifts.any(gift => spare.has(gift))
+    expect statement.int_at("owed") == max(earned - received, 0)
+    expect statement.int_at("pending") == expected / deal.buy * deal.get - max(earned, received)
     owed += max(earned - received, 0)
   }
 
@@ -309,12 +312,97 @@ fn Model.check_costs(self) {
   expect free_boxes == @free.sum(line => line.kept)
 }
 
+// The boxes of a line that count toward the cost per box.
+fn Model.paid_boxes(self, line: Line) -> Int {
+  min(
+    billed_for(@invoices, line).sum(billed => billed.boxes),
+    line.ordered - line.canceled - line.returned,
+  )
+}
+
+fn Model.cents_on(self, lines: [Line], product: Int) -> Int {
+  lines
+    .filter(line => line.product == product)
+    .flat_map(line => billed_for(@invoices, line))
+    .sum(billed => billed.cost.units)
+}
+
+data Listed is Json { id: Int }
+data Received is Json { product_id: Int, boxes: Int }
+data Statement is Json { purchases: List<Listed>, gifts_received: List<Received> }
+
+// Returns the product's exact share of the cost in cents, and the most that rounding can change it.
+fn Model.share_of(self, product: Int, offers: [Statement]) -> (F64, F64) {
+  var exact = F64(@cents_on(@lines, product)), rounding = 0.0
+  for offer in offers {
+    lines = offer.purchases.map(purchase => copy @lines[purchase.id - 1])
+    free = offer.gifts_received.sum(gift => gift.boxes)
+    if free == 0 { continue }
+
+    // Every box under the offer, paid or free, has the same weight.
+    boxes = F64(lines.sum(line => @paid_boxes(line)) + free)
+    own_free =
+      offer.gifts_received.filter(gift => gift.product_id == product).sum(gift => gift.boxes)
+    spent = [small, medium, masks].sum(each => @cents_on(lines, each))
+    exact += F64(spent * own_free - @cents_on(lines, product) * free) / boxes
+
+    // What each of two products gives is rounded to the nearest cent, and a gift's part up or down.
+    rounding += if own_free > 0 { 1.5 } else { 0.5 }
+  }
+
+  (exact, rounding)
+}
+
+type PerBox = Decimal(4)
+
+data ProductCost is Json {
+  product: Listed,
+  paid_boxes: Int,
+  free_boxes: Int,
+  uninvoiced_boxes: Int,
+  invoiced: Usd,
+  real_cost: Usd,
+  cost_per_box: PerBox?,
+}
+
+fn Model.check_each_products_cost(self) {
+  offers = List.filled_by(
+    @deals.size,
+    at => json.decode<Statement>(manager().get("/offers/{at + 1}").body),
+  )
+  rows = json.decode<List<ProductCost>>(manager().get("/costs").json_at("products"))
+  for product in [small, medium, masks] {
+    lines = @lines.filter(line => line.product == product)
+    free = @free.filter(line => line.product == product)
+    listed = rows.filter(row => row.product.id == product)
+    expect listed.size == if lines.is_empty() and free.is_empty() { 0 } else { 1 }
+    row = listed.first() else continue
+
+    expect row.paid_boxes == lines.sum(line => @paid_boxes(line))
+    expect row.free_boxes == free.sum(line => line.kept)
+    expect row.invoiced.units == @cents_on(lines, product)
+    expect row.uninvoiced_boxes == lines.sum(line => {
+      max(line.delivered - line.returned - billed_for(@invoices, line).sum(each => each.boxes), 0)
+    })
+
+    (exact, rounding) = @share_of(product, offers)
+    expect (F64(row.real_cost.units) - exact).abs() <= rounding + 1e-6
+
+    boxes = row.paid_boxes + row.free_boxes
+    expect (row.cost_per_box is none) == (boxes == 0)
+    if row.cost_per_box is some(each) {
+      expect 2 * (each.units * boxes - 100 * row.real_cost.units).abs() <= boxes
+    }
+  }
+}
+
 fn check_history(steps: [Step]) {
   with_office(_ => {
     var model = Model {}
     for number, step in steps { model.take_step(step, number) }
     model.check_gifts()
     model.check_costs()
+    model.check_each_products_cost()
   })
 }
 
