@@ -62,14 +62,31 @@ ProductCost is Json { writes_null = true }
 data Report is Json { total_spent: Usd, products: List<ProductCost> }
 
 fn report(manager: Manager, edit tx: Tx, filter: catalog.SupplierFilter) -> Report {
+  claim if succeeds { Report.of returned result }
+  claim before Report.of(billed, _, _) {
+    any load_billed(_, _, _) returned loaded { loaded == billed }
+  }
+
   employee = access.as_employee(manager)
   supplier = filter.checked(employee, edit tx)
   billed = load_billed(manager, edit tx, supplier)
   books = ledger.load(employee, edit tx, supplier)
-  products = catalog.products_by_id(employee, edit tx)
+  Report.of(billed, books, catalog.products_by_id(employee, edit tx))
+}
+
+spec fn cents_in(rows: Map<Id<Products>, ProductCost>) -> Int {
+  rows.values().sum(row => row.real_cost.units)
+}
+
+fn Report.of(billed: [Billed], books: Ledger, products: Map<Id<Products>, Product>) -> Report {
+  // The costs that the manager is shown add up to what was spent, to the cent.
+  claim result.total_spent.units == billed.sum(each => each.purchase.spent.units)
+  claim result.products.sum(row => row.real_cost.units) == result.total_spent.units
 
   var rows = Map<Id<Products>, ProductCost>()
   for Billed { purchase, uninvoiced } in billed {
+    invariant cents_in(rows) == 0
+
     id = purchase.product_id
     edit row = rows.get_or_insert(id, ProductCost { product: products[id] })
     row.paid_boxes += purchase.boxes
@@ -79,21 +96,26 @@ fn report(manager: Manager, edit tx: Tx, filter: catalog.SupplierFilter) -> Repo
 
   // An unmatched box takes none of the cost, but it's still a box on the shelf.
   for line in books.free_lines {
+    invariant cents_in(rows) == 0
+
     id = line.product_id
     rows.get_or_insert(id, ProductCost { product: products[id] }).free_boxes += line.kept
   }
 
-  for id, cost in costing.real_costs(billed.map(each => each.purchase), matched_gifts(books)) {
-    rows[id].real_cost = cost
+  costs = costing.real_costs(billed.map(each => each.purchase), matched_gifts(books)).entry_list()
+  for done, cost in costs {
+    invariant cents_in(rows) == costs[..done].sum(each => each.value.units)
+
+    rows[cost.key].real_cost += cost.value
   }
 
-  for _, edit row in rows {
-    row.cost_per_box = per_box(row.real_cost, row.paid_boxes + row.free_boxes)
-  }
+  listed = rows.values().map(row => {
+    ProductCost { ..row, cost_per_box: per_box(row.real_cost, row.paid_boxes + row.free_boxes) }
+  })
 
   Report {
     total_spent: billed.sum(each => each.purchase.spent),
-    products: rows.values().sorted_by(row => row.product.name[..]),
+    products: listed.sorted_by(row => row.product.name[..]),
   }
 }
 
