@@ -3,9 +3,10 @@ import server/access_test { Customer }
 import server/request_search
 import server/scenarios { anonymous }
 import server/test_db
+import server/two_worlds
 import ./office {
-  Bill, Deal, FreeBack, Gift, Parcel, SentBack, add_assistant, add_offer, boxes_of, cancel, charge,
-  deliver, enter, manager, order_body, send_back, try_return, with_server,
+  Bill, Deal, FreeBack, Gift, Parcel, SentBack, add_assistant, add_offer, boxes_of, buy, cancel,
+  charge, deliver, enter, manager, order_body, send_back, small, try_return, with_server,
 }
 
 with scenarios
@@ -99,4 +100,28 @@ test "no sequence of requests breaks the server" (seed: request_search.Seed) {
     except: ["POST /returns/preview"],
     requests: 100,
   )
+}
+
+// An assistant may know that a line was billed, since its order can't then be deleted.
+test "nothing that an assistant is told depends on a price" {
+  set_time_limit(5m)
+  two_worlds.run(with_server, worlds => {
+    ann = add_assistant("ann")
+    _ = ann.post("/suppliers", `{"name":"Acme"}`)
+    _ = ann.post("/products", `{"name":"Gloves"}`)
+    _ = add_offer(Deal { product_ids: [small] })
+    line = buy([(small, 10)])[0]
+    _ = deliver(Parcel { free: [Gift {}] })
+    _ = worlds.secretly_either(
+      owner: manager(),
+      outsiders: [ann],
+      () => enter(Bill { lines: [charge(line, 10, 100)] }),
+      () => enter(Bill { shipping_and_tax: 9, lines: [charge(line, 10, 250)] }),
+    )
+
+    sent = json.encode(SentBack { paid: [boxes_of(line, 1)] })
+    expect ann.post("/returns/preview", sent).status() == 200
+    expect ann.post("/returns", sent).status() == 201
+    expect ann.delete("/orders/1").status() == 409
+  })
 }
