@@ -173,15 +173,29 @@ fn Matching.make_room(edit self, tallies: [Tally], lines: [FreeLine], round: Rou
   proved require @accounts_for(tallies, lines)
   claim @accounts_for(tallies, lines) and @adds_to(old self)
 
-  if @unmatched.all(boxes => boxes == 0) { return }
-  var is_stuck = List.filled(tallies.size, false)
+  // Usually no offer could take any box that's left, so there's nothing to search for.
+  if not @has_useful_box(tallies, lines) { return }
+
+  var search = Search {
+    is_seen: List.filled(tallies.size, false),
+    next_line: List.filled(tallies.size, 0),
+  }
+
   for offer, tally in tallies {
     goal = round.goal(tally)
     while @received[offer] < goal {
-      chain = @find_chain(tallies, lines, offer, edit is_stuck) else break
+      chain = @find_chain(tallies, lines, offer, edit search) else break
       @exchange(tallies, lines, offer, chain, goal - @received[offer])
     }
   }
+}
+
+fn Matching.has_useful_box(self, tallies: [Tally], lines: [FreeLine]) -> Bool {
+  for line, free in lines {
+    if @unmatched[line] > 0 and tallies.any(tally => free.may_settle(tally)) { return true }
+  }
+
+  false
 }
 
 // The offer of the first match takes boxes from the line, and gives up as many of its own to the
@@ -211,52 +225,67 @@ spec fn leads_to(
   }
 }
 
-// Returns a shortest chain that frees a box for the offer. If there's none, the offers that were
-// searched are marked as stuck, since they won't lead to an unmatched box for a later offer either.
+// What one search can tell the next, for each offer. No exchange adds to a line's unmatched boxes,
+// so an offer that led to none never will, and a line that was no use to an offer stays so.
+data Search { is_seen: List<Bool>, next_line: List<Size> }
+
+// Returns a shortest chain that frees a box for the offer, which can't take any that's unmatched.
 fn Matching.find_chain(
   self,
   tallies: [Tally],
   lines: [FreeLine],
   offer: Size,
-  edit is_stuck: [Bool],
+  edit search: Search,
 ) -> Chain? {
   claim if result is some(chain) {
     may_take(tallies, lines, taker_at(@matches, chain.links, 0, offer), chain.line)
       and leads_to(tallies, lines, @matches, chain.links, offer)
   }
 
-  if is_stuck[offer] { return none }
+  if search.is_seen[offer] { return none }
+  search.is_seen[offer] = true
 
   // Each offer that's reached, and the matches that lead from it to the first.
-  var reached: List<(Size, List<Size>)> = [(offer, [])], seen = Set.of([offer]), next = 0
+  var reached: List<(Size, List<Size>)> = [(offer, [])], next = 0
   while next < reached.size {
     invariant every each in reached {
       each.0 == taker_at(@matches, each.1, 0, offer)
         and leads_to(tallies, lines, @matches, each.1, offer)
     }
 
-    (taker, links) = copy reached[next]
+    (taker, rest) = copy reached[next]
     next += 1
-    for line, free in lines {
-      if @unmatched[line] > 0 and free.may_settle(tallies[taker]) { return Chain { line, links } }
-    }
-
     for link, pair in @matches {
       invariant every each in reached {
         each.0 == taker_at(@matches, each.1, 0, offer)
           and leads_to(tallies, lines, @matches, each.1, offer)
       }
 
-      if pair.boxes == 0 or is_stuck[pair.offer] { continue }
-      if lines[pair.line].may_settle(tallies[taker]) and not seen.has(pair.offer) {
-        seen.add(pair.offer)
-        prove leads_to(tallies, lines, @matches, [link] + links, offer)
-        reached.push((pair.offer, [link] + links))
+      if pair.boxes == 0 or search.is_seen[pair.offer] { continue }
+      if not lines[pair.line].may_settle(tallies[taker]) { continue }
+
+      links = [link] + rest
+      prove leads_to(tallies, lines, @matches, links, offer)
+      if @spare_line(tallies[pair.offer], lines, edit search.next_line[pair.offer]) is some(line) {
+        for (passed, _) in reached { search.is_seen[passed] = false }
+        return Chain { line, links }
       }
+
+      search.is_seen[pair.offer] = true
+      reached.push((pair.offer, links))
     }
   }
 
-  for searched in seen { is_stuck[searched] = true }
+  none
+}
+
+// Moves `next` on to a line that has an unmatched box which may settle the offer, and returns it.
+fn Matching.spare_line(self, tally: Tally, lines: [FreeLine], edit next: Size) -> Size? {
+  while next < lines.size {
+    if @unmatched[next] > 0 and lines[next].may_settle(tally) { return next }
+    next += 1
+  }
+
   none
 }
 

@@ -60,6 +60,12 @@ test "an offer takes another box that it gives, if that lets a later offer be se
     == [(0, 2, 1), (1, 1, 1), (2, 0, 1)]
 }
 
+test "a long history is settled in full, though a quarter of its offers need an exchange" {
+  tallies = List.filled_by(1_000, at => tally(at, 10, gifts: [1, 2 + at % 2]))
+  lines = List.filled_by(1_000, at => free(1, product: 1 + at / 500))
+  expect match_up(tallies, lines).received == List.filled(1_000, 1)
+}
+
 // ## Against the most that any matching could settle
 
 type Few = Int where 0 <= it <= 4
