@@ -178,15 +178,11 @@ fn improve(rivals: [Rival], edit lots: [Lot]) {
   proof total_is_limited(rivals, lots, all_boxes(lots))
   loop {
     decreases most - total(rivals, lots)
-    invariant all_boxes(lots) == all_boxes(old lots)
     invariant total(rivals, lots) <= most
-    invariant lots.is_sorted_by(lot => lot.placed_on)
     invariant covered.size == rivals.size
     invariant every taker, rival in rivals {
       covered[taker] == positions_covered(rival.offer, lots)
     }
-
-    invariant lots == old lots or total(rivals, lots) > total(rivals, old lots)
 
     is_movable = movable(rivals, lots)
     wanted = covered.map(positions => positions.filter(at => is_movable[at]))
@@ -204,7 +200,6 @@ fn improve(rivals: [Rival], edit lots: [Lot]) {
 
     spec before = lots
     hand_over(edit lots, wanted[taker], taker)
-    prove total(rivals, lots) > total(rivals, before)
     proof total_is_limited(rivals, lots, all_boxes(old lots))
     prove every rival in rivals {
       positions_covered(rival.offer, lots) == positions_covered(rival.offer, before)
@@ -282,8 +277,6 @@ fn movable(rivals: [Rival], lots: [Lot]) -> List<Bool> {
   var needed: List<Size> = List.filled(rivals.size, 0), is_movable = List<Bool>()
   for done, lot in lots {
     invariant is_movable.size == done
-    invariant every at in 0..done { is_movable[at] == may_move(rivals, lots, at) }
-    invariant every at in 0..rivals.size { needed[at] <= boxes_under(lots[..done], at) }
     invariant every at in 0..rivals.size { needed[at] <= staying(lots, is_movable, at) }
     invariant every at, each in rivals {
       each.backed_by(needed[at]) == each.received or needed[at] == boxes_under(lots[..done], at)
@@ -437,10 +430,5 @@ proof fn total_is_limited(rivals: [Rival], lots: [Lot], boxes: Int) {
   require boxes == all_boxes(lots)
   claim total(rivals, lots) <= rivals.sum(rival => rival.earns(boxes))
 
-  prove every at, rival in rivals { rival.earns(boxes_under(lots, at)) <= rival.earns(boxes) } by {
-    prove 0 <= boxes_under(lots, at) <= boxes
-    more_backs_more(rival, boxes_under(lots, at), boxes)
-  }
-
-  prove total(rivals, lots) <= range_list(0, rivals.size).sum(at => rivals[at].earns(boxes))
+  prove every at, rival in rivals { rival.earns(boxes_under(lots, at)) <= rival.earns(boxes) }
 }

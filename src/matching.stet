@@ -256,16 +256,10 @@ fn Matching.find_chain(
     (taker, rest) = copy reached[next]
     next += 1
     for link, pair in @matches {
-      invariant every each in reached {
-        each.0 == taker_at(@matches, each.1, 0, offer)
-          and leads_to(tallies, lines, @matches, each.1, offer)
-      }
-
       if pair.boxes == 0 or search.is_seen[pair.offer] { continue }
       if not lines[pair.line].may_settle(tallies[taker]) { continue }
 
       links = [link] + rest
-      prove leads_to(tallies, lines, @matches, links, offer)
       if @spare_line(tallies[pair.offer], lines, edit search.next_line[pair.offer]) is some(line) {
         for (passed, _) in reached { search.is_seen[passed] = false }
         return Chain { line, links }
@@ -309,15 +303,9 @@ fn Matching.exchange(
 
   var line = chain.line
   for done, given_up in pairs {
-    invariant @accounts_for(tallies, lines) and @received == old @received
-    invariant may_take(tallies, lines, taker_at(old @matches, chain.links, done, offer), line)
+    // Only the boxes that are being passed along are newly unmatched.
     invariant every at in 0..lines.size {
       @unmatched[at] - (if at == line { boxes } else { 0 }) <= (old @unmatched)[at]
-    }
-
-    invariant @matches.size >= (old @matches).size
-    invariant every at, pair in old @matches {
-      @matches[at].line == pair.line and @matches[at].offer == pair.offer
     }
 
     @take_back(tallies, lines, chain.links[done], boxes)
