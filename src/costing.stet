@@ -65,6 +65,10 @@ fn spread_offer(edit costs: Costs, purchases: [Purchase], gifts: [FreeGoods]) {
 fn free_part(spent: Usd, paid_boxes: Size, free_boxes: Size) -> Usd {
   claim if free_boxes == 0 { result == 0 }
 
+  // It's the free boxes' fraction of all the boxes, to the nearest cent.
+  claim 2 * (result.units * (paid_boxes + free_boxes) - spent.units * free_boxes).abs()
+    <= paid_boxes + free_boxes
+
   // Gifts never make a paid box dearer, or its cost negative.
   claim if spent >= 0 { 0 <= result <= spent }
 

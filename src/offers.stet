@@ -110,6 +110,7 @@ fn replace_offer(manager: Manager, edit tx: Tx, id: Id<Offers>, new: NewOffer) -
 }
 
 fn delete_offer(manager: Manager, edit tx: Tx, id: Id<Offers>) {
+  claim if succeeds { assignments.assign_lines returned _ }
   claim if succeeds {
     after Tx.delete<Offers, sql.Everyone, Offer>(_, _, offer) returned _ {
       is_looked_at_again(offer)

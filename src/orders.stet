@@ -88,6 +88,7 @@ fn save_lines(employee: Employee, edit tx: Tx, order_id: Id<Orders>, new: [NewLi
 
 // The database refuses this with 409 while another record names one of its lines.
 fn delete_order(employee: Employee, edit tx: Tx, id: Id<Orders>) {
+  claim if succeeds { assignments.reconsider returned _ }
   claim if succeeds {
     after Tx.delete<Orders, sql.Everyone, Heading>(_, _, order) returned _ {
       assignments.reconsider(supplier: order.supplier_id) returned _
