@@ -2,8 +2,8 @@ import keys
 import server/scenarios
 import server/test_db
 import ./office {
-  Deal, Gift, Parcel, add_offer, benson, buy, deliver, manager, masks, medium, order, small,
-  with_office,
+  Deal, Gift, Parcel, add_offer, benson, boxes_of, buy, deliver, manager, masks, medium, order,
+  small, with_office,
 }
 
 with scenarios
@@ -56,6 +56,31 @@ test "lines find another offer when theirs is corrected or deleted" {
     expect offers_of_lines() == "1 2 1"
     _ = manager().delete("/offers/1")
     expect offers_of_lines() == "2 2 null"
+  })
+}
+
+// In the next two tests the total is the same either way, so no move hides the first choice.
+test "a set that a backorder will complete doesn't draw in another order" {
+  with_office(_ => {
+    _ = add_offer()
+    _ = add_offer(Deal { name: "Better rate", buy: 100, get: 15 })
+    _ = deliver(Parcel { paid: [boxes_of(order([(small, 10)])[0], 6)] })
+    _ = order([(small, 4)])
+    expect offers_of_lines() == "1 2"
+  })
+}
+
+test "of a deleted offer's orders, the oldest completes a set, and the next knows that it has" {
+  with_office(_ => {
+    _ = add_offer()
+    _ = add_offer(Deal { name: "Better rate", buy: 100, get: 15 })
+    _ = manager().put("/order-lines/{order([(small, 6)])[0]}/offer", `{"offer_id":1}`)
+    _ = add_offer(Deal { name: "Mistaken", buy: 1 })
+    for day in ["2027-01-12", "2027-01-11"] { _ = order([(small, 4)], on: day) }
+    expect offers_of_lines() == "1 3 3"
+
+    _ = manager().delete("/offers/3")
+    expect offers_of_lines() == "1 2 1"
   })
 }
 

@@ -1,8 +1,9 @@
 import keys
 import server/scenarios
+import ./money { Usd }
 import ./office {
-  Bill, Deal, Gift, Parcel, SentBack, add_offer, benson, boxes_of, buy, charge, deliver, enter,
-  manager, masks, medium, order, send_back, small, with_office,
+  Bill, Deal, Gift, Parcel, SentBack, acme, add_offer, benson, boxes_of, buy, cancel, charge,
+  deliver, enter, manager, masks, medium, order, send_back, small, with_office,
 }
 
 with scenarios
@@ -57,5 +58,33 @@ test "what a return doesn't get back is borne by the boxes that are kept" {
     // The supplier keeps a restocking fee.
     _ = enter(Bill { number: "CR-1", shipping_and_tax: 4, lines: [charge(line, -2, -20)] })
     expect column("real_cost") == "84.00" and column("cost_per_box") == "10.5000"
+  })
+}
+
+test "a box that was billed and then canceled stops counting, though its money doesn't" {
+  with_office(_ => {
+    line = order([(small, 10)])[0]
+    _ = enter(Bill { lines: [charge(line, 10, 100)] })
+    _ = cancel(line, 2)
+    expect column("paid_boxes") == "8" and column("cost_per_box") == "12.5000"
+  })
+}
+
+test "a supplier's report has just its own spending and free boxes" {
+  with_office(_ => {
+    for (supplier_id, amount) in [(acme, Usd(100)), (benson, Usd(30))] {
+      line = order([(small, 10)], supplier: supplier_id)[0]
+      _ = enter(Bill { supplier_id, lines: [charge(line, 10, amount)] })
+      _ = deliver(Parcel { supplier_id, free: [Gift { boxes: supplier_id }] })
+    }
+
+    for (query, spent, free) in [
+      ("", "130.00", 3),
+      ("?supplier_id={acme}", "100.00", 1),
+      ("?supplier_id={benson}", "30.00", 2),
+    ] {
+      costs = manager().get("/costs{query}")
+      expect costs.json_at("total_spent") == spent and costs.int_at("products.0.free_boxes") == free
+    }
   })
 }

@@ -26,6 +26,16 @@ test "an invoice is entered once, and its shipping and tax are shared among its 
   })
 }
 
+test "a credit note's shipping is shared by the size of its amounts too" {
+  with_office(_ => {
+    lines = order([(small, 10), (masks, 5)])
+    _ = enter(Bill { lines: [charge(lines[0], 10, 100), charge(lines[1], 5, 50)] })
+    credited = [charge(lines[0], -3, -30), charge(lines[1], -1, -10)]
+    credit = enter(Bill { number: "CR-1", shipping_and_tax: -4, lines: credited })
+    expect credit.json_at("lines.0.cost") == "-33.00" and credit.json_at("lines.1.cost") == "-11.00"
+  })
+}
+
 test "no box is billed twice, and nothing is credited that wasn't billed" {
   with_office(_ => {
     line = order([(small, 10)])[0]

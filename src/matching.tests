@@ -51,6 +51,7 @@ test "another product, another supplier's box or an earlier one settles nothing"
 test "an offer takes another box that it gives, if that lets a later offer be settled" {
   tallies = [tally(1, 30, gifts: [1, 2]), tally(2, 20, gifts: [1, 3])]
   expect outcome(tallies, [free(3), free(5, product: 2)]) == "[3, 2] [0, 3]"
+  expect outcome(tallies, [free(1), free(1), free(1), free(5, product: 2)]) == "[3, 2] [0, 0, 0, 3]"
   expect outcome(tallies, [free(3), free(1, product: 2)]) == "[3, 1] [0, 0]"
   expect outcome(tallies, [free(3, named: 1), free(5, product: 2)]) == "[3, 0] [0, 5]"
 

@@ -80,3 +80,29 @@ test "a gift goes to the offer that has no other choice, and otherwise to the ol
     expect boxes_owed() == 1 and ann.get("/owed").text_at("offers.0.name") == "Later"
   })
 }
+
+test "of two free lines, the one that came first is the gift, whichever was entered first" {
+  with_office(ann => {
+    _ = add_offer()
+    _ = buy([(small, 10)])
+    for day in ["2027-01-22", "2027-01-21"] {
+      _ = deliver(Parcel { delivered_on: day, free: [Gift {}] })
+    }
+
+    expect ann.get("/owed").text_at("unmatched.0.delivered_on") == "2027-01-22"
+  })
+}
+
+test "an offer that has sent more than its orders will earn is reported, with what it gives" {
+  with_office(ann => {
+    offer_id = add_offer(Deal { gift_ids: [masks] })
+    _ = deliver(Parcel { paid: [boxes_of(order([(small, 13)])[0], 9)] })
+    _ = deliver(Parcel { free: [Gift { product_id: masks, boxes: 3, offer_id }] })
+
+    owed = ann.get("/owed")
+    expect owed.int_at("boxes_owed") == 0 and owed.int_at("offers.0.unearned") == 2
+    expect owed.json_at("offers.0.gifts") == `[{"id":3,"name":"Masks"}]`
+    statement = ann.get("/offers/{offer_id}")
+    expect statement.int_at("boxes_counted") == 9 and statement.int_at("boxes_backordered") == 4
+  })
+}
