@@ -30,8 +30,27 @@ pub fn assign_lines(
   first: Date,
   last: Date,
 ) {
-  claim if succeeds { reconsider(supplier: supplier) returned _ }
+  claim if succeeds {
+    choose_first_offers(supplier: supplier, first: first, last: last) returned _
+  }
 
+  claim if succeeds {
+    after choose_first_offers(_, _, _, _, _) returned _ {
+      reconsider(supplier: supplier) returned _
+    }
+  }
+
+  choose_first_offers(employee, edit tx, supplier, first, last)
+  reconsider(employee, edit tx, supplier)
+}
+
+fn choose_first_offers(
+  employee: Employee,
+  edit tx: Tx,
+  supplier: Id<Suppliers>,
+  first: Date,
+  last: Date,
+) {
   tallies = tx.all<Tally>("""
     select * from {order_lines.tallies(employee)}
     where supplier_id = {supplier} and starts_on <= {last} and ends_on >= {first} order by id
@@ -55,7 +74,6 @@ pub fn assign_lines(
   }
 
   for offer, lines in taken { set_offer(employee, edit tx, lines, offer) }
-  reconsider(employee, edit tx, supplier)
 }
 
 // Looks again at all of the supplier's offers, and moves lines to where they earn more. It has to

@@ -41,7 +41,11 @@ claim never uses assignments.set_offer except [
   offers.delete_offer,
 ]
 
+claim never uses assignments.release_lines except [offers.delete_offer]
+
 // A new way to change an order or an offer has to look for moves too, before it's listed here.
+claim never uses orders.save_lines except [orders.add_order]
+claim never uses orders.save_canceled except [orders.set_canceled]
 claim never uses access.editable_orders except [orders.add_order, orders.delete_order]
 
 claim never uses access.editable_offers except [
