@@ -61,6 +61,11 @@ test "an offer takes another box that it gives, if that lets a later offer be se
     == [(0, 2, 1), (1, 1, 1), (2, 0, 1)]
 }
 
+test "an offer can be settled by several exchanges with the same other one" {
+  tallies = [tally(1, 30, gifts: [1, 2]), tally(2, 30, gifts: [1, 3])]
+  expect outcome(tallies, [free(1), free(1), free(1), free(3, product: 2)]) == "[3, 3] [0, 0, 0, 0]"
+}
+
 test "a long history is settled in full, though a quarter of its offers need an exchange" {
   tallies = List.filled_by(1_000, at => tally(at, 10, gifts: [1, 2 + at % 2]))
   lines = List.filled_by(1_000, at => free(1, product: 1 + at / 500))
