@@ -46,12 +46,17 @@ fn spread_offer(edit costs: Costs, purchases: [Purchase], gifts: [FreeGoods]) {
   for at, purchase in purchases {
     invariant total_cents(costs) + given.units
       == total_cents(old costs) + purchases[..at].sum(done => done.spent.units)
+    invariant free_boxes > 0 or given == 0
 
     part = free_part(purchase.spent, paid_boxes, free_boxes)
     costs.get_or_insert(purchase.product_id, 0) += purchase.spent - part
     given += part
   }
 
+  // These two steps only make the proof quicker.
+  prove total_cents(costs) + given.units
+    == total_cents(old costs) + purchases.sum(purchase => purchase.spent.units)
+  prove not gifts.is_empty() or given == 0
   if gifts.is_empty() { return }
   shares = money.spread(given, gifts.map(gift => gift.boxes))
   spec before = total_cents(costs)
