@@ -61,6 +61,16 @@ test "what a return doesn't get back is borne by the boxes that are kept" {
   })
 }
 
+test "a box that's sent back stops counting, though others on its line are still to come" {
+  with_office(_ => {
+    line = order([(small, 10)])[0]
+    _ = deliver(Parcel { paid: [boxes_of(line, 6)] })
+    _ = enter(Bill { lines: [charge(line, 6, 60)] })
+    _ = send_back(SentBack { paid: [boxes_of(line, 2)] })
+    expect column("paid_boxes") == "4" and column("cost_per_box") == "15.0000"
+  })
+}
+
 test "a box that was billed and then canceled stops counting, though its money doesn't" {
   with_office(_ => {
     line = order([(small, 10)])[0]
