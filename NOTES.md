@@ -69,6 +69,8 @@ Costs
   their amounts. A line can't be credited for more boxes, or a larger amount, than it was billed.
 - A paid box counts toward the cost per box from when it's invoiced until it's credited, returned or
   canceled. Costs are provisional while any product has `uninvoiced_boxes`.
+- A line's invoices are taken to be for the boxes that were kept, then for those that were sent back,
+  and only then for those still to come. Its credit notes are first for the boxes that no longer count.
 - A free box counts from when it arrives. An unmatched one takes none of the cost.
 - Money that isn't refunded stays in the cost, and refunded shipping or tax can take a product's
   cost below zero. `cost_per_box` is rounded to four places, and is null if there are no boxes.

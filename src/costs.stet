@@ -18,17 +18,24 @@ data Billed is Row { purchase: Purchase, uninvoiced: Size }
 
 // A paid box counts once it has been invoiced, since until then it would look free. It stops
 // counting when it's credited, sent back or canceled. What isn't refunded is still a cost.
+//
+// A line's invoices are taken to be for the boxes that were kept, then for those that were sent
+// back, and only then for those that are still to come.
 fn load_billed(manager: Manager, edit tx: Tx, supplier: Id<Suppliers>?) -> List<Billed> {
   var lines = order_lines.all(access.as_employee(manager))
   if supplier is some(id) { lines = lines.where("supplier_id = {id}") }
 
   tx.all<Billed>("""
     select line.offer_id, line.product_id, sum(billed.spent) as spent,
-      sum(least(billed.boxes, line.kept + line.backordered))::bigint as boxes,
+      sum(least(
+        billed.boxes,
+        greatest(line.kept, billed.before_credits - line.returned),
+        line.kept + line.backordered))::bigint as boxes,
       sum(greatest(line.kept - billed.boxes, 0))::bigint as uninvoiced
     from (select * from {lines}) line
     cross join lateral (
-      select coalesce(sum(boxes), 0) as boxes, coalesce(sum(cost), 0) as spent
+      select coalesce(sum(boxes), 0) as boxes, coalesce(sum(cost), 0) as spent,
+        coalesce(sum(greatest(boxes, 0)), 0) as before_credits
       from {access.invoice_lines(manager)} where order_line_id = line.id) billed
     group by line.offer_id, line.product_id order by line.offer_id, line.product_id
     """)

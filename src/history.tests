@@ -314,10 +314,14 @@ fn Model.check_costs(self) {
 
 // The boxes of a line that count toward the cost per box.
 fn Model.paid_boxes(self, line: Line) -> Int {
-  min(
-    billed_for(@invoices, line).sum(billed => billed.boxes),
-    line.ordered - line.canceled - line.returned,
-  )
+  // Whether each box would count, in the order that invoices are taken to be for them.
+  counts = List.filled(line.delivered - line.returned, true)
+    + List.filled(line.returned, false)
+    + List.filled(line.ordered - line.canceled - line.delivered, true)
+
+  billed = billed_for(@invoices, line).map(each => each.boxes)
+  invoiced = counts.first_items(billed.filter(boxes => boxes > 0).sum())
+  min(invoiced.count(does_count => does_count), billed.sum())
 }
 
 fn Model.cents_on(self, lines: [Line], product: Int) -> Int {
