@@ -135,3 +135,13 @@ test "the manager can say which offer a free line was for, and take that back" {
     expect ann.get("/owed").int_at("offers.0.offer_id") == 2
   })
 }
+
+test "a request that leaves the offer out doesn't erase the one that a free line names" {
+  with_office(ann => {
+    offer_id = add_offer()
+    _ = deliver(Parcel { free: [Gift { offer_id }] })
+    refused = manager().put("/free-lines/1/offer", `{}`)
+    expect refused.status() == 400 and refused.text_at("field") == "offer_id"
+    expect ann.get("/deliveries/1").int_at("free.0.offer_id") == offer_id
+  })
+}
