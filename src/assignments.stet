@@ -222,21 +222,22 @@ fn move_line(manager: Manager, edit tx: Tx, id: Id<OrderLines>, move: Move) -> L
   Line { ..line, offer_id: move.offer_id }
 }
 
-// With none, the service goes back to matching the line by itself.
-data Named is Json { offer_id: Id<Offers>? }
+// The field has to be sent. With null, the service goes back to matching the line by itself.
+data Named is Json { offer_id: Id<Offers>?? }
 
 // For free boxes that the supplier sent for another offer than the one that they were matched to.
 fn name_offer(manager: Manager, edit tx: Tx, id: Id<FreeLines>, named: Named) -> FreeLine {
+  offer_id = error.check_field("offer_id", named.offer_id, "is needed, though it may be null")
   employee = access.as_employee(manager)
   line = error.found(tx.find<FreeLine>(ledger.free_lines(employee), id))
-  if named.offer_id is some(offer_id) {
-    found = tx.find<Offer>(access.offers(employee), offer_id)
+  if offer_id is some(wanted) {
+    found = tx.find<Offer>(access.offers(employee), wanted)
     if not (found is some(offer) and offer.gives(line.supplier_id, line.product_id)) {
       fail invalid("offer_id", "it isn't an offer of that supplier's that gives this product")
     }
   }
 
   lines = access.editable_free_lines(employee)
-  tx.must_change("update {lines} set offer_id = {named.offer_id} where id = {id}")
-  FreeLine { ..line, offer_id: named.offer_id }
+  tx.must_change("update {lines} set offer_id = {offer_id} where id = {id}")
+  FreeLine { ..line, offer_id }
 }
