@@ -3,9 +3,28 @@
 ## Open questions about the spec
 
 - **Should a gift stay with the offer that it was first matched to?** Today it doesn't, unless its
-  free line names the offer. Where two offers give the same product, a move can make the gift count
-  toward the other one. It then holds that offer's lines, and the first one's may move. Just as many
-  of the gifts stay earned, but the supplier may disagree about which offer they were for.
+  free line names the offer, so rule 9 can fail as the supplier sees it. Say that ten orders of 10
+  earned 10 under "buy 10, get 1" in any size, and 9 came, all small. Entering "buy 10, get 2 small"
+  moves all ten lines and the 9 gifts to it, and 11 are owed. Had the gifts named the first offer, it
+  would keep nine lines, and 2 would be owed. A late backorder can also draw a gift to another offer.
+  The alternative is to save each match, which would then outlast a record that's entered late.
+- **Should a backorder stand in for the boxes that earned a gift?** Today it does, as was asked, and
+  a box can then be claimed twice. Say that an offer has an order of 10 that hasn't come, and a later
+  one of 10 that came with its gift. A better offer takes the later line, and its gifts are owed at
+  once. If the backorder is then canceled, the first gift is unearned, and the line doesn't go back.
+  The alternative is to keep the lines whose delivered boxes earn the gifts.
+- **Should `boxes_to_spare` protect a gift that a backorder will earn?** Today it doesn't. Under "buy
+  10, get 1", with 15 kept and 5 to come, it says 5. Yet returning 1 loses the second gift, even if
+  that was sent ahead, and only `forfeited_after_backorders` shows it.
+- **May canceled boxes be billed?** Today they may, since the invoice can be entered after the
+  cancellation. So if 5 of 10 arrive and 5 are canceled, two invoices for 5 are both accepted.
+- **Should a slip's number be required, and should case and spaces count in names and numbers?**
+  Today a delivery or a return with no number can be entered twice, and so can "A1" and "a1 ". A
+  gift that's entered twice hides one that's owed. "Gloves S" and "gloves s" are two products.
+- **Is a returned box that was never credited set against the line's next delivery?** Today it is.
+  If 6 are billed at $60 and all go back, and then 4 more arrive, those show as invoiced at $15 each,
+  and not as provisional, until a credit note comes. The alternative is to go by the dates, and then
+  a return could only be refunded by a credit note, and not by a smaller invoice.
 
 ## Rules that must always hold
 
@@ -63,8 +82,8 @@ Returns
   earned is owed again.
 
 Costs
-- Each paid box under an offer gives the same fraction of its cost to the free boxes, so a dear
-  product stays dearer than a cheap one.
+- Each paid box under an offer gives the same fraction of its cost to the free boxes, which
+  share it equally. So a cheap product that's the gift for dear ones can cost more than its price.
 - Money is in dollars and cents. Shipping and tax are shared among an invoice's lines by the size of
   their amounts. A line can't be credited for more boxes, or a larger amount, than it was billed.
 - A paid box counts toward the cost per box from when it's invoiced until it's credited, returned or

@@ -35,7 +35,7 @@ pub fn real_costs(purchases: [Purchase], gifts: [FreeGoods]) -> Costs {
 
 // Every purchase gives the same fraction of its cost to the free boxes, which is their fraction of
 // all the boxes. So if the prices are equal, every box comes out the same, and if they aren't, a
-// dear product stays dearer than a cheap one.
+// dear paid box stays dearer than a cheap one.
 fn spread_offer(edit costs: Costs, purchases: [Purchase], gifts: [FreeGoods]) {
   claim total_cents(costs)
     == total_cents(old costs) + purchases.sum(purchase => purchase.spent.units)
