@@ -84,8 +84,18 @@ pub data Deal is Json {
   gift_ids: List<Int>? = none,
 }
 
+pub fn quarterly(name: Str, buy: Int, get: Int) -> Deal {
+  Deal { name, ends_on: "2027-03-31", buy, get, product_ids: [small] }
+}
+
 pub fn add_offer(deal: Deal = Deal {}) -> Int {
   manager().post("/offers", json.encode(deal)).int_at("id")
+}
+
+// The ids of the lines that count toward the offer, oldest first.
+pub fn lines_under(offer: Int) -> List<Int> {
+  statement = manager().get("/offers/{offer}")
+  List.filled_by(statement.int_at("purchases.size"), at => statement.int_at("purchases.{at}.id"))
 }
 
 pub data LineBoxes is Json { order_line_id: Int, boxes: Int }

@@ -5,21 +5,11 @@ import tasks
 import server/scenarios
 import ./office {
   Deal, Gift, Parcel, SentBack, acme, add_offer, benson, boxes_of, boxes_owed, buy, cancel, deliver,
-  manager, masks, medium, order, order_body, send_back, small, try_return, with_office,
+  lines_under, manager, masks, medium, order, order_body, quarterly, send_back, small, try_return, with_office,
 }
 
 with scenarios
 with Keys, KeyChecks = office.keys()
-
-fn quarterly(name: Str, buy: Int, get: Int) -> Deal {
-  Deal { name, ends_on: "2027-03-31", buy, get, product_ids: [small] }
-}
-
-// The ids of the lines that count toward the offer, oldest first.
-fn lines_under(offer: Int) -> List<Int> {
-  statement = manager().get("/offers/{offer}")
-  List.filled_by(statement.int_at("purchases.size"), at => statement.int_at("purchases.{at}.id"))
-}
 
 test "a bigger offer doesn't hide the gifts that small orders earned" {
   with_office(_ => {

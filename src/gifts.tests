@@ -1,0 +1,100 @@
+// Which offer the running server counts a gift toward, as the records around it change. Unless a
+// test says so, no free line names an offer.
+import json
+import keys
+import server/scenarios
+import ./office {
+  Deal, Gift, Parcel, SentBack, add_offer, boxes_of, boxes_owed, buy, deliver, lines_under, manager,
+  masks, medium, order, quarterly, send_back, small, try_return, with_office,
+}
+
+with scenarios
+with Keys, KeyChecks = office.keys()
+
+fn january(day: Int) -> Text { "2027-01-{day.zero_pad(2)}" }
+
+fn buy_gloves(boxes: Int, day: Int) -> Int { buy([(small, boxes)], on: january(day))[0] }
+
+// Returns the id of the free line.
+fn free_gloves(boxes: Int, day: Int) -> Int {
+  deliver(Parcel { delivered_on: january(day), free: [Gift { boxes }] }).int_at("free.0.id")
+}
+
+fn received_and_owed(offer: Int) -> (Int, Int) {
+  statement = manager().get("/offers/{offer}")
+  (statement.int_at("received"), statement.int_at("owed"))
+}
+
+fn name_offer(free_line: Int, offer: Int?) {
+  body = "\{\"offer_id\":{json.encode(offer)}}"
+  expect manager().put("/free-lines/{free_line}/offer", body).status() == 200
+}
+
+test "a better offer doesn't take the gifts that came, or the lines that earned them" {
+  with_office(_ => {
+    a = add_offer(Deal { ..quarterly("A", 10, 1), gift_ids: [small, medium] })
+    for day in 1..=10 { _ = buy_gloves(10, day) }
+    _ = free_gloves(9, day: 11)
+    b = add_offer(quarterly("B", 10, 2))
+    for day in [13, 14] {
+      expect lines_under(a) == [1, 2, 3, 4, 5, 6, 7, 8, 9] and received_and_owed(a) == (9, 0)
+      expect lines_under(b) == [10] and boxes_owed() == 2
+      _ = buy([(masks, 10)], on: january(day))
+    }
+  })
+}
+
+// Line 2 earned free line 2 under A. Lines 1 and 3 are under B, whose first order is older.
+fn with_both_offers(scene: fn(Int, Int)) {
+  with_office(_ => {
+    (a, b) = (add_offer(quarterly("A", 10, 1)), add_offer(quarterly("B", 20, 3)))
+    _ = buy_gloves(20, day: 1)
+    _ = free_gloves(3, day: 2)
+    _ = buy_gloves(10, day: 3)
+    _ = free_gloves(1, day: 4)
+    _ = buy_gloves(20, day: 5)
+    scene(a, b)
+  })
+}
+
+test "a gift stays with its offer when an older one earns more" {
+  with_both_offers((a, b) => {
+    expect received_and_owed(a) == (1, 0) and received_and_owed(b) == (3, 3)
+
+    _ = buy_gloves(10, day: 6)
+    expect lines_under(a) == [2, 4] and lines_under(b) == [1, 3]
+    expect received_and_owed(a) == (1, 1) and received_and_owed(b) == (3, 3) and boxes_owed() == 4
+  })
+}
+
+test "a gift that a return forfeits settles another offer, as the preview said" {
+  with_both_offers((a, b) => {
+    sent = SentBack { returned_on: january(6), paid: [boxes_of(2, 1)] }
+    told = try_return(sent)
+    expect told.int_at("offers.0.forfeited") == 1 and told.int_at("offers.0.already_received") == 1
+    expect told.int_at("boxes_owed_before") == 3 and told.int_at("boxes_owed_after") == 2
+    expect send_back(sent).json_at("effect") == told.body
+    expect received_and_owed(a) == (0, 0) and received_and_owed(b) == (4, 2)
+  })
+}
+
+test "the manager corrects a gift's offer, or has it matched afresh" {
+  is_named = each(true, false)
+  with_both_offers((a, b) => {
+    expect received_and_owed(a) == (1, 0)
+    name_offer(2, if is_named { b } else { none })
+    expect received_and_owed(a) == (0, 1) and received_and_owed(b) == (4, 2)
+  })
+}
+
+test "a backorder that's entered late doesn't draw a gift to its offer" {
+  with_office(_ => {
+    a = add_offer(quarterly("A", 10, 1))
+    b = add_offer(Deal { name: "B", product_ids: [masks], gift_ids: [small] })
+    backorder = order([(masks, 10)], on: january(1))[0]
+    _ = buy_gloves(10, day: 3)
+    _ = free_gloves(1, day: 4)
+    _ = deliver(Parcel { delivered_on: january(2), paid: [boxes_of(backorder, 10)] })
+    expect received_and_owed(a) == (1, 0) and received_and_owed(b) == (0, 1)
+  })
+}
