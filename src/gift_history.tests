@@ -1,0 +1,231 @@
+// Runs generated histories through the server, with offers that share their gifts and records that
+// are entered late or taken back. It compares the offers' statements before and after each request,
+// as a supplier would, and shares no code with the server.
+import json { Json }
+import keys
+import server/scenarios
+import ./office {
+  Deal, FreeBack, Gift, Parcel, SentBack, acme, add_offer, boxes_of, cancel, deliver, manager,
+  medium, order_body, send_back, small, try_return, with_office,
+}
+
+with scenarios
+with Keys, KeyChecks = office.keys()
+
+type Few = Int where 1 <= it <= 4
+type Pick = Int where 0 <= it <= 5
+type Day = Int where 1 <= it <= 3
+type Glove = Int where small <= it <= medium
+
+// There are up to three offers at a time.
+type Slot = Int where 1 <= it <= 3
+
+// By default, an offer covers and gives both sizes.
+data Terms { buy: Few, get: Few, covers: Glove? = none, gives: Glove? = none }
+
+type Step =
+  | place(Glove, Few, Day)
+  | buy(Glove, Few, Day)
+  | delete_order(Pick)
+  | give_up(Pick)
+  | receive(Pick)
+  | receive_free(Glove, Few, Day, named: Slot?)
+  | delete_delivery(Pick)
+  | return_paid(Pick)
+  | return_free(Pick)
+  | delete_return(Pick)
+  | set_offer(Slot, Terms)
+  | delete_offer(Slot)
+  | put_under(Pick, Slot)
+  | name_offer(Pick, Slot?)
+
+type Steps = List<Step> where it.size <= 10
+
+data Line is Json { id: Int, order_id: Int, placed_on: Text, ordered: Int }
+data Received is Json { free_line_id: Int, product_id: Int, delivered_on: Text, boxes: Int }
+
+data Statement is Json {
+  id: Int,
+  gift_ids: List<Int>,
+  earned: Int,
+  received: Int,
+  purchases: List<Line>,
+  gifts_received: List<Received>,
+}
+
+fn Statement.settled(self) -> Int { min(@received, @earned) }
+
+data Free { id: Int, delivery: Int, is_named: Bool }
+
+data History {
+  requests: Int = 0,
+  offers: Map<Int, Int> = Map(),  // By slot.
+  lines: List<Line> = [],
+  free: List<Free> = [],
+  deliveries: List<Int> = [],
+  returns: List<Int> = [],
+  statements: List<Statement> = [],  // As they were after the last request.
+}
+
+// What a request did that may cost an offer a gift.
+type Excuse = no_excuse | box_returned(Int) | line_matched_afresh(Int)
+
+// The boxes that the offer may no longer have.
+fn History.excused(self, gift: Received, offer: Statement, excuse: Excuse) -> Int {
+  line = @free.first_where(each => each.id == gift.free_line_id) else return gift.boxes
+  is_allowed = offer.gift_ids.has(gift.product_id)
+    and (line.is_named or offer.purchases.any(each => each.placed_on <= gift.delivered_on))
+  if not is_allowed or excuse == :line_matched_afresh(line.id) { return gift.boxes }
+  if excuse == :box_returned(line.id) { 1 } else { 0 }
+}
+
+// No offer has lost a gift that had settled it, and that it still earns.
+fn History.check(edit self, excuse: Excuse = :no_excuse) {
+  after = @offers.map((_, id) => json.decode<Statement>(manager().get("/offers/{id}").body))
+  for offer in after {
+    before = @statements.first_where(each => each.id == offer.id) else continue
+    excused = before.gifts_received.sum(gift => @excused(gift, offer, excuse))
+    expect offer.received >= min(before.settled() - excused, offer.earned)
+  }
+
+  @statements = after
+  @requests += 1
+}
+
+fn picked<T: Copy>(items: [T], pick: Int) -> T? {
+  if items.is_empty() { none } else { items[pick % items.size] }
+}
+
+fn sizes(only: Glove?) -> List<Int> {
+  if only is some(glove) { [glove] } else { [small, medium] }
+}
+
+// Returns the offer in the slot, if it gives the product.
+fn History.giver(self, slot: Slot?, product: Int) -> Int? {
+  id = try @offers.get(try slot)
+  if @statements.any(offer => offer.id == id and offer.gift_ids.has(product)) { id } else { none }
+}
+
+fn History.place(edit self, product: Int, boxes: Int, day: Int) -> Line {
+  body = order_body("PO-{@requests}", acme, "2027-01-0{day}", [(product, boxes)])
+  line = json.decode<Line>(manager().post("/orders", body).json_at("lines.0"))
+  @lines.push(line)
+  line
+}
+
+fn History.receive(edit self, line: Line) {
+  reply = deliver(Parcel { packing_slip: "S-{@requests}", paid: [boxes_of(line.id, line.ordered)] })
+  if reply.status() != 409 { @deliveries.push(reply.int_at("id")) }
+}
+
+// A return also has to leave as much owed as its preview said.
+fn History.send_back(edit self, boxes: SentBack) {
+  sent = SentBack { ..boxes, reference: "R-{@requests}" }
+  told = try_return(sent)
+  if told.status() == 409 { return }
+  @returns.push(send_back(sent).int_at("id"))
+  expect told.int_at("boxes_owed_after") == office.boxes_owed()
+}
+
+fn History.take_step(edit self, step: Step) {
+  var excuse = Excuse.no_excuse
+  match step {
+    :place(product, boxes, day) => _ = @place(product, boxes, day)
+    :buy(product, boxes, day) => {
+      line = @place(product, boxes, day)
+      @check()
+      @receive(line)
+    }
+    :delete_order(pick) => if picked(@lines, pick) is some(line) {
+      if manager().delete("/orders/{line.order_id}").status() != 409 {
+        @lines.retain(each => each.id != line.id)
+      }
+    }
+    :give_up(pick) => if picked(@lines, pick) is some(line) { _ = cancel(line.id, line.ordered) }
+    :receive(pick) => if picked(@lines, pick) is some(line) { @receive(line) }
+    :receive_free(product_id, boxes, day, named) => {
+      offer_id = @giver(named, product_id)
+      reply = deliver(Parcel {
+        packing_slip: "S-{@requests}",
+        delivered_on: "2027-01-0{day}",
+        free: [Gift { product_id, boxes, offer_id }],
+      })
+
+      delivery = reply.int_at("id")
+      @deliveries.push(delivery)
+      @free.push(Free { id: reply.int_at("free.0.id"), delivery, is_named: offer_id is not none })
+    }
+    :delete_delivery(pick) => if picked(@deliveries, pick) is some(id) {
+      if manager().delete("/deliveries/{id}").status() != 409 {
+        @deliveries.retain(each => each != id)
+        @free.retain(line => line.delivery != id)
+      }
+    }
+    :return_paid(pick) => if picked(@lines, pick) is some(line) {
+      @send_back(SentBack { paid: [boxes_of(line.id, 1)] })
+    }
+    :return_free(pick) => if picked(@free, pick) is some(line) {
+      @send_back(SentBack { free: [FreeBack { free_line_id: line.id, boxes: 1 }] })
+      excuse = :box_returned(line.id)
+    }
+    :delete_return(pick) => if picked(@returns, pick) is some(id) {
+      expect manager().delete("/returns/{id}").status() == 204
+      @returns.retain(each => each != id)
+    }
+    :set_offer(slot, terms) => {
+      deal = Deal {
+        name: "Offer {slot}",
+        buy: terms.buy,
+        get: terms.get,
+        product_ids: sizes(terms.covers),
+        gift_ids: sizes(terms.gives),
+      }
+
+      if @offers.get(slot) is some(id) {
+        expect manager().put("/offers/{id}", json.encode(deal)).status() == 200
+      } else {
+        @offers[slot] = add_offer(deal)
+      }
+    }
+    :delete_offer(slot) => if @offers.swap_remove(slot) is some(id) {
+      expect manager().delete("/offers/{id}").status() == 204
+      for edit line in @free {
+        line.is_named = manager().get("/deliveries/{line.delivery}").contains("offer_id")
+      }
+    }
+    :put_under(pick, slot) => if picked(@lines, pick) is some(line) {
+      if @offers.get(slot) is some(offer) {
+        _ = manager().put("/order-lines/{line.id}/offer", "\{\"offer_id\":{offer}}")
+      }
+    }
+    :name_offer(pick, slot) => if not @free.is_empty() {
+      offer = if slot is some(chosen) { @offers.get(chosen) } else { none }
+      edit line = @free[pick % @free.size]
+      body = "\{\"offer_id\":{json.encode(offer)}}"
+      if manager().put("/free-lines/{line.id}/offer", body).status() != 400 {
+        line.is_named = offer is not none
+        excuse = :line_matched_afresh(line.id)
+      }
+    }
+  }
+
+  @check(excuse)
+}
+
+test "no history takes a gift from an offer that still earns it" (steps: Steps) {
+  set_time_limit(5m)
+
+  // The second offer has a gift. The first has an older order, so it would go first for that box.
+  opening: List<Step> = [
+    :set_offer(1, Terms { buy: 3, get: 2, covers: medium }),
+    :set_offer(2, Terms { buy: 2, get: 1, covers: small }),
+    :place(medium, 3, 1),
+    :buy(small, 4, 2),
+    :receive_free(small, 1, 3, none),
+  ]
+
+  with_office(_ => {
+    var history = History {}
+    for step in opening + steps { history.take_step(step) }
+  })
+}
