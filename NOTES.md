@@ -2,12 +2,6 @@
 
 ## Open questions about the spec
 
-- **Should a gift stay with the offer that it was first matched to?** Today it doesn't, unless its
-  free line names the offer, so rule 9 can fail as the supplier sees it. Say that ten orders of 10
-  earned 10 under "buy 10, get 1" in any size, and 9 came, all small. Entering "buy 10, get 2 small"
-  moves all ten lines and the 9 gifts to it, and 11 are owed. Had the gifts named the first offer, it
-  would keep nine lines, and 2 would be owed. A late backorder can also draw a gift to another offer.
-  The alternative is to save each match, which would then outlast a record that's entered late.
 - **Should a backorder stand in for the boxes that earned a gift?** Today it does, as was asked, and
   a box can then be claimed twice. Say that an offer has an order of 10 that hasn't come, and a later
   one of 10 that came with its gift. A better offer takes the later line, and its gifts are owed at
@@ -37,7 +31,8 @@
 7. No box is received, sent back or billed twice, even if two people enter it at once.
 8. Just after an order, a cancellation or an offer is entered, corrected or deleted, none of that
    supplier's offers could earn more in all by taking the movable lines that it covers.
-9. The service never moves boxes that are needed to earn a gift that we've received.
+9. Unless the manager says so, an offer never loses to another offer a received gift that it still
+   earns, or the boxes that it needs to earn it.
 10. A line stays where the manager put it, while that offer covers it.
 
 ## Other rules
@@ -65,16 +60,26 @@ Moving lines
   it has received, counting backorders. If they fall short, it keeps them all. A newer line that the
   manager put there doesn't free an older one.
 - What an offer has received is what its statement would show after the change and before the moves.
-  Once lines have moved, gifts are matched afresh, and the service looks again.
+  Once lines have moved, the gifts that weren't settled before the change are matched afresh, and the
+  service looks again.
 
 Free boxes
 - A free line that names an offer goes to that one, even beyond what it has earned. It's unmatched
   while that offer doesn't give its product, and names none once that offer is deleted.
 - Any other free line can settle its supplier's offers that give its product, if it came on or after
   the day of their first order. So a sample that's recorded as a free line may be taken for a gift.
+- A box that has settled an earned gift stays with that offer, even if a record is entered late. One
+  that's only matched to a pending gift doesn't. A change and its moves count as one step.
+- A settled box is matched afresh if the manager sets its line's offer, even to null, or if its offer
+  may no longer have it, or no longer needs it. An offer needs what its kept boxes earn, less the free
+  boxes that name it. It gives up its latest boxes first, by delivery date and then as entered.
+- When part of a free line goes back, that's first the boxes that settled nothing, and then those of
+  the offer that comes last in the order below.
+- Deleting a record doesn't bring back a box that has since settled another offer.
 - What's earned is settled before what's pending. Offers with the fewest gifts to choose from go
   first, and then the one whose first order is oldest. But an offer takes another box that it gives,
-  if that frees one for an offer which would go short. So as many boxes are matched as can be.
+  even for a settled one, if that frees one for an offer which would go short. So as many boxes are
+  matched as can be.
 
 Returns
 - A returned box doesn't go back on order. A like-for-like exchange isn't recorded at all.

@@ -140,6 +140,12 @@ pub FreeLines is row_ids.Table {
 pub fn free_lines(_: Employee) -> sql.Rows<FreeLines> { FreeLines.rows().read_only() }
 pub fn editable_free_lines(_: Employee) -> Editable<FreeLines> { FreeLines.rows() }
 
+pub type SettledGifts {}
+SettledGifts is tables.Shared { name = "settled_gift" }
+
+pub fn settled_gifts(_: Employee) -> sql.Rows<SettledGifts> { SettledGifts.rows().read_only() }
+pub fn editable_settled_gifts(_: Employee) -> Editable<SettledGifts> { SettledGifts.rows() }
+
 pub type Returns {}
 Returns is tables.Shared { name = "goods_return" }
 

@@ -113,8 +113,8 @@ pub fn reconsider(employee: Employee, edit tx: Tx, supplier: Id<Suppliers>) {
   )
   if offers.is_empty() { return }
 
-  // Moves can change which offer a gift is matched to, and so which lines may move. Each pass
-  // raises the total, so this ends.
+  // Moves can change the offer of a gift that hadn't settled one, and so which lines may move. Each
+  // pass raises the total, so this ends.
   var lots = load_lots(employee, edit tx, offers.map(offer => offer.id)), backed = 0
   loop {
     invariant are_moves_saved()
@@ -217,12 +217,13 @@ fn move_line(manager: Manager, edit tx: Tx, id: Id<OrderLines>, move: Move) -> L
     fail invalid("offer_id", "it isn't an offer that covers this line")
   }
 
+  _ = ledger.save_settled(employee, edit tx, line.supplier_id)
   lines = access.editable_order_lines(employee)
   tx.must_change("update {lines} set offer_id = {move.offer_id}, is_pinned = true where id = {id}")
   Line { ..line, offer_id: move.offer_id }
 }
 
-// The field has to be sent. With null, the service goes back to matching the line by itself.
+// The field has to be sent. With null, the service matches the line afresh.
 data Named is Json { offer_id: Id<Offers>?? }
 
 // For free boxes that the supplier sent for another offer than the one that they were matched to.
@@ -237,6 +238,8 @@ fn name_offer(manager: Manager, edit tx: Tx, id: Id<FreeLines>, named: Named) ->
     }
   }
 
+  _ = ledger.save_settled(employee, edit tx, line.supplier_id)
+  ledger.forget_settled(employee, edit tx, id)
   lines = access.editable_free_lines(employee)
   tx.must_change("update {lines} set offer_id = {offer_id} where id = {id}")
   FreeLine { ..line, offer_id }

@@ -86,7 +86,7 @@ pub Migrations is db.Schema {
             and order_line.product_id = any(offer.product_ids))
         """,
     ),
-    // A free line's offer is one that somebody named. Other free lines are matched as they're read.
+    // A free line's offer is one that somebody named. ledger.stet matches the other free lines.
     db.step(
       "create_delivery",
       """
@@ -213,6 +213,19 @@ pub Migrations is db.Schema {
           where offer.id = old.offer_id and purchase_order.id = new.order_id
             and purchase_order.placed_on between offer.starts_on and offer.ends_on
             and new.product_id = any(offer.product_ids))
+        """,
+    ),
+    // The boxes that had settled an earned gift when their supplier's records last changed. Each
+    // change fills this in first, so boxes from before this step start as they were matched then.
+    db.step(
+      "create_settled_gift",
+      """
+        create table settled_gift (
+          free_line_id bigint not null references free_line on delete cascade,
+          offer_id bigint not null references offer on delete cascade,
+          boxes integer not null check (boxes > 0),
+          primary key (free_line_id, offer_id));
+        create index on settled_gift (offer_id)
         """,
     ),
   ]

@@ -11,6 +11,7 @@ import server/verbs { Verbs }
 import ./access { Deliveries, Employee, FreeLines, Offers, OrderLines, Products, Suppliers }
 import ./catalog
 import ./fields { Boxes, Day, Name, Paging, invalid }
+import ./ledger
 import ./order_lines
 import ./terms { Offer }
 
@@ -73,6 +74,7 @@ fn add_delivery(employee: Employee, edit tx: Tx, new: NewDelivery) -> Created<De
   if new.paid.is_empty() and new.free.is_empty() { fail error.bad_request("nothing was delivered") }
   catalog.check_supplier(employee, edit tx, new.supplier_id)
 
+  _ = ledger.save_settled(employee, edit tx, new.supplier_id)
   added = tx.execute_one<Id<Deliveries>>("""
     insert into {access.editable_deliveries(employee)} (supplier_id, packing_slip, delivered_on)
     values ({new.supplier_id}, {new.packing_slip}, {new.delivered_on})
@@ -117,5 +119,7 @@ fn check_free(employee: Employee, edit tx: Tx, new: NewDelivery) {
 
 // The database refuses this with 409 if a return needs its boxes to have arrived.
 fn delete_delivery(employee: Employee, edit tx: Tx, id: Id<Deliveries>) {
-  tx.must_change("delete from {access.editable_deliveries(employee)} where id = {id}")
+  delivery = error.found(tx.find<Heading>(access.deliveries(employee), id))
+  _ = ledger.save_settled(employee, edit tx, delivery.supplier_id)
+  tx.delete(access.editable_deliveries(employee), delivery)
 }

@@ -2,10 +2,12 @@
 // test says so, no free line names an offer.
 import json
 import keys
+import sql
+import tasks
 import server/scenarios
 import ./office {
   Deal, Gift, Parcel, SentBack, add_offer, boxes_of, boxes_owed, buy, deliver, lines_under, manager,
-  masks, medium, order, quarterly, send_back, small, try_return, with_office,
+  masks, medium, order, quarterly, send_back, small, try_return, with_office, with_old_records,
 }
 
 with scenarios
@@ -96,5 +98,71 @@ test "a backorder that's entered late doesn't draw a gift to its offer" {
     _ = free_gloves(1, day: 4)
     _ = deliver(Parcel { delivered_on: january(2), paid: [boxes_of(backorder, 10)] })
     expect received_and_owed(a) == (1, 0) and received_and_owed(b) == (0, 1)
+  })
+}
+
+test "a gift that's entered late doesn't displace the box that settled the offer" {
+  with_office(ann => {
+    _ = add_offer()
+    _ = buy_gloves(10, day: 1)
+    for day in [3, 2] { _ = free_gloves(1, day) }
+    expect ann.get("/owed").text_at("unmatched.0.delivered_on") == january(2)
+  })
+}
+
+test "a box that was only sent ahead goes to an offer that earns one, and then stays" {
+  with_office(_ => {
+    a = add_offer(quarterly("A", 10, 1))
+    b = add_offer(Deal { name: "B", product_ids: [masks], gift_ids: [small] })
+    lines = order([(small, 10), (masks, 10)], on: january(1))
+    _ = free_gloves(1, day: 2)
+    expect received_and_owed(a) == (1, 0)
+
+    for line in reverse lines { _ = deliver(Parcel { paid: [boxes_of(line, 10)] }) }
+    expect received_and_owed(a) == (0, 1) and received_and_owed(b) == (1, 0)
+  })
+}
+
+test "a gift that an offer gave up doesn't come back when it earns one again" {
+  with_both_offers((a, b) => {
+    _ = send_back(SentBack { paid: [boxes_of(2, 1)] })
+    expect manager().delete("/returns/1").status() == 204
+    expect received_and_owed(a) == (0, 1) and received_and_owed(b) == (4, 2)
+  })
+}
+
+test "a gift stays with its offer while several people enter records at once" {
+  with_both_offers((a, b) => {
+    simulate(only: [], () => {
+      _ = tasks.map_index(3, at => {
+        if at == 0 { _ = buy_gloves(10, day: 6) } else { _ = free_gloves(1, day: 6 + at) }
+      })
+    })
+
+    expect lines_under(a).has(2) and boxes_owed() == 2
+    expect manager().get("/offers/{a}").int_at("gifts_received.0.free_line_id") == 2
+    expect received_and_owed(b) == (5, 1)
+  })
+}
+
+// Offer 2 has earned the free box. Offer 1 would go first for it, once its backorder came.
+const old_records: Sql = """
+  insert into supplier (name) values ('Acme');
+  insert into product (name) values ('Gloves S'), ('Gloves M');
+  insert into offer (supplier_id, name, starts_on, ends_on, buy, get, product_ids, gift_ids) values
+    (1, 'Medium', '2027-01-01', '2027-01-31', 10, 1, array[2], array[1]),
+    (1, 'Small', '2027-01-01', '2027-01-31', 10, 1, array[1], array[1]);
+  insert into purchase_order (supplier_id, reference, placed_on) values (1, 'PO-1', '2027-01-01');
+  insert into order_line (order_id, product_id, ordered, offer_id) values (1, 2, 10, 1), (1, 1, 10, 2);
+  insert into delivery (supplier_id, delivered_on) values (1, '2027-01-02');
+  insert into paid_line values (1, 2, 10);
+  insert into free_line (delivery_id, product_id, boxes) values (1, 1, 1)
+  """
+
+test "a gift from before matches were saved starts as it was matched then" {
+  with_old_records(old_records, () => {
+    expect received_and_owed(2) == (1, 0)
+    expect deliver(Parcel { paid: [boxes_of(1, 10)] }).status() == 201
+    expect received_and_owed(1) == (0, 1) and received_and_owed(2) == (1, 0)
   })
 }

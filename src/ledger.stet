@@ -1,10 +1,11 @@
-// What suppliers' offers have earned and what they've sent. None of this is saved, so it can't go
-// stale when a record is added late, corrected or deleted.
-import sql
+// What suppliers' offers have earned and what they've sent. It's worked out from the records at
+// each read. All that's saved is which boxes had settled which offer, just before the records last
+// changed.
+import sql { Row }
 import server/db { Tx }
 import server/row_ids { Id }
 import ./access { Employee, FreeLines, Offers, Suppliers }
-import ./matching { FreeLine, Matching }
+import ./matching { FreeLine, Match, Matching }
 import ./order_lines
 import ./standing { Standing }
 import ./terms { Tally }
@@ -12,15 +13,29 @@ import ./terms { Tally }
 pub type Ledger {
   pub readonly tallies: List<Tally>,
   pub readonly free_lines: List<FreeLine>,
+  pub readonly settled_before: List<Match>,
   pub readonly matching: Matching,
 }
   claim @matching.accounts_for(@tallies, @free_lines)
   claim every offer in 0..@tallies.size { @matching.is_done_with(@tallies, @free_lines, offer) }
+  claim every offer in 0..@tallies.size {
+    @matching.lets_keep(@tallies, @free_lines, @settled_before, offer)
+  }
 
-pub fn Ledger.of(take tallies: List<Tally>, take lines: List<FreeLine>) -> Ledger {
+pub fn Ledger.of(
+  take tallies: List<Tally>,
+  take lines: List<FreeLine>,
+  take settled: List<Match>,
+) -> Ledger {
   claim result.tallies == tallies and result.free_lines == lines
+  claim result.settled_before == settled
 
-  Ledger { matching: matching.match_up(tallies, lines), tallies, free_lines: lines }
+  Ledger {
+    matching: matching.match_up(tallies, lines, settled),
+    tallies,
+    free_lines: lines,
+    settled_before: settled,
+  }
 }
 
 pub fn free_lines(employee: Employee) -> sql.Rows<FreeLine> {
@@ -42,6 +57,9 @@ pub fn load(employee: Employee, edit tx: Tx, supplier: Id<Suppliers>?) -> Ledger
     any Tx.all<Tally>(_, _) returned counted { result.tallies == counted }
   }
 
+  // Postgres can take ten times as long to compile these queries as to run them.
+  _ = tx.one<Text>("select set_config('jit', 'off', true)")
+
   var offers = order_lines.tallies(employee), free = free_lines(employee)
   if supplier is some(id) {
     offers = offers.where("supplier_id = {id}")
@@ -53,7 +71,62 @@ pub fn load(employee: Employee, edit tx: Tx, supplier: Id<Suppliers>?) -> Ledger
   tallies =
     tx.all<Tally>("select * from {offers} order by cardinality(gift_ids), first_ordered_on, id")
   lines = tx.all<FreeLine>("select * from {free} order by delivered_on, id")
-  Ledger.of(tallies, lines)
+  Ledger.of(tallies, lines, load_settled(employee, edit tx, tallies, lines))
+}
+
+data SettledGift is Row { free_line_id: Id<FreeLines>, offer_id: Id<Offers>, boxes: Size }
+
+fn load_settled(
+  employee: Employee,
+  edit tx: Tx,
+  tallies: [Tally],
+  lines: [FreeLine],
+) -> List<Match> {
+  line_at = Map.of_pairs(List.filled_by(lines.size, at => (lines[at].id, at)))
+  offer_at = Map.of_pairs(List.filled_by(tallies.size, at => (tallies[at].offer.id, at)))
+  saved = tx.all<SettledGift>(
+    "select * from {access.settled_gifts(employee)} where free_line_id = any({line_at.keys()})"
+  )
+
+  matching.in_order(saved.map(gift => {
+    Match { line: line_at[gift.free_line_id], offer: offer_at[gift.offer_id], boxes: gift.boxes }
+  }))
+}
+
+// Saves which boxes settle an earned gift, so that they stay with their offers, and returns the
+// ledger that it read. It has to come before each change to a record that the ledger reads. So
+// what's kept is just what the statements showed, and never a match from partway through a change.
+pub fn save_settled(employee: Employee, edit tx: Tx, supplier: Id<Suppliers>) -> Ledger {
+  claim if succeeds { load(supplier: supplier) returned result }
+
+  books = load(employee, edit tx, supplier)
+  (before, now) = (Set.of(books.settled_before), Set.of(books.settled()))
+
+  table = access.editable_settled_gifts(employee)
+  for pair in before.difference(now) {
+    gift = books.to_save(pair)
+    tx.must_change(
+      "delete from {table} where free_line_id = {gift.free_line_id} and offer_id = {gift.offer_id}"
+    )
+  }
+
+  _ = tx.insert_all(table, now.difference(before).map(pair => books.to_save(pair)))
+  books
+}
+
+fn Ledger.settled(self) -> List<Match> { @matching.settled(@tallies, @free_lines) }
+
+fn Ledger.to_save(self, pair: Match) -> SettledGift {
+  SettledGift {
+    free_line_id: @free_lines[pair.line].id,
+    offer_id: @tallies[pair.offer].offer.id,
+    boxes: pair.boxes,
+  }
+}
+
+// The line's boxes are then matched afresh.
+pub fn forget_settled(employee: Employee, edit tx: Tx, line: Id<FreeLines>) {
+  tx.execute("delete from {access.editable_settled_gifts(employee)} where free_line_id = {line}")
 }
 
 pub fn Ledger.position(self, offer: Id<Offers>) -> Size {
@@ -132,5 +205,6 @@ pub fn Ledger.without(self, paid: Map<Id<Offers>, Int>, free: Map<Id<FreeLines>,
   Ledger.of(
     @tallies.map(tally => Tally { ..tally, kept: tally.kept - (paid.get(tally.offer.id) else 0) }),
     @free_lines.map(line => FreeLine { ..line, kept: line.kept - (free.get(line.id) else 0) }),
+    @settled(),
   )
 }

@@ -14,6 +14,7 @@ import ./catalog
 import ./database
 import ./costs
 import ./invoices
+import ./ledger
 import ./returns
 import ./owed
 import ./deliveries
@@ -53,6 +54,22 @@ claim never uses access.editable_offers except [
   offers.replace_offer,
   offers.delete_offer,
 ]
+
+// No record that the ledger reads is changed until the gifts that are settled have been saved.
+claim before access.editable_offers(_) inside db.change { are_gifts_saved() }
+claim before access.editable_orders(_) inside db.change { are_gifts_saved() }
+claim before access.editable_order_lines(_) inside db.change { are_gifts_saved() }
+claim before access.editable_deliveries(_) inside db.change { are_gifts_saved() }
+claim before access.editable_paid_lines(_) inside db.change { are_gifts_saved() }
+claim before access.editable_free_lines(_) inside db.change { are_gifts_saved() }
+claim before access.editable_returns(_) inside db.change { are_gifts_saved() }
+claim before access.editable_paid_returns(_) inside db.change { are_gifts_saved() }
+claim before access.editable_free_returns(_) inside db.change { are_gifts_saved() }
+
+spec fn are_gifts_saved() -> Bool { ledger.save_settled returned _ }
+
+// Only the manager's word undoes what was saved.
+claim never uses access.editable_settled_gifts except [ledger.save_settled, assignments.name_offer]
 
 fn add_routes(edit router: http.Router<Text>) {
   accounts.add_routes(edit router)

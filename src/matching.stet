@@ -75,8 +75,9 @@ pub spec fn Matching.is_done_with(self, tallies: [Tally], lines: [FreeLine], off
     or every line in 0..lines.size { @unmatched[line] == 0 or not lines[line].may_settle(tally) }
 }
 
-// Boxes go first to the offer that they name, however few it has earned. The rest pay off what's
-// been earned, and then count as sent ahead of a backorder.
+// Boxes go first to the offer that they name, however few it has earned, and then to the one that
+// they had settled. The rest pay off what's been earned, and then count as sent ahead of a
+// backorder.
 type Round = named | earned | ahead
 
 // The offer wants boxes until it has received this many.
@@ -89,12 +90,16 @@ fn Round.goal(self, tally: Tally) -> Size {
 }
 
 // In each round, the offers take turns in the order given, and each takes from the earliest lines.
-// Then they exchange boxes, if that settles more.
-pub fn match_up(tallies: [Tally], lines: [FreeLine]) -> Matching {
+// Then they exchange boxes, if that settles more. `settled` has the boxes that had settled an
+// earned gift before the records last changed.
+pub fn match_up(tallies: [Tally], lines: [FreeLine], settled: [Match]) -> Matching {
   claim result.accounts_for(tallies, lines)
 
   // We never ask for a box while one that would settle it lies unmatched.
   claim every offer in 0..tallies.size { result.is_done_with(tallies, lines, offer) }
+
+  // No offer loses to another a gift that it still earns.
+  claim every offer in 0..tallies.size { result.lets_keep(tallies, lines, settled, offer) }
 
   var matching = Matching {
     matches: [],
@@ -103,6 +108,7 @@ pub fn match_up(tallies: [Tally], lines: [FreeLine]) -> Matching {
   }
 
   matching.play(tallies, lines, :named)
+  matching.restore(tallies, lines, settled)
   matching.play(tallies, lines, :earned)
   matching.make_room(tallies, lines, :earned)
   matching.play(tallies, lines, :ahead)
@@ -148,7 +154,10 @@ fn Matching.fill(edit self, tallies: [Tally], lines: [FreeLine], offer: Size, ro
     }
 
     boxes = min(wanted, @unmatched[line])
-    if boxes > 0 and free.may_settle(tally) { @add(tallies, lines, Match { line, offer, boxes }) }
+    if boxes > 0 and free.may_settle(tally) {
+      pair = Match { line, offer, boxes }
+      if round is :earned { @top_up(tallies, lines, pair) } else { @add(tallies, lines, pair) }
+    }
   }
 }
 
@@ -162,6 +171,89 @@ fn Matching.add(edit self, tallies: [Tally], lines: [FreeLine], pair: Match) {
   @matches.push(pair)
   @received[pair.offer] += pair.boxes
   @unmatched[pair.line] -= pair.boxes
+}
+
+// Like `add`, but it joins a match of the same line and offer, so a statement lists them as one.
+fn Matching.top_up(edit self, tallies: [Tally], lines: [FreeLine], pair: Match) {
+  proved require @accounts_for(tallies, lines)
+    and pair.line < lines.size
+    and pair.offer < tallies.size
+  proved require lines[pair.line].may_settle(tallies[pair.offer])
+  claim @accounts_for(tallies, lines)
+
+  link = @matches.find_where(each => each.line == pair.line and each.offer == pair.offer)
+    else return @add(tallies, lines, pair)
+  @matches[link].boxes += pair.boxes
+  @received[pair.offer] += pair.boxes
+  @unmatched[pair.line] -= pair.boxes
+}
+
+// ## Boxes that have settled a gift
+
+// Returns the boxes that settle an earned gift and name no offer, by line and then by offer. An
+// offer's matches are listed as they were made, so those that were sent ahead come last.
+pub fn Matching.settled(self, tallies: [Tally], lines: [FreeLine]) -> List<Match> {
+  var due = tallies.map(tally => tally.earned()), settled = Map<(Size, Size), Size>()
+  for pair in @matches {
+    boxes = min(pair.boxes, due[pair.offer])
+    due[pair.offer] -= boxes
+    if boxes > 0 and lines[pair.line].offer_id is none {
+      settled.get_or_insert((pair.line, pair.offer), 0) += boxes
+    }
+  }
+
+  in_order(settled.map((key, boxes) => Match { line: key.0, offer: key.1, boxes }))
+}
+
+pub fn in_order(matches: [Match]) -> List<Match> {
+  matches.sorted_by(pair => (pair.line, pair.offer))
+}
+
+spec fn boxes_from(matches: [Match], line: Int) -> Int {
+  matches.sum(pair => if pair.line == line { pair.boxes } else { 0 })
+}
+
+// The offer may still have these boxes, and none of their line's settled boxes has gone back.
+spec fn still_stands(tallies: [Tally], lines: [FreeLine], settled: [Match], pair: Match) -> Bool {
+  may_take(tallies, lines, pair.offer, pair.line)
+    and lines.get(pair.line) is some(free)
+    and free.offer_id is none
+    and boxes_from(settled, pair.line) <= free.kept
+}
+
+// The offer has as many boxes as had settled it and still stand, or else all that it earns.
+pub spec fn Matching.lets_keep(
+  self,
+  tallies: [Tally],
+  lines: [FreeLine],
+  settled: [Match],
+  offer: Int,
+) -> Bool {
+  its_own = settled.sum(pair => {
+    if pair.offer == offer and still_stands(tallies, lines, settled, pair) { pair.boxes } else { 0 }
+  })
+
+  @received[offer] >= min(its_own, tallies[offer].gifts_earned())
+}
+
+// Given `in_order`, an offer that needs fewer boxes keeps its earliest, and a line that has too few
+// serves the offers in turn.
+fn Matching.restore(edit self, tallies: [Tally], lines: [FreeLine], settled: [Match]) {
+  proved require @accounts_for(tallies, lines)
+  proved require every line, free in lines {
+    free.offer_id is not none or @unmatched[line] == free.kept
+  }
+
+  claim @accounts_for(tallies, lines) and @adds_to(old self)
+  claim every offer in 0..tallies.size { @lets_keep(tallies, lines, settled, offer) }
+
+  for pair in settled {
+    tally = tallies[pair.offer]
+    boxes = min(min(pair.boxes, @unmatched[pair.line]), tally.earned() - @received[pair.offer])
+    if boxes > 0 and lines[pair.line].may_settle(tally) {
+      @add(tallies, lines, Match { ..pair, boxes })
+    }
+  }
 }
 
 // ## Exchanges

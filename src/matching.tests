@@ -18,8 +18,8 @@ fn free(kept: Size, product: Int = 1, day: Int = 25, named: Int? = none) -> Free
 }
 
 // What each offer has received, and what's left of each line.
-fn outcome(tallies: [Tally], lines: [FreeLine]) -> Text {
-  matching = match_up(tallies, lines)
+fn outcome(tallies: [Tally], lines: [FreeLine], settled: [Match] = []) -> Text {
+  matching = match_up(tallies, lines, settled)
   "{matching.received} {matching.unmatched}"
 }
 
@@ -56,7 +56,7 @@ test "an offer takes another box that it gives, if that lets a later offer be se
   expect outcome(tallies, [free(3, named: 1), free(5, product: 2)]) == "[3, 0] [0, 5]"
 
   three = [tally(1, 10, gifts: [2, 3]), tally(2, 10, gifts: [1, 2]), tally(3, 10, gifts: [1, 4])]
-  matches = match_up(three, [free(1), free(1, product: 2), free(1, product: 3)]).matches
+  matches = match_up(three, [free(1), free(1, product: 2), free(1, product: 3)], []).matches
   expect matches.map(pair => (pair.offer, pair.line, pair.boxes))
     == [(0, 2, 1), (1, 1, 1), (2, 0, 1)]
 }
@@ -69,7 +69,50 @@ test "an offer can be settled by several exchanges with the same other one" {
 test "a long history is settled in full, though a quarter of its offers need an exchange" {
   tallies = List.filled_by(1_000, at => tally(at, 10, gifts: [1, 2 + at % 2]))
   lines = List.filled_by(1_000, at => free(1, product: 1 + at / 500))
-  expect match_up(tallies, lines).received == List.filled(1_000, 1)
+  expect match_up(tallies, lines, []).received == List.filled(1_000, 1)
+}
+
+// ## Boxes that have settled a gift
+
+fn had(offer: Size, line: Size, boxes: Size = 1) -> Match { Match { line, offer, boxes } }
+
+test "a box stays with the offer that it settled, while that earns it and may have it" {
+  settled = [had(1, line: 0)]
+  expect outcome([tally(1, 10), tally(2, 10)], [free(1)], settled) == "[0, 1] [0]"
+  expect outcome([tally(1, 10), tally(2, 9, backordered: 1)], [free(1)], settled) == "[1, 0] [0]"
+  expect outcome([tally(1, 10), tally(2, 10, gifts: [2])], [free(1)], settled) == "[1, 0] [0]"
+  expect outcome([tally(1, 10), tally(2, 10)], [free(1), free(1, named: 2)], settled)
+    == "[1, 1] [0, 0]"
+}
+
+test "an offer that needs fewer boxes gives up its latest" {
+  expect outcome([tally(1, 20)], [free(1), free(2)], [had(0, line: 0), had(0, line: 1, boxes: 2)])
+    == "[2] [0, 1]"
+}
+
+test "of a shared line, the boxes that settled nothing went back first, and then the last offer's" {
+  tallies = [tally(1, 10), tally(2, 10), tally(3, 10)]
+  settled = [had(1, line: 0), had(2, line: 0)]
+  expect outcome(tallies, [free(2)], settled) == "[0, 1, 1] [0]"
+  expect outcome(tallies, [free(1)], settled) == "[0, 1, 0] [0]"
+}
+
+test "a settled box is still exchanged, and its replacement is then the settled one" {
+  tallies = [tally(1, 10, gifts: [1, 2]), tally(2, 10)]
+  lines = [free(1), free(1, product: 2)]
+  expect match_up(tallies, lines, [had(0, line: 0)]).settled(tallies, lines)
+    == [had(1, line: 0), had(0, line: 1)]
+}
+
+test "a box that was sent ahead isn't settled, even if it's dated before one that is" {
+  (tallies, lines) = ([tally(1, 10, backordered: 10)], [free(1), free(1)])
+  matching = match_up(tallies, lines, [had(0, line: 1)])
+  expect matching.received == [2] and matching.settled(tallies, lines) == [had(0, line: 1)]
+}
+
+test "a line that settles more of the same offer is still one match" {
+  expect match_up([tally(1, 30)], [free(3)], [had(0, line: 0)]).matches
+    == [had(0, line: 0, boxes: 3)]
 }
 
 // ## Against the most that any matching could settle
@@ -80,6 +123,9 @@ type Day = Int where 11 <= it <= 13
 
 data Due { earned: Few, pending: Few, gifts: [Product; 2], first_day: Day }
 data Sent { boxes: Few, product: Product, day: Day, named: Product? }
+
+type Position = Int where 0 <= it <= 3
+data Had { offer: Position, line: Position, boxes: Few }
 
 // For any group of the offers, that's at most what they want plus the boxes that could go to the
 // others, and the smallest such limit can always be reached (the max-flow min-cut theorem).
@@ -100,6 +146,7 @@ fn most_settled(tallies: [Tally], lines: [FreeLine], wants: [Int]) -> Int {
 test "no other matching would settle more of what's earned, or of what's pending" (
   due: [Due; 4],
   sent: [Sent; 6],
+  before: [Had; 3],
 ) {
   tallies = List.filled_by(due.size, at => Tally {
     ..tally(
@@ -112,7 +159,16 @@ test "no other matching would settle more of what's earned, or of what's pending
   })
 
   lines = sent.map(line => free(line.boxes, line.product, line.day, line.named.map(id => Int(id))))
-  received = match_up(tallies, lines).received
+  was_settled = in_order(before.map(each => had(each.offer, each.line, each.boxes)))
+  matching = match_up(tallies, lines, each([], was_settled))
+  received = matching.received
+
+  // Saving what's settled changes nothing that's owed.
+  settled = matching.settled(tallies, lines)
+  again = match_up(tallies, lines, settled).received
+  expect every at in 0..due.size {
+    min(again[at], due[at].earned) == min(received[at], due[at].earned)
+  }
 
   for wants in [due.map(each => Int(each.earned)), due.map(each => each.earned + each.pending)] {
     expect List.filled_by(due.size, at => min(received[at], wants[at])).sum()

@@ -10,6 +10,7 @@ import ./access { Employee, Manager, Offers, Products, Suppliers }
 import ./assignments
 import ./catalog
 import ./fields { Boxes, Day, Name, Paging, invalid }
+import ./ledger
 import ./terms { Offer }
 
 pub fn add_routes(edit router: http.Router<Text>) {
@@ -66,6 +67,7 @@ fn add_offer(manager: Manager, edit tx: Tx, new: NewOffer) -> Created<Offer> {
 
   employee = access.as_employee(manager)
   (products, gifts) = new.checked_products(employee, edit tx)
+  _ = ledger.save_settled(employee, edit tx, new.supplier_id)
   added = tx.execute_one<Offer>("""
     insert into {access.editable_offers(manager)}
       (supplier_id, name, starts_on, ends_on, buy, get, product_ids, gift_ids)
@@ -101,6 +103,7 @@ fn replace_offer(manager: Manager, edit tx: Tx, id: Id<Offers>, new: NewOffer) -
     gift_ids,
   }
 
+  _ = ledger.save_settled(employee, edit tx, offer.supplier_id)
   tx.save(access.editable_offers(manager), before, offer)
   assignments.release_uncovered_lines(employee, edit tx, offer)
 
@@ -119,6 +122,7 @@ fn delete_offer(manager: Manager, edit tx: Tx, id: Id<Offers>) {
 
   employee = access.as_employee(manager)
   offer = error.found(tx.find<Offer>(access.offers(employee), id))
+  _ = ledger.save_settled(employee, edit tx, offer.supplier_id)
   assignments.release_lines(employee, edit tx, id)
   tx.delete(access.editable_offers(manager), offer)
   assignments.assign_lines(employee, edit tx, offer.supplier_id, offer.starts_on, offer.ends_on)

@@ -1,6 +1,7 @@
 // Helpers for tests that run the real server beside an empty database.
 import json { Json }
 import keys { FakeKeys }
+import sql
 import server/db { Schema }
 import server/scenarios { Reply, TestClient, as_user }
 import server/test_db
@@ -16,6 +17,11 @@ pub fn keys() -> FakeKeys {
 }
 
 pub fn with_server(scene: fn()) { test_db.run(main.main, database.Migrations.steps, scene) }
+
+// Starts the server on records that were saved before the migration "create_settled_gift".
+pub fn with_old_records(inserts: Sql, scene: fn()) {
+  test_db.run(main.main, database.Migrations.steps[..19], inserts: [inserts], scene)
+}
 
 fn with_token(name: Str, token: Str) -> TestClient {
   as_user(name).with_header("authorization", "Bearer {token}")

@@ -12,6 +12,7 @@ import ./access { Employee, OrderLines, Orders, Products, Suppliers }
 import ./assignments
 import ./catalog
 import ./fields { Boxes, BoxesOrZero, Day, Name, Paging }
+import ./ledger
 import ./order_lines { Line }
 
 pub fn add_routes(edit router: http.Router<Text>) {
@@ -69,6 +70,7 @@ fn add_order(employee: Employee, edit tx: Tx, new: NewOrder) -> Created<Order> {
   catalog.check_supplier(employee, edit tx, new.supplier_id)
   catalog.check_products(employee, edit tx, "lines", new.lines.map(line => line.product_id))
 
+  _ = ledger.save_settled(employee, edit tx, new.supplier_id)
   added = tx.execute_one<Id<Orders>>("""
     insert into {access.editable_orders(employee)} (supplier_id, reference, placed_on)
     values ({new.supplier_id}, {new.reference}, {new.placed_on})
@@ -96,6 +98,7 @@ fn delete_order(employee: Employee, edit tx: Tx, id: Id<Orders>) {
   }
 
   order = error.found(tx.find<Heading>(access.orders(employee), id))
+  _ = ledger.save_settled(employee, edit tx, order.supplier_id)
   tx.delete(access.editable_orders(employee), order)
   assignments.reconsider(employee, edit tx, order.supplier_id)
 }
@@ -118,6 +121,7 @@ fn set_canceled(employee: Employee, edit tx: Tx, id: Id<OrderLines>, canceled: C
     fail error.conflict("only {undelivered} boxes haven't been delivered", code: "too_many")
   }
 
+  _ = ledger.save_settled(employee, edit tx, line.supplier_id)
   save_canceled(employee, edit tx, id, canceled.boxes)
   assignments.reconsider(employee, edit tx, line.supplier_id)
   error.found(tx.find<Line>(order_lines.all(employee), id))

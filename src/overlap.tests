@@ -5,7 +5,8 @@ import tasks
 import server/scenarios
 import ./office {
   Deal, Gift, Parcel, SentBack, acme, add_offer, benson, boxes_of, boxes_owed, buy, cancel, deliver,
-  lines_under, manager, masks, medium, order, order_body, quarterly, send_back, small, try_return, with_office,
+  lines_under, manager, masks, medium, order, order_body, quarterly, send_back, small, try_return,
+  with_office,
 }
 
 with scenarios
@@ -157,17 +158,16 @@ test "the line that a gift holds is the oldest by its order's date" {
   })
 }
 
-test "a gift holds the lines of the offer that it's matched to, even if a move changes that" {
+test "a gift holds the lines of the offer that it settled, whether or not it names it" {
   is_named = each(true, false)
   with_office(ann => {
     a = add_offer(Deal { ..quarterly("A", 10, 1), gift_ids: [small, medium] })
     for boxes in [10, 30] { _ = buy_gloves(boxes) }
     _ = deliver(Parcel { free: [Gift { offer_id: if is_named { a } else { none } }] })
 
-    // B has fewer gifts to choose from, so it's settled first once it has taken the second line.
+    // B has fewer gifts to choose from, so it would go first for a box that hadn't settled A.
     b = add_offer(quarterly("B", 20, 4))
-    expect lines_under(b) == if is_named { [2] } else { [1, 2] }
-    expect boxes_owed() == if is_named { 4 } else { 8 - 1 }
+    expect lines_under(b) == [2] and boxes_owed() == 4
     expect ann.get("/owed").int_at("unmatched.size") == 0
   })
 }

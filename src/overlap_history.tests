@@ -297,8 +297,8 @@ test "no history leaves a gift hidden, a box claimed twice or a manager's line m
   check_history(:different, opening + steps)
 }
 
-// The first offer has the gift. Once a move lets the second earn one, the gift counts toward that,
-// since its first order is older.
+// The first offer has the gift, ahead of its backorders. Once a move lets the second expect one,
+// the gift counts toward that, since its first order is older.
 fn before_gift_changes_offer() -> List<Step> {
   [
     :set_offer(1, Terms { buy: 5, get: 1, only: small }),

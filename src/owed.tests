@@ -84,11 +84,11 @@ test "a gift goes to the offer that has no other choice, and otherwise to the ol
 test "of two free lines, the one that came first is the gift, whichever was entered first" {
   with_office(ann => {
     _ = add_offer()
-    _ = buy([(small, 10)])
     for day in ["2027-01-22", "2027-01-21"] {
       _ = deliver(Parcel { delivered_on: day, free: [Gift {}] })
     }
 
+    _ = buy([(small, 10)])
     expect ann.get("/owed").text_at("unmatched.0.delivered_on") == "2027-01-22"
   })
 }

@@ -13,7 +13,7 @@ import ./access { Employee, FreeLines, Offers, OrderLines, Returns, Suppliers }
 import ./catalog
 import ./fields { Boxes, Day, Name, Paging, invalid }
 import ./forfeit { Effect }
-import ./ledger
+import ./ledger { Ledger }
 import ./matching { FreeLine }
 import ./order_lines { Line }
 
@@ -69,7 +69,10 @@ fn add_return(employee: Employee, edit tx: Tx, new: NewReturn) -> Created<Record
   claim if succeeds { is_effect_of(new, result.value.effect) }
 
   // The effect is worked out before the boxes are saved, and just those boxes are saved.
-  claim before effect_of(_, _, _) { Tx.insert_all never called }
+  claim before effect_of(_, _, _, _) {
+    access.editable_paid_returns never called and access.editable_free_returns never called
+  }
+
   claim if succeeds {
     any Tx.insert_all<access.PaidReturns, sql.Everyone, SavedPaid>(_, _, items) returned _ {
       items.map(row => row.line) == new.paid
@@ -82,6 +85,7 @@ fn add_return(employee: Employee, edit tx: Tx, new: NewReturn) -> Created<Record
   // It changes nothing else that the effect depends on, such as a line's offer.
   claim never uses sql.any_owned except [
     catalog.check_supplier,
+    ledger.save_settled,
     effect_of,
     show_return,
     access.editable_returns,
@@ -90,6 +94,7 @@ fn add_return(employee: Employee, edit tx: Tx, new: NewReturn) -> Created<Record
   ]
 
   catalog.check_supplier(employee, edit tx, new.supplier_id)
+  books = ledger.save_settled(employee, edit tx, new.supplier_id)
   added = tx.execute_one<Id<Returns>>("""
     insert into {access.editable_returns(employee)} (supplier_id, reference, returned_on)
     values ({new.supplier_id}, {new.reference}, {new.returned_on})
@@ -97,7 +102,7 @@ fn add_return(employee: Employee, edit tx: Tx, new: NewReturn) -> Created<Record
     """)
   return_id = added else fail error.conflict("that return is on record", code: "already_recorded")
 
-  effect = effect_of(employee, edit tx, new)
+  effect = effect_of(employee, edit tx, new, books)
   paid = new.paid.map(line => SavedPaid { return_id, line })
   free = new.free.map(line => SavedFree { return_id, line })
   _ = tx.insert_all(access.editable_paid_returns(employee), paid)
@@ -109,18 +114,19 @@ fn preview(employee: Employee, edit tx: Tx, new: NewReturn) -> Effect {
   claim if succeeds { is_effect_of(new, result) }
 
   catalog.check_supplier(employee, edit tx, new.supplier_id)
-  effect_of(employee, edit tx, new)
+  effect_of(employee, edit tx, new, ledger.load(employee, edit tx, new.supplier_id))
 }
 
-// A return and its preview both answer with what this one function said.
+// A return and its preview both answer with what this one function said of the supplier's books.
 spec fn is_effect_of(new: NewReturn, effect: Effect) -> Bool {
-  any effect_of(_, _, asked) returned told { asked == new and told == effect }
+  any effect_of(_, _, asked, books) returned told {
+    asked == new and told == effect and ledger.load(supplier: new.supplier_id) returned books
+  }
 }
 
-fn effect_of(employee: Employee, edit tx: Tx, new: NewReturn) -> Effect {
-  claim before ledger.load(_, _, supplier) { supplier == new.supplier_id }
-  claim before Effect.of(books, paid, free) {
-    ledger.load returned books
+fn effect_of(employee: Employee, edit tx: Tx, new: NewReturn, books: Ledger) -> Effect {
+  claim before Effect.of(given, paid, free) {
+    given == books
       and any checked_lines(_, _, asked) returned lines {
         asked == new and paid == boxes_by_offer(new.paid, lines)
       }
@@ -131,7 +137,7 @@ fn effect_of(employee: Employee, edit tx: Tx, new: NewReturn) -> Effect {
 
   paid = boxes_by_offer(new.paid, checked_lines(employee, edit tx, new))
   free = Map.of(new.free, line => (line.free_line_id, Int(line.boxes)))
-  Effect.of(ledger.load(employee, edit tx, new.supplier_id), paid, free)
+  Effect.of(books, paid, free)
 }
 
 // Lines of one offer are taken together, since they may break a set that neither would alone.
@@ -200,5 +206,7 @@ fn check_free(employee: Employee, edit tx: Tx, new: NewReturn) {
 }
 
 fn delete_return(employee: Employee, edit tx: Tx, id: Id<Returns>) {
-  tx.must_change("delete from {access.editable_returns(employee)} where id = {id}")
+  sent = error.found(tx.find<Heading>(access.returns(employee), id))
+  _ = ledger.save_settled(employee, edit tx, sent.supplier_id)
+  tx.delete(access.editable_returns(employee), sent)
 }
