@@ -70,6 +70,29 @@ test "an offer keeps the line that earned a gift which has arrived" {
   })
 }
 
+test "a backorder doesn't stand in for the delivered line that earned a gift" {
+  does_come = each(true, false)
+  with_office(ann => {
+    a = add_offer(Deal { ..quarterly("A", 10, 1), gift_ids: [masks] })
+    backorder = order([(small, 10)], on: "2027-01-02")[0]
+    delivered = buy([(small, 10)], on: "2027-01-03")[0]
+    _ = deliver(Parcel { delivered_on: "2027-01-03", free: [Gift { product_id: masks }] })
+    b = add_offer(quarterly("B", 10, 2))
+    statement = ann.get("/offers/{a}")
+    expect lines_under(a) == [backorder, delivered] and boxes_owed() == 0
+    expect ["earned", "received", "pending"].all(field => statement.int_at(field) == 1)
+
+    if does_come {
+      _ = deliver(Parcel { delivered_on: "2027-01-05", paid: [boxes_of(backorder, 10)] })
+      _ = buy([(masks, 1)], on: "2027-01-06")
+      expect lines_under(b) == [delivered] and boxes_owed() == 2
+    } else {
+      _ = cancel(backorder, 10)
+      expect boxes_owed() == 0 and ann.get("/offers/{a}").int_at("unearned") == 0
+    }
+  })
+}
+
 test "a line stays where the manager put it, even if it was there already" {
   with_office(_ => {
     (a, b) = add_both()
