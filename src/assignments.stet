@@ -164,7 +164,7 @@ fn competing(all: [Offer]) -> List<Offer> {
 
 fn load_lots(employee: Employee, edit tx: Tx, rivals: [Id<Offers>]) -> List<Lot> {
   tx.all<Lot>("""
-    select id, line.product_id, placed_on, kept + backordered as boxes,
+    select id, line.product_id, placed_on, kept + backordered as boxes, kept,
       number - 1 as rival, is_pinned
     from (select * from {order_lines.all(employee)}) line
     join unnest({rivals}::bigint[]) with ordinality as rivals (offer_id, number) using (offer_id)

@@ -15,9 +15,10 @@ pub data Lot is Row {
   product_id: Id<Products>,
   placed_on: Date,
   boxes: Size,      // Kept, or still to come.
+  kept: Size,       // Those of them that were delivered.
   rival: Size,      // A position in the list of rivals.
   is_pinned: Bool,  // The manager put it there.
-}
+} where kept <= boxes
 
 fn Lot.fits(self, offer: Offer) -> Bool {
   claim result == is_covered(offer, @product_id, @placed_on)
@@ -42,6 +43,10 @@ spec fn boxes_under(lots: [Lot], rival: Int) -> Int {
   range_list(0, lots.size).sum(at => if lots[at].rival == rival { lots[at].boxes } else { 0 })
 }
 
+spec fn kept_under(lots: [Lot], rival: Int) -> Int {
+  range_list(0, lots.size).sum(at => if lots[at].rival == rival { lots[at].kept } else { 0 })
+}
+
 spec fn all_boxes(lots: [Lot]) -> Int { range_list(0, lots.size).sum(at => lots[at].boxes) }
 
 spec fn Rival.earns(self, boxes: Int) -> Int { boxes / @offer.buy * @offer.get }
@@ -49,10 +54,12 @@ spec fn Rival.earns(self, boxes: Int) -> Int { boxes / @offer.buy * @offer.get }
 // How many of the gifts that have arrived these boxes earn.
 spec fn Rival.backed_by(self, boxes: Int) -> Int { min(@received, @earns(boxes)) }
 
-// The gifts that have arrived stay earned, so their boxes can't earn again elsewhere.
+// The gifts that have arrived stay earned, so their boxes can't earn again elsewhere. That's so of the
+// boxes that were delivered, and also of all that there will be once the backorders have come.
 spec fn keeps_gifts_earned(rivals: [Rival], before: [Lot], after: [Lot]) -> Bool {
   every at, rival in rivals {
-    rival.backed_by(boxes_under(after, at)) >= rival.backed_by(boxes_under(before, at))
+    rival.backed_by(kept_under(after, at)) >= rival.backed_by(kept_under(before, at))
+      and rival.backed_by(boxes_under(after, at)) >= rival.backed_by(boxes_under(before, at))
   }
 }
 

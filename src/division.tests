@@ -10,6 +10,7 @@ data Terms { buy: SetSize, get: Gifts, received: Small = 0, only: Product? = non
 
 data Bought {
   boxes: Small,
+  to_come: Small = 0,
   under: Small,
   is_pinned: Bool = false,
   product: Product = 1,
@@ -33,7 +34,8 @@ fn improved(offers: [Terms], lines: [Bought]) -> List<Int> {
     id: Id<OrderLines>(1),
     product_id: Id<Products>(line.product),
     placed_on: january(line.on),
-    boxes: line.boxes,
+    boxes: line.boxes + line.to_come,
+    kept: line.boxes,
     rival: line.under,
     is_pinned: line.is_pinned,
   })
@@ -79,7 +81,7 @@ fn Terms.covers(self, line: Bought) -> Bool {
 }
 
 fn earned(offers: [Terms], at: Int, lines: [Bought]) -> Int {
-  lines.filter(line => line.under == at).sum(line => Int(line.boxes)) / offers[at].buy
+  lines.filter(line => line.under == at).sum(line => line.boxes + line.to_come) / offers[at].buy
     * offers[at].get
 }
 

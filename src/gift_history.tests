@@ -41,11 +41,22 @@ type Step =
 
 type Steps = List<Step> where it.size <= 10
 
-data Line is Json { id: Int, order_id: Int, placed_on: Text, ordered: Int }
+data Line is Json {
+  id: Int,
+  order_id: Int,
+  product_id: Int,
+  placed_on: Text,
+  ordered: Int,
+  kept: Int,
+}
+
 data Received is Json { free_line_id: Int, product_id: Int, delivered_on: Text, boxes: Int }
 
 data Statement is Json {
   id: Int,
+  buy: Int,
+  get: Int,
+  product_ids: List<Int>,
   gift_ids: List<Int>,
   earned: Int,
   received: Int,
@@ -67,8 +78,8 @@ data History {
   statements: List<Statement> = [],  // As they were after the last request.
 }
 
-// What a request did that may cost an offer a gift.
-type Excuse = no_excuse | box_returned(Int) | line_matched_afresh(Int)
+// What a request did that may cost an offer a gift, or a line.
+type Excuse = no_excuse | box_returned(Int) | line_matched_afresh(Int) | manager_moved(Int)
 
 // The boxes that the offer may no longer have.
 fn History.excused(self, gift: Received, offer: Statement, excuse: Excuse) -> Int {
@@ -79,13 +90,22 @@ fn History.excused(self, gift: Received, offer: Statement, excuse: Excuse) -> In
   if excuse == :box_returned(line.id) { 1 } else { 0 }
 }
 
-// No offer has lost a gift that had settled it, and that it still earns.
+// No offer has lost a gift that had settled it and that it still earns, or the boxes that earn it.
 fn History.check(edit self, excuse: Excuse = :no_excuse) {
   after = @offers.map((_, id) => json.decode<Statement>(manager().get("/offers/{id}").body))
+  lines = after.flat_map(offer => copy offer.purchases)
   for offer in after {
     before = @statements.first_where(each => each.id == offer.id) else continue
     excused = before.gifts_received.sum(gift => @excused(gift, offer, excuse))
+    had = lines.filter(line => {
+      before.purchases.any(each => each.id == line.id)
+        and offer.product_ids.has(line.product_id)
+        and excuse != :manager_moved(line.id)
+    })
+
+    earned_unmoved = had.sum(line => line.kept) / offer.buy * offer.get
     expect offer.received >= min(before.settled() - excused, offer.earned)
+    expect offer.earned >= min(before.settled() - excused, earned_unmoved)
   }
 
   @statements = after
@@ -196,6 +216,7 @@ fn History.take_step(edit self, step: Step) {
     :put_under(pick, slot) => if picked(@lines, pick) is some(line) {
       if @offers.get(slot) is some(offer) {
         _ = manager().put("/order-lines/{line.id}/offer", "\{\"offer_id\":{offer}}")
+        excuse = :manager_moved(line.id)
       }
     }
     :name_offer(pick, slot) => if not @free.is_empty() {
@@ -212,6 +233,13 @@ fn History.take_step(edit self, step: Step) {
   @check(excuse)
 }
 
+fn check_history(steps: [Step]) {
+  with_office(_ => {
+    var history = History {}
+    for step in steps { history.take_step(step) }
+  })
+}
+
 test "no history takes a gift from an offer that still earns it" (steps: Steps) {
   set_time_limit(5m)
 
@@ -224,8 +252,20 @@ test "no history takes a gift from an offer that still earns it" (steps: Steps) 
     :receive_free(small, 1, 3, none),
   ]
 
-  with_office(_ => {
-    var history = History {}
-    for step in opening + steps { history.take_step(step) }
-  })
+  check_history(opening + steps)
+}
+
+test "no history takes the delivered boxes that earned a gift" (rival: Terms, steps: Steps) {
+  set_time_limit(5m)
+
+  // The offer's oldest line hasn't come, and a later one has earned its gift.
+  opening: List<Step> = [
+    :set_offer(1, Terms { buy: 2, get: 1 }),
+    :place(small, 2, 1),
+    :buy(small, 2, 2),
+    :receive_free(small, 1, 2, none),
+    :set_offer(2, rival),
+  ]
+
+  check_history(opening + steps)
 }
