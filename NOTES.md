@@ -2,11 +2,6 @@
 
 ## Open questions about the spec
 
-- **Should a backorder stand in for the boxes that earned a gift?** Today it does, as was asked, and
-  a box can then be claimed twice. Say that an offer has an order of 10 that hasn't come, and a later
-  one of 10 that came with its gift. A better offer takes the later line, and its gifts are owed at
-  once. If the backorder is then canceled, the first gift is unearned, and the line doesn't go back.
-  The alternative is to keep the lines whose delivered boxes earn the gifts.
 - **Should `boxes_to_spare` protect a gift that a backorder will earn?** Today it doesn't. Under "buy
   10, get 1", with 15 kept and 5 to come, it says 5. Yet returning 1 loses the second gift, even if
   that was sent ahead, and only `forfeited_after_backorders` shows it.
@@ -32,7 +27,7 @@
 8. Just after an order, a cancellation or an offer is entered, corrected or deleted, none of that
    supplier's offers could earn more in all by taking the movable lines that it covers.
 9. Unless the manager says so, an offer never loses to another offer a received gift that it still
-   earns, or the boxes that it needs to earn it.
+   earns, or the delivered boxes that it needs to earn it.
 10. A line stays where the manager put it, while that offer covers it.
 
 ## Other rules
@@ -56,9 +51,9 @@ Moving lines
   is picked up at that supplier's next change in rule 8, whichever dates it's about.
 - A line that the manager put under an offer isn't movable. That's forgotten once the offer stops
   covering it. Lines that were saved before the service recorded this count as placed by the service.
-- An offer keeps its oldest lines, by order date and then as entered, until they earn the gifts that
-  it has received, counting backorders. If they fall short, it keeps them all. A newer line that the
-  manager put there doesn't free an older one.
+- An offer keeps its oldest lines, by order date and then as entered, until their delivered and kept
+  boxes earn the gifts that it has received. If they fall short, it keeps them all. A newer line that
+  the manager put there doesn't free an older one.
 - What an offer has received is what its statement would show after the change and before the moves.
   Once lines have moved, the gifts that weren't settled before the change are matched afresh, and the
   service looks again.

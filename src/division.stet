@@ -1,5 +1,5 @@
 // Moves lines among one supplier's offers, for as long as that earns more in all. Backorders count
-// throughout.
+// toward that total, but only delivered boxes can free a line from a gift that has arrived.
 import sql { Row }
 import time { Date }
 import server/row_ids { Id }
@@ -54,8 +54,8 @@ spec fn Rival.earns(self, boxes: Int) -> Int { boxes / @offer.buy * @offer.get }
 // How many of the gifts that have arrived these boxes earn.
 spec fn Rival.backed_by(self, boxes: Int) -> Int { min(@received, @earns(boxes)) }
 
-// The gifts that have arrived stay earned, so their boxes can't earn again elsewhere. That's so of the
-// boxes that were delivered, and also of all that there will be once the backorders have come.
+// The gifts that have arrived stay earned, so their boxes can't earn again elsewhere. That's so of
+// the boxes that were delivered, and also of all that there will be once the backorders have come.
 spec fn keeps_gifts_earned(rivals: [Rival], before: [Lot], after: [Lot]) -> Bool {
   every at, rival in rivals {
     rival.backed_by(kept_under(after, at)) >= rival.backed_by(kept_under(before, at))
@@ -68,12 +68,13 @@ spec fn total(rivals: [Rival], lots: [Lot]) -> Int {
   range_list(0, rivals.size).sum(at => rivals[at].earns(boxes_under(lots, at)))
 }
 
-// The manager didn't place the lot, and its rival's older lots earn the gifts that have arrived.
+// The manager didn't place the lot, and the kept boxes of its rival's older lots earn the gifts
+// that have arrived.
 spec fn may_move(rivals: [Rival], lots: [Lot], at: Int) -> Bool {
   0 <= at < lots.size
     and not lots[at].is_pinned
     and rivals.get(lots[at].rival) is some(rival)
-    and rival.earns(boxes_under(lots[..at], lots[at].rival)) >= rival.received
+    and rival.earns(kept_under(lots[..at], lots[at].rival)) >= rival.received
 }
 
 spec fn positions_covered(offer: Offer, lots: [Lot]) -> [Int] {
@@ -224,6 +225,13 @@ fn improve(rivals: [Rival], edit lots: [Lot]) {
       keeps_the_rest(before, lots, is_movable, at)
       more_backs_more(rival, staying(before, is_movable, at), boxes_under(lots, at))
     }
+
+    prove every at, rival in rivals {
+      rival.backed_by(kept_under(lots, at)) >= rival.backed_by(kept_under(before, at))
+    } by {
+      keeps_the_rest(before, lots, is_movable, at)
+      more_backs_more(rival, kept_staying(before, is_movable, at), kept_under(lots, at))
+    }
   }
 }
 
@@ -271,8 +279,13 @@ spec fn staying(lots: [Lot], is_movable: [Bool], rival: Int) -> Int {
     .sum(at => if lots[at].rival == rival and not is_movable[at] { lots[at].boxes } else { 0 })
 }
 
-// Each rival keeps the manager's lots, and its oldest until they earn the gifts that it has
-// received.
+spec fn kept_staying(lots: [Lot], is_movable: [Bool], rival: Int) -> Int {
+  range_list(0, is_movable.size)
+    .sum(at => if lots[at].rival == rival and not is_movable[at] { lots[at].kept } else { 0 })
+}
+
+// Each rival keeps the manager's lots, and its oldest until their kept boxes earn the gifts that it
+// has received.
 fn movable(rivals: [Rival], lots: [Lot]) -> List<Bool> {
   claim result.size == lots.size
   claim every at, lot in lots { not (lot.is_pinned and result[at]) }
@@ -281,18 +294,25 @@ fn movable(rivals: [Rival], lots: [Lot]) -> List<Bool> {
     rival.backed_by(staying(lots, result, at)) >= rival.backed_by(boxes_under(lots, at))
   }
 
+  claim every at, rival in rivals {
+    rival.backed_by(kept_staying(lots, result, at)) >= rival.backed_by(kept_under(lots, at))
+  }
+
   var needed: List<Size> = List.filled(rivals.size, 0), is_movable = List<Bool>()
   for done, lot in lots {
     invariant is_movable.size == done
     invariant every at in 0..rivals.size { needed[at] <= staying(lots, is_movable, at) }
+    invariant every at in 0..rivals.size { needed[at] <= kept_staying(lots, is_movable, at) }
     invariant every at, each in rivals {
-      each.backed_by(needed[at]) == each.received or needed[at] == boxes_under(lots[..done], at)
+      each.backed_by(needed[at]) == each.received
+        or (needed[at] == kept_under(lots[..done], at)
+          and staying(lots, is_movable, at) == boxes_under(lots[..done], at))
     }
 
     rival = rivals[lot.rival]
-    proof more_backs_more(rival, needed[lot.rival], boxes_under(lots[..done], lot.rival))
+    proof more_backs_more(rival, needed[lot.rival], kept_under(lots[..done], lot.rival))
     is_needed = rival.offer.earned_by(needed[lot.rival]) < rival.received
-    if is_needed { needed[lot.rival] += lot.boxes }
+    if is_needed { needed[lot.rival] += lot.kept }
     is_movable.push(not is_needed and not lot.is_pinned)
   }
 
@@ -431,6 +451,7 @@ proof fn keeps_the_rest(before: [Lot], after: [Lot], is_movable: [Bool], rival: 
   require before.size == after.size == is_movable.size
   require every at in 0..before.size { is_movable[at] or after[at] == before[at] }
   claim 0 <= staying(before, is_movable, rival) <= boxes_under(after, rival)
+  claim 0 <= kept_staying(before, is_movable, rival) <= kept_under(after, rival)
 }
 
 proof fn total_is_limited(rivals: [Rival], lots: [Lot], boxes: Int) {

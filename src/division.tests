@@ -66,6 +66,14 @@ test "an offer keeps as many of its oldest lines as its gifts need, or all if th
     == List.filled(kept, 0) + List.filled(4 - kept, 1)
 }
 
+test "a backorder earns no gift that has arrived, but counts toward the total" {
+  offers = [Terms { buy: 4, get: 1, received: 1 }, Terms { buy: 1, get: 1 }]
+  (backorder, delivered) =
+    (Bought { boxes: 0, to_come: 4, under: 0 }, Bought { boxes: 4, under: 0 })
+  expect improved(offers, [backorder, delivered, backorder]) == [0, 0, 1]
+  expect improved(offers, [backorder, backorder]) == [0, 0]
+}
+
 test "a newer line of the manager's doesn't free an older one" {
   offers = [Terms { buy: 4, get: 1, received: 1 }, Terms { buy: 1, get: 1 }]
   lines = [Bought { boxes: 4, under: 0 }, Bought { boxes: 4, under: 0, is_pinned: true }]
@@ -92,7 +100,8 @@ fn total(offers: [Terms], lines: [Bought]) -> Int {
 fn after_taking(offers: [Terms], lines: [Bought], taker: Int) -> List<Bought> {
   List.filled_by(lines.size, at => {
     line = lines[at]
-    is_spare = earned(offers, line.under, lines[..at]) >= offers[line.under].received
+    arrived = lines[..at].map(older => Bought { ..older, to_come: 0 })
+    is_spare = earned(offers, line.under, arrived) >= offers[line.under].received
     moves = is_spare and not line.is_pinned and offers[taker].covers(line)
     if moves { Bought { ..line, under: taker } } else { line }
   })

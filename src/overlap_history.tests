@@ -80,11 +80,11 @@ fn Statement.earned_by(self, lines: [Line]) -> Int {
 
 fn Statement.has(self, line: Int) -> Bool { @purchases.any(each => each.id == line) }
 
-// The oldest lines, as many as it takes to earn the gifts that have arrived.
+// The oldest lines, as many as it takes for their kept boxes to earn the gifts that have arrived.
 fn Statement.needed(self) -> List<Line> {
   var needed = List<Line>()
   for line in @purchases.sorted_by(line => (line.placed_on[..], line.id)) {
-    if @earned_by(needed) < @received { needed.push(line) }
+    if needed.sum(each => each.kept) / @buy * @get < @received { needed.push(line) }
   }
 
   needed
@@ -303,10 +303,11 @@ fn before_gift_changes_offer() -> List<Step> {
   [
     :set_offer(1, Terms { buy: 5, get: 1, only: small }),
     :set_offer(2, Terms { buy: 11, get: 3 }),
+    :set_offer(3, Terms { buy: 7, get: 1, only: medium }),
     :place(medium, 3, 1),
     :place(small, 5, 2),
     :receive_free(medium, 1, 3, false),
-    :place(small, 7, 2),
+    :place(medium, 7, 2),
   ]
 }
 
@@ -325,11 +326,11 @@ test "one more box is enough for a move to change the gift's offer" {
     var history = History { gifts: :same }
     for number, step in before_gift_changes_offer() { _ = history.take_step(step, number) }
     expect history.statements().map(offer => (offer.purchases.size, offer.received))
-      == [(2, 1), (1, 0)]
+      == [(1, 1), (1, 0), (1, 0)]
 
     _ = history.take_step(:place(medium, 1, 3), 9)
     expect history.statements().map(offer => (offer.purchases.size, offer.received))
-      == [(1, 0), (3, 1)]
+      == [(1, 0), (3, 1), (0, 0)]
   })
 }
 
