@@ -106,3 +106,14 @@ test "a return can forfeit a gift that's still pending, or one that a backorder 
     expect pending.int_at("offers.0.forfeited_after_backorders") == 1
   })
 }
+
+test "boxes_to_spare protects a gift that a backorder will earn" {
+  (ordered, spare) = each((20, 0), (22, 2), (18, 5), (15, 5))
+  with_office(_ => {
+    _ = add_offer()
+    line = order([(small, ordered)])[0]
+    _ = deliver(Parcel { paid: [boxes_of(line, 15)] })
+    told = try_return(SentBack { paid: [boxes_of(line, 1)] })
+    expect told.int_at("offers.0.boxes_to_spare") == spare
+  })
+}
