@@ -26,7 +26,9 @@ pub fn Forfeit.of(tally: Tally, received: Size, boxes: Size) -> Forfeit {
   claim result.forfeited_after_backorders == (expected / buy - (expected - boxes) / buy) * get
 
   // Nobody is told that a return is safe when it isn't, or put off one that is.
-  claim (result.forfeited == 0) == (boxes <= result.boxes_to_spare)
+  claim (result.forfeited == 0 and result.forfeited_after_backorders == 0)
+    == (boxes <= result.boxes_to_spare)
+  claim result.boxes_to_spare <= tally.kept
 
   // Nobody is told to expect to give back a box that never came. Those that are owed go first.
   claim result.already_received <= received
