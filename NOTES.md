@@ -2,9 +2,6 @@
 
 ## Open questions about the spec
 
-- **Should `boxes_to_spare` protect a gift that a backorder will earn?** Today it doesn't. Under "buy
-  10, get 1", with 15 kept and 5 to come, it says 5. Yet returning 1 loses the second gift, even if
-  that was sent ahead, and only `forfeited_after_backorders` shows it.
 - **May canceled boxes be billed?** Today they may, since the invoice can be entered after the
   cancellation. So if 5 of 10 arrive and 5 are canceled, two invoices for 5 are both accepted.
 - **Should a slip's number be required, and should case and spaces count in names and numbers?**
@@ -21,7 +18,8 @@
 2. Free boxes never earn more free boxes.
 3. An order placed during an offer counts toward it, however late it's delivered.
 4. A free box that arrives settles one owed box at most, and one that hasn't arrived stays owed.
-5. What we're told a return would forfeit is what it does forfeit.
+5. What we're told a return would forfeit is what it does forfeit. Returning no more than
+   `boxes_to_spare` loses no gift, earned or pending.
 6. The products' costs add up to exactly what we spent, to the cent.
 7. No box is received, sent back or billed twice, even if two people enter it at once.
 8. Just after an order, a cancellation or an offer is entered, corrected or deleted, none of that

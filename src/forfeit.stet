@@ -11,7 +11,8 @@ pub data Forfeit is Json {
   forfeited: Size,  // Free boxes that would no longer be earned.
   already_received: Size,  // Those of them that have arrived, which the supplier may ask back.
   forfeited_after_backorders: Size,  // What's lost in the end, if every backorder arrives.
-  boxes_to_spare: Size,  // The most paid boxes that could go back with nothing forfeited.
+  // The most paid boxes that could go back with no gift lost, even a pending one.
+  boxes_to_spare: Size,
 }
 
 // For a return of `boxes` that count toward an offer, which has sent `received` free ones.
@@ -41,7 +42,7 @@ pub fn Forfeit.of(tally: Tally, received: Size, boxes: Size) -> Forfeit {
     forfeited,
     already_received: max(forfeited - Standing.of(tally, received).owed, 0),
     forfeited_after_backorders: tally.earned_with_backorders() - after.earned_with_backorders(),
-    boxes_to_spare: tally.kept % tally.offer.buy,
+    boxes_to_spare: min(tally.kept % tally.offer.buy, tally.expected() % tally.offer.buy),
   }
 }
 
