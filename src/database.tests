@@ -115,3 +115,33 @@ test "an invoice's lines add up to its total" {
     breaks("invoice_adds_up", "delete from invoice_line where invoice_id = 2")
   })
 }
+
+test "no name or number is used again in another case, or with spaces at its ends" {
+  with_records(() => {
+    is_saved("update delivery set packing_slip = 'S-1' where id = 1")
+    is_saved("update goods_return set reference = 'R-1'")
+    breaks("supplier_name_is_new", "insert into supplier (name) values (' ACME')")
+    breaks("product_name_is_new", "insert into product (name) values ('masks ')")
+    breaks("order_is_new", "insert into purchase_order values (9, 1, ' po-1', '2027-01-01')")
+    breaks("delivery_is_new", "insert into delivery values (9, 1, ' s-1', '2027-01-01')")
+    breaks("return_is_new", "insert into goods_return values (9, 1, ' r-1', '2027-01-01')")
+    breaks(
+      "invoice_is_new",
+      """
+        with added as (insert into invoice values (9, 1, ' inv-1', '2027-01-01', 0, 0))
+        insert into invoice_line values (9, 2, 0, 0, 0)
+        """,
+    )
+    breaks(
+      "offer_is_new",
+      """
+        insert into offer
+        select 9, 1, ' JANUARY GLOVES', starts_on, ends_on, buy, get, product_ids, gift_ids from offer
+        """,
+    )
+
+    _ = add_offer(Deal { name: "JANUARY GLOVES ", starts_on: "2027-01-02" })
+    breaks("offer_stays_distinct", "update offer set starts_on = '2027-01-01' where id = 2")
+    is_saved("update offer set name = 'JANUARY GLOVES'")
+  })
+}

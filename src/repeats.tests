@@ -1,9 +1,11 @@
 // The same paper isn't recorded twice, and no name is used twice.
+import json
 import keys
-import server/scenarios
+import tasks
+import server/scenarios { Reply }
 import ./office {
-  FreeBack, Gift, Parcel, SentBack, acme, benson, boxes_of, buy, deliver, manager, order_body,
-  send_back, small, with_office,
+  Bill, Deal, Gift, Parcel, SentBack, acme, add_offer, benson, boxes_of, buy, charge, deliver,
+  enter, manager, order_body, send_back, small, with_office,
 }
 
 with scenarios
@@ -28,5 +30,67 @@ test "case and spaces at the ends don't make a number or a name a new one" {
 
     taken = ann.post("/products", `{"name":" gloves s"}`)
     expect taken.status() == 409 and taken.text_at("code") == "name_taken"
+  })
+}
+
+// Each way to use a name or a number.
+type Use = supplier | product | order | delivery | sent_back | invoice | offer | renamed_offer
+
+// `try_number` counts the requests of one scene. Order line 1 has boxes to return and to bill.
+fn Use.send(self, name: Str, try_number: Int) -> Reply {
+  named = json.object().put("name", name).finish()
+  match self {
+    :supplier => manager().post("/suppliers", named)
+    :product => manager().post("/products", named)
+    :order => manager().post("/orders", order_body(name, acme, "2027-01-10", [(small, 1)]))
+    :delivery => deliver(Parcel { packing_slip: name, free: [Gift { boxes: try_number }] })
+    :sent_back => send_back(SentBack { reference: name, paid: [boxes_of(1, try_number)] })
+    :invoice => enter(Bill { number: name, lines: [charge(1, try_number, 10)] })
+    :offer => manager().post("/offers", json.encode(Deal { name }))
+    :renamed_offer => {
+      deal = Deal { name: "Try {try_number}", starts_on: "2027-01-02" }
+      manager().put("/offers/{add_offer(deal)}", json.encode(Deal { ..deal, name }))
+    }
+  }
+}
+
+type Word = Int where 0 <= it <= 3
+type Spaces = Int where 0 <= it <= 2
+
+// Spellings of one word differ only in the case of A to Z, and in the spaces at their ends.
+data Spelling { word: Word, is_upper: Bool, before: Spaces, after: Spaces }
+
+fn Spelling.typed(self) -> Text {
+  word = ["az1", "a z1", "azé", "azÉ"][@word]
+  " ".repeat(@before) + (if @is_upper { word.upper_ascii() } else { word }) + " ".repeat(@after)
+}
+
+test "another spelling of a name or a number is refused just as an exact repeat is" (
+  first: Spelling,
+  second: Spelling,
+) {
+  set_time_limit(5m)
+  with_office(_ => {
+    _ = buy([(small, 10)])
+    for use in Use.all {
+      expect use.send(first.typed(), 1).contains(json.quote(first.typed()))
+      (exact, other) = (use.send(first.typed(), 2), use.send(second.typed(), 3))
+      expect exact.status() == 409
+      if first.word == second.word {
+        expect other.status() == 409 and other.body == exact.body
+      } else {
+        expect other.status() < 300 and other.contains(json.quote(second.typed()))
+      }
+    }
+  })
+}
+
+test "when several people enter one name or number at once, it's recorded once" {
+  use = each(Use.all)
+  with_office(_ => {
+    _ = buy([(small, 10)])
+    statuses = tasks.map_index(3, at => use.send(["A1", "a1 ", " a1"][at], at + 1).status())
+    expect statuses.count(status => status < 300) == 1
+    expect statuses.count(status => status == 409) == 2
   })
 }
