@@ -98,6 +98,8 @@ Records
 - Delivering more paid boxes than are on order is refused. Record the extra as another order.
 - For each supplier, an order's reference, a packing slip, a return's reference, an invoice's number
   and an offer's name with its first day can each be used once. So can a supplier's or a product's name.
+  Spaces at either end and the case of the letters A to Z are ignored, but not a tab or the case of
+  an É. Each is shown as it was typed. Doubles that were saved before this rule stay, and still work.
 - To correct an order, a delivery, a return or an invoice, delete it and enter it again. That's
   refused while another record depends on it.
 - A line has at most 100,000 boxes, an amount is at most $10,000,000, a name has at most 200

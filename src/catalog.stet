@@ -27,7 +27,9 @@ fn list_suppliers(employee: Employee, paging: Paging) -> Page<Supplier> {
 
 fn add_supplier(employee: Employee, edit tx: Tx, new: Named) -> Created<Supplier> {
   added = tx.execute_one<Supplier>("""
-    insert into {access.editable_suppliers(employee)} (name) values ({new.name})
+    insert into {access.editable_suppliers(employee)} (name) select {new.name}
+    where not exists (
+      select 1 from {access.suppliers(employee)} where name_key(name) = name_key({new.name}))
     on conflict (name) do nothing returning *
     """)
   Created(added else fail error.conflict("a supplier has that name", code: "name_taken"))
@@ -39,7 +41,9 @@ fn list_products(employee: Employee, paging: Paging) -> Page<Product> {
 
 fn add_product(employee: Employee, edit tx: Tx, new: Named) -> Created<Product> {
   added = tx.execute_one<Product>("""
-    insert into {access.editable_products(employee)} (name) values ({new.name})
+    insert into {access.editable_products(employee)} (name) select {new.name}
+    where not exists (
+      select 1 from {access.products(employee)} where name_key(name) = name_key({new.name}))
     on conflict (name) do nothing returning *
     """)
   Created(added else fail error.conflict("a product has that name", code: "name_taken"))

@@ -77,7 +77,10 @@ fn add_delivery(employee: Employee, edit tx: Tx, new: NewDelivery) -> Created<De
   _ = ledger.save_settled(employee, edit tx, new.supplier_id)
   added = tx.execute_one<Id<Deliveries>>("""
     insert into {access.editable_deliveries(employee)} (supplier_id, packing_slip, delivered_on)
-    values ({new.supplier_id}, {new.packing_slip}, {new.delivered_on})
+    select {new.supplier_id}, {new.packing_slip}, {new.delivered_on}::date
+    where not exists (
+      select 1 from {access.deliveries(employee)}
+      where supplier_id = {new.supplier_id} and name_key(packing_slip) = name_key({new.packing_slip}))
     on conflict (supplier_id, packing_slip) do nothing returning id
     """)
   delivery_id = added else fail error.conflict("that slip is on record", code: "already_recorded")

@@ -90,7 +90,10 @@ fn add_invoice(manager: Manager, edit tx: Tx, new: NewInvoice) -> Created<Invoic
   total = new.lines.sum(line => Usd(line.amount)) + new.shipping_and_tax
   added = tx.execute_one<Id<Invoices>>("""
     insert into {access.invoices(manager)} (supplier_id, number, issued_on, shipping_and_tax, total)
-    values ({new.supplier_id}, {new.number}, {new.issued_on}, {new.shipping_and_tax}, {total})
+    select {new.supplier_id}, {new.number}, {new.issued_on}::date, {new.shipping_and_tax}, {total}
+    where not exists (
+      select 1 from {access.invoices(manager)}
+      where supplier_id = {new.supplier_id} and name_key(number) = name_key({new.number}))
     on conflict (supplier_id, number) do nothing returning id
     """)
   invoice_id = added else fail error.conflict("that invoice is on record", code: "already_recorded")

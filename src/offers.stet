@@ -4,6 +4,7 @@ import json { Json }
 import sql
 import server/db { Page, Tx }
 import server/http { Created }
+import server/row
 import server/row_ids { Id }
 import server/verbs { Verbs }
 import ./access { Employee, Manager, Offers, Products, Suppliers }
@@ -53,6 +54,15 @@ fn NewOffer.checked_products(
   (products, gifts)
 }
 
+// The offers on record that have this one's supplier, name and first day.
+fn NewOffer.namesakes(self, employee: Employee, edit tx: Tx) -> List<Id<Offers>> {
+  tx.all<Id<Offers>>("""
+    select id from {access.offers(employee)}
+    where supplier_id = {@supplier_id} and starts_on = {@starts_on}
+      and name_key(name) = name_key({@name})
+    """)
+}
+
 // Lines were assigned and moved, for all of the offer's days.
 spec fn is_looked_at_again(offer: Offer) -> Bool {
   any assignments.assign_lines(_, _, supplier, first, last) returned _ {
@@ -67,15 +77,18 @@ fn add_offer(manager: Manager, edit tx: Tx, new: NewOffer) -> Created<Offer> {
 
   employee = access.as_employee(manager)
   (products, gifts) = new.checked_products(employee, edit tx)
+  if not new.namesakes(employee, edit tx).is_empty() {
+    fail error.conflict("that offer is on record", code: "already_recorded")
+  }
+
   _ = ledger.save_settled(employee, edit tx, new.supplier_id)
-  added = tx.execute_one<Offer>("""
+  offer = row.required(tx.execute_one<Offer>("""
     insert into {access.editable_offers(manager)}
       (supplier_id, name, starts_on, ends_on, buy, get, product_ids, gift_ids)
     values ({new.supplier_id}, {new.name}, {new.starts_on}, {new.ends_on}, {new.buy}, {new.get},
       {products}::bigint[], {gifts}::bigint[])
-    on conflict (supplier_id, name, starts_on) do nothing returning *
-    """)
-  offer = added else fail error.conflict("that offer is on record", code: "already_recorded")
+    returning *
+    """))
   assignments.assign_lines(employee, edit tx, offer.supplier_id, offer.starts_on, offer.ends_on)
   Created(offer)
 }
@@ -91,6 +104,11 @@ fn replace_offer(manager: Manager, edit tx: Tx, id: Id<Offers>, new: NewOffer) -
   if new.supplier_id != before.supplier_id { fail invalid("supplier_id", "it can't be changed") }
 
   (product_ids, gift_ids) = new.checked_products(employee, edit tx)
+
+  // An offer that was saved as a double may keep its name.
+  namesakes = new.namesakes(employee, edit tx)
+  if not namesakes.is_empty() and not namesakes.has(id) { fail error.conflict("it already exists") }
+
   offer = Offer {
     id,
     supplier_id: new.supplier_id,

@@ -73,7 +73,10 @@ fn add_order(employee: Employee, edit tx: Tx, new: NewOrder) -> Created<Order> {
   _ = ledger.save_settled(employee, edit tx, new.supplier_id)
   added = tx.execute_one<Id<Orders>>("""
     insert into {access.editable_orders(employee)} (supplier_id, reference, placed_on)
-    values ({new.supplier_id}, {new.reference}, {new.placed_on})
+    select {new.supplier_id}, {new.reference}, {new.placed_on}::date
+    where not exists (
+      select 1 from {access.orders(employee)}
+      where supplier_id = {new.supplier_id} and name_key(reference) = name_key({new.reference}))
     on conflict (supplier_id, reference) do nothing returning id
     """)
   order_id = added else fail error.conflict("that order is on record", code: "already_recorded")

@@ -1,11 +1,12 @@
 // The same paper isn't recorded twice, and no name is used twice.
 import json
 import keys
+import sql
 import tasks
 import server/scenarios { Reply }
 import ./office {
   Bill, Deal, Gift, Parcel, SentBack, acme, add_offer, benson, boxes_of, buy, charge, deliver,
-  enter, manager, order_body, send_back, small, with_office,
+  enter, manager, order_body, send_back, small, with_office, with_old_records,
 }
 
 with scenarios
@@ -92,5 +93,35 @@ test "when several people enter one name or number at once, it's recorded once" 
     statuses = tasks.map_index(3, at => use.send(["A1", "a1 ", " a1"][at], at + 1).status())
     expect statuses.count(status => status < 300) == 1
     expect statuses.count(status => status == 409) == 2
+  })
+}
+
+const old_doubles: sql.Sql = """
+  insert into supplier (name) values ('Acme'), ('ACME');
+  insert into product (name) values ('Gloves S'), ('gloves s ');
+  insert into offer (supplier_id, name, starts_on, ends_on, buy, get, product_ids, gift_ids) values
+    (1, 'Deal', '2027-01-01', '2027-01-31', 10, 1, array[1], array[1]),
+    (1, 'deal', '2027-01-01', '2027-01-31', 10, 1, array[2], array[2]);
+  insert into purchase_order (supplier_id, reference, placed_on) values
+    (1, 'PO1', '2027-01-01'), (1, 'po1', '2027-01-01');
+  insert into order_line (order_id, product_id, ordered, offer_id) values (1, 1, 10, 1), (2, 2, 10, 2);
+  insert into delivery (supplier_id, packing_slip, delivered_on) values
+    (1, 'A1', '2027-01-20'), (1, 'a1 ', '2027-01-20'), (1, null, '2027-01-20'), (1, null, '2027-01-20');
+  insert into free_line (delivery_id, product_id, boxes) select id, 1, 1 from delivery
+  """
+
+test "doubles that were on record stay and still work, and either one stops a third" {
+  deleted = each(1, 2)
+  with_old_records(old_doubles, () => {
+    expect manager().get("/deliveries").int_at("items.size") == 4
+    expect deliver(Parcel { paid: [boxes_of(2, 10)] }).status() == 201
+    corrected = Deal { name: "deal", get: 2, product_ids: [2] }
+    expect manager().put("/offers/2", json.encode(corrected)).status() == 200
+    expect manager().get("/offers/2").int_at("owed") == 2
+    expect manager().put("/offers/2", json.encode(Deal { ..corrected, name: "Deal" })).status()
+      == 409
+
+    expect manager().delete("/deliveries/{deleted}").status() == 204
+    expect deliver(Parcel { packing_slip: " a1", free: [Gift {}] }).status() == 409
   })
 }

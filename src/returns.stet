@@ -88,6 +88,7 @@ fn add_return(employee: Employee, edit tx: Tx, new: NewReturn) -> Created<Record
     ledger.save_settled,
     effect_of,
     show_return,
+    access.returns,
     access.editable_returns,
     access.editable_paid_returns,
     access.editable_free_returns,
@@ -97,7 +98,10 @@ fn add_return(employee: Employee, edit tx: Tx, new: NewReturn) -> Created<Record
   books = ledger.save_settled(employee, edit tx, new.supplier_id)
   added = tx.execute_one<Id<Returns>>("""
     insert into {access.editable_returns(employee)} (supplier_id, reference, returned_on)
-    values ({new.supplier_id}, {new.reference}, {new.returned_on})
+    select {new.supplier_id}, {new.reference}, {new.returned_on}::date
+    where not exists (
+      select 1 from {access.returns(employee)}
+      where supplier_id = {new.supplier_id} and name_key(reference) = name_key({new.reference}))
     on conflict (supplier_id, reference) do nothing returning id
     """)
   return_id = added else fail error.conflict("that return is on record", code: "already_recorded")
