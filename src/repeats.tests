@@ -125,3 +125,27 @@ test "doubles that were on record stay and still work, and either one stops a th
     expect deliver(Parcel { packing_slip: " a1", free: [Gift {}] }).status() == 409
   })
 }
+
+test "a delivery with no slip number is recorded once" {
+  with_office(ann => {
+    parcel = Parcel { delivered_on: "2027-02-01", free: [Gift {}] }
+    expect deliver(parcel).status() == 201
+    refused = deliver(parcel)
+    expect refused.status() == 409 and refused.text_at("code") == "already_recorded"
+
+    expect deliver(Parcel { ..parcel, free: [Gift { boxes: 2 }] }).status() == 201
+    expect deliver(Parcel { ..parcel, delivered_on: "2027-02-02" }).status() == 201
+    expect deliver(Parcel { ..parcel, packing_slip: "B2" }).status() == 201
+    expect ann.delete("/deliveries/1").status() == 204 and deliver(parcel).status() == 201
+  })
+}
+
+test "a paper with no number is refused as a repeat, even if it used up its line" {
+  with_office(_ => {
+    paid = [boxes_of(buy([(small, 2)])[0], 2)]
+    expect deliver(Parcel { delivered_on: "2027-01-10", paid }).text_at("code")
+      == "already_recorded"
+    expect send_back(SentBack { paid }).status() == 201
+    expect send_back(SentBack { paid }).text_at("code") == "already_recorded"
+  })
+}
