@@ -5,8 +5,9 @@ import sql
 import tasks
 import server/scenarios { Reply }
 import ./office {
-  Bill, Deal, Gift, Parcel, SentBack, acme, add_offer, benson, boxes_of, buy, charge, deliver,
-  enter, manager, order_body, send_back, small, with_office, with_old_records,
+  Bill, Deal, FreeBack, Gift, Parcel, SentBack, acme, add_offer, benson, boxes_of, buy, charge,
+  deliver, enter, manager, medium, order, order_body, send_back, small, with_office,
+  with_old_records,
 }
 
 with scenarios
@@ -147,5 +148,105 @@ test "a paper with no number is refused as a repeat, even if it used up its line
       == "already_recorded"
     expect send_back(SentBack { paid }).status() == 201
     expect send_back(SentBack { paid }).text_at("code") == "already_recorded"
+  })
+}
+
+type Few = Int where 0 <= it <= 2
+
+// A delivery or a return. The same boxes can be written in several ways.
+data Paper {
+  is_numbered: Bool,
+  is_next_day: Bool,
+  paid: [Few; 2],  // The boxes of order lines 1 and 2.
+  free: [Few; 2],  // The boxes of products 1 and 2, or for a return, of free lines 1 and 2.
+}
+
+data Wording { is_reversed: Bool, names_offer: Bool, has_line_per_box: Bool }
+
+fn Paper.send(self, wording: Wording, is_return: Bool, number: Str) -> Reply {
+  ids = if wording.is_reversed { [2, 1] } else { [1, 2] }
+  paid = ids.map(id => boxes_of(id, @paid[id - 1])).filter(line => line.boxes > 0)
+  free = ids.map(id => (id, Int(@free[id - 1]))).filter(line => line.1 > 0)
+  day = if @is_next_day { "2027-02-02" } else { "2027-02-01" }
+  reference: Text? = if @is_numbered { number } else { none }
+  if is_return {
+    lines = free.map(((free_line_id, boxes)) => FreeBack { free_line_id, boxes })
+    return send_back(SentBack { reference, returned_on: day, paid, free: lines })
+  }
+
+  offer_id = if wording.names_offer { 1 } else { none }
+  gifts = free.flat_map(((product_id, boxes)) => {
+    (lines, each_has) = if wording.has_line_per_box { (boxes, 1) } else { (1, boxes) }
+    List.filled(lines, Gift { product_id, boxes: each_has, offer_id })
+  })
+
+  deliver(Parcel { packing_slip: reference, delivered_on: day, paid, free: gifts })
+}
+
+fn with_boxes_to_receive_or_return(scene: fn()) {
+  with_office(_ => {
+    _ = add_offer()
+    paid = order([(small, 50), (small, 50)]).map(line => boxes_of(line, 20))
+    _ = deliver(Parcel {
+      paid,
+      free: [small, medium].map(product_id => Gift { product_id, boxes: 20 }),
+    })
+
+    scene()
+  })
+}
+
+test "a paper is refused just if it and another have no number, and the same date and boxes" (
+  drawn: Paper,
+  wordings: [Wording; 2],
+  is_return: Bool,
+) {
+  set_time_limit(5m)
+  first = Paper { ..drawn, is_numbered: false, paid: [drawn.paid[0], max(drawn.paid[1], 1)] }
+  papers = [
+    drawn,
+    first,
+    Paper { ..first, is_numbered: true },
+    Paper { ..first, is_next_day: not first.is_next_day },
+    Paper { ..first, paid: [first.paid[1], first.paid[0]] },
+    Paper { ..first, free: [first.free[1], first.free[0]] },
+    Paper { ..first, free: [(first.free[0] + 1) % 3, first.free[1]] },
+    Paper { ..first, paid: [0, 0], free: [first.free[0], 1] },
+    first,
+  ]
+
+  with_boxes_to_receive_or_return(() => {
+    var recorded = List<Paper>()
+    for at, paper in papers {
+      if paper.paid == [0, 0] and paper.free == [0, 0] { continue }
+      reply = paper.send(wordings[min(at / 2, 1)], is_return, "N-{at}")
+      if not paper.is_numbered and recorded.has(paper) {
+        expect reply.status() == 409 and reply.text_at("code") == "already_recorded"
+      } else {
+        expect reply.status() == 201
+        recorded.push(paper)
+      }
+    }
+  })
+}
+
+test "another supplier's paper with no number isn't a repeat" {
+  with_office(_ => {
+    for supplier_id in [acme, benson] {
+      expect deliver(Parcel { supplier_id, free: [Gift {}] }).status() == 201
+    }
+  })
+}
+
+test "when several people enter a paper with no number at once, it's recorded once" {
+  is_return = each(true, false)
+  paper = Paper { is_numbered: false, is_next_day: false, paid: [0, 0], free: [1, 2] }
+  with_boxes_to_receive_or_return(() => {
+    statuses = simulate(only: [], () => tasks.map_index(3, at => {
+      wording = Wording { is_reversed: at == 1, names_offer: at == 2, has_line_per_box: false }
+      paper.send(wording, is_return, "").status()
+    }))
+
+    expect statuses.sorted() == [201, 409, 409]
   })
 }
