@@ -4,9 +4,6 @@
 
 - **May canceled boxes be billed?** Today they may, since the invoice can be entered after the
   cancellation. So if 5 of 10 arrive and 5 are canceled, two invoices for 5 are both accepted.
-- **Should a slip's number be required, and should case and spaces count in names and numbers?**
-  Today a delivery or a return with no number can be entered twice, and so can "A1" and "a1 ". A
-  gift that's entered twice hides one that's owed. "Gloves S" and "gloves s" are two products.
 - **Is a returned box that was never credited set against the line's next delivery?** Today it is.
   If 6 are billed at $60 and all go back, and then 4 more arrive, those show as invoiced at $15 each,
   and not as provisional, until a credit note comes. The alternative is to go by the dates, and then
@@ -21,7 +18,8 @@
 5. What we're told a return would forfeit is what it does forfeit. Returning no more than
    `boxes_to_spare` loses no gift, earned or pending.
 6. The products' costs add up to exactly what we spent, to the cent.
-7. No box is received, sent back or billed twice, even if two people enter it at once.
+7. No paper is recorded twice, and no box is received, sent back or billed twice, even if two people
+   enter it at once.
 8. Just after an order, a cancellation or an offer is entered, corrected or deleted, none of that
    supplier's offers could earn more in all by taking the movable lines that it covers.
 9. Unless the manager says so, an offer never loses to another offer a received gift that it still
@@ -100,6 +98,9 @@ Records
   and an offer's name with its first day can each be used once. So can a supplier's or a product's name.
   Spaces at either end and the case of the letters A to Z are ignored, but not a tab or the case of
   an É. Each is shown as it was typed. Doubles that were saved before this rule stay, and still work.
+- A delivery or a return with no number is refused if another with none has the same supplier, date
+  and boxes. Paid boxes are compared by order line, a delivery's free boxes by their total for each
+  product, and a return's by free line. A return's preview doesn't look for a repeat of either kind.
 - To correct an order, a delivery, a return or an invoice, delete it and enter it again. That's
   refused while another record depends on it.
 - A line has at most 100,000 boxes, an amount is at most $10,000,000, a name has at most 200

@@ -58,11 +58,15 @@ fn Line.take_step(edit self, step: Step, number: Int) {
   match step {
     :receive(most) => {
       boxes = @move(most, :on_order, :on_shelf)
-      expect boxes == 0 or deliver(Parcel { paid: [boxes_of(@id, boxes)] }).status() == 201
+      expect boxes == 0
+        or deliver(Parcel { packing_slip: "N-{number}", paid: [boxes_of(@id, boxes)] }).status()
+          == 201
     }
     :return_boxes(most) => {
       boxes = @move(most, :on_shelf, :sent_back)
-      expect boxes == 0 or send_back(SentBack { paid: [boxes_of(@id, boxes)] }).status() == 201
+      expect boxes == 0
+        or send_back(SentBack { reference: "N-{number}", paid: [boxes_of(@id, boxes)] }).status()
+          == 201
     }
     :give_up(most) => {
       _ = @move(most, :on_order, :canceled)

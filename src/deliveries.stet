@@ -73,6 +73,7 @@ data SavedFree is Row { delivery_id: Id<Deliveries>, line: NewFree }
 fn add_delivery(employee: Employee, edit tx: Tx, new: NewDelivery) -> Created<Delivery> {
   if new.paid.is_empty() and new.free.is_empty() { fail error.bad_request("nothing was delivered") }
   catalog.check_supplier(employee, edit tx, new.supplier_id)
+  if is_unnumbered_repeat(employee, edit tx, new) { fail already_recorded() }
 
   _ = ledger.save_settled(employee, edit tx, new.supplier_id)
   added = tx.execute_one<Id<Deliveries>>("""
@@ -83,7 +84,7 @@ fn add_delivery(employee: Employee, edit tx: Tx, new: NewDelivery) -> Created<De
       where supplier_id = {new.supplier_id} and name_key(packing_slip) = name_key({new.packing_slip}))
     on conflict (supplier_id, packing_slip) do nothing returning id
     """)
-  delivery_id = added else fail error.conflict("that slip is on record", code: "already_recorded")
+  delivery_id = added else fail already_recorded()
 
   check_paid(employee, edit tx, new)
   check_free(employee, edit tx, new)
@@ -92,6 +93,39 @@ fn add_delivery(employee: Employee, edit tx: Tx, new: NewDelivery) -> Created<De
   _ = tx.insert_all(access.editable_paid_lines(employee), paid)
   _ = tx.insert_all(access.editable_free_lines(employee), free)
   Created(show_delivery(employee, edit tx, delivery_id))
+}
+
+fn already_recorded() -> error.Error {
+  error.conflict("that slip is on record", code: "already_recorded")
+}
+
+// Whether it has no slip number, and another with none has the same supplier, date and boxes. Free
+// boxes are added up by product, since one may be on several lines to name several offers.
+fn is_unnumbered_repeat(employee: Employee, edit tx: Tx, new: NewDelivery) -> Bool {
+  if new.packing_slip is not none { return false }
+
+  (lines, paid) = (new.paid.map(line => line.order_line_id), new.paid.map(line => Int(line.boxes)))
+  (products, free) = (new.free.map(line => line.product_id), new.free.map(line => Int(line.boxes)))
+  twin = tx.one<Id<Deliveries>>("""
+    select id from {access.deliveries(employee)}
+    where supplier_id = {new.supplier_id} and packing_slip is null
+      and delivered_on = {new.delivered_on}
+      and array(
+        select array[order_line_id, boxes] from {access.paid_lines(employee)}
+        where delivery_id = delivery.id order by 1
+      ) = array(
+        select array[line, boxes]
+        from unnest({lines}::bigint[], {paid}::bigint[]) as given (line, boxes) order by 1)
+      and array(
+        select array[product_id, sum(boxes)] from {access.free_lines(employee)}
+        where delivery_id = delivery.id group by product_id order by 1
+      ) = array(
+        select array[product, sum(boxes)::bigint]
+        from unnest({products}::bigint[], {free}::bigint[]) as given (product, boxes)
+        group by product order by 1)
+    limit 1
+    """)
+  twin is not none
 }
 
 fn check_paid(employee: Employee, edit tx: Tx, new: NewDelivery) {

@@ -54,7 +54,8 @@ test "when several people receive or cancel the same boxes at once, only one doe
   with_office(ann => {
     line = order([(small, 6)])[0]
     statuses = tasks.map_index(3, at => {
-      reply = if at == 0 { cancel(line, 4) } else { deliver(Parcel { paid: [boxes_of(line, 4)] }) }
+      parcel = Parcel { packing_slip: "S-{at}", paid: [boxes_of(line, 4)] }
+      reply = if at == 0 { cancel(line, 4) } else { deliver(parcel) }
       reply.status()
     })
 

@@ -85,7 +85,12 @@ fn Model.take_step(edit self, step: Step, number: Int) {
     :receive(pick, boxes) => {
       edit line = @lines[pick % @lines.size]
       fits = line.delivered + line.canceled + boxes <= line.ordered
-      reply = deliver(Parcel { delivered_on: later, paid: [boxes_of(line.id, boxes)] })
+      reply = deliver(Parcel {
+        packing_slip: "N-{number}",
+        delivered_on: later,
+        paid: [boxes_of(line.id, boxes)],
+      })
+
       expect reply.status() == if fits { 201 } else { 409 }
       if not fits { return }
       line.delivered += boxes
@@ -98,7 +103,12 @@ fn Model.take_step(edit self, step: Step, number: Int) {
       if fits { line.canceled = boxes }
     }
     :receive_free(product, boxes) => {
-      reply = deliver(Parcel { delivered_on: later, free: [Gift { product_id: product, boxes }] })
+      reply = deliver(Parcel {
+        packing_slip: "N-{number}",
+        delivered_on: later,
+        free: [Gift { product_id: product, boxes }],
+      })
+
       line = reply.int_at("free.0.id")
       @free.push(Free { id: line, product, kept: boxes })
       @deliveries.push(Shipment { id: reply.int_at("id"), is_free: true, line, boxes })
@@ -106,7 +116,7 @@ fn Model.take_step(edit self, step: Step, number: Int) {
     :return_paid(pick, boxes) => {
       edit line = @lines[pick % @lines.size]
       fits = line.returned + boxes <= line.delivered
-      sent = SentBack { paid: [boxes_of(line.id, boxes)] }
+      sent = SentBack { reference: "N-{number}", paid: [boxes_of(line.id, boxes)] }
       id = return_as_told(sent, fits, @deals.size) else return
       line.returned += boxes
       @returns.push(Shipment { id, is_free: false, line: line.id, boxes })
@@ -115,7 +125,7 @@ fn Model.take_step(edit self, step: Step, number: Int) {
       if @free.is_empty() { return }
       edit line = @free[pick % @free.size]
       fits = boxes <= line.kept
-      sent = SentBack { free: [FreeBack { free_line_id: line.id, boxes }] }
+      sent = SentBack { reference: "N-{number}", free: [FreeBack { free_line_id: line.id, boxes }] }
       id = return_as_told(sent, fits, @deals.size) else return
       line.kept -= boxes
       @returns.push(Shipment { id, is_free: true, line: line.id, boxes })

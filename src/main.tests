@@ -65,6 +65,10 @@ fn set_up_buyer(name: Str) -> Customer {
   gift = Parcel { supplier_id, free: [Gift { product_id }] }
   _ = assistant.delete("/deliveries/{deliver(gift).int_at("id")}")
   _ = deliver(gift)
+  one_back = SentBack { supplier_id, paid: [boxes_of(line, 1)] }
+  _ = assistant.delete("/returns/{send_back(one_back).int_at("id")}")
+  bill = Bill { supplier_id, number: "INV-2", lines: [charge(line, 0, 5)] }
+  _ = manager().delete("/invoices/{enter(bill).int_at("id")}")
 
   Customer {
     people: [manager(), assistant],

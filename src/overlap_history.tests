@@ -161,15 +161,16 @@ fn History.take_step(edit self, step: Step, number: Int) -> Bool {
       return true
     }
     :receive(pick, boxes) => if @line(pick) is some(line) {
-      _ = deliver(Parcel { paid: [boxes_of(line.id, boxes)] })
+      _ = deliver(Parcel { packing_slip: "N-{number}", paid: [boxes_of(line.id, boxes)] })
     }
     :return_paid(pick, boxes) => if @line(pick) is some(line) {
-      _ = send_back(SentBack { paid: [boxes_of(line.id, boxes)] })
+      _ = send_back(SentBack { reference: "N-{number}", paid: [boxes_of(line.id, boxes)] })
     }
     :receive_free(product_id, boxes, day, is_named) => {
       giver = @offers.keys().first_where(slot => @gifts.of(slot).has(product_id))
       offer_id = if is_named and giver is some(slot) { @offers.get(slot) } else { none }
       parcel = Parcel {
+        packing_slip: "N-{number}",
         delivered_on: "2027-01-0{day}",
         free: [Gift { product_id, boxes, offer_id }],
       }

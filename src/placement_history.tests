@@ -161,8 +161,10 @@ fn Model.take_step(edit self, step: Step, number: Int) {
     :receive_and_return(pick) => {
       edit line = @lines[picked(pick, @lines.size) else return]
       if line.boxes() == 0 { return }
-      expect deliver(Parcel { paid: [boxes_of(line.id, 1)] }).status() == 201
-      expect send_back(SentBack { paid: [boxes_of(line.id, 1)] }).status() == 201
+      expect deliver(Parcel { packing_slip: "N-{number}", paid: [boxes_of(line.id, 1)] }).status()
+        == 201
+      expect send_back(SentBack { reference: "N-{number}", paid: [boxes_of(line.id, 1)] }).status()
+        == 201
       line.returned += 1
       return
     }

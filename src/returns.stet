@@ -85,6 +85,7 @@ fn add_return(employee: Employee, edit tx: Tx, new: NewReturn) -> Created<Record
   // It changes nothing else that the effect depends on, such as a line's offer.
   claim never uses sql.any_owned except [
     catalog.check_supplier,
+    is_unnumbered_repeat,
     ledger.save_settled,
     effect_of,
     show_return,
@@ -95,6 +96,8 @@ fn add_return(employee: Employee, edit tx: Tx, new: NewReturn) -> Created<Record
   ]
 
   catalog.check_supplier(employee, edit tx, new.supplier_id)
+  if is_unnumbered_repeat(employee, edit tx, new) { fail already_recorded() }
+
   books = ledger.save_settled(employee, edit tx, new.supplier_id)
   added = tx.execute_one<Id<Returns>>("""
     insert into {access.editable_returns(employee)} (supplier_id, reference, returned_on)
@@ -104,7 +107,7 @@ fn add_return(employee: Employee, edit tx: Tx, new: NewReturn) -> Created<Record
       where supplier_id = {new.supplier_id} and name_key(reference) = name_key({new.reference}))
     on conflict (supplier_id, reference) do nothing returning id
     """)
-  return_id = added else fail error.conflict("that return is on record", code: "already_recorded")
+  return_id = added else fail already_recorded()
 
   effect = effect_of(employee, edit tx, new, books)
   paid = new.paid.map(line => SavedPaid { return_id, line })
@@ -112,6 +115,36 @@ fn add_return(employee: Employee, edit tx: Tx, new: NewReturn) -> Created<Record
   _ = tx.insert_all(access.editable_paid_returns(employee), paid)
   _ = tx.insert_all(access.editable_free_returns(employee), free)
   Created(Recorded { saved: format.Flat(show_return(employee, edit tx, return_id)), effect })
+}
+
+fn already_recorded() -> error.Error {
+  error.conflict("that return is on record", code: "already_recorded")
+}
+
+// Whether it has no reference, and another with none has the same supplier, date and boxes.
+fn is_unnumbered_repeat(employee: Employee, edit tx: Tx, new: NewReturn) -> Bool {
+  if new.reference is not none { return false }
+
+  (lines, paid) = (new.paid.map(line => line.order_line_id), new.paid.map(line => Int(line.boxes)))
+  (gifts, free) = (new.free.map(line => line.free_line_id), new.free.map(line => Int(line.boxes)))
+  twin = tx.one<Id<Returns>>("""
+    select id from {access.returns(employee)}
+    where supplier_id = {new.supplier_id} and reference is null and returned_on = {new.returned_on}
+      and array(
+        select array[order_line_id, boxes] from {access.paid_returns(employee)}
+        where return_id = goods_return.id order by 1
+      ) = array(
+        select array[line, boxes]
+        from unnest({lines}::bigint[], {paid}::bigint[]) as given (line, boxes) order by 1)
+      and array(
+        select array[free_line_id, boxes] from {access.free_returns(employee)}
+        where return_id = goods_return.id order by 1
+      ) = array(
+        select array[line, boxes]
+        from unnest({gifts}::bigint[], {free}::bigint[]) as given (line, boxes) order by 1)
+    limit 1
+    """)
+  twin is not none
 }
 
 fn preview(employee: Employee, edit tx: Tx, new: NewReturn) -> Effect {

@@ -58,8 +58,9 @@ test "a bad return is refused whole" {
 
 test "when two people return the same boxes as a third deletes their delivery, one succeeds" {
   with_office(ann => {
-    sent = SentBack { paid: [boxes_of(buy([(small, 6)])[0], 4)] }
+    paid = [boxes_of(buy([(small, 6)])[0], 4)]
     statuses = tasks.map_index(3, at => {
+      sent = SentBack { reference: "R-{at}", paid }
       reply = if at == 1 { ann.delete("/deliveries/1") } else { send_back(sent) }
       reply.status()
     })
