@@ -125,9 +125,16 @@ spec fn Matching.adds_to(self, before: Matching) -> Bool {
     and every line in 0..@unmatched.size { @unmatched[line] <= before.unmatched[line] }
 }
 
+spec fn Matching.takes_only_named(self, before: Matching, lines: [FreeLine]) -> Bool {
+  every line, free in lines {
+    free.offer_id is not none or @unmatched.get(line) == before.unmatched.get(line)
+  }
+}
+
 fn Matching.play(edit self, tallies: [Tally], lines: [FreeLine], round: Round) {
   proved require @accounts_for(tallies, lines)
   claim @accounts_for(tallies, lines) and @adds_to(old self)
+  claim if round is :named { @takes_only_named(old self, lines) }
   claim if round is :earned {
     every offer in 0..tallies.size { @is_done_with(tallies, lines, offer) }
   }
@@ -138,6 +145,7 @@ fn Matching.play(edit self, tallies: [Tally], lines: [FreeLine], round: Round) {
 fn Matching.fill(edit self, tallies: [Tally], lines: [FreeLine], offer: Size, round: Round) {
   proved require offer < tallies.size and @accounts_for(tallies, lines)
   claim @accounts_for(tallies, lines) and @adds_to(old self)
+  claim if round is :named { @takes_only_named(old self, lines) }
   claim if round is :earned { @is_done_with(tallies, lines, offer) }
 
   tally = tallies[offer]
@@ -221,6 +229,19 @@ spec fn still_stands(tallies: [Tally], lines: [FreeLine], settled: [Match], pair
     and boxes_from(settled, pair.line) <= free.kept
 }
 
+// The offer's boxes that still stand, in `part` of those that were settled.
+spec fn standing_for(
+  tallies: [Tally],
+  lines: [FreeLine],
+  settled: [Match],
+  part: [Match],
+  offer: Int,
+) -> Int {
+  part.sum(pair => {
+    if pair.offer == offer and still_stands(tallies, lines, settled, pair) { pair.boxes } else { 0 }
+  })
+}
+
 // The offer has as many boxes as had settled it and still stand, or else all that it earns.
 pub spec fn Matching.lets_keep(
   self,
@@ -229,10 +250,7 @@ pub spec fn Matching.lets_keep(
   settled: [Match],
   offer: Int,
 ) -> Bool {
-  its_own = settled.sum(pair => {
-    if pair.offer == offer and still_stands(tallies, lines, settled, pair) { pair.boxes } else { 0 }
-  })
-
+  its_own = standing_for(tallies, lines, settled, settled, offer)
   @received[offer] >= min(its_own, tallies[offer].gifts_earned())
 }
 
@@ -247,7 +265,17 @@ fn Matching.restore(edit self, tallies: [Tally], lines: [FreeLine], settled: [Ma
   claim @accounts_for(tallies, lines) and @adds_to(old self)
   claim every offer in 0..tallies.size { @lets_keep(tallies, lines, settled, offer) }
 
-  for pair in settled {
+  for done, pair in settled {
+    invariant every line, free in lines {
+      free.offer_id is not none or @unmatched[line] + boxes_from(settled[..done], line) >= free.kept
+    }
+
+    invariant every offer, tally in tallies {
+      @received[offer]
+        >= min(standing_for(tallies, lines, settled, settled[..done], offer), tally.gifts_earned())
+    }
+
+    prove boxes_from(settled[..done], pair.line) + pair.boxes <= boxes_from(settled, pair.line)
     tally = tallies[pair.offer]
     boxes = min(min(pair.boxes, @unmatched[pair.line]), tally.earned() - @received[pair.offer])
     if boxes > 0 and lines[pair.line].may_settle(tally) {
