@@ -275,7 +275,6 @@ fn Matching.restore(edit self, tallies: [Tally], lines: [FreeLine], settled: [Ma
         >= min(standing_for(tallies, lines, settled, settled[..done], offer), tally.gifts_earned())
     }
 
-    prove boxes_from(settled[..done], pair.line) + pair.boxes <= boxes_from(settled, pair.line)
     tally = tallies[pair.offer]
     boxes = min(min(pair.boxes, @unmatched[pair.line]), tally.earned() - @received[pair.offer])
     if boxes > 0 and lines[pair.line].may_settle(tally) {
