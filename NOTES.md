@@ -2,12 +2,7 @@
 
 ## Open questions about the spec
 
-- **May canceled boxes be billed?** Today they may, since the invoice can be entered after the
-  cancellation. So if 5 of 10 arrive and 5 are canceled, two invoices for 5 are both accepted.
-- **Is a returned box that was never credited set against the line's next delivery?** Today it is.
-  If 6 are billed at $60 and all go back, and then 4 more arrive, those show as invoiced at $15 each,
-  and not as provisional, until a credit note comes. The alternative is to go by the dates, and then
-  a return could only be refunded by a credit note, and not by a smaller invoice.
+None.
 
 ## Rules that must always hold
 
