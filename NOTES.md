@@ -9,10 +9,11 @@ None.
 1. A box that we bought counts toward one offer at most.
 2. Free boxes never earn more free boxes.
 3. An order placed during an offer counts toward it, however late it's delivered.
-4. A free box that arrives settles one owed box at most, and one that hasn't arrived stays owed.
+4. A free box that arrives settles one owed box at most, and one that hasn't arrived stays owed
+   unless the manager closes it.
 5. What we're told a return would forfeit is what it does forfeit. Returning no more than
    `boxes_to_spare` loses no gift, earned or pending.
-6. The products' costs add up to exactly what we spent, to the cent.
+6. The products' costs add up to exactly what we spent less our credits, to the cent.
 7. No paper is recorded twice, and no box is received, sent back or billed twice, even if two people
    enter it at once.
 8. Just after an order, a cancellation or an offer is entered, corrected or deleted, none of that
@@ -20,6 +21,9 @@ None.
 9. Unless the manager says so, an offer never loses to another offer a received gift that it still
    earns, or the delivered boxes that it needs to earn it.
 10. A line stays where the manager put it, while that offer covers it.
+11. Each earned gift is exactly one of received, closed or owed, and an offer's `due` adds up to its
+    `owed`. None is closed twice, even by two managers at once.
+12. An assistant never learns a credit's amount.
 
 ## Other rules
 
@@ -38,13 +42,13 @@ Moving lines
 - After each change in rule 8, the offer that would raise the total most takes every movable line
   that it covers, until none would raise it. The total is what all of the supplier's offers earn,
   counting backorders. A tie goes to the offer that was entered first.
-- Deliveries, returns, invoices and the manager's moves cause no other move. What they leave to gain
-  is picked up at that supplier's next change in rule 8, whichever dates it's about.
+- Deliveries, returns, invoices, closures and the manager's moves cause no other move. What they leave
+  to gain is picked up at that supplier's next change in rule 8, whichever dates it's about.
 - A line that the manager put under an offer isn't movable. That's forgotten once the offer stops
   covering it. Lines that were saved before the service recorded this count as placed by the service.
 - An offer keeps its oldest lines, by order date and then as entered, until their delivered and kept
-  boxes earn the gifts that it has received. If they fall short, it keeps them all. A newer line that
-  the manager put there doesn't free an older one.
+  boxes earn the gifts that it has received or closed. If they fall short, it keeps them all. A newer
+  line that the manager put there doesn't free an older one.
 - What an offer has received is what its statement would show after the change and before the moves.
   Once lines have moved, the gifts that weren't settled before the change are matched afresh, and the
   service looks again.
@@ -67,7 +71,28 @@ Free boxes
   even for a settled one, if that frees one for an offer which would go short. So as many boxes are
   matched as can be.
 
+Due dates
+- A gift is earned on the first day from which the offer's kept boxes never again fall short of its
+  set. They're counted at each day's end, by the dates of deliveries and returns, over the lines that
+  are under the offer now.
+- It's due `due_days` after that day, or with `due_from` `end`, after the offer's last day if that's
+  later. No date passes 9999-12-31. A correction that leaves either field out gives it its default.
+- Received and closed boxes cover the oldest gifts, so the newest are the ones owed.
+- A box is overdue if it's due before `as_of`, which changes nothing else.
+
+Closures
+- Only what's owed now can be closed, so a pending gift can't. A reference that's in use is refused
+  before the boxes are looked at. `closed_on` is compared with no other date.
+- Closed boxes count like received ones in `owed`, `pending` and `unearned`.
+- An offer takes no unnamed free box for a closed gift, though it may take one for a pending gift. A
+  free line that names it still goes to it, and closing doesn't lessen its need for a settled box.
+- A closure and its credit stay as they are through later returns, corrections and moves. Its offer
+  can't be deleted while it exists. Deleting one reopens its gifts.
+
 Returns
+- A return forfeits owed gifts first, then closed ones, then received ones. A closed gift isn't
+  forfeited if the boxes that have settled the offer or that name it already cover all that it earns.
+  An unnamed box that's only matched to a pending gift doesn't count toward that.
 - A returned box doesn't go back on order. A like-for-like exchange isn't recorded at all.
 - A gift that a return has forfeited may settle another offer. One that's sent back while it's still
   earned is owed again.
@@ -82,22 +107,28 @@ Costs
 - A line's invoices are taken to be for the boxes that were kept, then for those that were sent back,
   and only then for those still to come. Its credit notes are first for the boxes that no longer count.
 - A free box counts from when it arrives. An unmatched one takes none of the cost.
-- Money that isn't refunded stays in the cost, and refunded shipping or tax can take a product's
-  cost below zero. `cost_per_box` is rounded to four places, and is null if there are no boxes.
+- A closure's credit is a refund on its offer's products, before any cost is spread to free boxes.
+  They share it by their kept boxes under the offer, invoiced or not, or equally if none are kept. A
+  closed box is never counted as a box.
+- An offer's credits are added up and shared once. Each share is rounded down, and the odd cents go to
+  those that lost most, with a tie to the product that the offer lists first.
+- Money that isn't refunded stays in the cost. A credit, or refunded shipping or tax, can take a
+  product's cost below zero. `cost_per_box` is rounded to four places, and is null with no boxes.
 
 Records
 - A delivery, a return or an invoice can't be dated before the orders that it names, nor a return
   before the free lines that it names. Dates aren't compared with today's, and reports cover all time.
 - Delivering more paid boxes than are on order is refused. Record the extra as another order.
-- For each supplier, an order's reference, a packing slip, a return's reference, an invoice's number
-  and an offer's name with its first day can each be used once. So can a supplier's or a product's name.
+- For each supplier, an order's reference, a packing slip, a return's reference, an invoice's number,
+  a closure's reference and an offer's name with its first day can each be used once. So can a
+  supplier's or a product's name.
   Spaces at either end and the case of the letters A to Z are ignored, but not a tab or the case of
   an É. Each is shown as it was typed. Doubles that were saved before this rule stay, and still work.
 - A delivery or a return with no number is refused if another with none has the same supplier, date
   and boxes. Paid boxes are compared by order line, a delivery's free boxes by their total for each
   product, and a return's by free line. A return's preview doesn't look for a repeat of either kind.
-- To correct an order, a delivery, a return or an invoice, delete it and enter it again. That's
-  refused while another record depends on it.
-- A line has at most 100,000 boxes, an amount is at most $10,000,000, a name has at most 200
-  characters, a year is from 1900 to 9999, and a request's body is at most 64 KiB.
+- To correct an order, a delivery, a return, an invoice or a closure, delete it and enter it again.
+  That's refused while another record depends on it.
+- A line or a closure has at most 100,000 boxes, an amount is at most $10,000,000, a name has at most
+  200 characters, a year is from 1900 to 9999, and a request's body is at most 64 KiB.
 - `ADMIN_TOKEN` is revoked by changing the setting, and not through the API.
