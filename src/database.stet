@@ -330,5 +330,13 @@ pub Migrations is db.Schema {
             and lower(btrim(other.name) collate "C") = lower(btrim(new.name) collate "C"))
         """,
     ),
+    db.step(
+      "add_due_terms",
+      """
+        alter table offer
+          add due_days integer not null default 30 check (due_days between 0 and 365),
+          add due_from text not null default 'earned' check (due_from in ('earned', 'end'))
+        """,
+    ),
   ]
 }

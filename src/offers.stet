@@ -12,7 +12,7 @@ import ./assignments
 import ./catalog
 import ./fields { Boxes, Day, Name, Paging, invalid }
 import ./ledger
-import ./terms { Offer }
+import ./terms { DueDays, DueFrom, Offer }
 
 pub fn add_routes(edit router: http.Router<Text>) {
   router.read("GET /offers", list_offers)
@@ -36,6 +36,8 @@ data NewOffer is Json {
   get: Boxes,
   product_ids: ProductIds,
   gift_ids: ProductIds? = none,  // If it's left out, the gifts are the products that are bought.
+  due_days: DueDays = terms.usual_due_days,
+  due_from: DueFrom = :earned,
 }
 
 // Checks the offer against the catalog, and returns its products and its gifts, each listed once.
@@ -84,9 +86,9 @@ fn add_offer(manager: Manager, edit tx: Tx, new: NewOffer) -> Created<Offer> {
   _ = ledger.save_settled(employee, edit tx, new.supplier_id)
   offer = row.required(tx.execute_one<Offer>("""
     insert into {access.editable_offers(manager)}
-      (supplier_id, name, starts_on, ends_on, buy, get, product_ids, gift_ids)
+      (supplier_id, name, starts_on, ends_on, buy, get, product_ids, gift_ids, due_days, due_from)
     values ({new.supplier_id}, {new.name}, {new.starts_on}, {new.ends_on}, {new.buy}, {new.get},
-      {products}::bigint[], {gifts}::bigint[])
+      {products}::bigint[], {gifts}::bigint[], {new.due_days}, {new.due_from})
     returning *
     """))
   assignments.assign_lines(employee, edit tx, offer.supplier_id, offer.starts_on, offer.ends_on)
@@ -119,6 +121,8 @@ fn replace_offer(manager: Manager, edit tx: Tx, id: Id<Offers>, new: NewOffer) -
     get: new.get,
     product_ids,
     gift_ids,
+    due_days: new.due_days,
+    due_from: new.due_from,
   }
 
   _ = ledger.save_settled(employee, edit tx, offer.supplier_id)

@@ -88,6 +88,8 @@ pub data Deal is Json {
   get: Int = 1,
   product_ids: List<Int> = [small, medium],
   gift_ids: List<Int>? = none,
+  due_days: Int? = none,
+  due_from: Text? = none,
 }
 
 pub fn quarterly(name: Str, buy: Int, get: Int) -> Deal {

@@ -6,6 +6,14 @@ import server/row_ids { Id }
 import ./access { Offers, Products, Suppliers }
 import ./fields { Boxes }
 
+pub type DueDays = Int where 0 <= it <= 365
+pub const usual_due_days = 30
+
+// Whether the supplier's days to send a gift start once it's earned, or not before the offer ends.
+pub type DueFrom = earned | end
+pub DueFrom is Json
+pub DueFrom is Row
+
 // `get` free boxes for every `buy` boxes of the products, in any mix and over any number of orders.
 // The free boxes may be any mix of the gifts.
 pub data Offer is Json, Row {
@@ -18,6 +26,8 @@ pub data Offer is Json, Row {
   get: Boxes,
   product_ids: List<Id<Products>>,
   gift_ids: List<Id<Products>>,
+  due_days: DueDays = usual_due_days,
+  due_from: DueFrom = :earned,
 }
 
 // Whether `day` is `other` or comes before it in the calendar.
