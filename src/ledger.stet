@@ -165,6 +165,15 @@ pub fn Ledger.boxes_owed(self) -> Int {
   List.filled_by(@tallies.size, at => @standing(at).owed).sum()
 }
 
+pub fn Ledger.offers_owed(self) -> List<Id<Offers>> {
+  var owed = List<Id<Offers>>()
+  for at, tally in @tallies {
+    if @standing(at).owed > 0 { owed.push(tally.offer.id) }
+  }
+
+  owed
+}
+
 pub spec fn Ledger.shows(self, offer: Id<Offers>, received: Int) -> Bool {
   any at, tally in @tallies {
     tally.offer.id == offer and @matching.received[at] == received

@@ -9,6 +9,8 @@ import server/row_ids { Id }
 import server/verbs { Verbs }
 import ./access { Deliveries, Employee, FreeLines, Offers, Products, Suppliers }
 import ./catalog { Product, Supplier }
+import ./due { Schedule }
+import ./fields { Day }
 import ./ledger { Ledger }
 import ./matching { FreeLine }
 import ./order_lines { Line }
@@ -20,12 +22,18 @@ pub fn add_routes(edit router: http.Router<Text>) {
   router.query("GET /offers/:id", show_offer)
 }
 
+// The day that says what's overdue. The reports still cover all time.
+data AsOf is http.Query { as_of: Day? = none }
+
+fn AsOf.day(self) -> Date { @as_of else time.date(Clock.now()) }
+
 data OpenOffer is Json {
   offer_id: Id<Offers>,
   name: Text,
   supplier: Supplier,
   gifts: List<Product>,
   standing: format.Flat<Standing>,
+  schedule: format.Flat<Schedule>,
 }
 
 // Some or all of a free line's boxes.
@@ -49,12 +57,19 @@ fn FreeBoxes.of(line: FreeLine, boxes: Size) -> FreeBoxes {
   }
 }
 
-data Report is Json { boxes_owed: Int, offers: List<OpenOffer>, unmatched: List<FreeBoxes> }
+data Report is Json {
+  boxes_owed: Int,
+  boxes_overdue: Int,
+  offers: List<OpenOffer>,
+  unmatched: List<FreeBoxes>,
+}
 
-fn report(employee: Employee, edit tx: Tx, filter: catalog.SupplierFilter) -> Report {
+fn report(employee: Employee, edit tx: Tx, filter: catalog.SupplierFilter, when: AsOf) -> Report {
   books = ledger.load(employee, edit tx, filter.checked(employee, edit tx))
   suppliers = catalog.suppliers_by_id(employee, edit tx)
   products = catalog.products_by_id(employee, edit tx)
+  changes = due.load_changes(employee, edit tx, books.offers_owed())
+  as_of = when.day()
 
   var offers = List<OpenOffer>()
   for at, tally in books.tallies {
@@ -65,6 +80,7 @@ fn report(employee: Employee, edit tx: Tx, filter: catalog.SupplierFilter) -> Re
       supplier: suppliers[tally.offer.supplier_id],
       gifts: tally.offer.gift_ids.map(id => copy products[id]),
       standing: format.Flat(books.standing(at)),
+      schedule: format.Flat(Schedule.of(books, at, changes, as_of)),
     })
   }
 
@@ -75,7 +91,8 @@ fn report(employee: Employee, edit tx: Tx, filter: catalog.SupplierFilter) -> Re
     if boxes > 0 { unmatched.push(FreeBoxes.of(books.free_lines[at], boxes)) }
   }
 
-  Report { boxes_owed: books.boxes_owed(), offers, unmatched }
+  boxes_overdue = offers.sum(offer => offer.schedule.value.overdue)
+  Report { boxes_owed: books.boxes_owed(), boxes_overdue, offers, unmatched }
 }
 
 // What to show a supplier who disagrees.
@@ -84,19 +101,22 @@ data Statement is Json {
   boxes_counted: Size,
   boxes_backordered: Size,
   standing: format.Flat<Standing>,
+  schedule: format.Flat<Schedule>,
   purchases: List<Line>,
   gifts_received: List<FreeBoxes>,
 }
 
-fn show_offer(employee: Employee, edit tx: Tx, id: Id<Offers>) -> Statement {
+fn show_offer(employee: Employee, edit tx: Tx, id: Id<Offers>, when: AsOf) -> Statement {
   offer = error.found(tx.find<Offer>(access.offers(employee), id))
   books = ledger.load(employee, edit tx, offer.supplier_id)
   at = books.position(id)
+  changes = due.load_changes(employee, edit tx, [id])
   Statement {
     offer: format.Flat(offer),
     boxes_counted: books.tallies[at].kept,
     boxes_backordered: books.tallies[at].backordered,
     standing: format.Flat(books.standing(at)),
+    schedule: format.Flat(Schedule.of(books, at, changes, when.day())),
     purchases: tx.all<Line>(
       "select * from {order_lines.all(employee)} where offer_id = {id} order by placed_on, id"
     ),

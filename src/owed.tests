@@ -12,7 +12,7 @@ test "mixed sizes count together across orders, and a gift is owed until it arri
   with_office(ann => {
     _ = add_offer()
     _ = buy([(small, 6), (masks, 30)])
-    expect ann.get("/owed").body == `{"boxes_owed":0,"offers":[],"unmatched":[]}`
+    expect ann.get("/owed").body == `{"boxes_owed":0,"boxes_overdue":0,"offers":[],"unmatched":[]}`
 
     _ = buy([(medium, 15)], on: "2027-01-15")
     owed = ann.get("/owed")

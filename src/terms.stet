@@ -80,6 +80,22 @@ pub fn Offer.earned_by(self, paid: Size) -> Size {
   paid / @buy * @get
 }
 
+// Returns the last day on which a gift that was earned on that day is on time.
+pub fn Offer.due_on(self, earned_on: Date) -> Date {
+  spec from = if @due_from is :end and is_by(earned_on, @ends_on) { @ends_on } else { earned_on }
+  claim if from.plus_days(@due_days) is some(day) {
+    result == day
+  } else {
+    result.year == 9999 and result.month == 12 and result.day == 31
+  }
+
+  // No gift is late before it's earned.
+  claim result.day_number() >= earned_on.day_number()
+
+  start = if @due_from is :end { max(earned_on, @ends_on) } else { earned_on }
+  start.plus_days(@due_days) else Date { year: 9999, month: 12, day: 31 }
+}
+
 // An offer, and the paid boxes that count toward it.
 pub data Tally is Row {
   offer: Offer,

@@ -1,0 +1,85 @@
+// When the gifts that are owed were earned, and which of them are late.
+import json { Json }
+import sql { Row }
+import time { Date }
+import server/db { Tx }
+import server/row_ids { Id }
+import ./access { Employee, Offers }
+import ./ledger { Ledger }
+import ./terms { Offer, Tally, is_by }
+
+// The paid boxes that came under an offer on one day, less those that went back.
+pub data Change is Row { offer_id: Id<Offers>, day: Date, boxes: Int }
+
+// Each offer's changes, oldest first.
+pub type Changes = Map<Id<Offers>, List<Change>>
+
+pub fn load_changes(employee: Employee, edit tx: Tx, offers: [Id<Offers>]) -> Changes {
+  changes = tx.all<Change>("""
+    select order_line.offer_id, moved.day, sum(moved.boxes) as boxes
+    from {access.order_lines(employee)}
+    join (
+      select order_line_id, delivered_on as day, boxes from {access.paid_lines(employee)}
+      join {access.deliveries(employee)} on delivery.id = paid_line.delivery_id
+      union all
+      select order_line_id, returned_on, -boxes from {access.paid_returns(employee)}
+      join {access.returns(employee)} on goods_return.id = paid_return.return_id
+    ) moved on moved.order_line_id = order_line.id
+    where order_line.offer_id = any({offers})
+    group by order_line.offer_id, moved.day order by moved.day
+    """)
+  changes.group_by(change => change.offer_id)
+}
+
+pub data Due is Json { earned_on: Date, due_on: Date, boxes: Size }
+
+pub data Schedule is Json { due: List<Due>, overdue: Size }
+
+// For the offer at that position. If it's owed anything, `changes` has to have it.
+pub fn Schedule.of(books: Ledger, at: Size, changes: Changes, as_of: Date) -> Schedule {
+  claim result.due.sum(gifts => gifts.boxes) == books.owed_by(at)
+
+  // A supplier isn't chased for a box until the day after it's due, and none is forgotten then.
+  claim result.overdue
+    == result.due.sum(gifts => if is_by(as_of, gifts.due_on) { 0 } else { gifts.boxes })
+
+  (tally, owed) = (books.tallies[at], books.standing(at).owed)
+  if owed == 0 { return Schedule { due: [], overdue: 0 } }
+
+  due = newest_gifts(tally, changes[tally.offer.id], owed)
+  Schedule { due, overdue: due.sum(gifts => if gifts.due_on < as_of { gifts.boxes } else { 0 }) }
+}
+
+// Returns the last `owed` gifts that the offer earned, oldest first.
+fn newest_gifts(tally: Tally, changes: [Change], owed: Size) -> List<Due> {
+  require changes.sum(change => change.boxes) == tally.kept and owed <= tally.earned()
+  claim result.sum(gifts => gifts.boxes) == owed
+
+  lasting = lasting_boxes(changes)
+  var due = List<Due>(), passed = tally.earned() - owed
+  for at, change in changes {
+    earned = tally.offer.earned_by(lasting[at])
+    if earned > passed {
+      due_on = tally.offer.due_on(change.day)
+      due.push(Due { earned_on: change.day, due_on, boxes: earned - passed })
+      passed = earned
+    }
+  }
+
+  due
+}
+
+// For each change, returns the fewest boxes that were kept at the end of its day or any later one.
+// A return may be dated before its boxes came, so a day's count can be below zero, and then no box
+// has lasted.
+fn lasting_boxes(changes: [Change]) -> List<Size> {
+  var kept = changes.sum(change => change.boxes), fewest = kept
+  var lasting: List<Size> = List.filled(changes.size, 0)
+  for at, change in reverse changes {
+    fewest = min(fewest, kept)
+    lasting[at] = max(fewest, 0)
+    kept -= change.boxes
+  }
+
+  lasting
+}
