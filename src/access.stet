@@ -6,7 +6,7 @@ import keys
 import sql { Row }
 import server/auth
 import server/http { SignedIn, Staff }
-import server/row_ids
+import server/row_ids { Id }
 import server/tables
 
 // ## Callers
@@ -184,3 +184,21 @@ pub type InvoiceLines {}
 InvoiceLines is tables.Shared { name = "invoice_line" }
 
 pub fn invoice_lines(_: Manager) -> Editable<InvoiceLines> { InvoiceLines.rows() }
+
+pub type Closures {}
+Closures is tables.Shared { name = "closure" }
+
+pub Closures is row_ids.Table {
+  Key = Int
+  fn column() -> row_ids.Column { Closures.whole().ids_in("id") }
+}
+
+pub fn closures(_: Manager) -> sql.Rows<Closures> { Closures.rows().read_only() }
+pub fn editable_closures(_: Manager) -> Editable<Closures> { Closures.rows() }
+
+pub data ClosedBoxes is Row { offer_id: Id<Offers>, boxes: Size }
+
+// These rows have no credit, so no statement that's sent for an assistant can read one.
+pub fn closed_boxes(_: Employee) -> sql.Rows<ClosedBoxes> {
+  "select offer_id, boxes from {Closures.rows().read_only()}"
+}

@@ -338,5 +338,23 @@ pub Migrations is db.Schema {
           add due_from text not null default 'earned' check (due_from in ('earned', 'end'))
         """,
     ),
+    // Gifts that will never come. With no credit, they're written off.
+    db.step(
+      "create_closure",
+      """
+        alter table offer add unique (id, supplier_id);
+        create table closure (
+          id bigserial primary key,
+          supplier_id bigint not null,
+          offer_id bigint not null,
+          reference text not null,
+          closed_on date not null,
+          boxes integer not null check (boxes > 0),
+          credit numeric(18, 2) check (credit >= 0),
+          foreign key (offer_id, supplier_id) references offer (id, supplier_id));
+        create index on closure (offer_id);
+        create unique index closure_is_new on closure (supplier_id, name_key(reference))
+        """,
+    ),
   ]
 }

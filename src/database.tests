@@ -145,3 +145,12 @@ test "no name or number is used again in another case, or with spaces at its end
     is_saved("update offer set name = 'JANUARY GLOVES'")
   })
 }
+
+test "a closure has its offer's supplier, a new reference and no negative credit" {
+  with_records(() => {
+    is_saved("insert into closure values (1, 1, 1, 'W-1', '2027-03-01', 1, 0)")
+    breaks("closure_is_new", "insert into closure values (2, 1, 1, ' w-1', '2027-03-01', 1, 0)")
+    breaks("closure_offer_id_supplier_id_fkey", "update closure set supplier_id = 2")
+    breaks("closure_credit_check", "update closure set credit = -0.01")
+  })
+}

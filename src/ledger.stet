@@ -155,7 +155,7 @@ pub spec fn Ledger.gifts_earned(self) -> Int {
 }
 
 pub spec fn Ledger.owed_by(self, at: Int) -> Int {
-  max(@tallies[at].gifts_earned() - @matching.received[at], 0)
+  max(@tallies[at].gifts_earned() - @matching.received[at] - @tallies[at].closed, 0)
 }
 
 pub fn Ledger.boxes_owed(self) -> Int {

@@ -11,6 +11,7 @@ import server/http
 import ./access { Role }
 import ./accounts
 import ./catalog
+import ./closures
 import ./database
 import ./costs
 import ./invoices
@@ -55,6 +56,9 @@ claim never uses access.editable_offers except [
   offers.delete_offer,
 ]
 
+// A new way to close a gift has to check that it's owed, before it's listed here.
+claim never uses access.editable_closures except [closures.add_closure, closures.delete_closure]
+
 // No record that the ledger reads is changed until the gifts that are settled have been saved.
 claim before access.editable_offers(_) inside db.change { are_gifts_saved() }
 claim before access.editable_orders(_) inside db.change { are_gifts_saved() }
@@ -65,6 +69,7 @@ claim before access.editable_free_lines(_) inside db.change { are_gifts_saved() 
 claim before access.editable_returns(_) inside db.change { are_gifts_saved() }
 claim before access.editable_paid_returns(_) inside db.change { are_gifts_saved() }
 claim before access.editable_free_returns(_) inside db.change { are_gifts_saved() }
+claim before access.editable_closures(_) inside db.change { are_gifts_saved() }
 
 spec fn are_gifts_saved() -> Bool { ledger.save_settled returned _ }
 
@@ -81,6 +86,7 @@ fn add_routes(edit router: http.Router<Text>) {
   owed.add_routes(edit router)
   returns.add_routes(edit router)
   invoices.add_routes(edit router)
+  closures.add_routes(edit router)
   costs.add_routes(edit router)
   router.health("/healthz", () => true)
 }

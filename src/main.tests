@@ -5,8 +5,9 @@ import server/scenarios { anonymous }
 import server/test_db
 import server/two_worlds
 import ./office {
-  Bill, Deal, FreeBack, Gift, Parcel, SentBack, add_assistant, add_offer, boxes_of, buy, cancel,
-  charge, deliver, enter, manager, order_body, send_back, small, try_return, with_server,
+  Bill, Closing, Deal, FreeBack, Gift, Parcel, SentBack, add_assistant, add_offer, boxes_of, buy,
+  cancel, charge, close, deliver, enter, manager, order_body, send_back, small, try_return,
+  with_server,
 }
 
 with scenarios
@@ -38,7 +39,7 @@ fn set_up_buyer(name: Str) -> Customer {
   named = json.object().put("name", name).finish()
   supplier_id = assistant.post("/suppliers", named).int_at("id")
   product_id = assistant.post("/products", named).int_at("id")
-  deal = Deal { supplier_id, name, buy: 2, product_ids: [product_id] }
+  deal = Deal { supplier_id, name, buy: 2, get: 5, product_ids: [product_id] }
   offer_id = add_offer(deal)
   _ = manager().put("/offers/{offer_id}", json.encode(deal))
 
@@ -57,6 +58,7 @@ fn set_up_buyer(name: Str) -> Customer {
   _ = try_return(sent)
   _ = send_back(sent)
   _ = enter(Bill { supplier_id, lines: [charge(line, 4, 40)] })
+  _ = close(Closing { offer_id, credit: 5 })
 
   // Nothing depends on these, so they can be deleted.
   spare = order_body("{name} spare", supplier_id, "2027-01-11", [(product_id, 6)])
@@ -64,17 +66,22 @@ fn set_up_buyer(name: Str) -> Customer {
   _ = assistant.post("/orders", spare)
   gift = Parcel { supplier_id, free: [Gift { product_id }] }
   _ = assistant.delete("/deliveries/{deliver(gift).int_at("id")}")
-  _ = deliver(gift)
+  _ = deliver(Parcel { ..gift, packing_slip: "S-1" })
   one_back = SentBack { supplier_id, paid: [boxes_of(line, 1)] }
   _ = assistant.delete("/returns/{send_back(one_back).int_at("id")}")
   bill = Bill { supplier_id, number: "INV-2", lines: [charge(line, 0, 5)] }
   _ = manager().delete("/invoices/{enter(bill).int_at("id")}")
+  spare_deal = Deal { ..deal, name: "{name} spare", starts_on: "2027-01-20" }
+  _ = manager().delete("/offers/{add_offer(spare_deal)}")
+  closing = Closing { offer_id, reference: "W-2" }
+  expect manager().delete("/closures/{close(closing).int_at("id")}").status() == 204
 
   Customer {
     people: [manager(), assistant],
     refused: [
       (assistant, "/accounts/*"),
       (assistant, "/invoices/*"),
+      (assistant, "/closures/*"),
       (assistant, "/costs"),
       (assistant, "POST PUT DELETE /offers/*"),
       (assistant, "PUT /order-lines/:id/offer"),
@@ -85,6 +92,7 @@ fn set_up_buyer(name: Str) -> Customer {
       ([assistant], "select * from offer"),
       ([assistant], "select * from invoice"),
       ([assistant], "select * from invoice_line"),
+      ([assistant], "select * from closure"),
     ],
   }
 }
@@ -107,20 +115,26 @@ test "no sequence of requests breaks the server" (seed: request_search.Seed) {
 }
 
 // An assistant may know that a line was billed, since its order can't then be deleted.
-test "nothing that an assistant is told depends on a price" {
+test "nothing that an assistant is told depends on a price or a credit" {
   set_time_limit(5m)
   two_worlds.run(with_server, worlds => {
     ann = add_assistant("ann")
     _ = ann.post("/suppliers", `{"name":"Acme"}`)
     _ = ann.post("/products", `{"name":"Gloves"}`)
-    _ = add_offer(Deal { product_ids: [small] })
+    _ = add_offer(Deal { get: 2, product_ids: [small] })
     line = buy([(small, 10)])[0]
     _ = deliver(Parcel { free: [Gift {}] })
     _ = worlds.secretly_either(
       owner: manager(),
       outsiders: [ann],
-      () => enter(Bill { lines: [charge(line, 10, 100)] }),
-      () => enter(Bill { shipping_and_tax: 9, lines: [charge(line, 10, 250)] }),
+      () => {
+        expect close(Closing {}).status() == 201
+        enter(Bill { lines: [charge(line, 10, 100)] })
+      },
+      () => {
+        expect close(Closing { credit: 17.25 }).status() == 201
+        enter(Bill { shipping_and_tax: 9, lines: [charge(line, 10, 250)] })
+      },
     )
 
     sent = json.encode(SentBack { paid: [boxes_of(line, 1)] })

@@ -159,3 +159,22 @@ pub fn charge(line: Int, boxes: Int, amount: Usd) -> Charge {
 }
 
 pub fn enter(bill: Bill) -> Reply { manager().post("/invoices", json.encode(bill)) }
+
+pub data Closing is Json {
+  offer_id: Int = 1,
+  reference: Text = "W-1",
+  closed_on: Text = "2027-03-01",
+  boxes: Int = 1,
+  credit: Usd? = none,
+}
+
+pub fn close(closing: Closing) -> Reply { manager().post("/closures", json.encode(closing)) }
+
+// The parts of the offer's standing that aren't zero, as in "earned 2, received 1, owed 1".
+pub fn standing(offer: Int) -> Text {
+  statement = manager().get("/offers/{offer}")
+  ["earned", "received", "closed", "owed", "pending", "unearned"]
+    .filter(part => statement.int_at(part) != 0)
+    .map(part => "{part} {statement.int_at(part)}")
+    .join(", ")
+}

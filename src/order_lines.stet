@@ -96,17 +96,21 @@ pub fn named_in(
   })
 }
 
-// Every offer, with the totals of the lines that count toward it.
+// Every offer, with the totals of the lines that count toward it, and of its closures.
 pub fn tallies(employee: Employee) -> sql.Rows<Tally> {
   // So free boxes earn nothing, and a box that comes late counts like any other.
-  claim never uses sql.any_owned except [access.offers, all]
+  claim never uses sql.any_owned except [access.offers, access.closed_boxes, all]
 
   """
-    select offer.*, totals.* from {access.offers(employee)}
+    select offer.*, totals.*, closures.closed from {access.offers(employee)}
     cross join lateral (
       select min(line.placed_on) as first_ordered_on,
         coalesce(sum(line.kept), 0)::bigint as kept,
         coalesce(sum(line.backordered), 0)::bigint as backordered
       from (select * from {all(employee)}) line where line.offer_id = offer.id) totals
+    cross join lateral (
+      select coalesce(sum(gifts.boxes), 0) as closed
+      from (select * from {access.closed_boxes(employee)}) gifts
+      where gifts.offer_id = offer.id) closures
     """
 }

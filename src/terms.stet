@@ -96,12 +96,13 @@ pub fn Offer.due_on(self, earned_on: Date) -> Date {
   start.plus_days(@due_days) else Date { year: 9999, month: 12, day: 31 }
 }
 
-// An offer, and the paid boxes that count toward it.
+// An offer, the paid boxes that count toward it, and the gifts that won't be sent.
 pub data Tally is Row {
   offer: Offer,
   first_ordered_on: Date?,
   kept: Size,  // Delivered, and not sent back.
   backordered: Size,
+  closed: Size = 0,  // In free boxes.
 }
 
 // What the claims mean by the gifts that an offer has earned.

@@ -1,0 +1,117 @@
+import keys
+import tasks
+import server/scenarios
+import ./office {
+  Closing, Deal, Parcel, add_offer, benson, boxes_of, boxes_owed, buy, close, deliver, manager,
+  masks, order, quarterly, small, standing, with_office,
+}
+
+with scenarios
+with Keys, KeyChecks = office.keys()
+
+// Offer 1 is owed 2, and has 1 more pending.
+fn with_gifts_owed(scene: fn(scenarios.TestClient)) {
+  with_office(ann => {
+    _ = add_offer(quarterly("A", 10, 1))
+    line = order([(small, 30)], on: "2027-01-02")[0]
+    _ = deliver(Parcel { delivered_on: "2027-01-05", paid: [boxes_of(line, 20)] })
+    scene(ann)
+  })
+}
+
+test "only what's owed is closed, and once, though eight try at the same time" {
+  with_gifts_owed(ann => {
+    too_many = close(Closing { boxes: 3 })
+    expect too_many.status() == 409 and too_many.text_at("code") == "not_owed"
+    expect close(Closing { reference: "W1" }).status() == 201
+    repeat = close(Closing { reference: " w1" })
+    expect repeat.status() == 409 and repeat.text_at("code") == "already_recorded"
+
+    replies = tasks.map_index(8, at => close(Closing { reference: "X{at}" }))
+    expect replies.count(reply => reply.status() == 201) == 1
+    expect replies.count(reply => reply.status() == 409 and reply.contains("not_owed")) == 7
+
+    seen = ann.get("/offers/1")
+    expect seen.int_at("closed") == 2 and seen.int_at("owed") == 0 and seen.int_at("pending") == 1
+    expect seen.int_at("earned") == 2 and seen.int_at("received") == 0
+    expect seen.json_at("due") == "[]" and ann.get("/owed").int_at("offers.0.closed") == 2
+    expect close(Closing { reference: "W1" }).text_at("code") == "already_recorded"
+
+    expect ann.post("/closures", json.encode(Closing {})).status() == 403
+    expect ann.get("/closures").status() == 403 and ann.get("/closures/1").status() == 403
+    expect ann.delete("/closures/1").status() == 403
+    expect manager().delete("/offers/1").status() == 409
+  })
+}
+
+test "two managers who send the same reference at once record it once" {
+  with_gifts_owed(_ => {
+    replies = tasks.map(["W1", "w1 "], reference => close(Closing { reference }))
+    expect replies.count(reply => reply.status() == 201) == 1
+    expect replies.any(reply => reply.contains("already_recorded")) and boxes_owed() == 1
+  })
+}
+
+test "a closure is listed and read, and deleting it reopens its gift" {
+  with_gifts_owed(_ => {
+    entered = close(Closing { reference: " Cr-1", closed_on: "1900-01-01", credit: 12.5 })
+    expect entered.body
+      == `{"id":1,"supplier_id":1,"offer_id":1,"reference":" Cr-1","closed_on":"1900-01-01",`
+        + `"boxes":1,"credit":12.50}`
+    expect manager().get("/closures/1").body == entered.body
+    expect not close(Closing { closed_on: "9999-12-31" }).contains("credit")
+    expect manager().get("/closures").json_at("items.1") == entered.body
+    expect manager().get("/closures?limit=1").int_at("items.size") == 1
+
+    expect manager().delete("/closures/1").status() == 204 and boxes_owed() == 1
+    expect manager().get("/closures/1").status() == 404
+    expect manager().delete("/closures/1").status() == 404
+    expect manager().delete("/closures/2").status() == 204
+    expect manager().delete("/offers/1").status() == 204
+  })
+}
+
+test "a reference is used once among all of a supplier's closures" {
+  with_gifts_owed(_ => {
+    same = add_offer(Deal { name: "Masks", product_ids: [masks] })
+    _ = buy([(masks, 10)])
+    other = add_offer(Deal { supplier_id: benson })
+    line = order([(small, 10)], supplier: benson)[0]
+    _ = deliver(Parcel { supplier_id: benson, paid: [boxes_of(line, 10)] })
+
+    expect [1, same, other].map(offer_id => close(Closing { offer_id }).status()) == [201, 409, 201]
+  })
+}
+
+test "a closure stays when its gift is no longer earned" {
+  with_gifts_owed(_ => {
+    _ = close(Closing { boxes: 2 })
+    expect manager().put("/offers/1", json.encode(quarterly("A", 30, 1))).status() == 200
+    expect standing(1) == "closed 2, unearned 1"
+    expect manager().delete("/deliveries/1").status() == 204
+    expect manager().delete("/orders/1").status() == 204
+    expect standing(1) == "closed 2, unearned 2"
+    expect manager().get("/owed").int_at("offers.0.unearned") == 2
+  })
+}
+
+test "a bad closure is refused, and the reply names the field" {
+  with_gifts_owed(_ => {
+    for (field, closing) in [
+      ("offer_id", Closing { offer_id: 9 }),
+      ("reference", Closing { reference: " " }),
+      ("reference", Closing { reference: "W".repeat(201) }),
+      ("closed_on", Closing { closed_on: "1899-12-31" }),
+      ("boxes", Closing { boxes: 0 }),
+      ("boxes", Closing { boxes: 100_001 }),
+      ("credit", Closing { credit: -0.01 }),
+      ("credit", Closing { credit: 10_000_000.01 }),
+    ] {
+      refusal = close(closing)
+      expect refusal.status() == 400 and refusal.text_at("field") == field
+    }
+
+    expect close(Closing { reference: "Least", credit: 0 }).status() == 201
+    expect close(Closing { reference: "Most", credit: 10_000_000 }).status() == 201
+  })
+}
