@@ -2,8 +2,8 @@ import keys
 import tasks
 import server/scenarios
 import ./office {
-  Closing, Deal, Parcel, add_offer, benson, boxes_of, boxes_owed, buy, close, deliver, manager,
-  masks, order, quarterly, small, standing, with_office,
+  Closing, Deal, Gift, Parcel, add_offer, benson, boxes_of, boxes_owed, buy, close, deliver,
+  manager, masks, order, quarterly, small, standing, with_office,
 }
 
 with scenarios
@@ -113,5 +113,74 @@ test "a bad closure is refused, and the reply names the field" {
 
     expect close(Closing { reference: "Least", credit: 0 }).status() == 201
     expect close(Closing { reference: "Most", credit: 10_000_000 }).status() == 201
+  })
+}
+
+// ## Free boxes
+
+// Offer 1 has earned a gift for every 10 of the boxes, which are line 1.
+fn with_bought(boxes: Int, scene: fn()) {
+  with_office(_ => {
+    _ = add_offer(quarterly("A", 10, 1))
+    line = order([(small, boxes)], on: "2027-01-02")[0]
+    _ = deliver(Parcel { delivered_on: "2027-01-05", paid: [boxes_of(line, boxes)] })
+    scene()
+  })
+}
+
+fn free_box(on: Str = "2027-01-20") {
+  expect deliver(Parcel { delivered_on: on, free: [Gift {}] }).status() == 201
+}
+
+const nothing_open: Str = `{"boxes_owed":0,"boxes_overdue":0,"offers":[],"unmatched":[]}`
+
+test "a closed gift doesn't take the next offer's box, even once it's reopened" {
+  with_bought(10, () => {
+    _ = close(Closing {})
+    b = add_offer(Deal { ..quarterly("B", 10, 1), starts_on: "2028-01-01", ends_on: "2028-03-31" })
+    _ = buy([(small, 10)], on: "2028-01-05")
+    free_box(on: "2028-01-20")
+    expect standing(1) == "earned 1, closed 1" and standing(b) == "earned 1, received 1"
+    expect manager().get("/owed").body == nothing_open
+
+    expect manager().delete("/closures/1").status() == 204
+    expect standing(1) == "earned 1, owed 1" and standing(b) == "earned 1, received 1"
+    expect manager().get("/offers/1").text_at("due.0.due_on") == "2027-02-04"
+  })
+}
+
+test "a closed gift that comes after all is unmatched, until the manager names its offer" {
+  with_bought(10, () => {
+    _ = close(Closing {})
+    free_box()
+    expect manager().get("/owed").int_at("unmatched.0.boxes") == 1
+    _ = manager().put("/free-lines/1/offer", `{"offer_id":1}`)
+    expect standing(1) == "earned 1, received 1, closed 1, unearned 1"
+
+    _ = manager().delete("/closures/1")
+    expect manager().get("/owed").body == nothing_open
+  })
+}
+
+test "a box that's matched to a pending gift can still go to another offer" {
+  with_gifts_owed(_ => {
+    _ = close(Closing { boxes: 2 })
+    b = add_offer(Deal { name: "B", product_ids: [masks], gift_ids: [small] })
+    free_box()
+    expect standing(1) == "earned 2, received 1, closed 2"
+
+    _ = buy([(masks, 10)])
+    expect standing(1) == "earned 2, closed 2, pending 1" and standing(b) == "earned 1, received 1"
+  })
+}
+
+test "a gift that arrives as it's being closed is either received or closed" {
+  with_bought(10, () => {
+    simulate(only: [], () => {
+      _ = tasks.map_index(2, at => if at == 0 { free_box() } else { _ = close(Closing {}) })
+    })
+
+    is_closed = manager().get("/closures").int_at("items.size") == 1
+    expect standing(1) == if is_closed { "earned 1, closed 1" } else { "earned 1, received 1" }
   })
 }

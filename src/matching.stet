@@ -46,6 +46,7 @@ pub data Match { line: Size, offer: Size, boxes: Size }
 pub data Matching {
   matches: List<Match>,
   received: List<Size>,   // For each offer.
+  held: List<Size>,       // Those of them that name it, or that had settled it before.
   unmatched: List<Size>,  // For each line.
 }
 
@@ -68,24 +69,24 @@ pub spec fn Matching.accounts_for(self, tallies: [Tally], lines: [FreeLine]) -> 
     }
 }
 
-// The offer has all that it earned, or no box that it could take is left.
+// The offer has all that it earned and that isn't closed, or no box that it could take is left.
 pub spec fn Matching.is_done_with(self, tallies: [Tally], lines: [FreeLine], offer: Int) -> Bool {
   tally = tallies[offer]
-  @received[offer] >= tally.kept / tally.offer.buy * tally.offer.get
+  @received[offer] + tally.closed >= tally.kept / tally.offer.buy * tally.offer.get
     or every line in 0..lines.size { @unmatched[line] == 0 or not lines[line].may_settle(tally) }
 }
 
 // Boxes go first to the offer that they name, however few it has earned, and then to the one that
 // they had settled. The rest pay off what's been earned, and then count as sent ahead of a
-// backorder.
+// backorder. Neither of those rounds takes a box for a closed gift.
 type Round = named | earned | ahead
 
 // The offer wants boxes until it has received this many.
 fn Round.goal(self, tally: Tally) -> Size {
   match self {
     :named => 0
-    :earned => tally.earned()
-    :ahead => tally.earned_with_backorders()
+    :earned => tally.less_closed(tally.earned())
+    :ahead => tally.less_closed(tally.earned_with_backorders())
   }
 }
 
@@ -104,11 +105,13 @@ pub fn match_up(tallies: [Tally], lines: [FreeLine], settled: [Match]) -> Matchi
   var matching = Matching {
     matches: [],
     received: List.filled(tallies.size, 0),
+    held: [],
     unmatched: lines.map(line => line.kept),
   }
 
   matching.play(tallies, lines, :named)
   matching.restore(tallies, lines, settled)
+  matching.held = matching.received
   matching.play(tallies, lines, :earned)
   matching.make_room(tallies, lines, :earned)
   matching.play(tallies, lines, :ahead)
@@ -198,10 +201,22 @@ fn Matching.top_up(edit self, tallies: [Tally], lines: [FreeLine], pair: Match) 
 
 // ## Boxes that have settled a gift
 
+// Returns how many of the offer's boxes are for gifts that it has earned. A box that it held comes
+// before a closed gift, and a closed gift comes before any other box, which was then sent ahead.
+pub fn Matching.settling(self, tallies: [Tally], offer: Size) -> Size {
+  claim result <= @received[offer] and result <= tallies[offer].gifts_earned()
+  claim result >= min(@received[offer], tallies[offer].gifts_earned() - tallies[offer].closed)
+
+  tally = tallies[offer]
+  room = max(min(@held[offer], tally.earned()), tally.less_closed(tally.earned()))
+  min(@received[offer], room)
+}
+
 // Returns the boxes that settle an earned gift and name no offer, by line and then by offer. An
 // offer's matches are listed as they were made, so those that were sent ahead come last.
 pub fn Matching.settled(self, tallies: [Tally], lines: [FreeLine]) -> List<Match> {
-  var due = tallies.map(tally => tally.earned()), settled = Map<(Size, Size), Size>()
+  var due = List.filled_by(tallies.size, offer => @settling(tallies, offer))
+  var settled = Map<(Size, Size), Size>()
   for pair in @matches {
     boxes = min(pair.boxes, due[pair.offer])
     due[pair.offer] -= boxes

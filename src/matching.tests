@@ -115,6 +115,32 @@ test "a line that settles more of the same offer is still one match" {
     == [had(0, line: 0, boxes: 3)]
 }
 
+// ## Closed gifts
+
+fn closing(closed: Size, take open: Tally) -> Tally { Tally { ..open, closed } }
+
+test "a closed gift takes only a box that names its offer" {
+  expect outcome([closing(1, tally(1, 20)), tally(2, 10)], [free(3)]) == "[1, 1] [1]"
+  expect outcome([closing(2, tally(1, 10, backordered: 20))], [free(3)]) == "[1] [2]"
+  expect outcome([closing(1, tally(1, 10))], [free(1, named: 1)]) == "[1] [0]"
+
+  // Nor does it get one by an exchange.
+  tallies = [tally(1, 10, gifts: [1, 2]), closing(1, tally(2, 10))]
+  expect outcome(tallies, [free(1), free(1, product: 2)]) == "[1, 0] [0, 1]"
+}
+
+test "a box that has settled a gift stays while it's earned, whatever is closed" {
+  (tallies, lines) = ([closing(1, tally(1, 10)), tally(2, 10)], [free(1)])
+  matching = match_up(tallies, lines, [had(0, line: 0)])
+  expect matching.received == [1, 0] and matching.settled(tallies, lines) == [had(0, line: 0)]
+}
+
+test "a box that was sent ahead doesn't settle the gift that's closed" {
+  (tallies, lines) = ([closing(1, tally(1, 10, backordered: 10))], [free(1)])
+  matching = match_up(tallies, lines, [])
+  expect matching.received == [1] and matching.settled(tallies, lines).is_empty()
+}
+
 // ## Against the most that any matching could settle
 
 type Few = Int where 0 <= it <= 4

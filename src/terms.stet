@@ -113,3 +113,6 @@ pub fn Tally.expected(self) -> Size { @kept + @backordered }
 
 pub fn Tally.earned(self) -> Size { @offer.earned_by(@kept) }
 pub fn Tally.earned_with_backorders(self) -> Size { @offer.earned_by(@expected()) }
+
+// How many of that many gifts the supplier has to send.
+pub fn Tally.less_closed(self, gifts: Size) -> Size { max(gifts - @closed, 0) }
