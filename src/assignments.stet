@@ -84,7 +84,7 @@ pub fn reconsider(employee: Employee, edit tx: Tx, supplier: Id<Suppliers>) {
     after save_moves(_, _, _) returned _ { ledger.load returned _ }
       and last ledger.load(_, _, whose) returned books
       and whose == supplier
-      and every rival in rivals { books.shows(rival.offer.id, rival.received) }
+      and every rival in rivals { books.shows(rival.offer.id, rival.resolved) }
       and any competing(_) returned offers { rivals.map(rival => rival.offer) == offers }
   }
 
@@ -126,10 +126,7 @@ pub fn reconsider(employee: Employee, edit tx: Tx, supplier: Id<Suppliers>) {
     if books.gifts_backed() < backed { panic("a move left a gift that has arrived unearned") }
     backed = books.gifts_backed()
 
-    rivals = offers.map(offer => {
-      Rival { offer, received: books.matching.received[books.position(offer.id)] }
-    })
-
+    rivals = offers.map(offer => Rival { offer, resolved: books.resolved(offer.id) })
     moves = division.make_moves(rivals, edit lots)
     if moves.is_empty() { return }
     save_moves(employee, edit tx, moves)

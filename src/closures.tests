@@ -3,7 +3,7 @@ import tasks
 import server/scenarios
 import ./office {
   Closing, Deal, Gift, Parcel, add_offer, benson, boxes_of, boxes_owed, buy, close, deliver,
-  manager, masks, order, quarterly, small, standing, with_office,
+  lines_under, manager, masks, order, quarterly, small, standing, with_office,
 }
 
 with scenarios
@@ -182,5 +182,37 @@ test "a gift that arrives as it's being closed is either received or closed" {
 
     is_closed = manager().get("/closures").int_at("items.size") == 1
     expect standing(1) == if is_closed { "earned 1, closed 1" } else { "earned 1, received 1" }
+  })
+}
+
+// ## Moves
+
+test "an offer keeps the line that earned a closed gift, until a change after it's reopened" {
+  with_office(_ => {
+    a = add_offer(quarterly("A", 10, 1))
+    lines = [order([(small, 10)], on: "2027-01-02")[0], order([(small, 10)], on: "2027-01-02")[0]]
+    _ = deliver(Parcel { delivered_on: "2027-01-05", paid: lines.map(line => boxes_of(line, 10)) })
+    _ = close(Closing {})
+    b = add_offer(quarterly("B", 10, 2))
+    expect lines_under(a) == [1] and standing(a) == "earned 1, closed 1"
+    expect lines_under(b) == [2] and boxes_owed() == 2
+
+    // Neither of these picks up what there is to gain.
+    _ = manager().delete("/closures/1")
+    expect close(Closing { offer_id: b }).status() == 201 and lines_under(a) == [1]
+
+    _ = order([(masks, 1)])
+    expect lines_under(b) == [1, 2] and standing(b) == "earned 4, closed 1, owed 3"
+  })
+}
+
+test "received and closed gifts together say how many lines an offer keeps" {
+  with_office(_ => {
+    a = add_offer(quarterly("A", 10, 1))
+    _ = buy([(small, 10), (small, 10), (small, 10)])
+    free_box()
+    _ = close(Closing {})
+    _ = add_offer(quarterly("B", 10, 2))
+    expect lines_under(a) == [1, 2] and standing(a) == "earned 2, received 1, closed 1"
   })
 }

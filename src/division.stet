@@ -1,13 +1,13 @@
 // Moves lines among one supplier's offers, for as long as that earns more in all. Backorders count
-// toward that total, but only delivered boxes can free a line from a gift that has arrived.
+// toward that total, but only delivered boxes can free a line from a gift that's resolved.
 import sql { Row }
 import time { Date }
 import server/row_ids { Id }
 import ./access { Offers, OrderLines, Products }
 import ./terms { Offer, is_by }
 
-// An offer that competes with another for lines, and the gifts that it has received.
-pub data Rival { offer: Offer, received: Size }
+// An offer that competes with another for lines, and its gifts that are received or closed.
+pub data Rival { offer: Offer, resolved: Size }
 
 // An order line that counts toward one of the rivals.
 pub data Lot is Row {
@@ -51,10 +51,10 @@ spec fn all_boxes(lots: [Lot]) -> Int { range_list(0, lots.size).sum(at => lots[
 
 spec fn Rival.earns(self, boxes: Int) -> Int { boxes / @offer.buy * @offer.get }
 
-// How many of the gifts that have arrived these boxes earn.
-spec fn Rival.backed_by(self, boxes: Int) -> Int { min(@received, @earns(boxes)) }
+// How many of the resolved gifts these boxes earn.
+spec fn Rival.backed_by(self, boxes: Int) -> Int { min(@resolved, @earns(boxes)) }
 
-// The gifts that have arrived stay earned, so their boxes can't earn again elsewhere. That's so of
+// The gifts that are resolved stay earned, so their boxes can't earn again elsewhere. That's so of
 // the boxes that were delivered, and also of all that there will be once the backorders have come.
 spec fn keeps_gifts_earned(rivals: [Rival], before: [Lot], after: [Lot]) -> Bool {
   every at, rival in rivals {
@@ -69,12 +69,12 @@ spec fn total(rivals: [Rival], lots: [Lot]) -> Int {
 }
 
 // The manager didn't place the lot, and the kept boxes of its rival's older lots earn the gifts
-// that have arrived.
+// that are resolved.
 spec fn may_move(rivals: [Rival], lots: [Lot], at: Int) -> Bool {
   0 <= at < lots.size
     and not lots[at].is_pinned
     and rivals.get(lots[at].rival) is some(rival)
-    and rival.earns(kept_under(lots[..at], lots[at].rival)) >= rival.received
+    and rival.earns(kept_under(lots[..at], lots[at].rival)) >= rival.resolved
 }
 
 spec fn positions_covered(offer: Offer, lots: [Lot]) -> [Int] {
@@ -285,7 +285,7 @@ spec fn kept_staying(lots: [Lot], is_movable: [Bool], rival: Int) -> Int {
 }
 
 // Each rival keeps the manager's lots, and its oldest until their kept boxes earn the gifts that it
-// has received.
+// has received or closed.
 fn movable(rivals: [Rival], lots: [Lot]) -> List<Bool> {
   claim result.size == lots.size
   claim every at, lot in lots { not (lot.is_pinned and result[at]) }
@@ -304,14 +304,14 @@ fn movable(rivals: [Rival], lots: [Lot]) -> List<Bool> {
     invariant every at in 0..rivals.size { needed[at] <= staying(lots, is_movable, at) }
     invariant every at in 0..rivals.size { needed[at] <= kept_staying(lots, is_movable, at) }
     invariant every at, each in rivals {
-      each.backed_by(needed[at]) == each.received
+      each.backed_by(needed[at]) == each.resolved
         or (needed[at] == kept_under(lots[..done], at)
           and staying(lots, is_movable, at) == boxes_under(lots[..done], at))
     }
 
     rival = rivals[lot.rival]
     proof more_backs_more(rival, needed[lot.rival], kept_under(lots[..done], lot.rival))
-    is_needed = rival.offer.earned_by(needed[lot.rival]) < rival.received
+    is_needed = rival.offer.earned_by(needed[lot.rival]) < rival.resolved
     if is_needed { needed[lot.rival] += lot.kept }
     is_movable.push(not is_needed and not lot.is_pinned)
   }

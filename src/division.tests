@@ -23,7 +23,7 @@ fn rivals_of(all_terms: [Terms]) -> List<Rival> {
     products: List<Int> = if terms.only is some(product) { [product] } else { [1, 2] }
     Rival {
       offer: Offer { ..offer(at, terms.buy, terms.get, products), starts_on: january(terms.from) },
-      received: terms.received,
+      resolved: terms.received,
     }
   })
 }

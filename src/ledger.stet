@@ -174,10 +174,18 @@ pub fn Ledger.offers_owed(self) -> List<Id<Offers>> {
   owed
 }
 
-pub spec fn Ledger.shows(self, offer: Id<Offers>, received: Int) -> Bool {
+pub spec fn Ledger.shows(self, offer: Id<Offers>, resolved: Int) -> Bool {
   any at, tally in @tallies {
-    tally.offer.id == offer and @matching.received[at] == received
+    tally.offer.id == offer and @matching.received[at] + tally.closed == resolved
   }
+}
+
+// The offer's gifts that are received or closed.
+pub fn Ledger.resolved(self, offer: Id<Offers>) -> Size {
+  claim @shows(offer, result)
+
+  at = @position(offer)
+  @matching.received[at] + @tallies[at].closed
 }
 
 // The free boxes that have arrived and are earned, counting backorders.
