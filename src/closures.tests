@@ -1,9 +1,11 @@
 import keys
 import tasks
 import server/scenarios
+import ./forfeit { Effect }
 import ./office {
-  Closing, Deal, Gift, Parcel, add_offer, benson, boxes_of, boxes_owed, buy, close, deliver,
-  lines_under, manager, masks, order, quarterly, small, standing, with_office,
+  Closing, Deal, Gift, Parcel, SentBack, add_offer, benson, boxes_of, boxes_owed, buy, close,
+  deliver, lines_under, manager, masks, order, quarterly, send_back, small, standing, try_return,
+  with_office,
 }
 
 with scenarios
@@ -214,5 +216,49 @@ test "received and closed gifts together say how many lines an offer keeps" {
     _ = close(Closing {})
     _ = add_offer(quarterly("B", 10, 2))
     expect lines_under(a) == [1, 2] and standing(a) == "earned 2, received 1, closed 1"
+  })
+}
+
+// ## Returns
+
+fn boxes_back(boxes: Int) -> SentBack { SentBack { paid: [boxes_of(1, boxes)] } }
+
+fn losses(effect: Str) -> List<Int> {
+  told = json.decode<Effect>(effect).offers[0].forfeit.value
+  [told.forfeited, told.already_closed, told.already_received]
+}
+
+// Sends boxes back, and returns what was forfeited, already closed and already received.
+fn losses_from_returning(boxes: Int) -> List<Int> {
+  told = try_return(boxes_back(boxes)).body
+  expect send_back(boxes_back(boxes)).json_at("effect") == told
+  losses(told)
+}
+
+test "a return forfeits a closed gift before a received one, and only once" {
+  with_bought(20, () => {
+    free_box()
+    _ = close(Closing {})
+    expect losses(try_return(boxes_back(11)).body) == [2, 1, 1]
+    expect losses_from_returning(1) == [1, 1, 0]
+    expect standing(1) == "earned 1, received 1, closed 1, unearned 1"
+    expect losses_from_returning(10) == [1, 0, 1]
+  })
+}
+
+test "a return forfeits an owed gift before a closed one" {
+  with_gifts_owed(_ => {
+    _ = close(Closing {})
+    expect losses_from_returning(1) == [1, 0, 0] and losses_from_returning(10) == [1, 1, 0]
+  })
+}
+
+test "a box that was sent ahead isn't forfeited in place of a closed gift" {
+  with_gifts_owed(_ => {
+    free_box()
+    _ = close(Closing {})
+    free_box(on: "2027-01-21")
+    expect standing(1) == "earned 2, received 2, closed 1"
+    expect losses_from_returning(1) == [1, 1, 0] and losses_from_returning(10) == [1, 0, 1]
   })
 }

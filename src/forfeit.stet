@@ -9,13 +9,15 @@ import ./terms { Tally }
 
 pub data Forfeit is Json {
   forfeited: Size,  // Free boxes that would no longer be earned.
+  already_closed: Size,  // Those of them that were credited or written off.
   already_received: Size,  // Those of them that have arrived, which the supplier may ask back.
   forfeited_after_backorders: Size,  // What's lost in the end, if every backorder arrives.
   // The most paid boxes that could go back with no gift lost, even a pending one.
   boxes_to_spare: Size,
 }
 
-// For a return of `boxes` that count toward an offer, which has sent `received` free ones.
+// For a return of `boxes` that count toward an offer, which has sent `received` free ones for the
+// gifts that it has earned.
 pub fn Forfeit.of(tally: Tally, received: Size, boxes: Size) -> Forfeit {
   require boxes <= tally.kept
   spec buy = tally.offer.buy
@@ -31,16 +33,24 @@ pub fn Forfeit.of(tally: Tally, received: Size, boxes: Size) -> Forfeit {
     == (boxes <= result.boxes_to_spare)
   claim result.boxes_to_spare <= tally.kept
 
-  // Nobody is told to expect to give back a box that never came. Those that are owed go first.
-  claim result.already_received <= received
+  // Nobody is told to expect to give back a box that never came, or a credit for one that
+  // wasn't closed.
+  claim result.already_received <= received and result.already_closed <= tally.closed
+
+  // Those that are owed go first, and those that have arrived go last.
+  claim result.forfeited - result.already_received - result.already_closed
+    == min(result.forfeited, max(tally.kept / buy * get - received - tally.closed, 0))
   claim result.forfeited - result.already_received
     == min(result.forfeited, max(tally.kept / buy * get - received, 0))
 
   after = Tally { ..tally, kept: tally.kept - boxes }
   forfeited = tally.earned() - after.earned()
+  not_owed = max(forfeited - Standing.of(tally, received).owed, 0)
+  already_received = max(forfeited - max(tally.earned() - received, 0), 0)
   Forfeit {
     forfeited,
-    already_received: max(forfeited - Standing.of(tally, received).owed, 0),
+    already_closed: not_owed - already_received,
+    already_received,
     forfeited_after_backorders: tally.earned_with_backorders() - after.earned_with_backorders(),
     boxes_to_spare: min(tally.kept % tally.offer.buy, tally.expected() % tally.offer.buy),
   }
@@ -87,7 +97,7 @@ pub fn Effect.of(
 
   offers = paid.map((offer_id, boxes) => {
     at = books.position(offer_id)
-    forfeit = Forfeit.of(books.tallies[at], books.matching.received[at], boxes)
+    forfeit = Forfeit.of(books.tallies[at], books.matching.settling(books.tallies, at), boxes)
     OfferForfeit { offer_id, boxes_returned: boxes, forfeit: format.Flat(forfeit) }
   })
 
