@@ -1,4 +1,4 @@
-// Spreads what was spent over the paid boxes and the free ones that they earned.
+// Spreads what was spent, less any credits, over the paid boxes and the free ones that they earned.
 import sql { Row }
 import server/row_ids { Id }
 import ./access { Offers, Products }
@@ -10,10 +10,55 @@ pub data Purchase is Row {
   product_id: Id<Products>,
   boxes: Size,
   spent: Usd,
+  kept: Size = 0,  // The boxes that were delivered and not sent back, invoiced or not.
 }
 
 // Free boxes that have arrived, and the offer that they were matched to.
 pub data FreeGoods { offer_id: Id<Offers>, product_id: Id<Products>, boxes: Size }
+
+// All that was credited for an offer's closed gifts, and the products that the offer covers.
+pub data Credit is Row { offer_id: Id<Offers>, product_ids: List<Id<Products>>, amount: Usd }
+
+// One product's part of a credit.
+pub data Refund { offer_id: Id<Offers>, product_id: Id<Products>, amount: Usd }
+
+// Shares each credit by the kept boxes under its offer, or equally if there are none.
+pub fn refunds(purchases: [Purchase], credits: [Credit]) -> List<Refund> {
+  claim result.sum(refund => refund.amount.units) == credits.sum(credit => credit.amount.units)
+
+  kept = Map.of(purchases, each => ((each.offer_id, each.product_id), each.kept))
+  var all = List<Refund>()
+  for Credit { offer_id, product_ids, amount } in credits {
+    shares = money.spread(amount, product_ids.map(id => kept.get((offer_id, id)) else 0))
+    for at, share in shares {
+      if share != 0 {
+        all.push(Refund { offer_id, product_id: product_ids[at], amount: share })
+      }
+    }
+  }
+
+  all
+}
+
+// A refund joins its purchase, so that what that gives to the free boxes is rounded only once.
+pub fn less_refunds(purchases: [Purchase], refunded: [Refund]) -> List<Purchase> {
+  claim result.sum(each => each.spent.units)
+    == purchases.sum(each => each.spent.units) - refunded.sum(each => each.amount.units)
+
+  positions = Map.of_pairs(
+    List.filled_by(purchases.size, at => ((purchases[at].offer_id, purchases[at].product_id), at))
+  )
+  var net = copy purchases
+  for Refund { offer_id, product_id, amount } in refunded {
+    if positions.get((offer_id, product_id)) is some(at) {
+      net[at].spent -= amount
+    } else {
+      net.push(Purchase { offer_id, product_id, boxes: 0, spent: -amount })
+    }
+  }
+
+  net
+}
 
 pub type Costs = Map<Id<Products>, Usd>
 

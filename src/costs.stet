@@ -7,7 +7,7 @@ import server/row_ids { Id }
 import server/verbs { Verbs }
 import ./access { Manager, Offers, Products, Suppliers }
 import ./catalog { Product }
-import ./costing { FreeGoods, Purchase }
+import ./costing { Credit, FreeGoods, Purchase }
 import ./ledger { Ledger }
 import ./money { Usd }
 import ./order_lines
@@ -27,6 +27,7 @@ fn load_billed(manager: Manager, edit tx: Tx, supplier: Id<Suppliers>?) -> List<
 
   tx.all<Billed>("""
     select line.offer_id, line.product_id, sum(billed.spent) as spent,
+      sum(line.kept)::bigint as kept,
       sum(least(
         billed.boxes,
         greatest(line.kept, billed.before_credits - line.returned),
@@ -38,6 +39,18 @@ fn load_billed(manager: Manager, edit tx: Tx, supplier: Id<Suppliers>?) -> List<
         coalesce(sum(greatest(boxes, 0)), 0) as before_credits
       from {access.invoice_lines(manager)} where order_line_id = line.id) billed
     group by line.offer_id, line.product_id order by line.offer_id, line.product_id
+    """)
+}
+
+fn load_credits(manager: Manager, edit tx: Tx, supplier: Id<Suppliers>?) -> List<Credit> {
+  var closures = access.closures(manager).where("credit is not null")
+  if supplier is some(id) { closures = closures.where("supplier_id = {id}") }
+
+  tx.all<Credit>("""
+    select credits.offer_id, offer.product_ids, credits.amount
+    from (select offer_id, coalesce(sum(credit), 0) as amount from {closures} group by offer_id) credits
+    join {access.offers(access.as_employee(manager))} on offer.id = credits.offer_id
+    order by credits.offer_id
     """)
 }
 
@@ -60,7 +73,8 @@ data ProductCost {
   free_boxes: Int = 0,
   uninvoiced_boxes: Int = 0,  // Delivered, but left out of the rest until their invoice comes.
   invoiced: Usd = 0,          // What was spent on this product's own lines.
-  real_cost: Usd = 0,         // Its part of all the spending.
+  credited: Usd = 0,          // Its part of the credits for closed gifts.
+  real_cost: Usd = 0,         // Its part of all the spending, less the credits.
   cost_per_box: PerBox? = none,
 }
 
@@ -70,24 +84,32 @@ data Report is Json { total_spent: Usd, products: List<ProductCost> }
 
 fn report(manager: Manager, edit tx: Tx, filter: catalog.SupplierFilter) -> Report {
   claim if succeeds { Report.of returned result }
-  claim before Report.of(billed, _, _) {
+  claim before Report.of(billed, credits, _, _) {
     any load_billed(_, _, _) returned loaded { loaded == billed }
+      and any load_credits(_, _, _) returned loaded { loaded == credits }
   }
 
   employee = access.as_employee(manager)
   supplier = filter.checked(employee, edit tx)
   billed = load_billed(manager, edit tx, supplier)
+  credits = load_credits(manager, edit tx, supplier)
   books = ledger.load(employee, edit tx, supplier)
-  Report.of(billed, books, catalog.products_by_id(employee, edit tx))
+  Report.of(billed, credits, books, catalog.products_by_id(employee, edit tx))
 }
 
 spec fn cents_in(rows: Map<Id<Products>, ProductCost>) -> Int {
   rows.values().sum(row => row.real_cost.units)
 }
 
-fn Report.of(billed: [Billed], books: Ledger, products: Map<Id<Products>, Product>) -> Report {
-  // The costs that the manager is shown add up to what was spent, to the cent.
-  claim result.total_spent.units == billed.sum(each => each.purchase.spent.units)
+fn Report.of(
+  billed: [Billed],
+  credits: [Credit],
+  books: Ledger,
+  products: Map<Id<Products>, Product>,
+) -> Report {
+  // The costs that the manager is shown add up to what was spent less the credits, to the cent.
+  claim result.total_spent.units
+    == billed.sum(each => each.purchase.spent.units) - credits.sum(each => each.amount.units)
   claim result.products.sum(row => row.real_cost.units) == result.total_spent.units
 
   var rows = Map<Id<Products>, ProductCost>()
@@ -109,7 +131,17 @@ fn Report.of(billed: [Billed], books: Ledger, products: Map<Id<Products>, Produc
     rows.get_or_insert(id, ProductCost { product: products[id] }).free_boxes += line.kept
   }
 
-  costs = costing.real_costs(billed.map(each => each.purchase), matched_gifts(books)).entry_list()
+  purchases = billed.map(each => each.purchase)
+  refunds = costing.refunds(purchases, credits)
+  for refund in refunds {
+    invariant cents_in(rows) == 0
+
+    id = refund.product_id
+    rows.get_or_insert(id, ProductCost { product: products[id] }).credited += refund.amount
+  }
+
+  net = costing.less_refunds(purchases, refunds)
+  costs = costing.real_costs(net, matched_gifts(books)).entry_list()
   for done, cost in costs {
     invariant cents_in(rows) == costs[..done].sum(each => each.value.units)
 
@@ -121,7 +153,7 @@ fn Report.of(billed: [Billed], books: Ledger, products: Map<Id<Products>, Produc
   })
 
   Report {
-    total_spent: billed.sum(each => each.purchase.spent),
+    total_spent: billed.sum(each => each.purchase.spent) - credits.sum(each => each.amount),
     products: listed.sorted_by(row => row.product.name[..]),
   }
 }

@@ -2,8 +2,8 @@ import keys
 import server/scenarios
 import ./money { Usd }
 import ./office {
-  Bill, Deal, Gift, Parcel, SentBack, acme, add_offer, benson, boxes_of, buy, cancel, charge,
-  deliver, enter, manager, masks, medium, order, send_back, small, with_office,
+  Bill, Closing, Deal, Gift, Parcel, SentBack, acme, add_offer, benson, boxes_of, buy, cancel,
+  charge, close, deliver, enter, manager, masks, medium, order, send_back, small, with_office,
 }
 
 with scenarios
@@ -96,5 +96,58 @@ test "a supplier's report has just its own spending and free boxes" {
       costs = manager().get("/costs{query}")
       expect costs.json_at("total_spent") == spent and costs.int_at("products.0.free_boxes") == free
     }
+  })
+}
+
+// ## Credits for closed gifts
+
+fn total_spent(query: Str = "") -> Text { manager().get("/costs{query}").json_at("total_spent") }
+
+test "a credit is a refund on the offer's products, before any cost is spread to free boxes" {
+  with_office(_ => {
+    _ = add_offer(Deal { ends_on: "2027-03-31" })
+    lines = buy([(small, 10), (medium, 10)], on: "2027-01-02")
+    _ = enter(Bill { lines: [charge(lines[0], 10, 115), charge(lines[1], 10, 136)] })
+    _ = deliver(Parcel { free: [Gift { product_id: medium }] })
+    before = manager().get("/costs").body
+    expect total_spent() == "251.00" and column("credited") == "0.00 0.00"
+
+    _ = close(Closing { credit: 20 })
+    expect total_spent() == "231.00" and column("product.name") == `"Gloves M" "Gloves S"`
+    expect column("credited") == "10.00 10.00" and column("invoiced") == "136.00 115.00"
+    expect column("real_cost") == "131.00 100.00" and column("cost_per_box") == "11.9091 10.0000"
+    expect total_spent("?supplier_id={acme}") == "231.00"
+    expect total_spent("?supplier_id={benson}") == "0.00"
+
+    // A write-off changes no cost.
+    _ = manager().delete("/closures/1")
+    expect close(Closing {}).status() == 201 and manager().get("/costs").body == before
+  })
+}
+
+test "a credit is shared by the kept boxes under its own offer, invoiced or not" {
+  with_office(_ => {
+    _ = add_offer(Deal { product_ids: [small, medium, masks] })
+    lines = buy([(small, 20), (medium, 5)])
+    _ = order([(medium, 50)])
+    _ = buy([(medium, 50)], on: "2027-02-01")
+    _ = send_back(SentBack { paid: [boxes_of(lines[0], 5)] })
+    _ = enter(Bill { lines: [charge(lines[0], 4, 40)] })
+    _ = close(Closing { reference: "A", credit: 3 })
+    _ = close(Closing { reference: "B", credit: 5 })
+    expect column("credited") == "2.00 6.00" and column("real_cost") == "-2.00 34.00"
+    expect column("paid_boxes") == "0 4" and column("free_boxes") == "0 0"
+  })
+}
+
+test "with no boxes kept, the products that the offer covers share a credit equally" {
+  with_office(_ => {
+    _ = add_offer(Deal { product_ids: [medium, masks, small] })
+    line = buy([(small, 10)])[0]
+    _ = close(Closing { credit: 1 })
+    _ = send_back(SentBack { paid: [boxes_of(line, 10)] })
+    expect column("product.name") == `"Gloves M" "Gloves S" "Masks"`
+    expect column("credited") == "0.34 0.33 0.33" and column("real_cost") == "-0.34 -0.33 -0.33"
+    expect column("cost_per_box") == "null null null" and total_spent() == "-1.00"
   })
 }
