@@ -2,11 +2,13 @@
 // rules in NOTES.md and shares no code with the server.
 import json { Json }
 import keys
+import time { Date }
 import server/scenarios { kill, start }
 import ./money { Usd }
 import ./office {
-  Bill, Charge, Deal, FreeBack, Gift, Parcel, SentBack, add_offer, boxes_of, boxes_owed, cancel,
-  charge, deliver, enter, manager, masks, medium, order, send_back, small, try_return, with_office,
+  Bill, Charge, Closing, Deal, FreeBack, Gift, Parcel, SentBack, add_offer, boxes_of, boxes_owed,
+  cancel, charge, close, deliver, enter, manager, masks, medium, order, send_back, small,
+  try_return, with_office,
 }
 
 with scenarios
@@ -30,6 +32,8 @@ type Step =
   | delete_delivery(Pick)
   | delete_return(Pick)
   | delete_invoice(Pick)
+  | close(Pick, Pick, Cents?)
+  | delete_closure(Pick)
   | enter_next_offer
   | crash
 
@@ -48,7 +52,9 @@ data Line {
 data Free { id: Int, product: Int, kept: Int }
 
 // A delivery or a return. `line` is the id of an order line, or of a free line.
-data Shipment { id: Int, is_free: Bool, line: Int, boxes: Int }
+data Shipment { id: Int, is_free: Bool, line: Int, boxes: Int, on: Text = later }
+
+data Closure { id: Int, offer: Int, boxes: Int, cents: Int }
 
 data Billed is Json { order_line_id: Int, boxes: Int, amount: Usd, cost: Usd }
 data Invoice is Json { id: Int, shipping_and_tax: Usd, lines: List<Billed> }
@@ -60,6 +66,7 @@ data Model {
   deliveries: List<Shipment> = [],
   returns: List<Shipment> = [],
   invoices: List<Invoice> = [],
+  closures: List<Closure> = [],
 }
 
 // They overlap in products, dates and gifts.
@@ -78,6 +85,8 @@ fn Model.place(edit self, product: Int, boxes: Int, on: Str) {
 const later: Str = "2027-03-01"
 
 fn Model.take_step(edit self, step: Step, number: Int) {
+  // Paid boxes come and go on a few days, in another order than they're entered.
+  on = "2027-03-0{number * 3 % 4 + 1}"
   match step {
     :place(product, boxes, is_late) => {
       @place(product, boxes, if is_late { "2027-02-01" } else { "2027-01-31" })
@@ -87,14 +96,20 @@ fn Model.take_step(edit self, step: Step, number: Int) {
       fits = line.delivered + line.canceled + boxes <= line.ordered
       reply = deliver(Parcel {
         packing_slip: "N-{number}",
-        delivered_on: later,
+        delivered_on: on,
         paid: [boxes_of(line.id, boxes)],
       })
 
       expect reply.status() == if fits { 201 } else { 409 }
       if not fits { return }
       line.delivered += boxes
-      @deliveries.push(Shipment { id: reply.int_at("id"), is_free: false, line: line.id, boxes })
+      @deliveries.push(Shipment {
+        id: reply.int_at("id"),
+        is_free: false,
+        line: line.id,
+        boxes,
+        on,
+      })
     }
     :give_up(pick, boxes) => {
       edit line = @lines[pick % @lines.size]
@@ -116,10 +131,10 @@ fn Model.take_step(edit self, step: Step, number: Int) {
     :return_paid(pick, boxes) => {
       edit line = @lines[pick % @lines.size]
       fits = line.returned + boxes <= line.delivered
-      sent = SentBack { reference: "N-{number}", paid: [boxes_of(line.id, boxes)] }
+      sent = SentBack { reference: "N-{number}", returned_on: on, paid: [boxes_of(line.id, boxes)] }
       id = return_as_told(sent, fits, @deals.size) else return
       line.returned += boxes
-      @returns.push(Shipment { id, is_free: false, line: line.id, boxes })
+      @returns.push(Shipment { id, is_free: false, line: line.id, boxes, on })
     }
     :return_free(pick, boxes) => {
       if @free.is_empty() { return }
@@ -146,6 +161,20 @@ fn Model.take_step(edit self, step: Step, number: Int) {
     }
     :delete_return(pick) => if not @returns.is_empty() { @delete_return(pick % @returns.size) }
     :delete_invoice(pick) => if not @invoices.is_empty() { @delete_invoice(pick % @invoices.size) }
+    :close(pick, more, cents) => {
+      (offer, boxes) = (pick % @deals.size + 1, more % 2 + 1)
+      fits = boxes <= manager().get("/offers/{offer}").int_at("owed")
+      credit = cents.map(amount => Usd.units(amount))
+      reply = close(Closing { offer_id: offer, reference: "N-{number}", boxes, credit })
+      expect reply.status() == if fits { 201 } else { 409 }
+      if fits {
+        @closures.push(Closure { id: reply.int_at("id"), offer, boxes, cents: cents else 0 })
+      }
+    }
+    :delete_closure(pick) => if not @closures.is_empty() {
+      closure = @closures.remove(pick % @closures.size)
+      expect manager().delete("/closures/{closure.id}").status() == 204
+    }
     :enter_next_offer => if all_deals().get(@deals.size) is some(deal) {
       _ = add_offer(deal)
       @deals.push(deal)
@@ -212,7 +241,7 @@ fn Model.delete_invoice(edit self, at: Int) {
 }
 
 fn Model.delete_delivery(edit self, at: Int) {
-  Shipment { id, is_free, line, boxes } = copy @deliveries[at]
+  Shipment { id, is_free, line, boxes, on: _ } = copy @deliveries[at]
   fits = if is_free {
     not @returns.any(sent => sent.is_free and sent.line == line)
   } else {
@@ -259,9 +288,39 @@ fn is_covered(deal: Deal, line: Line) -> Bool {
   deal.product_ids.has(line.product) and deal.starts_on <= line.on <= deal.ends_on
 }
 
+// The boxes of those lines that were kept at the end of the day.
+fn Model.kept_on(self, lines: [Int], day: Str) -> Int {
+  (came, went) = (@deliveries, @returns)
+  came.filter(each => each.counts(lines, day)).sum(each => each.boxes)
+    - went.filter(each => each.counts(lines, day)).sum(each => each.boxes)
+}
+
+fn Shipment.counts(self, lines: [Int], day: Str) -> Bool {
+  not @is_free and lines.has(@line) and @on <= day
+}
+
+data Due is Json { earned_on: Text, due_on: Text, boxes: Int }
+
+// For the gifts from `first` to `end`, which are numbered from 0 as they were earned.
+fn Model.due(self, deal: Deal, lines: [Int], first: Int, end: Int) -> List<Due> {
+  days = List.filled_by(4, at => "2027-03-0{at + 1}")
+  var boxes = Map<Text, Int>()
+  for gift in first..end {
+    needed = (gift / deal.get + 1) * deal.buy
+    last_short = days.find_last_where(day => @kept_on(lines, day) < needed) else -1
+    boxes.increment(days[last_short + 1])
+  }
+
+  boxes.map((day, count) => {
+    due_on = Date.parse(day)?.plus_days(30) else panic("it's a day in 2027")
+    Due { earned_on: day, due_on: "{due_on}", boxes: count }
+  })
+}
+
 fn Model.check_gifts(self) {
-  report = manager().get("/owed")
-  var counted = List<Int>(), owed = 0, free_seen = Map<Int, Int>(), spare = Set<Int>()
+  as_of = "2027-04-02"
+  report = manager().get("/owed?as_of={as_of}")
+  var counted = List<Int>(), owed = 0, overdue = 0, free_seen = Map<Int, Int>(), spare = Set<Int>()
   for at in 0..report.int_at("unmatched.size") {
     free_seen[report.int_at("unmatched.{at}.free_line_id")] = report.int_at("unmatched.{at}.boxes")
     spare.add(report.int_at("unmatched.{at}.product_id"))
@@ -269,11 +328,12 @@ fn Model.check_gifts(self) {
 
   for position, deal in @deals {
     statement = manager().get("/offers/{position + 1}")
-    var unrewarded = 0, earned = 0, received = 0, expected = 0
+    var unrewarded = 0, earned = 0, received = 0, expected = 0, lines = List<Int>()
     for at in 0..statement.int_at("purchases.size") {
       line = @lines[statement.int_at("purchases.{at}.id") - 1]
       expect is_covered(deal, line)
       counted.push(line.id)
+      lines.push(line.id)
       expected += line.ordered - line.canceled - line.returned
       for _ in line.returned..line.delivered {
         unrewarded += 1
@@ -291,14 +351,22 @@ fn Model.check_gifts(self) {
       received += statement.int_at("{gift}.boxes")
     }
 
-    expect statement.int_at("earned") == earned and statement.int_at("unearned") == 0
-    expect received >= earned or not gifts.any(gift => spare.has(gift))
-    expect statement.int_at("owed") == max(earned - received, 0)
-    expect statement.int_at("pending") == expected / deal.buy * deal.get - max(earned, received)
-    owed += max(earned - received, 0)
+    closed = @closures.filter(each => each.offer == position + 1).sum(each => each.boxes)
+    (covered, in_the_end) = (received + closed, expected / deal.buy * deal.get)
+    expect statement.int_at("earned") == earned and statement.int_at("closed") == closed
+    expect received <= max(earned, in_the_end - closed)
+    expect covered >= earned or not gifts.any(gift => spare.has(gift))
+    expect statement.int_at("owed") == max(earned - covered, 0)
+    expect statement.int_at("pending") == max(in_the_end - max(earned, covered), 0)
+    expect statement.int_at("unearned") == max(covered - in_the_end, 0)
+    owed += max(earned - covered, 0)
+
+    due = @due(deal, lines, covered, earned)
+    expect json.decode<List<Due>>(statement.json_at("due")) == due
+    overdue += due.filter(each => each.due_on < as_of).sum(each => each.boxes)
   }
 
-  expect report.int_at("boxes_owed") == owed
+  expect report.int_at("boxes_owed") == owed and report.int_at("boxes_overdue") == overdue
   expect @free.all(line => (free_seen.get(line.id) else 0) == line.kept)
   for line in @lines {
     offers = if @deals.any(deal => is_covered(deal, line)) { 1 } else { 0 }
@@ -308,17 +376,21 @@ fn Model.check_gifts(self) {
 
 fn Model.check_costs(self) {
   report = manager().get("/costs")
-  var cents = 0, free_boxes = 0
+  credits = @closures.sum(closure => closure.cents)
+  var cents = 0, all_credited = 0, free_boxes = 0
   for at in 0..report.int_at("products.size") {
     cost = json.decode<Usd>(report.json_at("products.{at}.real_cost"))
-    expect cost >= 0 or @invoices.any(invoice => invoice.shipping_and_tax < 0)
+    credited = json.decode<Usd>(report.json_at("products.{at}.credited"))
+    all_credited += credited.units
+    expect cost >= 0 or credits > 0 or @invoices.any(invoice => invoice.shipping_and_tax < 0)
     cents += cost.units
     free_boxes += report.int_at("products.{at}.free_boxes")
   }
 
   spent =
     @invoices.sum(invoice => invoice.shipping_and_tax + invoice.lines.sum(line => line.amount))
-  expect cents == spent.units and json.decode<Usd>(report.json_at("total_spent")).units == cents
+  expect cents == spent.units - credits and all_credited == credits
+  expect json.decode<Usd>(report.json_at("total_spent")).units == cents
   expect free_boxes == @free.sum(line => line.kept)
 }
 
@@ -343,7 +415,31 @@ fn Model.cents_on(self, lines: [Line], product: Int) -> Int {
 
 data Listed is Json { id: Int }
 data Received is Json { product_id: Int, boxes: Int }
-data Statement is Json { purchases: List<Listed>, gifts_received: List<Received> }
+
+data Statement is Json {
+  id: Int,
+  product_ids: List<Int>,
+  purchases: List<Listed>,
+  gifts_received: List<Received>,
+}
+
+fn Model.credits_for(self, offer: Statement) -> Int {
+  @closures.filter(closure => closure.offer == offer.id).sum(closure => closure.cents)
+}
+
+// The product's exact share of the offer's credits, in cents.
+fn Model.refund(self, product: Int, offer: Statement) -> F64 {
+  if not offer.product_ids.has(product) { return 0.0 }
+
+  lines = offer.purchases.map(purchase => copy @lines[purchase.id - 1])
+  kept = lines.sum(line => line.delivered - line.returned)
+  if kept == 0 {
+    return F64(@credits_for(offer)) / F64(offer.product_ids.size)
+  }
+
+  own = lines.filter(line => line.product == product).sum(line => line.delivered - line.returned)
+  F64(@credits_for(offer) * own) / F64(kept)
+}
 
 // Returns the product's exact share of the cost in cents, and the most that rounding can change it.
 fn Model.share_of(self, product: Int, offers: [Statement]) -> (F64, F64) {
@@ -351,14 +447,18 @@ fn Model.share_of(self, product: Int, offers: [Statement]) -> (F64, F64) {
   for offer in offers {
     lines = offer.purchases.map(purchase => copy @lines[purchase.id - 1])
     free = offer.gifts_received.sum(gift => gift.boxes)
+    refund = @refund(product, offer)
+    exact -= refund
+    if refund > 0.0 { rounding += 1.0 }
     if free == 0 { continue }
 
     // Every box under the offer, paid or free, has the same weight.
     boxes = F64(lines.sum(line => @paid_boxes(line)) + free)
     own_free =
       offer.gifts_received.filter(gift => gift.product_id == product).sum(gift => gift.boxes)
-    spent = [small, medium, masks].sum(each => @cents_on(lines, each))
-    exact += F64(spent * own_free - @cents_on(lines, product) * free) / boxes
+    spent = [small, medium, masks].sum(each => @cents_on(lines, each)) - @credits_for(offer)
+    own_spent = F64(@cents_on(lines, product)) - refund
+    exact += (F64(spent * own_free) - own_spent * F64(free)) / boxes
 
     // What each of two products gives is rounded to the nearest cent, and a gift's part up or down.
     rounding += if own_free > 0 { 1.5 } else { 0.5 }
@@ -375,6 +475,7 @@ data ProductCost is Json {
   free_boxes: Int,
   uninvoiced_boxes: Int,
   invoiced: Usd,
+  credited: Usd,
   real_cost: Usd,
   cost_per_box: PerBox?,
 }
@@ -389,7 +490,12 @@ fn Model.check_each_products_cost(self) {
     lines = @lines.filter(line => line.product == product)
     free = @free.filter(line => line.product == product)
     listed = rows.filter(row => row.product.id == product)
-    expect listed.size == if lines.is_empty() and free.is_empty() { 0 } else { 1 }
+    credited = listed.sum(row => row.credited.units)
+    expect listed.size == if lines.is_empty() and free.is_empty() and credited == 0 { 0 } else { 1 }
+
+    // Each offer's refund is rounded up or down.
+    refunds = offers.map(offer => @refund(product, offer))
+    expect refunds.sum(each => each.floor()) <= F64(credited) <= refunds.sum(each => each.ceil())
     row = listed.first() else continue
 
     expect row.paid_boxes == lines.sum(line => @paid_boxes(line))
@@ -442,6 +548,19 @@ test "the server agrees with a plain model once there are records to credit and 
     :return_paid(0, 1),
     :return_free(1, 1),
     :credit(0, 1, 1_000, true),
+  ]
+
+  check_history(opening() + records + steps)
+}
+
+test "the server agrees with a plain model once gifts have been closed" (steps: Steps) {
+  set_time_limit(5m)
+  records: List<Step> = [
+    :bill(0, 5, 5_000),
+    :receive_free(2, 1),
+    :close(0, 0, 1_001),
+    :receive(1, 3),
+    :close(0, 0, none),
   ]
 
   check_history(opening() + records + steps)
