@@ -5,8 +5,8 @@ import json { Json }
 import keys
 import server/scenarios
 import ./office {
-  Deal, FreeBack, Gift, Parcel, SentBack, acme, add_offer, boxes_of, cancel, deliver, manager,
-  medium, order_body, send_back, small, try_return, with_office,
+  Closing, Deal, FreeBack, Gift, Parcel, SentBack, acme, add_offer, boxes_of, cancel, close,
+  deliver, manager, medium, order_body, send_back, small, try_return, with_office,
 }
 
 with scenarios
@@ -38,6 +38,8 @@ type Step =
   | delete_offer(Slot)
   | put_under(Pick, Slot)
   | name_offer(Pick, Slot?)
+  | close(Slot)
+  | delete_closure(Pick)
 
 type Steps = List<Step> where it.size <= 10
 
@@ -60,11 +62,11 @@ data Statement is Json {
   gift_ids: List<Int>,
   earned: Int,
   received: Int,
+  closed: Int,
+  unearned: Int,
   purchases: List<Line>,
   gifts_received: List<Received>,
 }
-
-fn Statement.settled(self) -> Int { min(@received, @earned) }
 
 data Free { id: Int, delivery: Int, is_named: Bool }
 
@@ -75,7 +77,9 @@ data History {
   free: List<Free> = [],
   deliveries: List<Int> = [],
   returns: List<Int> = [],
+  closures: List<(Int, Int)> = [],   // Each one's id, and its offer's.
   statements: List<Statement> = [],  // As they were after the last request.
+  settled: Map<Int, Int> = Map(),    // How many of each offer's boxes were then for earned gifts.
 }
 
 // What a request did that may cost an offer a gift, or a line.
@@ -90,7 +94,14 @@ fn History.excused(self, gift: Received, offer: Statement, excuse: Excuse) -> In
   if excuse == :box_returned(line.id) { 1 } else { 0 }
 }
 
-// No offer has lost a gift that had settled it and that it still earns, or the boxes that earn it.
+fn History.unnamed(self, offer: Statement) -> Int {
+  offer.gifts_received
+    .filter(gift => @free.any(line => line.id == gift.free_line_id and not line.is_named))
+    .sum(gift => gift.boxes)
+}
+
+// No offer has lost a gift that had settled it and that it still earns, or the boxes that earn it
+// and its closed gifts. None has taken an unnamed box for a closed gift.
 fn History.check(edit self, excuse: Excuse = :no_excuse) {
   after = @offers.map((_, id) => json.decode<Statement>(manager().get("/offers/{id}").body))
   lines = after.flat_map(offer => copy offer.purchases)
@@ -104,8 +115,16 @@ fn History.check(edit self, excuse: Excuse = :no_excuse) {
     })
 
     earned_unmoved = had.sum(line => line.kept) / offer.buy * offer.get
-    expect offer.received >= min(before.settled() - excused, offer.earned)
-    expect offer.earned >= min(before.settled() - excused, earned_unmoved)
+    staying = (@settled.get(offer.id) else 0) - excused
+    expect offer.received >= min(staying, offer.earned)
+    expect offer.earned >= min(max(staying, 0) + offer.closed, earned_unmoved)
+    expect offer.unearned == 0 or @unnamed(offer) <= @unnamed(before)
+    @settled[offer.id] = min(staying, offer.earned)
+  }
+
+  for offer in after {
+    newly = min(offer.received, max(offer.earned - offer.closed, 0))
+    @settled[offer.id] = max(@settled.get(offer.id) else 0, newly)
   }
 
   @statements = after
@@ -207,8 +226,10 @@ fn History.take_step(edit self, step: Step) {
         @offers[slot] = add_offer(deal)
       }
     }
-    :delete_offer(slot) => if @offers.swap_remove(slot) is some(id) {
-      expect manager().delete("/offers/{id}").status() == 204
+    :delete_offer(slot) => if @offers.get(slot) is some(id) {
+      has_closure = @closures.any(((_, offer)) => offer == id)
+      expect manager().delete("/offers/{id}").status() == if has_closure { 409 } else { 204 }
+      if not has_closure { _ = @offers.swap_remove(slot) }
       for edit line in @free {
         line.is_named = manager().get("/deliveries/{line.delivery}").contains("offer_id")
       }
@@ -227,6 +248,14 @@ fn History.take_step(edit self, step: Step) {
         line.is_named = offer is not none
         excuse = :line_matched_afresh(line.id)
       }
+    }
+    :close(slot) => if @offers.get(slot) is some(offer_id) {
+      reply = close(Closing { offer_id, reference: "W-{@requests}" })
+      if reply.status() != 409 { @closures.push((reply.int_at("id"), offer_id)) }
+    }
+    :delete_closure(pick) => if not @closures.is_empty() {
+      (id, _) = @closures.remove(pick % @closures.size)
+      expect manager().delete("/closures/{id}").status() == 204
     }
   }
 
@@ -264,6 +293,26 @@ test "no history takes the delivered boxes that earned a gift" (rival: Terms, st
     :place(small, 2, 1),
     :buy(small, 2, 2),
     :receive_free(small, 1, 2, none),
+    :set_offer(2, rival),
+  ]
+
+  check_history(opening + steps)
+}
+
+test "no history gives a closed gift an unnamed box, or takes the boxes that earned it" (
+  rival: Terms,
+  steps: Steps,
+) {
+  set_time_limit(5m)
+
+  // The offer has a gift that's received, one that's closed and one that's pending.
+  opening: List<Step> = [
+    :set_offer(1, Terms { buy: 2, get: 1 }),
+    :buy(small, 2, 1),
+    :buy(medium, 2, 2),
+    :place(small, 2, 2),
+    :receive_free(small, 1, 2, none),
+    :close(1),
     :set_offer(2, rival),
   ]
 

@@ -147,7 +147,7 @@ type Few = Int where 0 <= it <= 4
 type Product = Int where 1 <= it <= 4
 type Day = Int where 11 <= it <= 13
 
-data Due { earned: Few, pending: Few, gifts: [Product; 2], first_day: Day }
+data Due { earned: Few, pending: Few, closed: Few, gifts: [Product; 2], first_day: Day }
 data Sent { boxes: Few, product: Product, day: Day, named: Product? }
 
 type Position = Int where 0 <= it <= 3
@@ -174,6 +174,7 @@ test "no other matching would settle more of what's earned, or of what's pending
   sent: [Sent; 6],
   before: [Had; 3],
 ) {
+  has_closures = each(false, true)
   tallies = List.filled_by(due.size, at => Tally {
     ..tally(
       at + 1,
@@ -182,6 +183,7 @@ test "no other matching would settle more of what's earned, or of what's pending
       due[at].gifts.map(gift => Int(gift)),
     ),
     first_ordered_on: january(due[at].first_day),
+    closed: if has_closures { due[at].closed } else { 0 },
   })
 
   lines = sent.map(line => free(line.boxes, line.product, line.day, line.named.map(id => Int(id))))
@@ -193,10 +195,16 @@ test "no other matching would settle more of what's earned, or of what's pending
   settled = matching.settled(tallies, lines)
   again = match_up(tallies, lines, settled).received
   expect every at in 0..due.size {
-    min(again[at], due[at].earned) == min(received[at], due[at].earned)
+    open = due[at].earned - tallies[at].closed
+    min(again[at], open) == min(received[at], open)
   }
 
-  for wants in [due.map(each => Int(each.earned)), due.map(each => each.earned + each.pending)] {
+  // A closed gift wants no box, though an offer keeps as many as it held and still earns.
+  for goals in [due.map(each => Int(each.earned)), due.map(each => each.earned + each.pending)] {
+    wants = List.filled_by(
+      due.size,
+      at => max(goals[at] - tallies[at].closed, min(matching.held[at], due[at].earned)),
+    )
     expect List.filled_by(due.size, at => min(received[at], wants[at])).sum()
       == most_settled(tallies, lines, wants)
   }

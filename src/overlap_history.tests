@@ -5,8 +5,8 @@ import json { Json }
 import keys
 import server/scenarios
 import ./office {
-  Deal, Gift, Parcel, SentBack, acme, add_offer, boxes_of, cancel, deliver, manager, medium,
-  order_body, send_back, small, with_office,
+  Closing, Deal, Gift, Parcel, SentBack, acme, add_offer, boxes_of, cancel, close, deliver, manager,
+  medium, order_body, send_back, small, with_office,
 }
 
 with scenarios
@@ -46,6 +46,8 @@ type Step =
   | return_paid(Pick, Few)
   | receive_free(Product, Few, Day, is_named: Bool)
   | put_under(Pick, Slot)
+  | close(Slot)
+  | delete_closure
 
 type Steps = List<Step> where it.size <= 14
 
@@ -67,6 +69,7 @@ data Statement is Json {
   product_ids: List<Int>,
   gift_ids: List<Int>,
   received: Int,
+  closed: Int,
   purchases: List<Line>,
 }
 
@@ -80,11 +83,12 @@ fn Statement.earned_by(self, lines: [Line]) -> Int {
 
 fn Statement.has(self, line: Int) -> Bool { @purchases.any(each => each.id == line) }
 
-// The oldest lines, as many as it takes for their kept boxes to earn the gifts that have arrived.
+// The oldest lines, as many as it takes for their kept boxes to earn the gifts that have arrived
+// or are closed.
 fn Statement.needed(self) -> List<Line> {
   var needed = List<Line>()
   for line in @purchases.sorted_by(line => (line.placed_on[..], line.id)) {
-    if needed.sum(each => each.kept) / @buy * @get < @received { needed.push(line) }
+    if needed.sum(each => each.kept) / @buy * @get < @received + @closed { needed.push(line) }
   }
 
   needed
@@ -107,6 +111,7 @@ data History {
   free: List<Free> = [],
   lines: List<Line> = [],            // As they were ordered.
   put_under: Map<Int, Int> = Map(),  // The manager's choice of offer, by line.
+  closures: List<Int> = [],
 }
 
 fn History.statements(self) -> List<Statement> {
@@ -152,8 +157,11 @@ fn History.take_step(edit self, step: Step, number: Int) -> Bool {
 
       return true
     }
-    :delete_offer(slot) => if @offers.swap_remove(slot) is some(id) {
-      expect manager().delete("/offers/{id}").status() == 204
+    :delete_offer(slot) => if @offers.get(slot) is some(id) {
+      has_closure = manager().get("/offers/{id}").int_at("closed") > 0
+      expect manager().delete("/offers/{id}").status() == if has_closure { 409 } else { 204 }
+      if has_closure { return false }
+      _ = @offers.swap_remove(slot)
       for edit free in @free {
         if free.named == id { free.named = none }
       }
@@ -183,6 +191,13 @@ fn History.take_step(edit self, step: Step, number: Int) -> Bool {
       if manager().put("/order-lines/{line.id}/offer", body).status() != 400 {
         @put_under[line.id] = offer
       }
+    }
+    :close(slot) => if @offers.get(slot) is some(offer_id) {
+      reply = close(Closing { offer_id, reference: "N-{number}" })
+      if reply.status() != 409 { @closures.push(reply.int_at("id")) }
+    }
+    :delete_closure => if @closures.pop() is some(id) {
+      expect manager().delete("/closures/{id}").status() == 204
     }
   }
 
@@ -218,15 +233,15 @@ fn History.check_nothing_is_hidden(self, offers: [Statement]) {
   }
 }
 
-// The most free boxes that could each be paired with a gift that these purchases earn. For any
-// group of the offers, it's at most what they earn plus the boxes that could go to the others, and
-// the smallest such limit can always be reached (the max-flow min-cut theorem).
+// The most free boxes that could each be paired with a gift that these purchases earn, and that
+// isn't closed. For any group of the offers, it's at most their gifts plus the boxes that could go
+// to the others, and the smallest such limit can always be reached (the max-flow min-cut theorem).
 fn History.most_gifts_earned(self, offers: [Statement]) -> Int {
   limits = List.filled_by(1 << offers.size, group => {
     var earned = 0, others = List<Statement>()
     for at, offer in offers {
       if (group >> at) % 2 == 1 {
-        earned += offer.earned_by(offer.purchases)
+        earned += max(offer.earned_by(offer.purchases) - offer.closed, 0)
       } else {
         others.push(offer)
       }
@@ -250,7 +265,7 @@ fn History.check_nothing_is_claimed_twice(self, before: [Statement], after: [Sta
     // An offer still earns the gifts that were surely its own, as far as the lines that it had can.
     named = @free.filter(free => free.named == offer.id).sum(free => free.boxes)
     its_own = if @gifts is :different { earlier.received } else { named }
-    expect offer.earned_by(offer.purchases) >= min(its_own, offer.earned_by(had))
+    expect offer.earned_by(offer.purchases) >= min(its_own + offer.closed, offer.earned_by(had))
   }
 
   // The other gifts may now count toward another offer, but no fewer of them are earned.
@@ -296,6 +311,19 @@ test "no history leaves a gift hidden, a box claimed twice or a manager's line m
   ]
 
   check_history(:different, opening + steps)
+}
+
+test "no history moves the lines that earned a closed gift" (gifts: Gifts, steps: Steps) {
+  set_time_limit(5m)
+  opening: List<Step> = [
+    :set_offer(1, Terms { buy: 5, get: 2 }),
+    :place(small, 5, 2),
+    :receive(0, 5),
+    :close(1),
+    :set_offer(2, Terms { buy: 7, get: 4 }),
+  ]
+
+  check_history(gifts, opening + steps)
 }
 
 // The first offer has the gift, ahead of its backorders. Once a move lets the second expect one,
