@@ -23,7 +23,7 @@ def encode(body):
     return json.dumps(body, separators=(",", ":"), default=str)
 
 
-def call(method, path, body=None):
+def call(method, path, body=None, may_be_refused=None):
     """Sends a request, and sends it again if the server says that it's busy."""
     headers = {"authorization": f"Bearer {TOKEN}", "content-type": "application/json"}
     for _ in range(20):
@@ -36,6 +36,8 @@ def call(method, path, body=None):
             break
         print(f"busy: {method} {path}")
         time.sleep(0.1)
+    if reply.status == 409 and may_be_refused and json.loads(text)["code"] == may_be_refused:
+        return None
     assert reply.status < 300, (method, path, reply.status, text)
     return json.loads(text, parse_float=Decimal) if text else None
 
@@ -111,8 +113,24 @@ def small_orders_at_once(suppliers, product):
     print(f"small orders: {time.monotonic() - start:.1f} s")
 
 
+def close(send, offer_id, reference, boxes, credit, **options):
+    return send("POST", "/closures", dict(
+        offer_id=offer_id, reference=reference, closed_on=FIRST_DAY, boxes=boxes, credit=credit),
+        **options)
+
+
+def close_at_once(offer_id):
+    """Eight managers each close one box of an offer that's owed 7. Returns their closures."""
+    with ThreadPoolExecutor(8) as pool:
+        replies = pool.map(
+            lambda n: close(call, offer_id, f"C{n}", 1, 1.01, may_be_refused="not_owed"), range(8))
+    return [reply for reply in replies if reply]
+
+
 def check_reports(owed, spent):
-    assert timed("GET", "/owed")["boxes_owed"] == owed
+    report = timed("GET", "/owed")
+    assert report["boxes_owed"] == owed
+    assert all(sum(due["boxes"] for due in each["due"]) == each["owed"] for each in report["offers"])
     costs = timed("GET", "/costs")
     assert costs["total_spent"] == spent == sum(row["real_cost"] for row in costs["products"])
 
@@ -131,6 +149,13 @@ def run():
 
     small_orders_at_once(suppliers, products[-1])
     owed += 3 * 7
+    check_reports(owed, spent)
+    assert call("GET", "/owed?as_of=9999-12-31")["boxes_overdue"] == owed
+
+    tens = next(each for each in call("GET", "/owed")["offers"] if each["name"] == "Tens")
+    assert len(close_at_once(tens["offer_id"])) == 7
+    owed -= 7
+    spent -= 7 * Decimal("1.01")
     check_reports(owed, spent)
 
     # An offer that covers everything is entered late, and takes just the lines that had none.
@@ -156,11 +181,17 @@ def run():
     earned = len(products) * 10_000
     check_reports(owed + earned - 1, spent)
 
+    # The largest closure, whose credit is shared by every product.
+    closure = close(timed, offer_id, "Big", 100_000, 10_000_000)
+    check_reports(owed + earned - 1 - 100_000, spent - 10_000_000)
+
     timed("PUT", f"/offers/{offer_id}", dict(everything, get=2))
     sent_back = dict(supplier_id=supplier, returned_on=last_day, paid=paid)
     told = timed("POST", "/returns/preview", sent_back)
     assert told["boxes_forfeited"] == 2 * earned
     assert timed("POST", "/returns", sent_back)["effect"] == told
+    timed("GET", "/costs")
+    timed("DELETE", f"/closures/{closure['id']}")
     timed("DELETE", f"/offers/{offer_id}")
     assert timed("GET", "/backorders")["items"] == []
 
