@@ -83,6 +83,8 @@ type Round = named | earned | ahead
 
 // The offer wants boxes until it has received this many.
 fn Round.goal(self, tally: Tally) -> Size {
+  claim result <= max(not_closed(tally), 0)
+
   match self {
     :named => 0
     :earned => tally.less_closed(tally.earned())
@@ -102,6 +104,12 @@ pub fn match_up(tallies: [Tally], lines: [FreeLine], settled: [Match]) -> Matchi
   // No offer loses to another a gift that it still earns.
   claim every offer in 0..tallies.size { result.lets_keep(tallies, lines, settled, offer) }
 
+  // No box is used up on a closed gift, unless it names the offer or had settled it.
+  claim every offer, tally in tallies {
+    result.received[offer]
+      <= max(boxes_naming(lines, tally) + boxes_for(settled, offer), not_closed(tally))
+  }
+
   var matching = Matching {
     matches: [],
     received: List.filled(tallies.size, 0),
@@ -118,6 +126,40 @@ pub fn match_up(tallies: [Tally], lines: [FreeLine], settled: [Match]) -> Matchi
   matching.make_room(tallies, lines, :ahead)
   matching.drop_empty_matches(tallies, lines)
   matching
+}
+
+spec fn boxes_naming(lines: [FreeLine], tally: Tally) -> Int {
+  lines.sum(line => if line.offer_id == tally.offer.id { line.kept } else { 0 })
+}
+
+spec fn boxes_for(matches: [Match], offer: Int) -> Int {
+  matches.sum(pair => if pair.offer == offer { pair.boxes } else { 0 })
+}
+
+// The gifts that the offer will have earned once its backorders have come, less the closed ones.
+spec fn not_closed(tally: Tally) -> Int {
+  (tally.kept + tally.backordered) / tally.offer.buy * tally.offer.get - tally.closed
+}
+
+// The most that an offer with that many boxes may have after its turn.
+spec fn Round.limit(self, tally: Tally, lines: [FreeLine], received: Int) -> Int {
+  if self is :named {
+    received + boxes_naming(lines, tally)
+  } else {
+    max(received, not_closed(tally))
+  }
+}
+
+spec fn Matching.is_within(
+  self,
+  before: Matching,
+  tallies: [Tally],
+  lines: [FreeLine],
+  round: Round,
+) -> Bool {
+  every offer, tally in tallies {
+    @received[offer] <= round.limit(tally, lines, before.received[offer])
+  }
 }
 
 // Nothing that was matched before has been taken back.
@@ -138,11 +180,17 @@ fn Matching.play(edit self, tallies: [Tally], lines: [FreeLine], round: Round) {
   proved require @accounts_for(tallies, lines)
   claim @accounts_for(tallies, lines) and @adds_to(old self)
   claim if round is :named { @takes_only_named(old self, lines) }
+  claim @is_within(old self, tallies, lines, round)
   claim if round is :earned {
     every offer in 0..tallies.size { @is_done_with(tallies, lines, offer) }
   }
 
-  for offer in 0..tallies.size { @fill(tallies, lines, offer, round) }
+  for offer in 0..tallies.size {
+    invariant @is_within(old self, tallies, lines, round)
+    invariant every later in offer..tallies.size { @received[later] == (old @received)[later] }
+
+    @fill(tallies, lines, offer, round)
+  }
 }
 
 fn Matching.fill(edit self, tallies: [Tally], lines: [FreeLine], offer: Size, round: Round) {
@@ -150,10 +198,16 @@ fn Matching.fill(edit self, tallies: [Tally], lines: [FreeLine], offer: Size, ro
   claim @accounts_for(tallies, lines) and @adds_to(old self)
   claim if round is :named { @takes_only_named(old self, lines) }
   claim if round is :earned { @is_done_with(tallies, lines, offer) }
+  claim @received[offer] <= round.limit(tallies[offer], lines, (old @received)[offer])
+  claim every other in 0..tallies.size {
+    other == offer or @received[other] == (old @received)[other]
+  }
 
   tally = tallies[offer]
   goal = round.goal(tally)
   for line, free in lines {
+    invariant @received[offer] <= round.limit(tally, lines[..line], (old @received)[offer])
+
     // While the offer is short, it has emptied every line so far that it could take from.
     invariant if round is :earned and @received[offer] < goal {
       every done in 0..line { @unmatched[done] == 0 or not lines[done].may_settle(tally) }
@@ -279,8 +333,15 @@ fn Matching.restore(edit self, tallies: [Tally], lines: [FreeLine], settled: [Ma
 
   claim @accounts_for(tallies, lines) and @adds_to(old self)
   claim every offer in 0..tallies.size { @lets_keep(tallies, lines, settled, offer) }
+  claim every offer in 0..tallies.size {
+    @received[offer] <= (old @received)[offer] + boxes_for(settled, offer)
+  }
 
   for done, pair in settled {
+    invariant every offer in 0..tallies.size {
+      @received[offer] <= (old @received)[offer] + boxes_for(settled[..done], offer)
+    }
+
     invariant every line, free in lines {
       free.offer_id is not none or @unmatched[line] + boxes_from(settled[..done], line) >= free.kept
     }
@@ -306,6 +367,7 @@ fn Matching.restore(edit self, tallies: [Tally], lines: [FreeLine], settled: [Ma
 fn Matching.make_room(edit self, tallies: [Tally], lines: [FreeLine], round: Round) {
   proved require @accounts_for(tallies, lines)
   claim @accounts_for(tallies, lines) and @adds_to(old self)
+  claim @is_within(old self, tallies, lines, round)
 
   // Usually no offer could take any box that's left, so there's nothing to search for.
   if not @has_useful_box(tallies, lines) { return }
@@ -430,6 +492,9 @@ fn Matching.exchange(
   proved require may_take(tallies, lines, taker_at(@matches, chain.links, 0, offer), chain.line)
   proved require leads_to(tallies, lines, @matches, chain.links, offer)
   claim @accounts_for(tallies, lines) and @adds_to(old self)
+  claim every at in 0..tallies.size {
+    @received[at] <= (old @received)[at] + if at == offer { wanted } else { 0 }
+  }
 
   pairs = chain.links.map(link => @matches[link])
   var boxes = min(wanted, @unmatched[chain.line])
