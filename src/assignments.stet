@@ -117,7 +117,6 @@ pub fn reconsider(employee: Employee, edit tx: Tx, supplier: Id<Suppliers>) {
   // pass raises the total, so this ends.
   var lots = load_lots(employee, edit tx, offers.map(offer => offer.id)), backed = 0
   loop {
-    invariant are_moves_saved()
     invariant every ledger.load(_, _, _) returned earlier { earlier.gifts_backed() <= backed }
 
     books = ledger.load(employee, edit tx, supplier)

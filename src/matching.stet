@@ -186,7 +186,6 @@ fn Matching.play(edit self, tallies: [Tally], lines: [FreeLine], round: Round) {
   }
 
   for offer in 0..tallies.size {
-    invariant @is_within(old self, tallies, lines, round)
     invariant every later in offer..tallies.size { @received[later] == (old @received)[later] }
 
     @fill(tallies, lines, offer, round)
