@@ -2,11 +2,13 @@
 
 ## Open questions about the spec
 
-None.
+- Should an assistant be able to correct an order's date when that moves a received gift, or the boxes
+  that earned it, to another offer? Corrections are open to assistants, but rule 9 leaves that to the
+  manager. For now rule 9 wins: the assistant gets 409, and the manager can make the same correction.
 
 ## Rules that must always hold
 
-1. A box that we bought counts toward one offer at most.
+1. A box that we bought counts toward one offer at most, which covers its order's date.
 2. Free boxes never earn more free boxes.
 3. An order placed during an offer counts toward it, however late it's delivered.
 4. A free box that arrives settles one owed box at most, and one that hasn't arrived stays owed
@@ -24,6 +26,10 @@ None.
 11. Each earned gift is exactly one of received, closed or owed, and an offer's `due` adds up to its
     `owed`. None is closed twice, even by two managers at once.
 12. An assistant never learns a credit's amount.
+13. No delivery, return or invoice is dated before an order that it names, even if it's entered while
+    that order is being corrected.
+14. Correcting a date never changes `total_spent`, or how many boxes were ordered, delivered or sent
+    back.
 
 ## Other rules
 
@@ -52,6 +58,19 @@ Moving lines
 - What an offer has received is what its statement would show after the change and before the moves.
   Once lines have moved, the gifts that weren't settled before the change are matched afresh, and the
   service looks again.
+
+Correcting an order's date
+- Its lines that have no offer, or whose offer doesn't cover the new date, are assigned like a new
+  order's, even if the manager had placed them. Moves follow, even if the date is the same as before.
+- A manager's correction counts as the manager's word in rule 9. An assistant's is refused if, after
+  its moves, an offer that had received gifts which it had earned:
+  - no longer earns them all, and a delivered line of that order went from it to another offer;
+  - earns fewer of them than it would if its other lines hadn't moved; or
+  - still earns one that it no longer has, because the box came before its first order's new date and
+    went to another offer.
+- A line that's left with no offer, or a box that's left unmatched, isn't lost to another offer. A
+  closed gift, or a box that was only sent ahead, stops no correction, and may become `unearned`.
+- `too_late` is looked for first. Credit notes count as invoices, and the reason doesn't name the paper.
 
 Free boxes
 - A free line that names an offer goes to that one, even beyond what it has earned. It's unmatched
@@ -116,8 +135,8 @@ Costs
   product's cost below zero. `cost_per_box` is rounded to four places, and is null with no boxes.
 
 Records
-- A delivery, a return or an invoice can't be dated before the orders that it names, nor a return
-  before the free lines that it names. Dates aren't compared with today's, and reports cover all time.
+- A return can't be dated before the free lines that it names. Dates aren't compared with today's, and
+  reports cover all time.
 - Delivering more paid boxes than are on order is refused. Record the extra as another order.
 - For each supplier, an order's reference, a packing slip, a return's reference, an invoice's number,
   a closure's reference and an offer's name with its first day can each be used once. So can a
@@ -127,8 +146,8 @@ Records
 - A delivery or a return with no number is refused if another with none has the same supplier, date
   and boxes. Paid boxes are compared by order line, a delivery's free boxes by their total for each
   product, and a return's by free line. A return's preview doesn't look for a repeat of either kind.
-- To correct an order, a delivery, a return, an invoice or a closure, delete it and enter it again.
-  That's refused while another record depends on it.
+- To correct a delivery, a return, an invoice, a closure or anything in an order but its date, delete
+  it and enter it again. That's refused while another record depends on it.
 - A line or a closure has at most 100,000 boxes, an amount is at most $10,000,000, a name has at most
   200 characters, a year is from 1900 to 9999, and a request's body is at most 64 KiB.
 - `ADMIN_TOKEN` is revoked by changing the setting, and not through the API.
