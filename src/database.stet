@@ -356,5 +356,25 @@ pub Migrations is db.Schema {
         create unique index closure_is_new on closure (supplier_id, name_key(reference))
         """,
     ),
+    // A new paper's date is checked by order_lines.named_in. A rule for that too would slow each
+    // delivery, return and invoice.
+    db_rules.on_update(
+      "order_stays_first",
+      "purchase_order",
+      """
+        not exists (
+          select 1 from order_line, paid_line, delivery
+          where order_line.order_id = new.id and paid_line.order_line_id = order_line.id
+            and delivery.id = paid_line.delivery_id and delivery.delivered_on < new.placed_on)
+        and not exists (
+          select 1 from order_line, paid_return, goods_return
+          where order_line.order_id = new.id and paid_return.order_line_id = order_line.id
+            and goods_return.id = paid_return.return_id and goods_return.returned_on < new.placed_on)
+        and not exists (
+          select 1 from order_line, invoice_line, invoice
+          where order_line.order_id = new.id and invoice_line.order_line_id = order_line.id
+            and invoice.id = invoice_line.invoice_id and invoice.issued_on < new.placed_on)
+        """,
+    ),
   ]
 }

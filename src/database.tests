@@ -69,6 +69,20 @@ test "a line isn't taken from where the manager put it, while that offer covers 
   })
 }
 
+test "an order isn't moved past a delivery, a return or an invoice that names it" {
+  first = each("delivery", "return", "invoice")
+  with_records(() => {
+    (early, late) = ("2027-01-15", "2027-01-20")
+    days = ["delivery", "return", "invoice"].map(paper => if paper == first { early } else { late })
+    is_saved("update delivery set delivered_on = {days[0]}::text::date")
+    is_saved("update goods_return set returned_on = {days[1]}::text::date")
+    is_saved("update invoice set issued_on = {days[2]}::text::date")
+
+    is_saved("update purchase_order set placed_on = '2027-01-15'")
+    breaks("order_stays_first", "update purchase_order set placed_on = '2027-01-16'")
+  })
+}
+
 test "no box is delivered twice" {
   with_records(() => {
     breaks("delivered_once", "update paid_line set boxes = 11")
