@@ -4,6 +4,7 @@
 import json { Json }
 import keys
 import sql { Row }
+import time { Date }
 import server/auth
 import server/http { SignedIn, Staff }
 import server/row_ids { Id }
@@ -184,6 +185,16 @@ pub type InvoiceLines {}
 InvoiceLines is tables.Shared { name = "invoice_line" }
 
 pub fn invoice_lines(_: Manager) -> Editable<InvoiceLines> { InvoiceLines.rows() }
+
+pub data BilledOn is Row { order_line_id: Id<OrderLines>, issued_on: Date }
+
+// These rows have no amounts, so no statement that's sent for an assistant can read one.
+pub fn billing_dates(_: Employee) -> sql.Rows<BilledOn> {
+  """
+    select order_line_id, issued_on from {InvoiceLines.rows().read_only()}
+    join {Invoices.rows().read_only()} on invoice.id = invoice_line.invoice_id
+    """
+}
 
 pub type Closures {}
 Closures is tables.Shared { name = "closure" }

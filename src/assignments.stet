@@ -174,7 +174,7 @@ pub fn release_lines(employee: Employee, edit tx: Tx, offer: Id<Offers>) {
   tx.execute("update {lines} set offer_id = null, is_pinned = false where offer_id = {offer}")
 }
 
-// For an offer whose terms have changed.
+// For an offer whose terms have changed, or that has a line whose order's date has.
 pub fn release_uncovered_lines(employee: Employee, edit tx: Tx, offer: Offer) {
   // A correction lets go of just the lines that the offer no longer covers.
   claim before set_offer(_, _, ids, to) {

@@ -36,6 +36,7 @@ claim never uses access.editable_order_lines except [
 // Only these changes make the service move a line, and each claims that it then looks for moves.
 claim never uses assignments.set_offer except [
   orders.add_order,
+  orders.correct_date,
   orders.delete_order,
   orders.set_canceled,
   offers.add_offer,
@@ -48,7 +49,12 @@ claim never uses assignments.release_lines except [offers.delete_offer]
 // A new way to change an order or an offer has to look for moves too, before it's listed here.
 claim never uses orders.save_lines except [orders.add_order]
 claim never uses orders.save_canceled except [orders.set_canceled]
-claim never uses access.editable_orders except [orders.add_order, orders.delete_order]
+
+claim never uses access.editable_orders except [
+  orders.add_order,
+  orders.correct_date,
+  orders.delete_order,
+]
 
 claim never uses access.editable_offers except [
   offers.add_offer,

@@ -6,8 +6,8 @@ import server/test_db
 import server/two_worlds
 import ./office {
   Bill, Closing, Deal, FreeBack, Gift, Parcel, SentBack, add_assistant, add_offer, boxes_of, buy,
-  cancel, charge, close, deliver, enter, manager, order_body, send_back, small, try_return,
-  with_server,
+  cancel, charge, close, correct_date, deliver, enter, manager, order_body, send_back, small,
+  try_return, with_server,
 }
 
 with scenarios
@@ -45,6 +45,7 @@ fn set_up_buyer(name: Str) -> Customer {
 
   placed = assistant.post("/orders", order_body(name, supplier_id, "2027-01-10", [(product_id, 6)]))
   line = placed.int_at("lines.0.id")
+  expect correct_date(assistant, placed.int_at("id"), "2027-01-09").status() == 200
   _ = cancel(line, 1)
   parcel = Parcel { supplier_id, paid: [boxes_of(line, 4)], free: [Gift { product_id, boxes: 2 }] }
   free_line_id = deliver(parcel).int_at("free.0.id")
@@ -141,5 +142,7 @@ test "nothing that an assistant is told depends on a price or a credit" {
     expect ann.post("/returns/preview", sent).status() == 200
     expect ann.post("/returns", sent).status() == 201
     expect ann.delete("/orders/1").status() == 409
+    expect correct_date(ann, 1, "2027-01-09").status() == 200
+    expect correct_date(ann, 1, "2027-03-02").status() == 409
   })
 }

@@ -74,6 +74,10 @@ pub fn order(lines: [(Int, Int)], on: Str = "2027-01-10", supplier: Int = acme) 
   List.filled_by(lines.size, at => placed.int_at("lines.{at}.id"))
 }
 
+pub fn correct_date(by: TestClient, order_id: Int, placed_on: Str) -> Reply {
+  by.put("/orders/{order_id}/date", json.object().put("placed_on", placed_on).finish())
+}
+
 pub fn cancel(line: Int, boxes: Int) -> Reply {
   manager().put("/order-lines/{line}/canceled", json.object().put("boxes", boxes).finish())
 }

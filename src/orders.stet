@@ -1,4 +1,4 @@
-// Assistants record orders, and the backorders that will never come.
+// Assistants record orders, correct their dates, and cancel the backorders that will never come.
 import error
 import format
 import json { Json }
@@ -14,11 +14,13 @@ import ./catalog
 import ./fields { Boxes, BoxesOrZero, Day, Name, Paging }
 import ./ledger
 import ./order_lines { Line }
+import ./terms { Offer }
 
 pub fn add_routes(edit router: http.Router<Text>) {
   router.read("GET /orders", list_orders)
   router.change("POST /orders", add_order)
   router.query("GET /orders/:id", show_order)
+  router.change("PUT /orders/:id/date", correct_date)
   router.change("DELETE /orders/:id", delete_order)
   router.read("GET /backorders", list_backorders)
   router.change("PUT /order-lines/:id/canceled", set_canceled)
@@ -89,6 +91,56 @@ fn add_order(employee: Employee, edit tx: Tx, new: NewOrder) -> Created<Order> {
 fn save_lines(employee: Employee, edit tx: Tx, order_id: Id<Orders>, new: [NewLine]) {
   lines = new.map(line => SavedLine { order_id, product_id: line.product_id, ordered: line.boxes })
   _ = tx.insert_all(access.editable_order_lines(employee), lines)
+}
+
+data NewDate is Json { placed_on: Day }
+
+fn correct_date(employee: Employee, edit tx: Tx, id: Id<Orders>, new: NewDate) -> Order {
+  order = error.found(tx.find<Heading>(access.orders(employee), id))
+  if is_named_before(employee, edit tx, id, new.placed_on) {
+    fail error.conflict(
+      "a delivery, a return or an invoice for this order has an earlier date",
+      code: "too_late",
+    )
+  }
+
+  _ = ledger.save_settled(employee, edit tx, order.supplier_id)
+  tx.save(access.editable_orders(employee), order, Heading { ..order, placed_on: new.placed_on })
+  for offer in offers_of(employee, edit tx, id) {
+    assignments.release_uncovered_lines(employee, edit tx, offer)
+  }
+
+  assignments.assign_lines(employee, edit tx, order.supplier_id, new.placed_on, new.placed_on)
+  show_order(employee, edit tx, id)
+}
+
+// Whether a delivery, a return or an invoice from before that day names one of the order's lines.
+fn is_named_before(employee: Employee, edit tx: Tx, id: Id<Orders>, day: Date) -> Bool {
+  named = tx.one<Id<OrderLines>>("""
+    select order_line.id from {access.order_lines(employee)}
+    cross join lateral (
+      select delivered_on as dated from {access.paid_lines(employee)}
+      join {access.deliveries(employee)} on delivery.id = paid_line.delivery_id
+      where order_line_id = order_line.id
+      union all
+      select returned_on from {access.paid_returns(employee)}
+      join {access.returns(employee)} on goods_return.id = paid_return.return_id
+      where order_line_id = order_line.id
+      union all
+      select issued_on from (select * from {access.billing_dates(employee)}) billed
+      where order_line_id = order_line.id) paper
+    where order_id = {id} and paper.dated < {day} limit 1
+    """)
+  named is not none
+}
+
+// The offers that the order's lines are under.
+fn offers_of(employee: Employee, edit tx: Tx, id: Id<Orders>) -> List<Offer> {
+  tx.all<Offer>("""
+    select * from {access.offers(employee)}
+    where id in (select offer_id from {access.order_lines(employee)} where order_id = {id})
+    order by id
+    """)
 }
 
 // The database refuses this with 409 while another record names one of its lines.
