@@ -23,6 +23,8 @@ pub type Manager = Staff<Text>
 
 pub fn as_employee(manager: Manager) -> Employee { http.caller_of_staff(manager) }
 
+pub fn is_manager(employee: Employee) -> Bool { employee.role >= Int(Role.manager) }
+
 // The first migration adds this account, which is a manager's.
 const admin_id: Str = "1"
 

@@ -1,10 +1,11 @@
 // Correcting an order's date through the running server.
+import json
 import keys
 import server/scenarios { TestClient, anonymous }
 import ./office {
-  Bill, Deal, Gift, Parcel, SentBack, add_offer, boxes_of, boxes_owed, buy, cancel, charge,
-  correct_date, deliver, enter, lines_under, manager, masks, order, quarterly, send_back, small,
-  standing, with_office,
+  Bill, Closing, Deal, Gift, Parcel, SentBack, add_offer, boxes_of, boxes_owed, buy, cancel, charge,
+  close, correct_date, deliver, enter, lines_under, manager, masks, order, quarterly, send_back,
+  small, standing, with_office,
 }
 
 with scenarios
@@ -175,5 +176,133 @@ test "a line stays where the manager put it, until that offer stops covering its
     expect correct_date(ann, 1, "2027-03-31").int_at("lines.0.offer_id") == a
     expect correct_date(ann, 1, "2027-04-01").int_at("lines.0.offer_id") == b
     expect correct_date(ann, 1, "2027-03-31").int_at("lines.0.offer_id") == better
+  })
+}
+
+// ## Gifts that have arrived
+
+fn free_box(on: Str, offer_id: Int? = none) {
+  expect deliver(Parcel { delivered_on: on, free: [Gift { offer_id }] }).status() == 201
+}
+
+// Records an order of March 31 that comes on April 10.
+fn buy_late(lines: [(Int, Int)]) {
+  for at, line in order(lines, on: "2027-03-31") { receive(line, lines[at].1, on: "2027-04-10") }
+}
+
+// An assistant's try has to change nothing, and then the manager makes the same correction.
+fn needs_manager(ann: TestClient, order_id: Int, day: Str) {
+  paths = ["/orders/{order_id}", "/offers/{a}", "/offers/{b}", "/owed"]
+  before = paths.map(path => ann.get(path).body)
+  refused = correct_date(ann, order_id, day)
+  expect refused.status() == 409 and refused.text_at("code") == "gift_received"
+  expect paths.map(path => ann.get(path).body) == before
+  expect correct_date(manager(), order_id, day).status() == 200
+}
+
+test "only the manager takes the boxes that earned a received gift to another offer" {
+  is_named = each(true, false)
+  with_offers(ann => {
+    buy_late([(small, 10)])
+    free_box("2027-04-10", if is_named { a } else { none })
+    expect correct_date(ann, 1, "2027-04-11").text_at("code") == "too_late"
+    expect correct_date(ann, 1, "2027-03-30").status() == 200
+
+    needs_manager(ann, 1, "2027-04-01")
+    expect [standing(a), standing(b)]
+      == if is_named {
+        ["received 1, unearned 1", "earned 2, owed 2"]
+      } else {
+        ["", "earned 2, received 1, owed 1"]
+      }
+  })
+}
+
+test "an assistant may take the boxes that a received gift doesn't need" {
+  with_offers(ann => {
+    for _ in 0..2 { buy_late([(small, 10)]) }
+    free_box("2027-04-10")
+    expect correct_date(ann, 1, "2027-04-01").status() == 200
+    expect standing(a) == "earned 1, received 1" and standing(b) == "earned 2, owed 2"
+
+    // A backorder doesn't stand in for the line that's left.
+    _ = order([(small, 10)])
+    needs_manager(ann, 2, "2027-04-01")
+  })
+}
+
+test "an assistant may leave the line that earned a received gift with no offer" {
+  with_offers(ann => {
+    buy_late([(small, 10)])
+    free_box("2027-04-10")
+    expect correct_date(ann, 1, "2026-03-31").status() == 200
+    expect standing(a) == "" and ann.get("/owed").int_at("unmatched.size") == 1
+  })
+}
+
+test "it needs the manager if just some of those boxes go to another offer" {
+  with_offers(ann => {
+    mixed = Deal { ..quarterly("A", 10, 1), product_ids: [small, masks] }
+    expect manager().put("/offers/{a}", json.encode(mixed)).status() == 200
+    buy_late([(small, 5), (masks, 5)])
+    free_box("2027-04-10")
+    needs_manager(ann, 1, "2027-04-01")
+  })
+}
+
+test "a closed gift, or a box that was sent ahead, doesn't stop a correction" {
+  with_offers(ann => {
+    line = order([(small, 20)], on: "2027-03-31")[0]
+    receive(line, 10, on: "2027-04-10")
+    expect close(Closing { credit: 5 }).status() == 201
+    free_box("2027-04-10")
+    expect standing(a) == "earned 1, received 1, closed 1"
+
+    spent = manager().get("/costs").json_at("total_spent")
+    expect correct_date(ann, 1, "2027-04-01").status() == 200
+    expect standing(a) == "closed 1, unearned 1"
+    expect manager().get("/costs").json_at("total_spent") == spent
+  })
+}
+
+// A's gift came on January 6, the day after its only order, whose boxes came on January 10.
+fn with_early_gift(scene: fn(TestClient)) {
+  with_offers(ann => {
+    receive(order([(small, 10)], on: "2027-01-05")[0], 10, on: "2027-01-10")
+    free_box("2027-01-06")
+    scene(ann)
+  })
+}
+
+test "a box that came before the corrected order is unmatched" {
+  with_early_gift(ann => {
+    expect correct_date(ann, 1, "2027-01-06").status() == 200 and boxes_owed() == 0
+    expect correct_date(ann, 1, "2027-01-07").status() == 200
+    expect standing(a) == "earned 1, owed 1" and ann.get("/owed").int_at("unmatched.size") == 1
+  })
+}
+
+test "it needs the manager if that box would go to another offer" {
+  with_early_gift(ann => {
+    c = add_offer(Deal { name: "C", product_ids: [masks], gift_ids: [small] })
+    _ = buy([(masks, 10)], on: "2027-01-02")
+    expect correct_date(ann, 1, "2027-01-06").status() == 200
+    expect standing(a) == "earned 1, received 1"
+
+    needs_manager(ann, 1, "2027-01-07")
+    expect standing(a) == "earned 1, owed 1" and standing(c) == "earned 1, received 1"
+  })
+}
+
+test "it needs the manager if another order's line that earned that box would then move" {
+  with_offers(ann => {
+    _ = order([(small, 1)], on: "2027-01-05")
+    free_box("2027-01-06")
+    line = buy([(small, 10)], on: "2027-01-07")[0]
+    better = add_offer(Deal { ..quarterly("Better", 10, 3), starts_on: "2027-01-07" })
+    expect standing(a) == "earned 1, received 1"
+
+    needs_manager(ann, 1, "2026-01-05")
+    expect lines_under(better) == [line]
   })
 }

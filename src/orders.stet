@@ -13,6 +13,7 @@ import ./assignments
 import ./catalog
 import ./fields { Boxes, BoxesOrZero, Day, Name, Paging }
 import ./ledger
+import ./losses
 import ./order_lines { Line }
 import ./terms { Offer }
 
@@ -96,7 +97,8 @@ fn save_lines(employee: Employee, edit tx: Tx, order_id: Id<Orders>, new: [NewLi
 data NewDate is Json { placed_on: Day }
 
 fn correct_date(employee: Employee, edit tx: Tx, id: Id<Orders>, new: NewDate) -> Order {
-  order = error.found(tx.find<Heading>(access.orders(employee), id))
+  before = show_order(employee, edit tx, id)
+  order = before.heading.value
   if is_named_before(employee, edit tx, id, new.placed_on) {
     fail error.conflict(
       "a delivery, a return or an invoice for this order has an earlier date",
@@ -104,14 +106,26 @@ fn correct_date(employee: Employee, edit tx: Tx, id: Id<Orders>, new: NewDate) -
     )
   }
 
-  _ = ledger.save_settled(employee, edit tx, order.supplier_id)
+  books = ledger.save_settled(employee, edit tx, order.supplier_id)
   tx.save(access.editable_orders(employee), order, Heading { ..order, placed_on: new.placed_on })
   for offer in offers_of(employee, edit tx, id) {
     assignments.release_uncovered_lines(employee, edit tx, offer)
   }
 
   assignments.assign_lines(employee, edit tx, order.supplier_id, new.placed_on, new.placed_on)
-  show_order(employee, edit tx, id)
+  after = show_order(employee, edit tx, id)
+  if access.is_manager(employee) { return after }
+
+  // Failing undoes the correction.
+  corrected = ledger.load(employee, edit tx, order.supplier_id)
+  if losses.loser(books, corrected, losses.departures(before.lines, after.lines)) is some(offer) {
+    fail error.conflict(
+      "offer {offer.value} would lose a gift that has arrived, so a manager has to correct this",
+      code: "gift_received",
+    )
+  }
+
+  after
 }
 
 // Whether a delivery, a return or an invoice from before that day names one of the order's lines.
