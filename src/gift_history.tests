@@ -3,10 +3,10 @@
 // as a supplier would, and shares no code with the server.
 import json { Json }
 import keys
-import server/scenarios
+import server/scenarios { TestClient }
 import ./office {
   Closing, Deal, FreeBack, Gift, Parcel, SentBack, acme, add_offer, boxes_of, cancel, close,
-  deliver, manager, medium, order_body, send_back, small, try_return, with_office,
+  correct_date, deliver, manager, medium, order_body, send_back, small, try_return, with_office,
 }
 
 with scenarios
@@ -23,9 +23,15 @@ type Slot = Int where 1 <= it <= 3
 // By default, an offer covers and gives both sizes.
 data Terms { buy: Few, get: Few, covers: Glove? = none, gives: Glove? = none }
 
+// The days that an order can be corrected to. No offer covers the first, and the first slot's
+// doesn't cover the second.
+const new_days: List<Text> = ["2026-12-30", "2026-12-31", "2027-01-01", "2027-01-02", "2027-01-04"]
+type NewDay = Int where 0 <= it <= 4
+
 type Step =
   | place(Glove, Few, Day)
   | buy(Glove, Few, Day)
+  | correct_order(Pick, NewDay)
   | delete_order(Pick)
   | give_up(Pick)
   | receive(Pick)
@@ -56,6 +62,7 @@ data Received is Json { free_line_id: Int, product_id: Int, delivered_on: Text, 
 
 data Statement is Json {
   id: Int,
+  starts_on: Text,
   buy: Int,
   get: Int,
   product_ids: List<Int>,
@@ -100,10 +107,14 @@ fn History.unnamed(self, offer: Statement) -> Int {
     .sum(gift => gift.boxes)
 }
 
+fn History.read_statements(self) -> List<Statement> {
+  @offers.map((_, id) => json.decode<Statement>(manager().get("/offers/{id}").body))
+}
+
 // No offer has lost a gift that had settled it and that it still earns, or the boxes that earn it
 // and its closed gifts. None has taken an unnamed box for a closed gift.
 fn History.check(edit self, excuse: Excuse = :no_excuse) {
-  after = @offers.map((_, id) => json.decode<Statement>(manager().get("/offers/{id}").body))
+  after = @read_statements()
   lines = after.flat_map(offer => copy offer.purchases)
   for offer in after {
     before = @statements.first_where(each => each.id == offer.id) else continue
@@ -111,6 +122,7 @@ fn History.check(edit self, excuse: Excuse = :no_excuse) {
     had = lines.filter(line => {
       before.purchases.any(each => each.id == line.id)
         and offer.product_ids.has(line.product_id)
+        and offer.starts_on <= line.placed_on
         and excuse != :manager_moved(line.id)
     })
 
@@ -129,6 +141,45 @@ fn History.check(edit self, excuse: Excuse = :no_excuse) {
 
   @statements = after
   @requests += 1
+}
+
+fn Statement.boxes_from(self, free_line: Int) -> Int {
+  @gifts_received.filter(gift => gift.free_line_id == free_line).sum(gift => gift.boxes)
+}
+
+// Unlike the manager's, an assistant's correction is no excuse for a loss to another offer.
+fn History.check_nothing_was_taken(self) {
+  after = @read_statements()
+  lines = after.flat_map(offer => copy offer.purchases)
+  for at, offer in after {
+    (before, gifts) = (@statements[at], @settled[offer.id])
+    had = lines.filter(line => before.purchases.any(each => each.id == line.id))
+    expect offer.earned >= min(gifts, had.sum(line => line.kept) / offer.buy * offer.get)
+
+    // The statement doesn't say which boxes were only sent ahead, so it has to have had none.
+    if before.received > gifts or offer.received >= min(gifts, offer.earned) { continue }
+    for other, taker in after {
+      expect other == at or before.gifts_received.all(gift => {
+        taker.boxes_from(gift.free_line_id) <= @statements[other].boxes_from(gift.free_line_id)
+      })
+    }
+  }
+}
+
+fn gifts_in_hand(offer: Statement) -> Int { min(offer.received, offer.earned) }
+
+// If the assistant is refused, the manager makes the correction, which has to cost an offer a gift.
+fn History.correct(self, assistant: TestClient, order: Int, day: Str) {
+  reply = correct_date(assistant, order, day)
+  if reply.status() == 200 { return @check_nothing_was_taken() }
+
+  expect reply.text_at("code") == "gift_received" and @read_statements() == @statements
+  expect correct_date(manager(), order, day).status() == 200
+  expect @read_statements().any(offer => {
+    @statements.any(
+      before => before.id == offer.id and gifts_in_hand(offer) < gifts_in_hand(before)
+    )
+  })
 }
 
 fn picked<T: Copy>(items: [T], pick: Int) -> T? {
@@ -166,7 +217,7 @@ fn History.send_back(edit self, boxes: SentBack) {
   expect told.int_at("boxes_owed_after") == office.boxes_owed()
 }
 
-fn History.take_step(edit self, step: Step) {
+fn History.take_step(edit self, step: Step, assistant: TestClient) {
   var excuse = Excuse.no_excuse
   match step {
     :place(product, boxes, day) => _ = @place(product, boxes, day)
@@ -174,6 +225,9 @@ fn History.take_step(edit self, step: Step) {
       line = @place(product, boxes, day)
       @check()
       @receive(line)
+    }
+    :correct_order(pick, day) => if picked(@lines, pick) is some(line) {
+      @correct(assistant, line.order_id, new_days[day])
     }
     :delete_order(pick) => if picked(@lines, pick) is some(line) {
       if manager().delete("/orders/{line.order_id}").status() != 409 {
@@ -214,6 +268,7 @@ fn History.take_step(edit self, step: Step) {
     :set_offer(slot, terms) => {
       deal = Deal {
         name: "Offer {slot}",
+        starts_on: if slot == 1 { "2027-01-01" } else { "2026-12-31" },
         buy: terms.buy,
         get: terms.get,
         product_ids: sizes(terms.covers),
@@ -263,9 +318,9 @@ fn History.take_step(edit self, step: Step) {
 }
 
 fn check_history(steps: [Step]) {
-  with_office(_ => {
+  with_office(ann => {
     var history = History {}
-    for step in steps { history.take_step(step) }
+    for step in steps { history.take_step(step, ann) }
   })
 }
 
@@ -317,4 +372,27 @@ test "no history gives a closed gift an unnamed box, or takes the boxes that ear
   ]
 
   check_history(opening + steps)
+}
+
+type Corrections = List<(Pick, NewDay)> where 1 <= it.size <= 3
+
+test "no assistant's correction takes a gift or its boxes to another offer" (
+  rival: Terms,
+  corrections: Corrections,
+  steps: Steps,
+) {
+  set_time_limit(5m)
+
+  // The first offer has two gifts, and one of them came before its second order.
+  opening: List<Step> = [
+    :set_offer(1, Terms { buy: 2, get: 1 }),
+    :buy(small, 2, 1),
+    :buy(medium, 3, 3),
+    :receive_free(small, 1, 1, none),
+    :receive_free(medium, 1, 3, none),
+    :set_offer(2, rival),
+    :buy(small, 4, 1),
+  ]
+
+  check_history(opening + corrections.map(((pick, day)) => Step.correct_order(pick, day)) + steps)
 }

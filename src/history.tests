@@ -7,8 +7,8 @@ import server/scenarios { kill, start }
 import ./money { Usd }
 import ./office {
   Bill, Charge, Closing, Deal, FreeBack, Gift, Parcel, SentBack, add_offer, boxes_of, boxes_owed,
-  cancel, charge, close, deliver, enter, manager, masks, medium, order, send_back, small,
-  try_return, with_office,
+  cancel, charge, close, correct_date, deliver, enter, manager, masks, medium, order, send_back,
+  small, try_return, with_office,
 }
 
 with scenarios
@@ -21,6 +21,7 @@ type Cents = Int where 0 <= it <= 9_999
 
 type Step =
   | place(Product, Few, is_late: Bool)
+  | correct(Pick, Pick)
   | receive(Pick, Few)
   | give_up(Pick, Few)
   | receive_free(Product, Few)
@@ -91,6 +92,9 @@ fn Model.take_step(edit self, step: Step, number: Int) {
     :place(product, boxes, is_late) => {
       @place(product, boxes, if is_late { "2027-02-01" } else { "2027-01-31" })
     }
+    :correct(pick, day) => {
+      @correct(pick % @lines.size, ["2027-01-31", "2027-02-01", later, "2027-03-03"][day])
+    }
     :receive(pick, boxes) => {
       edit line = @lines[pick % @lines.size]
       fits = line.delivered + line.canceled + boxes <= line.ordered
@@ -100,8 +104,8 @@ fn Model.take_step(edit self, step: Step, number: Int) {
         paid: [boxes_of(line.id, boxes)],
       })
 
-      expect reply.status() == if fits { 201 } else { 409 }
-      if not fits { return }
+      expect reply.status() == if on < line.on { 400 } else if fits { 201 } else { 409 }
+      if on < line.on or not fits { return }
       line.delivered += boxes
       @deliveries.push(Shipment {
         id: reply.int_at("id"),
@@ -132,6 +136,11 @@ fn Model.take_step(edit self, step: Step, number: Int) {
       edit line = @lines[pick % @lines.size]
       fits = line.returned + boxes <= line.delivered
       sent = SentBack { reference: "N-{number}", returned_on: on, paid: [boxes_of(line.id, boxes)] }
+      if on < line.on {
+        expect send_back(sent).status() == 400
+        return
+      }
+
       id = return_as_told(sent, fits, @deals.size) else return
       line.returned += boxes
       @returns.push(Shipment { id, is_free: false, line: line.id, boxes, on })
@@ -186,6 +195,17 @@ fn Model.take_step(edit self, step: Step, number: Int) {
   }
 }
 
+// Each order has one line, so they have the same id.
+fn Model.correct(edit self, at: Int, on: Str) {
+  line = copy @lines[at]
+  is_too_late = (later < on and not billed_for(@invoices, line).is_empty())
+    or (@deliveries + @returns).any(
+      each => not each.is_free and each.line == line.id and each.on < on
+    )
+  expect correct_date(manager(), line.id, on).status() == if is_too_late { 409 } else { 200 }
+  if not is_too_late { @lines[at].on = on }
+}
+
 fn Model.charge(self, pick: Int, boxes: Int, cents: Int) -> Charge {
   charge(@lines[pick % @lines.size].id, boxes, Usd.units(cents))
 }
@@ -218,8 +238,9 @@ fn Model.bill(edit self, number: Int, charges: [Charge], shipping: Int) {
     lines: charges,
   })
 
-  expect reply.status() == if fits { 201 } else { 409 }
-  if not fits { return }
+  is_early = charges.any(each => later < @lines[each.order_line_id - 1].on)
+  expect reply.status() == if is_early { 400 } else if fits { 201 } else { 409 }
+  if is_early or not fits { return }
 
   // The rules don't say which line gets an odd cent, so the model takes that from the server.
   saved = json.decode<Invoice>(reply.body)
@@ -548,6 +569,22 @@ test "the server agrees with a plain model once there are records to credit and 
     :return_paid(0, 1),
     :return_free(1, 1),
     :credit(0, 1, 1_000, true),
+  ]
+
+  check_history(opening() + records + steps)
+}
+
+test "the server agrees with a plain model once dates have been corrected" (steps: Steps) {
+  set_time_limit(5m)
+
+  // The first line is billed and earns a gift, and then leaves its offer. The third is dated late.
+  records: List<Step> = [
+    :bill(0, 5, 5_000),
+    :receive_free(1, 2),
+    :close(0, 0, 1_001),
+    :correct(0, 1),
+    :place(1, 4, false),
+    :correct(2, 3),
   ]
 
   check_history(opening() + records + steps)

@@ -5,8 +5,8 @@ import json { Json }
 import keys
 import server/scenarios
 import ./office {
-  Deal, Parcel, SentBack, acme, add_offer, boxes_of, cancel, deliver, manager, medium, order_body,
-  send_back, small, with_office,
+  Deal, Parcel, SentBack, acme, add_offer, boxes_of, cancel, correct_date, deliver, manager, medium,
+  order_body, send_back, small, with_office,
 }
 
 with scenarios
@@ -24,6 +24,7 @@ data Terms { buy: SetSize, get: Gifts, from: Day = 1, only: Glove? = none }
 type Step =
   | place(Glove, Few, Day)
   | place_both(Few, Few, Day)
+  | correct_order(Pick, Day)
   | delete_order(Pick)
   | give_up(Pick, Pick)
   | receive_and_return(Pick)
@@ -144,6 +145,13 @@ fn Model.take_step(edit self, step: Step, number: Int) {
   match step {
     :place(product, boxes, day) => @place(number, day, [(product, boxes)])
     :place_both(smalls, mediums, day) => @place(number, day, [(small, smalls), (medium, mediums)])
+    :correct_order(pick, day) => {
+      order = @lines[picked(pick, @lines.size) else return].order
+      expect correct_date(manager(), order, "2027-01-0{day}").status() == 200
+      for edit line in @lines {
+        if line.order == order { line.day = day }
+      }
+    }
     :delete_order(pick) => {
       order = @lines[picked(pick, @lines.size) else return].order
       fits = @lines.all(line => line.order != order or line.returned == 0)
