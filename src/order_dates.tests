@@ -1,6 +1,7 @@
 // Correcting an order's date through the running server.
 import json
 import keys
+import tasks
 import server/scenarios { TestClient, anonymous }
 import ./office {
   Bill, Closing, Deal, Gift, Parcel, SentBack, add_offer, boxes_of, boxes_owed, buy, cancel, charge,
@@ -304,5 +305,48 @@ test "it needs the manager if another order's line that earned that box would th
 
     needs_manager(ann, 1, "2026-01-05")
     expect lines_under(better) == [line]
+  })
+}
+
+// ## At the same time
+
+test "a paper that's entered during a correction is never dated before its order" {
+  paper = each("delivery", "invoice", "return")
+  with_offers(ann => {
+    line = order([(small, 10)], on: "2027-01-05")[0]
+    receive(line, 5, on: "2027-01-20")
+    (day, paid) = ("2027-01-08", [boxes_of(line, 5)])
+    statuses = simulate(only: [], () => tasks.map_index(2, at => {
+      if at == 0 { return correct_date(ann, 1, "2027-01-09").status() }
+      match paper {
+        "delivery" => deliver(Parcel { delivered_on: day, paid }).status()
+        "invoice" => enter(Bill { issued_on: day, lines: [charge(line, 5, 50)] }).status()
+        else => send_back(SentBack { returned_on: day, paid }).status()
+      }
+    }))
+
+    is_corrected = ann.get("/orders/1").text_at("placed_on") == "2027-01-09"
+    expect statuses == if is_corrected { [200, 400] } else { [409, 201] }
+  })
+}
+
+test "a line ends under an offer that covers it, when its order and that offer are both corrected" {
+  with_offers(ann => {
+    _ = order([(small, 10)])
+    shorter = json.encode(Deal { ..spring("B", 10, 2), starts_on: "2027-04-02" })
+    simulate(only: [], () => {
+      _ = tasks.map_index(3, at => {
+        reply = if at == 0 {
+          manager().put("/offers/{b}", shorter)
+        } else {
+          correct_date(ann, 1, "2027-04-0{at}")
+        }
+
+        expect reply.status() == 200
+      })
+    })
+
+    is_covered = ann.get("/orders/1").text_at("placed_on") == "2027-04-02"
+    expect lines_under(a).is_empty() and lines_under(b).size == if is_covered { 1 } else { 0 }
   })
 }

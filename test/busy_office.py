@@ -23,9 +23,12 @@ def encode(body):
     return json.dumps(body, separators=(",", ":"), default=str)
 
 
-def call(method, path, body=None, may_be_refused=None):
-    """Sends a request, and sends it again if the server says that it's busy."""
-    headers = {"authorization": f"Bearer {TOKEN}", "content-type": "application/json"}
+def call(method, path, body=None, may_be_refused=None, token=TOKEN):
+    """Sends a request, and sends it again if the server says that it's busy.
+
+    `may_be_refused` is a status and a part of its body, for which this returns None.
+    """
+    headers = {"authorization": f"Bearer {token}", "content-type": "application/json"}
     for _ in range(20):
         connection = http.client.HTTPConnection("127.0.0.1", int(os.environ["PORT"]), timeout=60)
         connection.request(method, path, body and encode(body), headers)
@@ -36,15 +39,16 @@ def call(method, path, body=None, may_be_refused=None):
             break
         print(f"busy: {method} {path}")
         time.sleep(0.1)
-    if reply.status == 409 and may_be_refused and json.loads(text)["code"] == may_be_refused:
+    if may_be_refused and reply.status == may_be_refused[0]:
+        assert may_be_refused[1] in text, text
         return None
     assert reply.status < 300, (method, path, reply.status, text)
     return json.loads(text, parse_float=Decimal) if text else None
 
 
-def timed(method, path, body=None):
+def timed(method, path, body=None, **options):
     start = time.monotonic()
-    reply = call(method, path, body)
+    reply = call(method, path, body, **options)
     print(f"{method} {path}: {time.monotonic() - start:.2f} s")
     return reply
 
@@ -122,9 +126,29 @@ def close(send, offer_id, reference, boxes, credit, **options):
 def close_at_once(offer_id):
     """Eight managers each close one box of an offer that's owed 7. Returns their closures."""
     with ThreadPoolExecutor(8) as pool:
+        refusal = 409, b'"code":"not_owed"'
         replies = pool.map(
-            lambda n: close(call, offer_id, f"C{n}", 1, 1.01, may_be_refused="not_owed"), range(8))
+            lambda n: close(call, offer_id, f"C{n}", 1, 1.01, may_be_refused=refusal), range(8))
     return [reply for reply in replies if reply]
+
+
+def correct_while_billing(supplier, product, assistant, number):
+    """An order is moved a day later as an invoice of its old day comes, so one has to be refused."""
+    order = call("POST", "/orders", dict(
+        supplier_id=supplier, reference=f"R{number}", placed_on=date(2000, 1, 1),
+        lines=[dict(product_id=product, boxes=1)]))
+    invoice = dict(supplier_id=supplier, number=f"R{number}", issued_on=order["placed_on"],
+                   lines=[dict(order_line_id=order["lines"][0]["id"], boxes=1, amount=1)])
+    with ThreadPoolExecutor(2) as pool:
+        corrected = pool.submit(
+            call, "PUT", f"/orders/{order['id']}/date", dict(placed_on=date(2000, 1, 2)),
+            may_be_refused=(409, b'"code":"too_late"'), token=assistant)
+        time.sleep(0.004 * number)
+        billed = call("POST", "/invoices", invoice, may_be_refused=(400, b"was ordered later"))
+    assert (corrected.result() is None) != (billed is None)
+    if billed:
+        call("DELETE", f"/invoices/{billed['id']}")
+    call("DELETE", f"/orders/{order['id']}")
 
 
 def check_reports(owed, spent):
@@ -158,6 +182,11 @@ def run():
     spent -= 7 * Decimal("1.01")
     check_reports(owed, spent)
 
+    account = call("POST", "/accounts", dict(name="Ann", role="assistant"))["id"]
+    assistant = call("POST", f"/accounts/{account}/token")["token"]
+    for number in range(20):
+        correct_while_billing(suppliers[0], products[0], assistant, number)
+
     # An offer that covers everything is entered late, and takes just the lines that had none.
     supplier, last_day = suppliers[0], date(9999, 12, 31)
     everything = offer(supplier, "Everything", FIRST_DAY, last_day, products)
@@ -179,6 +208,13 @@ def run():
     assert 0.85 * MAX_BODY < len(encode(invoice)) <= MAX_BODY
     spent += len(products) * Decimal("9.99") + Decimal("7.77")
     earned = len(products) * 10_000
+    check_reports(owed + earned - 1, spent)
+
+    # That order leaves its offer, and comes back.
+    path = f"/orders/{call('GET', '/orders')['items'][0]['id']}/date"
+    for day, under in (date(1900, 1, 1), None), (last_day, offer_id):
+        lines = timed("PUT", path, dict(placed_on=day), token=assistant)["lines"]
+        assert [line["offer_id"] for line in lines] == [under] * len(products)
     check_reports(owed + earned - 1, spent)
 
     # The largest closure, whose credit is shared by every product.
