@@ -4,6 +4,7 @@ import server/row_ids { Id }
 import ./access { Offers }
 import ./ledger { Ledger }
 import ./order_lines { Line }
+import ./terms { Tally }
 
 // The delivered and kept boxes of one of the order's lines, which has left its offer.
 pub data Departure { from: Id<Offers>, to: Id<Offers>?, kept: Size }
@@ -22,9 +23,46 @@ pub fn departures(before: [Line], after: [Line]) -> List<Departure> {
   left
 }
 
+spec fn has_left(departed: [Departure], tally: Tally, for_another: Bool) -> Bool {
+  any each in departed {
+    each.from == tally.offer.id and (each.to is not none) == for_another
+  }
+}
+
+// The offer's gifts that have arrived, and that it has earned without its closed ones.
+spec fn in_hand(books: Ledger, at: Int) -> Int {
+  min(books.matching.received[at], books.tallies[at].gifts_earned() - books.tallies[at].closed)
+}
+
+// It has fewer gifts that are both received and earned.
+spec fn is_worse_off(before: Ledger, at: Int, after: Ledger) -> Bool {
+  any now, left in after.tallies {
+    left.offer.id == before.tallies[at].offer.id
+      and min(after.matching.received[now], left.gifts_earned())
+        < min(before.matching.received[at], before.tallies[at].gifts_earned())
+  }
+}
+
 // Returns an offer that has lost a received gift which it still earns, or the boxes that earned
 // one.
 pub fn loser(before: Ledger, after: Ledger, departed: [Departure]) -> Id<Offers>? {
+  // If none of an offer's delivered lines was left with no offer, or one went to another, it still
+  // earns the gifts that had arrived.
+  claim if result is none {
+    every at, tally in before.tallies {
+      if not has_left(departed, tally, false) or has_left(departed, tally, true) {
+        any left in after.tallies {
+          left.offer.id == tally.offer.id and left.gifts_earned() >= in_hand(before, at)
+        }
+      }
+    }
+  }
+
+  // Nobody is stopped unless the offer would be worse off.
+  claim if result is some(offer) {
+    any at, tally in before.tallies { tally.offer.id == offer and is_worse_off(before, at, after) }
+  }
+
   for at, tally in before.tallies {
     if has_lost(before, at, after, departed) { return tally.offer.id }
   }

@@ -97,6 +97,39 @@ fn save_lines(employee: Employee, edit tx: Tx, order_id: Id<Orders>, new: [NewLi
 data NewDate is Json { placed_on: Day }
 
 fn correct_date(employee: Employee, edit tx: Tx, id: Id<Orders>, new: NewDate) -> Order {
+  // Just the date is saved, and only if no earlier paper was found.
+  claim before Tx.save<Orders, sql.Everyone, Heading>(_, _, was, now) {
+    now == Heading { ..was, placed_on: new.placed_on }
+      and is_named_before(id: id, day: new.placed_on) returned false
+  }
+
+  claim if succeeds {
+    after Tx.save<Orders, sql.Everyone, Heading>(_, _, _, now) returned _ {
+      assignments.assign_lines(
+        supplier: now.supplier_id,
+        first: new.placed_on,
+        last: new.placed_on,
+      ) returned _
+    }
+  }
+
+  // It writes no record of money or of boxes. main.stet limits what it may do to a line.
+  claim access.invoices never called and access.invoice_lines never called
+  claim access.editable_closures never called
+  claim access.editable_deliveries never called and access.editable_returns never called
+  claim access.editable_paid_lines never called and access.editable_free_lines never called
+  claim access.editable_paid_returns never called and access.editable_free_returns never called
+
+  // An assistant's correction is judged by the books from before it, and from after its moves.
+  claim if succeeds and employee.role < Int(access.Role.manager) {
+    after assignments.assign_lines(_, _, _, _, _) returned _ { ledger.load returned _ }
+      and any losses.loser(earlier, later, _) returned none {
+        ledger.save_settled returned earlier
+          and last ledger.load returned loaded
+          and loaded == later
+      }
+  }
+
   before = show_order(employee, edit tx, id)
   order = before.heading.value
   if is_named_before(employee, edit tx, id, new.placed_on) {
