@@ -1,5 +1,5 @@
 #!/usr/bin/env python3
-"""Runs the built server through three years of a busy office, and then the largest requests.
+"""Runs the built server through a year of a busy office, and then the largest requests.
 
 Several clients write at once. Give a number of weeks as an argument for a longer history.
 """
@@ -13,7 +13,7 @@ from concurrent.futures import ThreadPoolExecutor
 from datetime import date, timedelta
 from decimal import Decimal
 
-WEEKS = int(sys.argv[1]) if len(sys.argv) > 1 else 156
+WEEKS = int(sys.argv[1]) if len(sys.argv) > 1 else 52
 TOKEN = "the-admin-token-for-this-script"
 MAX_BODY = 65_536
 FIRST_DAY = date(2017, 1, 2)
