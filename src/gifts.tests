@@ -4,10 +4,11 @@ import json
 import keys
 import sql
 import tasks
-import server/scenarios
+import server/scenarios { TestClient }
 import ./office {
-  Deal, Gift, Parcel, SentBack, add_offer, boxes_of, boxes_owed, buy, deliver, lines_under, manager,
-  masks, medium, order, quarterly, send_back, small, try_return, with_office, with_old_records,
+  Deal, Gift, Parcel, SentBack, add_offer, boxes_of, boxes_owed, buy, correct_date, deliver,
+  lines_under, manager, masks, medium, order, quarterly, send_back, small, standing, try_return,
+  with_office, with_old_records,
 }
 
 with scenarios
@@ -164,5 +165,101 @@ test "a gift from before matches were saved starts as it was matched then" {
     expect received_and_owed(2) == (1, 0)
     expect deliver(Parcel { paid: [boxes_of(1, 10)] }).status() == 201
     expect received_and_owed(1) == (0, 1) and received_and_owed(2) == (1, 0)
+  })
+}
+
+// ## Gifts that came before what's now their offer's first order
+
+const offer_a = 1
+
+// A's first order hasn't come. Free line 1 came after it, and before order 2, which earned a gift.
+fn with_early_gift(free_boxes: Int, scene: fn(TestClient)) {
+  with_office(ann => {
+    expect add_offer(quarterly("A", 10, 1)) == offer_a
+    _ = order([(small, 10)], on: january(4))
+    _ = free_gloves(free_boxes, day: 6)
+    line = order([(small, 10)], on: january(7))[0]
+    _ = deliver(Parcel { delivered_on: january(8), paid: [boxes_of(line, 10)] })
+    scene(ann)
+  })
+}
+
+// Enters an offer that gives gloves for masks, and an order that earns one box of them.
+fn earn_gloves_with_masks() -> Int {
+  d = add_offer(Deal { ..quarterly("D", 10, 1), product_ids: [masks], gift_ids: [small] })
+  line = order([(masks, 10)], on: january(5))[0]
+  _ = deliver(Parcel { delivered_on: january(8), paid: [boxes_of(line, 10)] })
+  d
+}
+
+test "an offer that loses its first order keeps its gift, and the line that earned it" {
+  change = each("deleted", "redated", "offer corrected", "line moved")
+  with_early_gift(1, ann => {
+    _ = add_offer(Deal { ..quarterly("C", 10, 3), starts_on: january(7) })
+    match change {
+      "deleted" => expect ann.delete("/orders/1").status() == 204
+      "redated" => expect correct_date(ann, 1, "2026-01-04").status() == 200
+      "offer corrected" => {
+        later = Deal { ..quarterly("A", 10, 1), starts_on: january(5) }
+        expect manager().put("/offers/{offer_a}", json.encode(later)).status() == 200
+      }
+      else => {
+        third = add_offer(quarterly("Third", 100, 1))
+        expect manager().put("/order-lines/1/offer", "\{\"offer_id\":{third}}").status() == 200
+      }
+    }
+
+    // It's still so after the next change.
+    for _ in 0..2 {
+      expect lines_under(offer_a) == [2] and standing(offer_a) == "earned 1, received 1"
+      expect boxes_owed() == 0 and ann.get("/owed").int_at("unmatched.size") == 0
+      _ = order([(masks, 1)])
+    }
+  })
+}
+
+test "an early gift doesn't go to another offer, until the manager has it matched afresh" {
+  with_early_gift(1, ann => {
+    d = earn_gloves_with_masks()
+    expect ann.delete("/orders/1").status() == 204
+    expect received_and_owed(offer_a) == (1, 0) and received_and_owed(d) == (0, 1)
+
+    name_offer(1, none)
+    expect received_and_owed(offer_a) == (0, 1) and received_and_owed(d) == (1, 0)
+  })
+}
+
+test "a gift stays when its only order is corrected to a later day" {
+  with_office(ann => {
+    a = add_offer(quarterly("A", 10, 1))
+    line = order([(small, 10)], on: january(5))[0]
+    _ = deliver(Parcel { delivered_on: "2027-02-01", paid: [boxes_of(line, 10)] })
+    _ = free_gloves(1, day: 10)
+    expect correct_date(ann, 1, january(20)).status() == 200
+    expect received_and_owed(a) == (1, 0)
+
+    d = earn_gloves_with_masks()
+    expect received_and_owed(a) == (1, 0) and received_and_owed(d) == (0, 1)
+  })
+}
+
+test "an early box that was only sent ahead doesn't stay, though another of its line does" {
+  with_early_gift(2, ann => {
+    expect standing(offer_a) == "earned 1, received 2"
+    expect ann.delete("/orders/1").status() == 204
+    _ = buy_gloves(10, day: 9)
+    expect standing(offer_a) == "earned 2, received 1, owed 1"
+    expect ann.get("/owed").int_at("unmatched.0.boxes") == 1
+  })
+}
+
+test "an early gift is matched afresh once its offer no longer needs it or gives its product" {
+  terms = each(quarterly("A", 11, 1), Deal { ..quarterly("A", 10, 1), gift_ids: [masks] })
+  with_early_gift(1, ann => {
+    expect ann.delete("/orders/1").status() == 204 and received_and_owed(offer_a) == (1, 0)
+    for deal in [terms, quarterly("A", 10, 1)] {
+      expect manager().put("/offers/{offer_a}", json.encode(deal)).status() == 200
+      expect ann.get("/owed").int_at("unmatched.0.boxes") == 1
+    }
   })
 }

@@ -68,7 +68,9 @@ pub fn order_body(reference: Str, supplier: Int, on: Str, lines: [(Int, Int)]) -
 
 // Records an order under a new reference, and returns the ids of its lines.
 pub fn order(lines: [(Int, Int)], on: Str = "2027-01-10", supplier: Int = acme) -> List<Int> {
-  reference = "PO-{manager().get("/orders").int_at("items.size") + 1}"
+  listed = manager().get("/orders")
+  newest = if listed.int_at("items.size") == 0 { 0 } else { listed.int_at("items.0.id") }
+  reference = "PO-{newest + 1}"
   placed = manager().post("/orders", order_body(reference, supplier, on, lines))
   expect placed.status() == 201
   List.filled_by(lines.size, at => placed.int_at("lines.{at}.id"))
