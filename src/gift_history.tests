@@ -95,9 +95,8 @@ type Excuse = no_excuse | box_returned(Int) | line_matched_afresh(Int) | manager
 // The boxes that the offer may no longer have.
 fn History.excused(self, gift: Received, offer: Statement, excuse: Excuse) -> Int {
   line = @free.first_where(each => each.id == gift.free_line_id) else return gift.boxes
-  is_allowed = offer.gift_ids.has(gift.product_id)
-    and (line.is_named or offer.purchases.any(each => each.placed_on <= gift.delivered_on))
-  if not is_allowed or excuse == :line_matched_afresh(line.id) { return gift.boxes }
+  is_given = offer.gift_ids.has(gift.product_id)
+  if not is_given or excuse == :line_matched_afresh(line.id) { return gift.boxes }
   if excuse == :box_returned(line.id) { 1 } else { 0 }
 }
 
@@ -107,12 +106,18 @@ fn History.unnamed(self, offer: Statement) -> Int {
     .sum(gift => gift.boxes)
 }
 
+// It names no offer, and came before this one's first order.
+fn History.is_early(self, gift: Received, offer: Statement) -> Bool {
+  @free.any(line => line.id == gift.free_line_id and not line.is_named)
+    and offer.purchases.all(each => gift.delivered_on < each.placed_on)
+}
+
 fn History.read_statements(self) -> List<Statement> {
   @offers.map((_, id) => json.decode<Statement>(manager().get("/offers/{id}").body))
 }
 
 // No offer has lost a gift that had settled it and that it still earns, or the boxes that earn it
-// and its closed gifts. None has taken an unnamed box for a closed gift.
+// and its closed gifts. None has taken an unnamed box for a closed gift, or gained an early one.
 fn History.check(edit self, excuse: Excuse = :no_excuse) {
   after = @read_statements()
   lines = after.flat_map(offer => copy offer.purchases)
@@ -131,6 +136,10 @@ fn History.check(edit self, excuse: Excuse = :no_excuse) {
     expect offer.received >= min(staying, offer.earned)
     expect offer.earned >= min(max(staying, 0) + offer.closed, earned_unmoved)
     expect offer.unearned == 0 or @unnamed(offer) <= @unnamed(before)
+    expect offer.gifts_received.filter(gift => @is_early(gift, offer)).all(gift => {
+      offer.boxes_from(gift.free_line_id) <= before.boxes_from(gift.free_line_id)
+    })
+
     @settled[offer.id] = min(staying, offer.earned)
   }
 
@@ -348,6 +357,24 @@ test "no history takes the delivered boxes that earned a gift" (rival: Terms, st
     :place(small, 2, 1),
     :buy(small, 2, 2),
     :receive_free(small, 1, 2, none),
+    :set_offer(2, rival),
+  ]
+
+  check_history(opening + steps)
+}
+
+test "no history takes a gift that came before the order that earned it" (
+  rival: Terms,
+  steps: Steps,
+) {
+  set_time_limit(5m)
+
+  // Of two boxes that came between the offer's orders, one is earned and one was sent ahead.
+  opening: List<Step> = [
+    :set_offer(1, Terms { buy: 2, get: 1 }),
+    :place(small, 2, 1),
+    :receive_free(small, 2, 2, none),
+    :buy(small, 2, 3),
     :set_offer(2, rival),
   ]
 

@@ -289,10 +289,12 @@ spec fn boxes_from(matches: [Match], line: Int) -> Int {
   matches.sum(pair => if pair.line == line { pair.boxes } else { 0 })
 }
 
-// The offer may still have these boxes, and none of their line's settled boxes has gone back.
+// The offer still gives these boxes, and none of their line's settled boxes has gone back. It
+// doesn't matter when they came.
 spec fn still_stands(tallies: [Tally], lines: [FreeLine], settled: [Match], pair: Match) -> Bool {
-  may_take(tallies, lines, pair.offer, pair.line)
+  tallies.get(pair.offer) is some(tally)
     and lines.get(pair.line) is some(free)
+    and tally.offer.gives(free.supplier_id, free.product_id)
     and free.offer_id is none
     and boxes_from(settled, pair.line) <= free.kept
 }
