@@ -64,10 +64,8 @@ Correcting an order's date
   order's, even if the manager had placed them. Moves follow, even if the date is the same as before.
 - A manager's correction counts as the manager's word in rule 9. An assistant's is refused if, after
   its moves, an offer that had received gifts which it had earned:
-  - no longer earns them all, and a delivered line of that order went from it to another offer;
-  - earns fewer of them than it would if its other lines hadn't moved; or
-  - still earns one that it no longer has, because the box came before its first order's new date and
-    went to another offer.
+  - no longer earns them all, and a delivered line of that order went from it to another offer; or
+  - earns fewer of them than it would if its other lines hadn't moved.
 - A line that's left with no offer, or a box that's left unmatched, isn't lost to another offer. A
   closed gift, or a box that was only sent ahead, stops no correction, and may become `unearned`.
 - `too_late` is looked for first. Credit notes count as invoices, and the reason doesn't name the paper.
@@ -77,11 +75,12 @@ Free boxes
   while that offer doesn't give its product, and names none once that offer is deleted.
 - Any other free line can settle its supplier's offers that give its product, if it came on or after
   the day of their first order. So a sample that's recorded as a free line may be taken for a gift.
-- A box that has settled an earned gift stays with that offer, even if a record is entered late. One
-  that's only matched to a pending gift doesn't. A change and its moves count as one step.
+- A box that has settled an earned gift stays with that offer, even if a record is entered late, or it
+  came before what's now that offer's first order, and whoever made the change. One that's only matched
+  to a pending gift doesn't. A change and its moves count as one step.
 - A settled box is matched afresh if the manager sets its line's offer, even to null, or if its offer
-  may no longer have it, or no longer needs it. An offer needs what its kept boxes earn, less the free
-  boxes that name it. It gives up its latest boxes first, by delivery date and then as entered.
+  no longer gives its product or no longer needs it. An offer needs what its kept boxes earn, less the
+  free boxes that name it. It gives up its latest boxes first, by delivery date and then as entered.
 - When part of a free line goes back, that's first the boxes that settled nothing, and then those of
   the offer that comes last in the order below.
 - Deleting a record doesn't bring back a box that has since settled another offer.

@@ -18,8 +18,20 @@ pub data FreeLine is Row {
 
 pub FreeLine is Json { writes_null = true }
 
-// Boxes that came before anything was ordered under an offer weren't sent for it, unless somebody
-// says that they were.
+// Whether the offer gives these boxes, and they name no other. That's all it takes to keep one
+// that has settled it.
+fn FreeLine.suits(self, tally: Tally) -> Bool {
+  claim result
+    == (@supplier_id == tally.offer.supplier_id
+      and tally.offer.gift_ids.has(@product_id)
+      and (@offer_id is none or @offer_id == tally.offer.id))
+
+  tally.offer.gives(@supplier_id, @product_id)
+    and (@offer_id is none or @offer_id == tally.offer.id)
+}
+
+// Whether the offer may take one that hasn't settled it yet. Boxes that came before anything was
+// ordered under an offer weren't sent for it, unless somebody says that they were.
 pub fn FreeLine.may_settle(self, tally: Tally) -> Bool {
   spec is_its_gift =
     @supplier_id == tally.offer.supplier_id and tally.offer.gift_ids.has(@product_id)
@@ -35,9 +47,9 @@ pub fn FreeLine.may_settle(self, tally: Tally) -> Bool {
     result == (tally.first_ordered_on is some(first) and is_by(first, @delivered_on))
   }
 
-  if not tally.offer.gives(@supplier_id, @product_id) { return false }
-  if @offer_id is some(named) { return named == tally.offer.id }
-  tally.first_ordered_on is some(first) and first <= @delivered_on
+  @suits(tally)
+    and (@offer_id is not none
+      or (tally.first_ordered_on is some(first) and first <= @delivered_on))
 }
 
 // `line` and `offer` are positions in the lists that were matched.
@@ -50,7 +62,7 @@ pub data Matching {
   unmatched: List<Size>,  // For each line.
 }
 
-// Every free box is matched to one offer that it may settle, or is left unmatched. And an offer has
+// Every free box is matched to one offer that it suits, or is left unmatched. And an offer has
 // received just the boxes that were matched to it.
 pub spec fn Matching.accounts_for(self, tallies: [Tally], lines: [FreeLine]) -> Bool {
   @received.size == tallies.size
@@ -58,7 +70,7 @@ pub spec fn Matching.accounts_for(self, tallies: [Tally], lines: [FreeLine]) -> 
     and every pair in @matches {
       pair.line < lines.size
         and pair.offer < tallies.size
-        and lines[pair.line].may_settle(tallies[pair.offer])
+        and lines[pair.line].suits(tallies[pair.offer])
     }
     and every line in 0..lines.size {
       @matches.sum(each => if each.line == line { each.boxes } else { 0 }) + @unmatched[line]
@@ -104,6 +116,14 @@ pub fn match_up(tallies: [Tally], lines: [FreeLine], settled: [Match]) -> Matchi
   // No offer loses to another a gift that it still earns.
   claim every offer in 0..tallies.size { result.lets_keep(tallies, lines, settled, offer) }
 
+  // An offer has no more boxes from before its first order than had settled it.
+  claim every line, free in lines {
+    every offer, tally in tallies {
+      free.may_settle(tally)
+        or boxes_between(result.matches, line, offer) <= boxes_between(settled, line, offer)
+    }
+  }
+
   // No box is used up on a closed gift, unless it names the offer or had settled it.
   claim every offer, tally in tallies {
     result.received[offer]
@@ -134,6 +154,10 @@ spec fn boxes_naming(lines: [FreeLine], tally: Tally) -> Int {
 
 spec fn boxes_for(matches: [Match], offer: Int) -> Int {
   matches.sum(pair => if pair.offer == offer { pair.boxes } else { 0 })
+}
+
+spec fn boxes_between(matches: [Match], line: Int, offer: Int) -> Int {
+  matches.sum(pair => if pair.line == line and pair.offer == offer { pair.boxes } else { 0 })
 }
 
 // The gifts that the offer will have earned once its backorders have come, less the closed ones.
@@ -170,6 +194,21 @@ spec fn Matching.adds_to(self, before: Matching) -> Bool {
     and every line in 0..@unmatched.size { @unmatched[line] <= before.unmatched[line] }
 }
 
+// No offer has gained a box that came before its first order.
+spec fn Matching.takes_none_early(
+  self,
+  before: Matching,
+  tallies: [Tally],
+  lines: [FreeLine],
+) -> Bool {
+  every line, free in lines {
+    every offer, tally in tallies {
+      free.may_settle(tally)
+        or boxes_between(@matches, line, offer) <= boxes_between(before.matches, line, offer)
+    }
+  }
+}
+
 spec fn Matching.takes_only_named(self, before: Matching, lines: [FreeLine]) -> Bool {
   every line, free in lines {
     free.offer_id is not none or @unmatched.get(line) == before.unmatched.get(line)
@@ -179,6 +218,7 @@ spec fn Matching.takes_only_named(self, before: Matching, lines: [FreeLine]) -> 
 fn Matching.play(edit self, tallies: [Tally], lines: [FreeLine], round: Round) {
   proved require @accounts_for(tallies, lines)
   claim @accounts_for(tallies, lines) and @adds_to(old self)
+  claim @takes_none_early(old self, tallies, lines)
   claim if round is :named { @takes_only_named(old self, lines) }
   claim @is_within(old self, tallies, lines, round)
   claim if round is :earned {
@@ -195,6 +235,7 @@ fn Matching.play(edit self, tallies: [Tally], lines: [FreeLine], round: Round) {
 fn Matching.fill(edit self, tallies: [Tally], lines: [FreeLine], offer: Size, round: Round) {
   proved require offer < tallies.size and @accounts_for(tallies, lines)
   claim @accounts_for(tallies, lines) and @adds_to(old self)
+  claim @takes_none_early(old self, tallies, lines)
   claim if round is :named { @takes_only_named(old self, lines) }
   claim if round is :earned { @is_done_with(tallies, lines, offer) }
   claim @received[offer] <= round.limit(tallies[offer], lines, (old @received)[offer])
@@ -229,7 +270,7 @@ fn Matching.add(edit self, tallies: [Tally], lines: [FreeLine], pair: Match) {
   proved require @accounts_for(tallies, lines)
     and pair.line < lines.size
     and pair.offer < tallies.size
-  proved require lines[pair.line].may_settle(tallies[pair.offer])
+  proved require lines[pair.line].suits(tallies[pair.offer])
   claim @accounts_for(tallies, lines)
 
   @matches.push(pair)
@@ -242,7 +283,7 @@ fn Matching.top_up(edit self, tallies: [Tally], lines: [FreeLine], pair: Match) 
   proved require @accounts_for(tallies, lines)
     and pair.line < lines.size
     and pair.offer < tallies.size
-  proved require lines[pair.line].may_settle(tallies[pair.offer])
+  proved require lines[pair.line].suits(tallies[pair.offer])
   claim @accounts_for(tallies, lines)
 
   link = @matches.find_where(each => each.line == pair.line and each.offer == pair.offer)
@@ -333,12 +374,26 @@ fn Matching.restore(edit self, tallies: [Tally], lines: [FreeLine], settled: [Ma
   }
 
   claim @accounts_for(tallies, lines) and @adds_to(old self)
+  claim every line in 0..lines.size {
+    every offer in 0..tallies.size {
+      boxes_between(@matches, line, offer)
+        <= boxes_between(old @matches, line, offer) + boxes_between(settled, line, offer)
+    }
+  }
+
   claim every offer in 0..tallies.size { @lets_keep(tallies, lines, settled, offer) }
   claim every offer in 0..tallies.size {
     @received[offer] <= (old @received)[offer] + boxes_for(settled, offer)
   }
 
   for done, pair in settled {
+    invariant every line in 0..lines.size {
+      every offer in 0..tallies.size {
+        boxes_between(@matches, line, offer)
+          <= boxes_between(old @matches, line, offer) + boxes_between(settled[..done], line, offer)
+      }
+    }
+
     invariant every offer in 0..tallies.size {
       @received[offer] <= (old @received)[offer] + boxes_for(settled[..done], offer)
     }
@@ -354,9 +409,7 @@ fn Matching.restore(edit self, tallies: [Tally], lines: [FreeLine], settled: [Ma
 
     tally = tallies[pair.offer]
     boxes = min(min(pair.boxes, @unmatched[pair.line]), tally.earned() - @received[pair.offer])
-    if boxes > 0 and lines[pair.line].may_settle(tally) {
-      @add(tallies, lines, Match { ..pair, boxes })
-    }
+    if boxes > 0 and lines[pair.line].suits(tally) { @add(tallies, lines, Match { ..pair, boxes }) }
   }
 }
 
@@ -368,6 +421,7 @@ fn Matching.restore(edit self, tallies: [Tally], lines: [FreeLine], settled: [Ma
 fn Matching.make_room(edit self, tallies: [Tally], lines: [FreeLine], round: Round) {
   proved require @accounts_for(tallies, lines)
   claim @accounts_for(tallies, lines) and @adds_to(old self)
+  claim @takes_none_early(old self, tallies, lines)
   claim @is_within(old self, tallies, lines, round)
 
   // Usually no offer could take any box that's left, so there's nothing to search for.
@@ -493,6 +547,7 @@ fn Matching.exchange(
   proved require may_take(tallies, lines, taker_at(@matches, chain.links, 0, offer), chain.line)
   proved require leads_to(tallies, lines, @matches, chain.links, offer)
   claim @accounts_for(tallies, lines) and @adds_to(old self)
+  claim @takes_none_early(old self, tallies, lines)
   claim every at in 0..tallies.size {
     @received[at] <= (old @received)[at] + if at == offer { wanted } else { 0 }
   }
@@ -529,6 +584,7 @@ fn Matching.take_back(edit self, tallies: [Tally], lines: [FreeLine], link: Size
 fn Matching.drop_empty_matches(edit self, tallies: [Tally], lines: [FreeLine]) {
   proved require @accounts_for(tallies, lines)
   claim @accounts_for(tallies, lines) and @adds_to(old self)
+  claim @takes_none_early(old self, tallies, lines)
 
   @matches.retain(pair => pair.boxes > 0)
 }

@@ -76,13 +76,19 @@ test "a long history is settled in full, though a quarter of its offers need an 
 
 fn had(offer: Size, line: Size, boxes: Size = 1) -> Match { Match { line, offer, boxes } }
 
-test "a box stays with the offer that it settled, while that earns it and may have it" {
+test "a box stays with the offer that it settled, while that earns it and gives it" {
   settled = [had(1, line: 0)]
   expect outcome([tally(1, 10), tally(2, 10)], [free(1)], settled) == "[0, 1] [0]"
   expect outcome([tally(1, 10), tally(2, 9, backordered: 1)], [free(1)], settled) == "[1, 0] [0]"
   expect outcome([tally(1, 10), tally(2, 10, gifts: [2])], [free(1)], settled) == "[1, 0] [0]"
   expect outcome([tally(1, 10), tally(2, 10)], [free(1), free(1, named: 2)], settled)
     == "[1, 1] [0, 0]"
+}
+
+test "of a line that came before an offer's first order, just the settled boxes stay" {
+  (early, settled) = ([free(3, day: 11)], [had(0, line: 0, boxes: 2)])
+  expect outcome([tally(1, 30)], early, settled) == "[2] [1]"
+  expect outcome([tally(1, 10, backordered: 20)], early, settled) == "[1] [2]"
 }
 
 test "an offer that needs fewer boxes gives up its latest" {
@@ -154,19 +160,45 @@ type Position = Int where 0 <= it <= 3
 data Had { offer: Position, line: Position, boxes: Few }
 
 // For any group of the offers, that's at most what they want plus the boxes that could go to the
-// others, and the smallest such limit can always be reached (the max-flow min-cut theorem).
-fn most_settled(tallies: [Tally], lines: [FreeLine], wants: [Int]) -> Int {
+// others, and the smallest such limit can always be reached (the max-flow min-cut theorem). An
+// offer may have the boxes that are `staying` with it, whenever they came.
+fn most_settled(tallies: [Tally], lines: [FreeLine], staying: [Match], wants: [Int]) -> Int {
   limits = List.filled_by(1 << tallies.size, group => {
-    var limit = 0, others = List<Tally>()
-    for at, tally in tallies {
-      if (group >> at) % 2 == 1 { limit += wants[at] } else { others.push(tally) }
+    var limit = 0, others = List<Size>()
+    for at in 0..tallies.size {
+      if (group >> at) % 2 == 1 { limit += wants[at] } else { others.push(at) }
+    }
+
+    for at, line in lines {
+      limit += if others.any(other => line.may_settle(tallies[other])) {
+        line.kept
+      } else {
+        staying.filter(pair => pair.line == at and others.has(pair.offer)).sum(pair => pair.boxes)
+      }
     }
 
     limit
-      + lines.sum(line => if others.any(other => line.may_settle(other)) { line.kept } else { 0 })
   })
 
   limits.min() else panic("there's always the empty group")
+}
+
+// The settled boxes that are still here, and that their offers still give and need.
+fn still_needed(tallies: [Tally], lines: [FreeLine], settled: [Match]) -> List<Match> {
+  var staying = List<Match>()
+  for pair in settled {
+    (tally, line) = (tallies[pair.offer], lines[pair.line])
+    if line.offer_id is not none or not tally.offer.gift_ids.has(line.product_id) { continue }
+
+    named = lines.filter(each => each.offer_id is not none and each.may_settle(tally))
+    needed = tally.kept / 10
+      - named.sum(each => each.kept)
+      - staying.filter(each => each.offer == pair.offer).sum(each => each.boxes)
+    left = line.kept - staying.filter(each => each.line == pair.line).sum(each => each.boxes)
+    staying.push(Match { ..pair, boxes: max(min(pair.boxes, min(needed, left)), 0) })
+  }
+
+  staying
 }
 
 test "no other matching would settle more of what's earned, or of what's pending" (
@@ -187,8 +219,8 @@ test "no other matching would settle more of what's earned, or of what's pending
   })
 
   lines = sent.map(line => free(line.boxes, line.product, line.day, line.named.map(id => Int(id))))
-  was_settled = in_order(before.map(each => had(each.offer, each.line, each.boxes)))
-  matching = match_up(tallies, lines, each([], was_settled))
+  was_settled = each([], in_order(before.map(each => had(each.offer, each.line, each.boxes))))
+  matching = match_up(tallies, lines, was_settled)
   received = matching.received
 
   // Saving what's settled changes nothing that's owed.
@@ -206,6 +238,6 @@ test "no other matching would settle more of what's earned, or of what's pending
       at => max(goals[at] - tallies[at].closed, min(matching.held[at], due[at].earned)),
     )
     expect List.filled_by(due.size, at => min(received[at], wants[at])).sum()
-      == most_settled(tallies, lines, wants)
+      == most_settled(tallies, lines, still_needed(tallies, lines, was_settled), wants)
   }
 }

@@ -275,36 +275,27 @@ fn with_early_gift(scene: fn(TestClient)) {
   })
 }
 
-test "a box that came before the corrected order is unmatched" {
-  with_early_gift(ann => {
-    expect correct_date(ann, 1, "2027-01-06").status() == 200 and boxes_owed() == 0
-    expect correct_date(ann, 1, "2027-01-07").status() == 200
-    expect standing(a) == "earned 1, owed 1" and ann.get("/owed").int_at("unmatched.size") == 1
-  })
-}
-
-test "it needs the manager if that box would go to another offer" {
+test "a box that came before the corrected order stays, though another offer is owed one" {
   with_early_gift(ann => {
     c = add_offer(Deal { name: "C", product_ids: [masks], gift_ids: [small] })
     _ = buy([(masks, 10)], on: "2027-01-02")
-    expect correct_date(ann, 1, "2027-01-06").status() == 200
-    expect standing(a) == "earned 1, received 1"
-
-    needs_manager(ann, 1, "2027-01-07")
-    expect standing(a) == "earned 1, owed 1" and standing(c) == "earned 1, received 1"
+    for day in ["2027-01-06", "2027-01-07"] {
+      expect correct_date(ann, 1, day).status() == 200
+      expect standing(a) == "earned 1, received 1" and standing(c) == "earned 1, owed 1"
+    }
   })
 }
 
-test "it needs the manager if another order's line that earned that box would then move" {
+test "another order's line that earned that box stays too" {
   with_offers(ann => {
     _ = order([(small, 1)], on: "2027-01-05")
     free_box("2027-01-06")
     line = buy([(small, 10)], on: "2027-01-07")[0]
-    better = add_offer(Deal { ..quarterly("Better", 10, 3), starts_on: "2027-01-07" })
+    _ = add_offer(Deal { ..quarterly("Better", 10, 3), starts_on: "2027-01-07" })
     expect standing(a) == "earned 1, received 1"
 
-    needs_manager(ann, 1, "2026-01-05")
-    expect lines_under(better) == [line]
+    expect correct_date(ann, 1, "2026-01-05").status() == 200
+    expect lines_under(a) == [line] and standing(a) == "earned 1, received 1"
   })
 }
 
