@@ -60,6 +60,9 @@ pub data Matching {
   received: List<Size>,   // For each offer.
   held: List<Size>,       // Those of them that name it, or that had settled it before.
   unmatched: List<Size>,  // For each line.
+  // By line and offer, the settled boxes that came before its first order, and that it has given up
+  // in exchanges. It may have those back.
+  lent: Map<(Size, Size), Size> = Map(),
 }
 
 // Every free box is matched to one offer that it suits, or is left unmatched. And an offer has
@@ -194,7 +197,11 @@ spec fn Matching.adds_to(self, before: Matching) -> Bool {
     and every line in 0..@unmatched.size { @unmatched[line] <= before.unmatched[line] }
 }
 
-// No offer has gained a box that came before its first order.
+spec fn Matching.had_or_lent(self, line: Size, offer: Size) -> Int {
+  boxes_between(@matches, line, offer) + (@lent.get((line, offer)) else 0)
+}
+
+// No offer has gained a box that came before its first order, unless it had lent it.
 spec fn Matching.takes_none_early(
   self,
   before: Matching,
@@ -203,8 +210,7 @@ spec fn Matching.takes_none_early(
 ) -> Bool {
   every line, free in lines {
     every offer, tally in tallies {
-      free.may_settle(tally)
-        or boxes_between(@matches, line, offer) <= boxes_between(before.matches, line, offer)
+      free.may_settle(tally) or @had_or_lent(line, offer) <= before.had_or_lent(line, offer)
     }
   }
 }
@@ -459,10 +465,10 @@ spec fn taker_at(matches: [Match], links: [Size], at: Int, last: Size) -> Size {
 }
 
 spec fn may_take(tallies: [Tally], lines: [FreeLine], offer: Int, line: Int) -> Bool {
-  tallies.get(offer) is some(tally) and lines.get(line) is some(free) and free.may_settle(tally)
+  tallies.get(offer) is some(tally) and lines.get(line) is some(free) and free.suits(tally)
 }
 
-// Each match's boxes may settle the next offer.
+// Each match's boxes suit the next offer.
 spec fn leads_to(
   tallies: [Tally],
   lines: [FreeLine],
@@ -508,7 +514,7 @@ fn Matching.find_chain(
     next += 1
     for link, pair in @matches {
       if pair.boxes == 0 or search.is_seen[pair.offer] { continue }
-      if not lines[pair.line].may_settle(tallies[taker]) { continue }
+      if @room_for(tallies, lines, pair.line, taker) == 0 { continue }
 
       links = [link] + rest
       if @spare_line(tallies[pair.offer], lines, edit search.next_line[pair.offer]) is some(line) {
@@ -522,6 +528,13 @@ fn Matching.find_chain(
   }
 
   none
+}
+
+// The most of the line's boxes that an exchange may give the offer.
+fn Matching.room_for(self, tallies: [Tally], lines: [FreeLine], line: Size, offer: Size) -> Size {
+  if not lines[line].suits(tallies[offer]) { return 0 }
+  if lines[line].may_settle(tallies[offer]) { return lines[line].kept }
+  @lent.get((line, offer)) else 0
 }
 
 // Moves `next` on to a line that has an unmatched box which may settle the offer, and returns it.
@@ -554,31 +567,52 @@ fn Matching.exchange(
 
   pairs = chain.links.map(link => @matches[link])
   var boxes = min(wanted, @unmatched[chain.line])
-  for pair in pairs { boxes = min(boxes, pair.boxes) }
+  for at, pair in pairs {
+    taker = pairs.get(at + 1)?.offer else offer
+    boxes = min(boxes, min(pair.boxes, @room_for(tallies, lines, pair.line, taker)))
+  }
 
   var line = chain.line
   for done, given_up in pairs {
+    invariant @accounts_for(tallies, lines) and @takes_none_early(old self, tallies, lines)
+    invariant every at in 0..tallies.size { @received[at] == (old @received)[at] }
+
     // Only the boxes that are being passed along are newly unmatched.
     invariant every at in 0..lines.size {
       @unmatched[at] - (if at == line { boxes } else { 0 }) <= (old @unmatched)[at]
     }
 
     @take_back(tallies, lines, chain.links[done], boxes)
-    @add(tallies, lines, Match { line, offer: given_up.offer, boxes })
+    @pass_on(tallies, lines, Match { line, offer: given_up.offer, boxes })
     line = given_up.line
   }
 
-  @add(tallies, lines, Match { line, offer, boxes })
+  @pass_on(tallies, lines, Match { line, offer, boxes })
+}
+
+// A box that was lent goes back to its old place in the list, so that it's still a settled one.
+fn Matching.pass_on(edit self, tallies: [Tally], lines: [FreeLine], pair: Match) {
+  proved require @accounts_for(tallies, lines) and may_take(tallies, lines, pair.offer, pair.line)
+  claim @accounts_for(tallies, lines) and @takes_none_early(old self, tallies, lines)
+  claim @received
+    == (old @received).with_item_at(pair.offer, (old @received)[pair.offer] + pair.boxes)
+
+  if lines[pair.line].may_settle(tallies[pair.offer]) { return @add(tallies, lines, pair) }
+  @lent[(pair.line, pair.offer)] -= pair.boxes
+  @top_up(tallies, lines, pair)
 }
 
 fn Matching.take_back(edit self, tallies: [Tally], lines: [FreeLine], link: Size, boxes: Size) {
   proved require @accounts_for(tallies, lines)
-  claim @accounts_for(tallies, lines)
+  claim @accounts_for(tallies, lines) and @takes_none_early(old self, tallies, lines)
 
   pair = @matches[link]
   @matches[link].boxes -= boxes
   @received[pair.offer] -= boxes
   @unmatched[pair.line] += boxes
+  if not lines[pair.line].may_settle(tallies[pair.offer]) {
+    @lent.get_or_insert((pair.line, pair.offer), 0) += boxes
+  }
 }
 
 fn Matching.drop_empty_matches(edit self, tallies: [Tally], lines: [FreeLine]) {

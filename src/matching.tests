@@ -110,6 +110,21 @@ test "a settled box is still exchanged, and its replacement is then the settled 
     == [had(1, line: 0), had(0, line: 1)]
 }
 
+test "an offer can take back an early box that it gave up in an exchange, and no more of them" {
+  // The first offer gives its box to the third, and needs it back to free one for the fourth.
+  tallies = [
+    tally(1, 10, backordered: 10, gifts: [1, 2]),
+    tally(2, 20, gifts: [3, 4]),
+    Tally { ..tally(3, 20, gifts: [1, 3]), first_ordered_on: january(1) },
+    tally(4, 0, backordered: 20, gifts: [2]),
+  ]
+
+  lines = [free(2, day: 11), free(2, product: 2), free(2, product: 3), free(2, product: 4)]
+  matching = match_up(tallies, lines, [had(0, line: 0)])
+  expect matching.received == [2, 2, 2, 1] and matching.unmatched == [0, 0, 0, 1]
+  expect matching.settled(tallies, lines).filter(pair => pair.offer == 0) == [had(0, line: 0)]
+}
+
 test "a box that was sent ahead isn't settled, even if it's dated before one that is" {
   (tallies, lines) = ([tally(1, 10, backordered: 10)], [free(1), free(1)])
   matching = match_up(tallies, lines, [had(0, line: 1)])
