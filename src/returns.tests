@@ -1,9 +1,11 @@
 import keys
+import sql
 import tasks
 import server/scenarios
 import ./office {
   FreeBack, Gift, Parcel, SentBack, add_offer, benson, boxes_of, boxes_owed, buy, deliver, order,
-  masks, medium, try_return, Deal, send_back, small, with_office,
+  masks, medium, try_return, Deal, send_back, small, with_office, with_old_records, correct_date,
+  manager, quarterly,
 }
 
 with scenarios
@@ -116,5 +118,100 @@ test "boxes_to_spare protects a gift that a backorder will earn" {
     _ = deliver(Parcel { paid: [boxes_of(line, 15)] })
     told = try_return(SentBack { paid: [boxes_of(line, 1)] })
     expect told.int_at("offers.0.boxes_to_spare") == spare
+  })
+}
+
+// ## Boxes that hadn't come
+
+fn receive(line: Int, boxes: Int, on: Str) -> Int {
+  deliver(Parcel { delivered_on: on, paid: [boxes_of(line, boxes)] }).int_at("id")
+}
+
+fn going_back(line: Int, boxes: Int, on: Str) -> SentBack {
+  SentBack { returned_on: on, paid: [boxes_of(line, boxes)] }
+}
+
+fn is_too_many(sent: SentBack) {
+  for reply in [try_return(sent), send_back(sent)] {
+    expect reply.status() == 409 and reply.text_at("code") == "too_many"
+  }
+}
+
+test "boxes can't go back before they came, so an overdue gift stays overdue" {
+  with_office(ann => {
+    _ = add_offer(quarterly("A", 10, 1))
+    _ = receive(order([(small, 10)], on: "2027-01-05")[0], 10, on: "2027-01-08")
+    line = order([(small, 10)], on: "2027-01-20")[0]
+    first = receive(line, 5, on: "2027-01-25")
+    _ = receive(line, 5, on: "2027-05-20")
+
+    is_too_many(going_back(line, 5, on: "2027-01-21"))
+    expect send_back(going_back(line, 5, on: "2027-02-01")).status() == 201
+    for day in ["2027-01-26", "2027-05-19"] { is_too_many(going_back(line, 1, on: day)) }
+    for caller in [ann, manager()] { expect caller.delete("/deliveries/{first}").status() == 409 }
+    expect send_back(going_back(line, 1, on: "2027-05-20")).status() == 201
+    expect ann.get("/offers/1").json_at("due")
+      == `[{"earned_on":"2027-01-08","due_on":"2027-02-07","boxes":1}]`
+  })
+}
+
+test "a return's other refusals come before that one" {
+  with_office(_ => {
+    lines = order([(small, 10), (masks, 10)])
+    _ = receive(lines[0], 10, on: "2027-01-20")
+    _ = send_back(SentBack { ..going_back(lines[0], 1, on: "2027-01-20"), reference: "R-1" })
+
+    early = going_back(lines[0], 1, on: "2027-01-15")
+    expect send_back(SentBack { ..early, reference: "R-1" }).text_at("code") == "already_recorded"
+    expect send_back(SentBack { ..early, paid: early.paid + [boxes_of(9, 1)] }).status() == 400
+    expect send_back(SentBack { ..early, returned_on: "2027-01-09" }).status() == 400
+    expect send_back(SentBack { ..early, paid: early.paid + [boxes_of(lines[1], 1)] })
+      .contains("order line 2 has only 0 boxes")
+    is_too_many(early)
+  })
+}
+
+test "of two returns and a deletion at once, just one has the boxes that had come" {
+  with_office(_ => {
+    line = order([(small, 15)])[0]
+    first = receive(line, 5, on: "2027-01-20")
+    _ = receive(line, 10, on: "2027-05-20")
+    statuses = simulate(only: [], () => tasks.map_index(3, at => {
+      if at == 0 { return manager().delete("/deliveries/{first}").status() }
+      send_back(going_back(line, 3, on: "2027-02-0{at}")).status()
+    }))
+
+    expect statuses.count(status => status == 409) == 2
+    expect statuses.count(status => status < 300) == 1
+  })
+}
+
+// Line 1 had 5 boxes on May 20, and 5 on June 1. A return of 3 is dated January 21.
+const early_return: sql.Sql = """
+  insert into supplier (name) values ('Acme');
+  insert into product (name) values ('Gloves S');
+  insert into offer (supplier_id, name, starts_on, ends_on, buy, get, product_ids, gift_ids)
+    values (1, 'A', '2027-01-01', '2027-01-31', 2, 1, array[1], array[1]);
+  insert into purchase_order (supplier_id, reference, placed_on) values (1, 'PO-1', '2027-01-20');
+  insert into order_line (order_id, product_id, ordered, offer_id) values (1, 1, 12, 1);
+  insert into delivery (supplier_id, delivered_on) values (1, '2027-05-20'), (1, '2027-06-01');
+  insert into paid_line values (1, 1, 5), (2, 1, 5);
+  insert into goods_return (supplier_id, returned_on) values (1, '2027-01-21');
+  insert into paid_return values (1, 1, 3)
+  """
+
+test "an early return that was on record stays and still works, but can't be made worse" {
+  with_old_records(early_return, () => {
+    expect manager().get("/offers/1").text_at("due.0.earned_on") == "2027-05-20"
+    expect correct_date(manager(), 1, "2027-01-21").status() == 200
+    expect correct_date(manager(), 1, "2027-01-22").text_at("code") == "too_late"
+
+    is_too_many(going_back(1, 1, on: "2027-05-19"))
+    expect manager().delete("/deliveries/1").status() == 409
+    expect send_back(going_back(1, 2, on: "2027-05-20")).status() == 201
+    expect manager().delete("/deliveries/2").status() == 204
+
+    _ = receive(1, 1, on: "2027-02-01")
+    expect manager().delete("/returns/1").status() == 204 and boxes_owed() == 2
   })
 }
