@@ -108,6 +108,21 @@ test "no box is sent back twice" {
   })
 }
 
+test "no return is added for boxes that hadn't come, or that a later return needs" {
+  with_records(() => {
+    // Line 1 has 10 boxes from January 10, then 6 from March 1, and 16 from April 1.
+    is_saved("update order_line set ordered = 20")
+    is_saved("insert into delivery values (9, 1, 'S-9', '2027-04-01')")
+    is_saved("insert into paid_line values (9, 1, 10)")
+    is_saved(
+      "insert into goods_return values (8, 1, 'R-8', '2027-01-09'), (9, 1, 'R-9', '2027-01-10')"
+    )
+    breaks("returned_boxes_had_come", "insert into paid_return values (8, 1, 1)")
+    breaks("returned_boxes_had_come", "insert into paid_return values (9, 1, 7)")
+    is_saved("insert into paid_return values (9, 1, 6)")
+  })
+}
+
 const billed_twice: Str = "billed for more than was ordered, or credited for more than was billed"
 
 test "no box is billed twice, and nothing is credited that wasn't billed" {

@@ -133,8 +133,8 @@ fn Model.take_step(edit self, step: Step, number: Int) {
       @deliveries.push(Shipment { id: reply.int_at("id"), is_free: true, line, boxes })
     }
     :return_paid(pick, boxes) => {
+      fits = @can_do_without(@lines[pick % @lines.size].id, boxes, on)
       edit line = @lines[pick % @lines.size]
-      fits = line.returned + boxes <= line.delivered
       sent = SentBack { reference: "N-{number}", returned_on: on, paid: [boxes_of(line.id, boxes)] }
       if on < line.on {
         expect send_back(sent).status() == 400
@@ -262,11 +262,11 @@ fn Model.delete_invoice(edit self, at: Int) {
 }
 
 fn Model.delete_delivery(edit self, at: Int) {
-  Shipment { id, is_free, line, boxes, on: _ } = copy @deliveries[at]
+  Shipment { id, is_free, line, boxes, on } = copy @deliveries[at]
   fits = if is_free {
     not @returns.any(sent => sent.is_free and sent.line == line)
   } else {
-    @lines[line - 1].returned <= @lines[line - 1].delivered - boxes
+    @can_do_without(line, boxes, on)
   }
 
   expect manager().delete("/deliveries/{id}").status() == if fits { 204 } else { 409 }
@@ -316,6 +316,13 @@ fn Model.kept_on(self, lines: [Int], day: Str) -> Int {
     - went.filter(each => each.counts(lines, day)).sum(each => each.boxes)
 }
 
+fn paper_days() -> List<Text> { List.filled_by(4, at => "2027-03-0{at + 1}") }
+
+// With that many fewer from that day on, no day would end with more gone back than had come.
+fn Model.can_do_without(self, line: Int, boxes: Int, from: Str) -> Bool {
+  paper_days().all(day => @kept_on([line], day) >= if day < from { 0 } else { boxes })
+}
+
 fn Shipment.counts(self, lines: [Int], day: Str) -> Bool {
   not @is_free and lines.has(@line) and @on <= day
 }
@@ -324,7 +331,7 @@ data Due is Json { earned_on: Text, due_on: Text, boxes: Int }
 
 // For the gifts from `first` to `end`, which are numbered from 0 as they were earned.
 fn Model.due(self, deal: Deal, lines: [Int], first: Int, end: Int) -> List<Due> {
-  days = List.filled_by(4, at => "2027-03-0{at + 1}")
+  days = paper_days()
   var boxes = Map<Text, Int>()
   for gift in first..end {
     needed = (gift / deal.get + 1) * deal.buy
@@ -601,4 +608,20 @@ test "the server agrees with a plain model once gifts have been closed" (steps: 
   ]
 
   check_history(opening() + records + steps)
+}
+
+type Handful = Int where 1 <= it <= 3
+type BoxStep = come(Handful) | go_back(Handful) | undo_delivery(Pick) | undo_return(Pick)
+type BoxSteps = List<BoxStep> where it.size <= 12
+
+test "the server agrees with a plain model on which of a line's boxes had come" (steps: BoxSteps) {
+  set_time_limit(5m)
+  check_history(
+    opening() + steps.map(step => match step {
+      :come(boxes) => Step.receive(0, boxes)
+      :go_back(boxes) => Step.return_paid(0, boxes)
+      :undo_delivery(pick) => Step.delete_delivery(pick)
+      :undo_return(pick) => Step.delete_return(pick)
+    })
+  )
 }
