@@ -30,6 +30,8 @@
     that order is being corrected.
 14. Correcting a date never changes `total_spent`, or how many boxes were ordered, delivered or sent
     back.
+15. No return is recorded for boxes that hadn't come by its date. At no day's end have more of an order
+    line's boxes gone back than have come.
 
 ## Other rules
 
@@ -111,6 +113,9 @@ Returns
 - A return forfeits owed gifts first, then closed ones, then received ones. A closed gift isn't
   forfeited if the boxes that have settled the offer or that name it already cover all that it earns.
   An unnamed box that's only matched to a pending gift doesn't count toward that.
+- A return is checked against rule 15 after its other refusals. That rule also stops the deletion of a
+  delivery, even the manager's. Both are checked from their own date on. So an early return that's
+  already on record stays, and its line still works, but a day that's short can't be made shorter.
 - A returned box doesn't go back on order. A like-for-like exchange isn't recorded at all.
 - A gift that a return has forfeited may settle another offer. One that's sent back while it's still
   earned is owed again.

@@ -376,5 +376,26 @@ pub Migrations is db.Schema {
             and invoice.id = invoice_line.invoice_id and invoice.issued_on < new.placed_on)
         """,
     ),
+    // Early returns from before this rule stay, so it looks at just the days that a new one
+    // changes. A delivery's date is gone once it's deleted, so that route has its own check.
+    db_rules.on_insert(
+      "returned_boxes_had_come",
+      "paid_return",
+      """
+        not exists (
+          select 1 from (
+            select papers.dated, sum(papers.moved) over (order by papers.dated) as kept from (
+              select delivery.delivered_on as dated, paid_line.boxes as moved
+              from paid_line, delivery
+              where paid_line.order_line_id = new.order_line_id
+                and delivery.id = paid_line.delivery_id
+              union all
+              select goods_return.returned_on, -paid_return.boxes from paid_return, goods_return
+              where paid_return.order_line_id = new.order_line_id
+                and goods_return.id = paid_return.return_id) papers) days
+          where days.kept < 0
+            and days.dated >= (select returned_on from goods_return where id = new.return_id))
+        """,
+    ),
   ]
 }

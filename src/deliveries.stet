@@ -154,9 +154,15 @@ fn check_free(employee: Employee, edit tx: Tx, new: NewDelivery) {
   }
 }
 
-// The database refuses this with 409 if a return needs its boxes to have arrived.
+// The database refuses this with 409 if a return names one of its free lines.
 fn delete_delivery(employee: Employee, edit tx: Tx, id: Id<Deliveries>) {
-  delivery = error.found(tx.find<Heading>(access.deliveries(employee), id))
+  Delivery { heading, paid, free: _ } = show_delivery(employee, edit tx, id)
+  delivery = heading.value
+  (lines, boxes) = (paid.map(line => line.order_line_id), paid.map(line => Int(line.boxes)))
+  if order_lines.short_without(employee, edit tx, lines, boxes, delivery.delivered_on) is not none {
+    fail error.conflict("more boxes would have been sent back than were delivered")
+  }
+
   _ = ledger.save_settled(employee, edit tx, delivery.supplier_id)
   tx.delete(access.editable_deliveries(employee), delivery)
 }

@@ -129,8 +129,8 @@ proof fn more_earns_more(offer: Offer, fewer: Int, more: Int) {
 }
 
 // For each change, returns the fewest boxes that were kept at the end of its day or any later one.
-// A return may be dated before its boxes came, so a day's count can be below zero, and then no box
-// has lasted.
+// An old return may be dated before its boxes came, so a day's count can be below zero, and then no
+// box has lasted.
 fn lasting_boxes(changes: [Change]) -> List<Size> {
   claim result.size == changes.size and lasts_from(changes, result, 0)
 

@@ -51,13 +51,13 @@ test "a return that breaks a set puts off its gift, until the set is whole for g
     ("2027-01-10", "2027-02-01 2027-03-03 1"),
     ("2027-02-02", "2027-01-05 2027-02-04 1"),
     ("2027-02-01", "2027-01-05 2027-02-04 1"),  // Only the end of the day counts.
-    ("2027-01-03", "2027-02-01 2027-03-03 1"),  // It's dated before any box came.
+    ("2027-01-05", "2027-02-01 2027-03-03 1"),
   )
   with_office(_ => {
     a = add_offer(quarterly("A", 10, 1))
     line = order([(small, 15)], on: "2027-01-02")[0]
     receive(line, 10, on: "2027-01-05")
-    _ = send_back(SentBack { returned_on, paid: [boxes_of(line, 3)] })
+    expect send_back(SentBack { returned_on, paid: [boxes_of(line, 3)] }).status() == 201
     receive(line, 5, on: "2027-02-01")
     expect due_for(a) == [due]
   })

@@ -79,8 +79,7 @@ test "an order can be dated on the day of a paper that names it, and no later" {
       "delivery" => receive(line, 10, on: "2027-01-08")
       "invoice" => bill(line, on: "2027-01-08")
       else => {
-        // A return may be dated before its boxes came.
-        receive(line, 10, on: "2027-01-20")
+        receive(line, 10, on: "2027-01-08")
         sent = SentBack { returned_on: "2027-01-08", paid: [boxes_of(line, 1)] }
         expect send_back(sent).status() == 201
       }
@@ -317,7 +316,12 @@ test "a paper that's entered during a correction is never dated before its order
     }))
 
     is_corrected = ann.get("/orders/1").text_at("placed_on") == "2027-01-09"
-    expect statuses == if is_corrected { [200, 400] } else { [409, 201] }
+    if paper == "return" {
+      // Its boxes hadn't come, so it's refused whichever is first.
+      expect is_corrected and (statuses == [200, 400] or statuses == [200, 409])
+    } else {
+      expect statuses == if is_corrected { [200, 400] } else { [409, 201] }
+    }
   })
 }
 

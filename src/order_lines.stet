@@ -96,6 +96,33 @@ pub fn named_in(
   })
 }
 
+// Returns one of the lines that can't do without its number of `boxes` from that day on, since some
+// day would then end with more gone back than had come. Earlier days don't matter, so a line with
+// an early return from before that was refused can still be used.
+pub fn short_without(
+  employee: Employee,
+  edit tx: Tx,
+  ids: [Id<OrderLines>],
+  boxes: [Int],
+  day: Date,
+) -> Id<OrderLines>? {
+  tx.one<Id<OrderLines>>("""
+    select line from unnest({ids}::bigint[], {boxes}::bigint[]) as given (line, fewer)
+    cross join lateral (
+      select dated, sum(moved) over (order by dated) as kept from (
+        select delivered_on as dated, boxes as moved from {access.paid_lines(employee)}
+        join {access.deliveries(employee)} on delivery.id = paid_line.delivery_id
+        where order_line_id = given.line
+        union all
+        select returned_on, -boxes from {access.paid_returns(employee)}
+        join {access.returns(employee)} on goods_return.id = paid_return.return_id
+        where order_line_id = given.line
+        union all
+        select {day}::date, -given.fewer) papers) days
+    where dated >= {day} and kept < 0 order by line limit 1
+    """)
+}
+
 // Every offer, with the totals of the lines that count toward it, and of its closures.
 pub fn tallies(employee: Employee) -> sql.Rows<Tally> {
   // So free boxes earn nothing, and a box that comes late counts like any other.

@@ -194,7 +194,8 @@ fn boxes_by_offer(paid: [Paid], lines: [Line]) -> Map<Id<Offers>, Int> {
   boxes
 }
 
-// Fails unless the office has all of the boxes. Returns the order line of each of `new.paid`.
+// Fails unless the office had all of the boxes by the return's date, and no later return needs
+// them. Returns the order line of each of `new.paid`.
 fn checked_lines(employee: Employee, edit tx: Tx, new: NewReturn) -> List<Line> {
   claim if succeeds {
     result.size == new.paid.size
@@ -214,6 +215,14 @@ fn checked_lines(employee: Employee, edit tx: Tx, new: NewReturn) -> List<Line> 
         code: "too_many",
       )
     }
+  }
+
+  boxes = new.paid.map(paid => Int(paid.boxes))
+  if order_lines.short_without(employee, edit tx, ids, boxes, new.returned_on) is some(id) {
+    fail error.conflict(
+      "more of order line {id.value} would have gone back than had come by then",
+      code: "too_many",
+    )
   }
 
   lines
