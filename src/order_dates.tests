@@ -265,6 +265,34 @@ test "a closed gift, or a box that was sent ahead, doesn't stop a correction" {
   })
 }
 
+test "an assistant can't get round that in steps, however the gift was resolved" {
+  gift = each("received", "named", "credited", "written off")
+  with_offers(ann => {
+    buy_late([(small, 10)])
+    match gift {
+      "received" => free_box("2027-04-12")
+      "named" => free_box("2027-04-12", a)
+      "credited" => expect close(Closing { credit: 10 }).status() == 201
+      else => expect close(Closing {}).status() == 201
+    }
+
+    paths = ["/orders/1", "/deliveries", "/offers/{a}", "/offers/{b}", "/owed"]
+    before = paths.map(path => ann.get(path).body)
+    for refused in [
+      correct_date(ann, 1, "2027-04-01"),
+      correct_date(ann, 1, "2026-12-31"),
+      ann.delete("/deliveries/1"),
+    ] {
+      expect refused.status() == 409 and refused.text_at("code") == "gift_received"
+    }
+
+    expect paths.map(path => ann.get(path).body) == before
+    expect ann.get("/orders/1").text_at("placed_on") == "2027-03-31"
+    expect ann.get("/offers/{a}").int_at("earned") == 1
+    expect correct_date(manager(), 1, "2026-12-31").status() == 200
+  })
+}
+
 // A's gift came on January 6, the day after its only order, whose boxes came on January 10.
 fn with_early_gift(scene: fn(TestClient)) {
   with_offers(ann => {
