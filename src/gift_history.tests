@@ -3,7 +3,7 @@
 // as a supplier would, and shares no code with the server.
 import json { Json }
 import keys
-import server/scenarios { TestClient }
+import server/scenarios { Reply, TestClient }
 import ./office {
   Closing, Deal, FreeBack, Gift, Parcel, SentBack, acme, add_offer, boxes_of, cancel, close,
   correct_date, deliver, manager, medium, order_body, send_back, small, try_return, with_office,
@@ -35,6 +35,7 @@ type Step =
   | delete_order(Pick)
   | give_up(Pick)
   | receive(Pick)
+  | receive_with_gift(Pick, Glove)
   | receive_free(Glove, Few, Day, named: Slot?)
   | delete_delivery(Pick)
   | return_paid(Pick)
@@ -58,7 +59,13 @@ data Line is Json {
   kept: Int,
 }
 
-data Received is Json { free_line_id: Int, product_id: Int, delivered_on: Text, boxes: Int }
+data Received is Json {
+  free_line_id: Int,
+  delivery_id: Int,
+  product_id: Int,
+  delivered_on: Text,
+  boxes: Int,
+}
 
 data Statement is Json {
   id: Int,
@@ -156,39 +163,46 @@ fn Statement.boxes_from(self, free_line: Int) -> Int {
   @gifts_received.filter(gift => gift.free_line_id == free_line).sum(gift => gift.boxes)
 }
 
-// Unlike the manager's, an assistant's correction is no excuse for a loss to another offer.
-fn History.check_nothing_was_taken(self) {
-  after = @read_statements()
-  lines = after.flat_map(offer => copy offer.purchases)
-  for at, offer in after {
-    (before, gifts) = (@statements[at], @settled[offer.id])
-    had = lines.filter(line => before.purchases.any(each => each.id == line.id))
-    expect offer.earned >= min(gifts, had.sum(line => line.kept) / offer.buy * offer.get)
+// The gifts that it earns, and that are received or closed.
+fn Statement.resolved(self) -> Int { min(@earned, @received + @closed) }
 
-    // The statement doesn't say which boxes were only sent ahead, so it has to have had none.
-    if before.received > gifts or offer.received >= min(gifts, offer.earned) { continue }
-    for other, taker in after {
-      expect other == at or before.gifts_received.all(gift => {
-        taker.boxes_from(gift.free_line_id) <= @statements[other].boxes_from(gift.free_line_id)
-      })
-    }
-  }
+// The free boxes that came to it in that delivery.
+fn Statement.brought(self, delivery: Int?) -> Int {
+  @gifts_received.filter(gift => gift.delivery_id == delivery).sum(gift => gift.boxes)
 }
 
-fn gifts_in_hand(offer: Statement) -> Int { min(offer.received, offer.earned) }
+// An assistant corrects an order or deletes a delivery, and no offer may stop earning a resolved
+// gift that the delivery didn't bring. If it's left to the manager, some offer has to.
+fn History.try_as_assistant(
+  self,
+  assistant: TestClient,
+  deleted: Int?,
+  send: fn(TestClient) -> Reply,
+) -> Int {
+  reply = send(assistant)
+  if reply.status() < 300 {
+    for at, offer in @read_statements() {
+      expect offer.earned >= @statements[at].resolved() - @statements[at].brought(deleted)
+    }
 
-// If the assistant is refused, the manager makes the correction, which has to cost an offer a gift.
-fn History.correct(self, assistant: TestClient, order: Int, day: Str) {
-  reply = correct_date(assistant, order, day)
-  if reply.status() == 200 { return @check_nothing_was_taken() }
+    return reply.status()
+  }
 
-  expect reply.text_at("code") == "gift_received" and @read_statements() == @statements
-  expect correct_date(manager(), order, day).status() == 200
-  expect @read_statements().any(offer => {
-    @statements.any(
-      before => before.id == offer.id and gifts_in_hand(offer) < gifts_in_hand(before)
-    )
-  })
+  expect reply.status() == 409 and @read_statements() == @statements
+  managers = send(manager())
+  if not reply.contains("gift_received") {
+    expect managers.body == reply.body
+    return 409
+  }
+
+  // The statement doesn't say which boxes were only sent ahead, so they may be the delivery's.
+  after = @read_statements()
+  expect managers.status() < 300 and any at, before in @statements {
+    ahead = before.received + before.closed - before.resolved()
+    after[at].earned < before.resolved() - max(before.brought(deleted) - ahead, 0)
+  }
+
+  managers.status()
 }
 
 fn picked<T: Copy>(items: [T], pick: Int) -> T? {
@@ -212,9 +226,16 @@ fn History.place(edit self, product: Int, boxes: Int, day: Int) -> Line {
   line
 }
 
-fn History.receive(edit self, line: Line) {
-  reply = deliver(Parcel { packing_slip: "S-{@requests}", paid: [boxes_of(line.id, line.ordered)] })
-  if reply.status() != 409 { @deliveries.push(reply.int_at("id")) }
+fn History.receive(edit self, line: Line, free: [Gift] = []) {
+  paid = [boxes_of(line.id, line.ordered)]
+  reply = deliver(Parcel { packing_slip: "S-{@requests}", paid, free })
+  if reply.status() == 409 { return }
+
+  delivery = reply.int_at("id")
+  @deliveries.push(delivery)
+  for at in 0..free.size {
+    @free.push(Free { id: reply.int_at("free.{at}.id"), delivery, is_named: false })
+  }
 }
 
 // A return also has to leave as much owed as its preview said.
@@ -236,7 +257,11 @@ fn History.take_step(edit self, step: Step, assistant: TestClient) {
       @receive(line)
     }
     :correct_order(pick, day) => if picked(@lines, pick) is some(line) {
-      @correct(assistant, line.order_id, new_days[day])
+      expect @try_as_assistant(
+        assistant,
+        none,
+        by => correct_date(by, line.order_id, new_days[day]),
+      ) == 200
     }
     :delete_order(pick) => if picked(@lines, pick) is some(line) {
       if manager().delete("/orders/{line.order_id}").status() != 409 {
@@ -245,6 +270,9 @@ fn History.take_step(edit self, step: Step, assistant: TestClient) {
     }
     :give_up(pick) => if picked(@lines, pick) is some(line) { _ = cancel(line.id, line.ordered) }
     :receive(pick) => if picked(@lines, pick) is some(line) { @receive(line) }
+    :receive_with_gift(pick, product_id) => if picked(@lines, pick) is some(line) {
+      @receive(line, [Gift { product_id }])
+    }
     :receive_free(product_id, boxes, day, named) => {
       offer_id = @giver(named, product_id)
       reply = deliver(Parcel {
@@ -258,7 +286,7 @@ fn History.take_step(edit self, step: Step, assistant: TestClient) {
       @free.push(Free { id: reply.int_at("free.0.id"), delivery, is_named: offer_id is not none })
     }
     :delete_delivery(pick) => if picked(@deliveries, pick) is some(id) {
-      if manager().delete("/deliveries/{id}").status() != 409 {
+      if @try_as_assistant(assistant, id, by => by.delete("/deliveries/{id}")) != 409 {
         @deliveries.retain(each => each != id)
         @free.retain(line => line.delivery != id)
       }
@@ -422,4 +450,34 @@ test "no assistant's correction takes a gift or its boxes to another offer" (
   ]
 
   check_history(opening + corrections.map(((pick, day)) => Step.correct_order(pick, day)) + steps)
+}
+
+type Undoing = correct(Pick, NewDay) | delete(Pick)
+type Undoings = List<Undoing> where 1 <= it.size <= 4
+
+test "no assistant's corrections and deletions unearn a gift that's received or closed" (
+  rival: Terms,
+  undoings: Undoings,
+  steps: Steps,
+) {
+  set_time_limit(5m)
+
+  // Of the offer's gifts, one came with its boxes, one came by itself and one is closed.
+  opening: List<Step> = [
+    :set_offer(1, Terms { buy: 2, get: 1 }),
+    :place(small, 2, 1),
+    :receive_with_gift(0, small),
+    :buy(medium, 2, 2),
+    :buy(small, 2, 3),
+    :receive_free(small, 1, 3, none),
+    :close(1),
+    :set_offer(2, rival),
+  ]
+
+  undone = undoings.map(undoing => match undoing {
+    :correct(pick, day) => Step.correct_order(pick, day)
+    :delete(pick) => Step.delete_delivery(pick)
+  })
+
+  check_history(opening + undone + steps)
 }

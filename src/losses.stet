@@ -23,44 +23,31 @@ pub fn departures(before: [Line], after: [Line]) -> List<Departure> {
   left
 }
 
-spec fn has_left(departed: [Departure], tally: Tally, for_another: Bool) -> Bool {
-  any each in departed {
-    each.from == tally.offer.id and (each.to is not none) == for_another
-  }
-}
-
-// The offer's gifts that have arrived, and that it has earned without its closed ones.
-spec fn in_hand(books: Ledger, at: Int) -> Int {
-  min(books.matching.received[at], books.tallies[at].gifts_earned() - books.tallies[at].closed)
-}
-
-// It has fewer gifts that are both received and earned.
-spec fn is_worse_off(before: Ledger, at: Int, after: Ledger) -> Bool {
-  any now, left in after.tallies {
-    left.offer.id == before.tallies[at].offer.id
-      and min(after.matching.received[now], left.gifts_earned())
-        < min(before.matching.received[at], before.tallies[at].gifts_earned())
-  }
+// The offer's gifts that it has earned, and that are received or closed.
+spec fn resolved(books: Ledger, at: Int) -> Int {
+  tally = books.tallies[at]
+  min(tally.gifts_earned(), books.matching.received[at] + tally.closed)
 }
 
 // Returns an offer that has lost a received gift which it still earns, or the boxes that earned
 // one.
 pub fn loser(before: Ledger, after: Ledger, departed: [Departure]) -> Id<Offers>? {
-  // If none of an offer's delivered lines was left with no offer, or one went to another, it still
-  // earns the gifts that had arrived.
+  // Each offer still earns them, wherever its boxes went.
   claim if result is none {
     every at, tally in before.tallies {
-      if not has_left(departed, tally, false) or has_left(departed, tally, true) {
-        any left in after.tallies {
-          left.offer.id == tally.offer.id and left.gifts_earned() >= in_hand(before, at)
-        }
+      any left in after.tallies {
+        left.offer.id == tally.offer.id and left.gifts_earned() >= resolved(before, at)
       }
     }
   }
 
-  // Nobody is stopped unless the offer would be worse off.
+  // Nobody is stopped unless the offer would stop earning one.
   claim if result is some(offer) {
-    any at, tally in before.tallies { tally.offer.id == offer and is_worse_off(before, at, after) }
+    any at, tally in before.tallies {
+      tally.offer.id == offer and any left in after.tallies {
+        left.offer.id == offer and left.gifts_earned() < resolved(before, at)
+      }
+    }
   }
 
   for at, tally in before.tallies {
