@@ -2,9 +2,7 @@
 
 ## Open questions about the spec
 
-- Should an assistant be able to correct an order's date when that moves a received gift, or the boxes
-  that earned it, to another offer? Corrections are open to assistants, but rule 9 leaves that to the
-  manager. For now rule 9 wins: the assistant gets 409, and the manager can make the same correction.
+None.
 
 ## Rules that must always hold
 
@@ -64,13 +62,16 @@ Moving lines
 Correcting an order's date
 - Its lines that have no offer, or whose offer doesn't cover the new date, are assigned like a new
   order's, even if the manager had placed them. Moves follow, even if the date is the same as before.
-- A manager's correction counts as the manager's word in rule 9. An assistant's is refused if, after
-  its moves, an offer that had received gifts which it had earned:
-  - no longer earns them all, and a delivered line of that order went from it to another offer; or
-  - earns fewer of them than it would if its other lines hadn't moved.
-- A line that's left with no offer, or a box that's left unmatched, isn't lost to another offer. A
-  closed gift, or a box that was only sent ahead, stops no correction, and may become `unearned`.
-- `too_late` is looked for first. Credit notes count as invoices, and the reason doesn't name the paper.
+- For `too_late`, credit notes count as invoices, and the reason doesn't name the paper.
+
+What's left to the manager
+- An assistant's correction of a date, or deletion of a delivery, is refused if an offer would then stop
+  earning a gift that's received or closed, whether or not another offer gains. A correction is judged
+  after its moves, and the other refusals come first. The manager's is the manager's word in rule 9.
+- That leaves out a gift that the deleted delivery brought, one that was only sent ahead, and one that's
+  already forfeited. Where an offer has more boxes than it has earned, the earned ones are those that
+  name it, oldest first, and then those that had settled it.
+- An assistant may record a return that forfeits a received or closed gift.
 
 Free boxes
 - A free line that names an offer goes to that one, even beyond what it has earned. It's unmatched

@@ -12,6 +12,7 @@ import ./access { Deliveries, Employee, FreeLines, Offers, OrderLines, Products,
 import ./catalog
 import ./fields { Boxes, Day, Name, Paging, invalid }
 import ./ledger
+import ./losses
 import ./order_lines
 import ./terms { Offer }
 
@@ -156,6 +157,18 @@ fn check_free(employee: Employee, edit tx: Tx, new: NewDelivery) {
 
 // The database refuses this with 409 if a return names one of its free lines.
 fn delete_delivery(employee: Employee, edit tx: Tx, id: Id<Deliveries>) {
+  // It's judged by the books from before it and after it.
+  claim if succeeds {
+    after Tx.delete<Deliveries, sql.Everyone, Heading>(_, _, gone) returned _ {
+      any losses.check(caller, _, whose, earlier, deleted) returned _ {
+        caller.role == employee.role
+          and whose == gone.supplier_id
+          and deleted == id
+          and ledger.save_settled(supplier: gone.supplier_id) returned earlier
+      }
+    }
+  }
+
   Delivery { heading, paid, free: _ } = show_delivery(employee, edit tx, id)
   delivery = heading.value
   (lines, boxes) = (paid.map(line => line.order_line_id), paid.map(line => Int(line.boxes)))
@@ -163,6 +176,7 @@ fn delete_delivery(employee: Employee, edit tx: Tx, id: Id<Deliveries>) {
     fail error.conflict("more boxes would have been sent back than were delivered")
   }
 
-  _ = ledger.save_settled(employee, edit tx, delivery.supplier_id)
+  books = ledger.save_settled(employee, edit tx, delivery.supplier_id)
   tx.delete(access.editable_deliveries(employee), delivery)
+  losses.check(employee, edit tx, delivery.supplier_id, books, deleted: id)
 }

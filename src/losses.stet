@@ -1,26 +1,36 @@
-// Whether correcting an order's date has cost an offer a received gift, to the gain of another.
-// Only the manager may do that.
+// Only the manager may correct a date or delete a delivery if an offer would then stop earning a
+// gift that's received or closed. Its boxes would be free to earn a second gift elsewhere.
+import error
+import server/db { Tx }
 import server/row_ids { Id }
-import ./access { Offers }
+import ./access { Deliveries, Employee, Offers, Suppliers }
 import ./ledger { Ledger }
-import ./order_lines { Line }
-import ./terms { Tally }
+import ./matching { Match }
 
-// The delivered and kept boxes of one of the order's lines, which has left its offer.
-pub data Departure { from: Id<Offers>, to: Id<Offers>?, kept: Size }
-
-// For the same lines, in the same order.
-pub fn departures(before: [Line], after: [Line]) -> List<Departure> {
-  require before.size == after.size
-
-  var left = List<Departure>()
-  for at, line in before {
-    if line.kept > 0 and line.offer_id is some(from) and after[at].offer_id != from {
-      left.push(Departure { from, to: after[at].offer_id, kept: line.kept })
+// Ends one of those changes, and undoes it by failing. `before` is what `save_settled` returned.
+pub fn check(
+  employee: Employee,
+  edit tx: Tx,
+  supplier: Id<Suppliers>,
+  before: Ledger,
+  deleted: Id<Deliveries>?,
+) {
+  // An assistant's change is judged by the books as they are now.
+  claim if succeeds and employee.role < Int(access.Role.manager) {
+    any loser(earlier, later, left_out) returned none {
+      earlier == before and left_out == deleted and ledger.load(supplier: supplier) returned later
     }
   }
 
-  left
+  claim if employee.role >= Int(access.Role.manager) { succeeds }
+
+  if access.is_manager(employee) { return }
+  if loser(before, ledger.load(employee, edit tx, supplier), deleted) is some(offer) {
+    fail error.conflict(
+      "offer {offer.value} would stop earning a received or closed gift, so a manager has to do this",
+      code: "gift_received",
+    )
+  }
 }
 
 // The offer's gifts that it has earned, and that are received or closed.
@@ -29,14 +39,24 @@ spec fn resolved(books: Ledger, at: Int) -> Int {
   min(tally.gifts_earned(), books.matching.received[at] + tally.closed)
 }
 
-// Returns an offer that has lost a received gift which it still earns, or the boxes that earned
-// one.
-pub fn loser(before: Ledger, after: Ledger, departed: [Departure]) -> Id<Offers>? {
+// Those of the matched boxes that are the offer's, and that came in the delivery.
+spec fn brought(books: Ledger, matches: [Match], at: Int, delivery: Id<Deliveries>?) -> Int {
+  matches.sum(pair => {
+    is_its_own = books.free_lines.get(pair.line) is some(line) and line.delivery_id == delivery
+    if pair.offer == at and is_its_own { pair.boxes } else { 0 }
+  })
+}
+
+// Returns an offer that has stopped earning a gift which was received or closed. Those that the
+// deleted delivery brought don't count.
+fn loser(before: Ledger, after: Ledger, deleted: Id<Deliveries>?) -> Id<Offers>? {
   // Each offer still earns them, wherever its boxes went.
   claim if result is none {
     every at, tally in before.tallies {
       any left in after.tallies {
-        left.offer.id == tally.offer.id and left.gifts_earned() >= resolved(before, at)
+        left.offer.id == tally.offer.id
+          and left.gifts_earned()
+            >= resolved(before, at) - brought(before, before.matching.matches, at, deleted)
       }
     }
   }
@@ -50,47 +70,14 @@ pub fn loser(before: Ledger, after: Ledger, departed: [Departure]) -> Id<Offers>
     }
   }
 
+  own = before.matching
+    .settling_matches(before.tallies)
+    .filter(pair => before.free_lines[pair.line].delivery_id == deleted)
   for at, tally in before.tallies {
-    if has_lost(before, at, after, departed) { return tally.offer.id }
+    needed = min(tally.earned(), before.matching.received[at] + tally.closed)
+      - own.sum(pair => if pair.offer == at { pair.boxes } else { 0 })
+    if after.tallies[after.position(tally.offer.id)].earned() < needed { return tally.offer.id }
   }
 
   none
-}
-
-fn has_lost(before: Ledger, at: Size, after: Ledger, departed: [Departure]) -> Bool {
-  (tally, gifts) = (before.tallies[at], before.matching.settling(before.tallies, at))
-  now = after.position(tally.offer.id)
-  earned = after.tallies[now].earned()
-
-  // Boxes that are left with no offer aren't lost to another.
-  own = departed.filter(each => each.from == tally.offer.id)
-  needed = if own.any(each => each.to is not none) {
-    gifts
-  } else {
-    min(gifts, tally.offer.earned_by(tally.kept - own.sum(each => each.kept)))
-  }
-
-  if earned < needed { return true }
-  after.matching.received[now] < min(gifts, earned) and is_box_taken(before, at, after)
-}
-
-// Whether another offer has gained boxes from a free line that had settled this one. The ledgers
-// list the same free lines.
-fn is_box_taken(before: Ledger, at: Size, after: Ledger) -> Bool {
-  settled = before.matching.settled(before.tallies, before.free_lines)
-  lines = Set.of(settled.filter(pair => pair.offer == at).map(pair => pair.line))
-  after.matching.matches.filter(pair => lines.has(pair.line)).any(pair => {
-    taker = after.tallies[pair.offer].offer.id
-    taker != before.tallies[at].offer.id
-      and boxes_for(after, pair.line, taker) > boxes_for(before, pair.line, taker)
-  })
-}
-
-fn boxes_for(books: Ledger, line: Size, offer: Id<Offers>) -> Size {
-  at = books.position(offer)
-  books.matching.matches.sum(pair => if pair.line == line and pair.offer == at {
-    pair.boxes
-  } else {
-    0
-  })
 }

@@ -62,6 +62,15 @@ claim never uses access.editable_offers except [
   offers.delete_offer,
 ]
 
+// A new way to take back or correct a delivery has to check the returns and gifts that need its
+// boxes, before it's listed here.
+claim never uses access.editable_paid_lines except [deliveries.add_delivery]
+
+claim never uses access.editable_deliveries except [
+  deliveries.add_delivery,
+  deliveries.delete_delivery,
+]
+
 // A new way to close a gift has to check that it's owed, before it's listed here.
 claim never uses access.editable_closures except [closures.add_closure, closures.delete_closure]
 

@@ -312,16 +312,33 @@ pub fn Matching.settling(self, tallies: [Tally], offer: Size) -> Size {
   min(@received[offer], room)
 }
 
-// Returns the boxes that settle an earned gift and name no offer, by line and then by offer. An
-// offer's matches are listed as they were made, so those that were sent ahead come last.
-pub fn Matching.settled(self, tallies: [Tally], lines: [FreeLine]) -> List<Match> {
+// Returns each match with just its boxes that settle an earned gift. An offer's matches are listed
+// as they were made, so those that were sent ahead come last.
+pub fn Matching.settling_matches(self, tallies: [Tally]) -> List<Match> {
+  claim result.size == @matches.size
+  claim every at, pair in result {
+    pair.line == @matches[at].line
+      and pair.offer == @matches[at].offer
+      and pair.boxes <= @matches[at].boxes
+  }
+
   var due = List.filled_by(tallies.size, offer => @settling(tallies, offer))
-  var settled = Map<(Size, Size), Size>()
+  var settling = List<Match>()
   for pair in @matches {
     boxes = min(pair.boxes, due[pair.offer])
     due[pair.offer] -= boxes
-    if boxes > 0 and lines[pair.line].offer_id is none {
-      settled.get_or_insert((pair.line, pair.offer), 0) += boxes
+    settling.push(Match { ..pair, boxes })
+  }
+
+  settling
+}
+
+// Returns the boxes that settle an earned gift and name no offer, by line and then by offer.
+pub fn Matching.settled(self, tallies: [Tally], lines: [FreeLine]) -> List<Match> {
+  var settled = Map<(Size, Size), Size>()
+  for pair in @settling_matches(tallies) {
+    if pair.boxes > 0 and lines[pair.line].offer_id is none {
+      settled.get_or_insert((pair.line, pair.offer), 0) += pair.boxes
     }
   }
 

@@ -231,11 +231,11 @@ test "an assistant may take the boxes that a received gift doesn't need" {
   })
 }
 
-test "an assistant may leave the line that earned a received gift with no offer" {
+test "only the manager leaves the line that earned a received gift with no offer" {
   with_offers(ann => {
     buy_late([(small, 10)])
     free_box("2027-04-10")
-    expect correct_date(ann, 1, "2026-03-31").status() == 200
+    needs_manager(ann, 1, "2026-03-31")
     expect standing(a) == "" and ann.get("/owed").int_at("unmatched.size") == 1
   })
 }
@@ -250,7 +250,25 @@ test "it needs the manager if just some of those boxes go to another offer" {
   })
 }
 
-test "a closed gift, or a box that was sent ahead, doesn't stop a correction" {
+test "a box that was only sent ahead doesn't stop a correction" {
+  is_named = each(true, false)
+  with_offers(ann => {
+    _ = order([(small, 10)], on: "2027-03-31")
+    free_box("2027-04-10", if is_named { a } else { none })
+    expect standing(a) == "received 1" and correct_date(ann, 1, "2027-04-01").status() == 200
+  })
+}
+
+test "nor does a gift that a return has already forfeited" {
+  with_offers(ann => {
+    buy_late([(small, 10)])
+    _ = close(Closing {})
+    _ = send_back(SentBack { returned_on: "2027-04-11", paid: [boxes_of(1, 1)] })
+    expect correct_date(ann, 1, "2027-04-01").status() == 200
+  })
+}
+
+test "a closed gift keeps its credit when the manager corrects the order that earned it" {
   with_offers(ann => {
     line = order([(small, 20)], on: "2027-03-31")[0]
     receive(line, 10, on: "2027-04-10")
@@ -259,7 +277,7 @@ test "a closed gift, or a box that was sent ahead, doesn't stop a correction" {
     expect standing(a) == "earned 1, received 1, closed 1"
 
     spent = manager().get("/costs").json_at("total_spent")
-    expect correct_date(ann, 1, "2027-04-01").status() == 200
+    needs_manager(ann, 1, "2027-04-01")
     expect standing(a) == "closed 1, unearned 1"
     expect manager().get("/costs").json_at("total_spent") == spent
   })

@@ -120,18 +120,19 @@ fn correct_date(employee: Employee, edit tx: Tx, id: Id<Orders>, new: NewDate) -
   claim access.editable_paid_lines never called and access.editable_free_lines never called
   claim access.editable_paid_returns never called and access.editable_free_returns never called
 
-  // An assistant's correction is judged by the books from before it, and from after its moves.
-  claim if succeeds and employee.role < Int(access.Role.manager) {
-    after assignments.assign_lines(_, _, _, _, _) returned _ { ledger.load returned _ }
-      and any losses.loser(earlier, later, _) returned none {
-        ledger.save_settled returned earlier
-          and last ledger.load returned loaded
-          and loaded == later
+  // It's judged by the books from before it, and from after its moves.
+  claim if succeeds {
+    after assignments.assign_lines(_, _, supplier, _, _) returned _ {
+      any losses.check(caller, _, whose, earlier, deleted) returned _ {
+        caller.role == employee.role
+          and whose == supplier
+          and deleted is none
+          and ledger.save_settled(supplier: supplier) returned earlier
       }
+    }
   }
 
-  before = show_order(employee, edit tx, id)
-  order = before.heading.value
+  order = error.found(tx.find<Heading>(access.orders(employee), id))
   if is_named_before(employee, edit tx, id, new.placed_on) {
     fail error.conflict(
       "a delivery, a return or an invoice for this order has an earlier date",
@@ -146,19 +147,8 @@ fn correct_date(employee: Employee, edit tx: Tx, id: Id<Orders>, new: NewDate) -
   }
 
   assignments.assign_lines(employee, edit tx, order.supplier_id, new.placed_on, new.placed_on)
-  after = show_order(employee, edit tx, id)
-  if access.is_manager(employee) { return after }
-
-  // Failing undoes the correction.
-  corrected = ledger.load(employee, edit tx, order.supplier_id)
-  if losses.loser(books, corrected, losses.departures(before.lines, after.lines)) is some(offer) {
-    fail error.conflict(
-      "offer {offer.value} would lose a gift that has arrived, so a manager has to correct this",
-      code: "gift_received",
-    )
-  }
-
-  after
+  losses.check(employee, edit tx, order.supplier_id, books, deleted: none)
+  show_order(employee, edit tx, id)
 }
 
 // Whether a delivery, a return or an invoice from before that day names one of the order's lines.
