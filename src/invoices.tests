@@ -1,7 +1,11 @@
 import keys
+import sql
 import tasks
 import server/scenarios
-import ./office { Bill, benson, charge, enter, manager, masks, order, small, with_office }
+import ./office {
+  Bill, SentBack, benson, boxes_of, buy, charge, enter, manager, masks, order, send_back, small,
+  with_office, with_old_records,
+}
 
 with scenarios
 with Keys, KeyChecks = office.keys()
@@ -74,5 +78,44 @@ test "when two invoices bill the same boxes at once, only one is saved" {
     })
 
     expect statuses.has(201) and statuses.has(409)
+  })
+}
+
+fn total_spent() -> Text { manager().get("/costs").json_at("total_spent") }
+
+test "a credit note with a mistyped sign is refused" {
+  with_office(_ => {
+    line = buy([(small, 10)])[0]
+    _ = enter(Bill { lines: [charge(line, 8, 80)] })
+    _ = send_back(SentBack { paid: [boxes_of(line, 2)] })
+    for typed in [charge(line, -2, 20), charge(line, 2, -20)] {
+      expect enter(Bill { number: "CR-1", lines: [typed] }).status() == 400
+    }
+
+    expect enter(Bill { number: "CR-1", lines: [charge(line, -2, -20)] }).status() == 201
+    expect total_spent() == "60.00"
+    expect enter(Bill { number: "CR-2", lines: [charge(line, 0, -5)] }).status() == 201
+    expect total_spent() == "55.00"
+  })
+}
+
+// The second invoice has -2 boxes and 20.00.
+const mistyped_note: sql.Sql = """
+  insert into supplier (name) values ('Acme');
+  insert into product (name) values ('Gloves S');
+  insert into purchase_order (supplier_id, reference, placed_on) values (1, 'PO-1', '2027-01-10');
+  insert into order_line (order_id, product_id, ordered) values (1, 1, 10);
+  with added as (
+    insert into invoice (supplier_id, number, issued_on, shipping_and_tax, total)
+    values (1, 'INV-1', '2027-02-01', 0, 100), (1, 'CR-1', '2027-02-02', 0, 20))
+  insert into invoice_line values (1, 1, 10, 100, 100), (2, 1, -2, 20, 20)
+  """
+
+test "a mistyped note that was on record stays, and still works" {
+  with_old_records(mistyped_note, () => {
+    expect manager().get("/invoices/2").json_at("lines.0.amount") == "20.00"
+    expect enter(Bill { number: "CR-2", lines: [charge(1, -2, -20)] }).status() == 201
+    expect total_spent() == "100.00"
+    expect manager().delete("/invoices/2").status() == 204 and total_spent() == "80.00"
   })
 }
