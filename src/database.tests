@@ -137,6 +137,14 @@ test "no box is billed twice, and nothing is credited that wasn't billed" {
   })
 }
 
+test "no invoice's line has boxes and an amount of opposite signs" {
+  with_records(() => {
+    breaks("signs_agree", "update invoice_line set amount = 0.01 where invoice_id = 2")
+    breaks("signs_agree", "insert into invoice_line values (2, 2, 1, -0.01, 0)")
+    is_saved("update invoice_line set amount = 0 where invoice_id = 2")
+  })
+}
+
 test "an invoice's lines add up to its total" {
   with_records(() => {
     breaks("invoice_adds_up", "update invoice_line set cost = 99.99 where invoice_id = 1")

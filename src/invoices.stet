@@ -68,6 +68,12 @@ fn NewInvoice.costed_lines(self) -> List<Costed> {
   claim result.sum(line => line.cost.units)
     == @lines.sum(line => line.amount.units) + @shipping_and_tax.units
 
+  // Apart from shipping and tax, credited boxes never raise the spending, and billed ones never
+  // lower it.
+  claim every line in result {
+    (line.boxes >= 0 or line.amount <= 0) and (line.boxes <= 0 or line.amount >= 0)
+  }
+
   shares = money.spread(@shipping_and_tax, @lines.map(line => Size(line.amount.units.abs())))
   var costed = List<Costed>()
   for at, line in @lines {

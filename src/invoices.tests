@@ -119,3 +119,23 @@ test "a mistyped note that was on record stays, and still works" {
     expect manager().delete("/invoices/2").status() == 204 and total_spent() == "80.00"
   })
 }
+
+test "an invoice is refused just if one of its lines has opposite signs" {
+  with_office(_ => {
+    lines = order([(small, 100), (masks, 100)])
+    _ = enter(Bill { lines: lines.map(line => charge(line, 50, 500)) })
+    for boxes in -1..=1 {
+      for cents in -1..=1 {
+        for shipping in [-1, 1] {
+          reply = enter(Bill {
+            number: "{boxes} {cents} {shipping}",
+            shipping_and_tax: Usd.units(shipping),
+            lines: [charge(lines[0], 1, 10), charge(lines[1], boxes, Usd.units(cents))],
+          })
+
+          expect reply.status() == if boxes * cents < 0 { 400 } else { 201 }
+        }
+      }
+    }
+  })
+}
