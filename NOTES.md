@@ -126,6 +126,8 @@ Costs
   share it equally. So a cheap product that's the gift for dear ones can cost more than its price.
 - Money is in dollars and cents. Shipping and tax are shared among an invoice's lines by the size of
   their amounts. A line can't be credited for more boxes, or a larger amount, than it was billed.
+- An invoice's line can't have boxes and an amount of opposite signs. Zero goes with either sign, and so
+  do shipping and tax. Such a line that's already on record stays, and still counts.
 - A paid box counts toward the cost per box from when it's invoiced until it's credited, returned or
   canceled. Costs are provisional while any product has `uninvoiced_boxes`.
 - A line's invoices are taken to be for the boxes that were kept, then for those that were sent back,

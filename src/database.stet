@@ -397,5 +397,10 @@ pub Migrations is db.Schema {
             and days.dated >= (select returned_on from goods_return where id = new.return_id))
         """,
     ),
+    // Lines from before this step aren't checked, so they stay.
+    db.step(
+      "compare_signs",
+      "alter table invoice_line add constraint signs_agree check (boxes * amount >= 0) not valid",
+    ),
   ]
 }

@@ -127,7 +127,7 @@ const billed_twice: Str = "billed for more than was ordered, or credited for mor
 
 test "no box is billed twice, and nothing is credited that wasn't billed" {
   with_records(() => {
-    breaks(billed_twice, "update invoice_line set boxes = 1 where invoice_id = 2")
+    breaks(billed_twice, "update invoice_line set boxes = 1, amount = 0 where invoice_id = 2")
     breaks(billed_twice, "update invoice_line set boxes = -11 where invoice_id = 2")
     breaks(billed_twice, "update invoice_line set amount = -100.01 where invoice_id = 2")
     breaks(billed_twice, "insert into invoice_line values (1, 2, 11, 0, 0)")

@@ -53,6 +53,8 @@ fn show_invoice(manager: Manager, edit tx: Tx, id: Id<Invoices>) -> Invoice {
 
 // `amount` is for all of the line's boxes.
 data NewLine is Json { order_line_id: Id<OrderLines>, boxes: BilledBoxes, amount: Amount }
+  where boxes.sign() * amount.units.sign() >= 0, "its boxes and amount can't have opposite signs"
+
 type NewLines = List<NewLine> where not it.is_empty(), "needs at least one line"
 
 data NewInvoice is Json {
