@@ -23,6 +23,11 @@ pub fn with_old_records(inserts: Sql, scene: fn()) {
   test_db.run(main.main, database.Migrations.steps[..19], inserts: [inserts], scene)
 }
 
+// The same for records from when closures existed, but only spaces were trimmed from a name.
+pub fn with_untrimmed_records(inserts: Sql, scene: fn()) {
+  test_db.run(main.main, database.Migrations.steps[..32], inserts: [inserts], scene)
+}
+
 fn with_token(name: Str, token: Str) -> TestClient {
   as_user(name).with_header("authorization", "Bearer {token}")
 }

@@ -7,7 +7,7 @@ import server/scenarios { Reply }
 import ./office {
   Bill, Deal, FreeBack, Gift, Parcel, SentBack, acme, add_offer, benson, boxes_of, buy, charge,
   deliver, enter, manager, medium, order, order_body, send_back, small, with_office,
-  with_old_records,
+  with_old_records, with_untrimmed_records, Closing, close, masks,
 }
 
 with scenarios
@@ -31,6 +31,28 @@ test "case and spaces at the ends don't make a number or a name a new one" {
     }
 
     taken = ann.post("/products", `{"name":" gloves s"}`)
+    expect taken.status() == 409 and taken.text_at("code") == "name_taken"
+  })
+}
+
+test "a pasted line break, tab or no-break space doesn't make a new paper" {
+  with_office(ann => {
+    slip = Parcel { packing_slip: "PS-1", free: [Gift {}] }
+    expect deliver(slip).status() == 201
+    for packing_slip in ["PS-1\n", "\tps-1", "PS-1\u{a0} \r\n"] {
+      refused = deliver(Parcel { ..slip, packing_slip })
+      expect refused.status() == 409 and refused.text_at("code") == "already_recorded"
+    }
+
+    expect deliver(Parcel { ..slip, packing_slip: "PS- 1" }).status() == 201
+
+    bill = Bill { number: "INV-1\n", lines: [charge(order([(small, 2)])[0], 1, 10)] }
+    expect enter(bill).status() == 201
+      and manager().get("/invoices/1").text_at("number") == "INV-1\n"
+    doubled = enter(Bill { ..bill, number: "INV-1" })
+    expect doubled.status() == 409 and doubled.text_at("code") == "already_recorded"
+
+    taken = ann.post("/products", `{"name":"Gloves S\t"}`)
     expect taken.status() == 409 and taken.text_at("code") == "name_taken"
   })
 }
@@ -124,6 +146,59 @@ test "doubles that were on record stay and still work, and either one stops a th
 
     expect manager().delete("/deliveries/{deleted}").status() == 204
     expect deliver(Parcel { packing_slip: " a1", free: [Gift {}] }).status() == 409
+  })
+}
+
+// Each table has a name, and the same with a line break after it.
+const pasted_doubles: sql.Sql = """
+  create table typed (id, name) as values (1, 'A1'), (2, 'A1' || chr(10));
+  insert into supplier (name) select name from typed;
+  insert into product (name) select name from typed;
+  insert into offer (supplier_id, name, starts_on, ends_on, buy, get, product_ids, gift_ids)
+    select 1, name, '2027-01-01', '2027-01-31', 10, 5, array[id], array[id] from typed;
+  insert into purchase_order (supplier_id, reference, placed_on) select 1, name, '2027-01-02' from typed;
+  insert into order_line (order_id, product_id, ordered, offer_id) select id, id, 20, id from typed;
+  insert into delivery (supplier_id, packing_slip, delivered_on) select 1, name, '2027-01-20' from typed;
+  insert into paid_line select id, id, 20 from typed;
+  insert into goods_return (supplier_id, reference, returned_on) select 1, name, '2027-01-21' from typed;
+  insert into paid_return select id, id, 1 from typed;
+  with added as (
+    insert into invoice (supplier_id, number, issued_on, shipping_and_tax, total)
+    select 1, name, '2027-01-21', 0, 10 from typed)
+  insert into invoice_line select id, id, 1, 10, 10 from typed;
+  insert into closure (supplier_id, offer_id, reference, closed_on, boxes)
+    select 1, id, name, '2027-03-01', 1 from typed
+  """
+
+test "pasted doubles that were on record stay and still work, and the pasted one stops a third" {
+  with_untrimmed_records(pasted_doubles, () => {
+    for list in [
+      "suppliers", "products", "offers", "orders", "deliveries", "returns", "invoices", "closures",
+    ] {
+      listed = manager().get("/{list}")
+      expect listed.int_at("items.size") == 2 and listed.contains(json.quote("A1\n"))
+    }
+
+    corrected = Deal { name: "A1\n", get: 6, product_ids: [2] }
+    expect manager().put("/offers/2", json.encode(corrected)).status() == 200
+    expect office.correct_date(manager(), 2, "2027-01-03").status() == 200
+    expect manager().get("/offers/2").int_at("owed") == 5
+
+    for list in ["closures", "invoices", "returns", "deliveries", "orders", "offers"] {
+      expect manager().delete("/{list}/1").status() == 204
+    }
+
+    paid = [boxes_of(2, 1)]
+    for reply in [
+      close(Closing { offer_id: 2, reference: "A1" }),
+      enter(Bill { number: "A1", lines: [charge(2, 1, 10)] }),
+      send_back(SentBack { reference: "A1", paid }),
+      deliver(Parcel { packing_slip: "A1", free: [Gift {}] }),
+      manager().post("/orders", order_body("A1", acme, "2027-01-10", [(small, 1)])),
+      manager().post("/offers", json.encode(Deal { name: "A1" })),
+    ] {
+      expect reply.status() == 409 and reply.text_at("code") == "already_recorded"
+    }
   })
 }
 
