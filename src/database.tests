@@ -153,19 +153,28 @@ test "an invoice's lines add up to its total" {
   })
 }
 
-test "no name or number is used again in another case, or with spaces at its ends" {
+test "no name or number is used again in another case, or with blanks at its ends" {
+  pad = each(" ", " \t\n\r\u{a0}")
   with_records(() => {
     is_saved("update delivery set packing_slip = 'S-1' where id = 1")
     is_saved("update goods_return set reference = 'R-1'")
-    breaks("supplier_name_is_new", "insert into supplier (name) values (' ACME')")
-    breaks("product_name_is_new", "insert into product (name) values ('masks ')")
-    breaks("order_is_new", "insert into purchase_order values (9, 1, ' po-1', '2027-01-01')")
-    breaks("delivery_is_new", "insert into delivery values (9, 1, ' s-1', '2027-01-01')")
-    breaks("return_is_new", "insert into goods_return values (9, 1, ' r-1', '2027-01-01')")
+    is_saved("insert into closure values (1, 1, 1, 'W-1', '2027-03-01', 1, 0)")
+    breaks("supplier_name_is_new", "insert into supplier (name) values ({pad} || 'ACME')")
+    breaks("product_name_is_new", "insert into product (name) values ('masks' || {pad})")
+    breaks(
+      "order_is_new",
+      "insert into purchase_order values (9, 1, {pad} || 'po-1', '2027-01-01')",
+    )
+    breaks("delivery_is_new", "insert into delivery values (9, 1, {pad} || 's-1', '2027-01-01')")
+    breaks("return_is_new", "insert into goods_return values (9, 1, {pad} || 'r-1', '2027-01-01')")
+    breaks(
+      "closure_is_new",
+      "insert into closure values (2, 1, 1, {pad} || 'w-1', '2027-03-01', 1, 0)",
+    )
     breaks(
       "invoice_is_new",
       """
-        with added as (insert into invoice values (9, 1, ' inv-1', '2027-01-01', 0, 0))
+        with added as (insert into invoice values (9, 1, {pad} || 'inv-1', '2027-01-01', 0, 0))
         insert into invoice_line values (9, 2, 0, 0, 0)
         """,
     )
@@ -173,11 +182,12 @@ test "no name or number is used again in another case, or with spaces at its end
       "offer_is_new",
       """
         insert into offer
-        select 9, 1, ' JANUARY GLOVES', starts_on, ends_on, buy, get, product_ids, gift_ids from offer
+        select 9, 1, {pad} || 'JANUARY GLOVES', starts_on, ends_on, buy, get, product_ids, gift_ids
+        from offer
         """,
     )
 
-    _ = add_offer(Deal { name: "JANUARY GLOVES ", starts_on: "2027-01-02" })
+    _ = add_offer(Deal { name: "JANUARY GLOVES{pad}", starts_on: "2027-01-02" })
     breaks("offer_stays_distinct", "update offer set starts_on = '2027-01-01' where id = 2")
     is_saved("update offer set name = 'JANUARY GLOVES'")
   })

@@ -58,9 +58,18 @@ test "a pasted line break, tab or no-break space doesn't make a new paper" {
 }
 
 // Each way to use a name or a number.
-type Use = supplier | product | order | delivery | sent_back | invoice | offer | renamed_offer
+type Use =
+  | supplier
+  | product
+  | order
+  | delivery
+  | sent_back
+  | invoice
+  | closure
+  | offer
+  | renamed_offer
 
-// `try_number` counts the requests of one scene. Order line 1 has boxes to return and to bill.
+// `try_number` counts the requests of one scene. It's run inside `with_uses`.
 fn Use.send(self, name: Str, try_number: Int) -> Reply {
   named = json.object().put("name", name).finish()
   match self {
@@ -70,6 +79,7 @@ fn Use.send(self, name: Str, try_number: Int) -> Reply {
     :delivery => deliver(Parcel { packing_slip: name, free: [Gift { boxes: try_number }] })
     :sent_back => send_back(SentBack { reference: name, paid: [boxes_of(1, try_number)] })
     :invoice => enter(Bill { number: name, lines: [charge(1, try_number, 10)] })
+    :closure => close(Closing { reference: name, boxes: try_number })
     :offer => manager().post("/offers", json.encode(Deal { name }))
     :renamed_offer => {
       deal = Deal { name: "Try {try_number}", starts_on: "2027-01-02" }
@@ -78,24 +88,53 @@ fn Use.send(self, name: Str, try_number: Int) -> Reply {
   }
 }
 
-type Word = Int where 0 <= it <= 3
-type Spaces = Int where 0 <= it <= 2
+// Order line 1 has boxes to return and to bill, and offer 1 has gifts to close.
+fn with_uses(scene: fn()) {
+  with_office(_ => {
+    _ = add_offer(Deal { name: "Masks", get: 10, product_ids: [masks] })
+    _ = buy([(small, 10), (masks, 10)])
+    scene()
+  })
+}
 
-// Spellings of one word differ only in the case of A to Z, and in the spaces at their ends.
-data Spelling { word: Word, is_upper: Bool, before: Spaces, after: Spaces }
+const blanks: List<Text> = [" ", "\t", "\n", "\r", "\u{a0}"]
+type Blank = Int where 0 <= it <= 4
+type Padding = List<Blank> where it.size <= 3
+
+// No other space is ignored, and nor is one in the middle. In UTF-8, an à ends as a no-break space
+// does, and the letters of \t, \n and \r are just letters.
+const words: List<Text> = [
+  "az1",
+  "a z1",
+  "a\tz1",
+  "az1\u{c}",
+  "az1\u{2003}",
+  "azé",
+  "azÉ",
+  "azà",
+  "taz1",
+  "az1n",
+  "az1r",
+]
+
+type Word = Int where 0 <= it <= 10
+
+// Spellings of one word differ only in the case of A to Z, and in the blanks at their ends.
+data Spelling { word: Word, is_upper: Bool, before: Padding, after: Padding }
 
 fn Spelling.typed(self) -> Text {
-  word = ["az1", "a z1", "azé", "azÉ"][@word]
-  " ".repeat(@before) + (if @is_upper { word.upper_ascii() } else { word }) + " ".repeat(@after)
+  word = if @is_upper { words[@word].upper_ascii() } else { copy words[@word] }
+  @before.map(at => copy blanks[at]).join("") + word + @after.map(at => copy blanks[at]).join("")
 }
 
 test "another spelling of a name or a number is refused just as an exact repeat is" (
   first: Spelling,
-  second: Spelling,
+  drawn: Spelling,
+  is_same_word: Bool,
 ) {
   set_time_limit(5m)
-  with_office(_ => {
-    _ = buy([(small, 10)])
+  second = if is_same_word { Spelling { ..drawn, word: first.word } } else { drawn }
+  with_uses(() => {
     for use in Use.all {
       expect use.send(first.typed(), 1).contains(json.quote(first.typed()))
       (exact, other) = (use.send(first.typed(), 2), use.send(second.typed(), 3))
@@ -109,11 +148,21 @@ test "another spelling of a name or a number is refused just as an exact repeat 
   })
 }
 
+test "each blank is ignored at either end, and nothing else is" {
+  with_office(_ => {
+    for word in words { expect Use.product.send(word, 1).status() == 201 }
+    for blank in blanks {
+      for name in ["{blank}az1", "az1{blank}"] { expect Use.product.send(name, 1).status() == 409 }
+      expect Use.product.send(blank, 1).status() == 400
+    }
+  })
+}
+
 test "when several people enter one name or number at once, it's recorded once" {
   use = each(Use.all)
-  with_office(_ => {
-    _ = buy([(small, 10)])
-    statuses = tasks.map_index(3, at => use.send(["A1", "a1 ", " a1"][at], at + 1).status())
+  names = each(["A1", "a1 ", " a1"], ["A1\r\n", "a1\u{a0}", "\ta1"])
+  with_uses(() => {
+    statuses = tasks.map_index(3, at => use.send(names[at], at + 1).status())
     expect statuses.count(status => status < 300) == 1
     expect statuses.count(status => status == 409) == 2
   })
