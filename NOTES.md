@@ -148,8 +148,9 @@ Records
 - For each supplier, an order's reference, a packing slip, a return's reference, an invoice's number,
   a closure's reference and an offer's name with its first day can each be used once. So can a
   supplier's or a product's name.
-  Spaces at either end and the case of the letters A to Z are ignored, but not a tab or the case of
-  an É. Each is shown as it was typed. Doubles that were saved before this rule stay, and still work.
+  Spaces, tabs, line feeds, carriage returns and no-break spaces (U+00A0) at either end are ignored, in
+  any mix, and so is the case of the letters A to Z. Other spaces and the case of an É aren't. Each is
+  shown as it was typed. Doubles that are already on record stay, and still work.
 - A delivery or a return with no number is refused if another with none has the same supplier, date
   and boxes. Paid boxes are compared by order line, a delivery's free boxes by their total for each
   product, and a return's by free line. A return's preview doesn't look for a repeat of either kind.

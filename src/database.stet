@@ -402,5 +402,137 @@ pub Migrations is db.Schema {
       "compare_signs",
       "alter table invoice_line add constraint signs_agree check (boxes * amount >= 0) not valid",
     ),
+    // A key now leaves off tabs, line breaks and no-break spaces too. These rules take the place of
+    // those that spell out the old key, and of the unique index on closures, which may have
+    // doubles.
+    db_rules.on_insert(
+      "supplier_name_is_new_2",
+      "supplier",
+      """
+        not exists (
+          select 1 from supplier other
+          where other.id <> new.id
+            and lower(btrim(other.name, E' \\t\\n\\r\\u00a0') collate "C")
+              = lower(btrim(new.name, E' \\t\\n\\r\\u00a0') collate "C"))
+        """,
+    ),
+    db_rules.on_insert(
+      "product_name_is_new_2",
+      "product",
+      """
+        not exists (
+          select 1 from product other
+          where other.id <> new.id
+            and lower(btrim(other.name, E' \\t\\n\\r\\u00a0') collate "C")
+              = lower(btrim(new.name, E' \\t\\n\\r\\u00a0') collate "C"))
+        """,
+    ),
+    db_rules.on_insert(
+      "order_is_new_2",
+      "purchase_order",
+      """
+        not exists (
+          select 1 from purchase_order other
+          where other.supplier_id = new.supplier_id and other.id <> new.id
+            and lower(btrim(other.reference, E' \\t\\n\\r\\u00a0') collate "C")
+              = lower(btrim(new.reference, E' \\t\\n\\r\\u00a0') collate "C"))
+        """,
+    ),
+    db_rules.on_insert(
+      "delivery_is_new_2",
+      "delivery",
+      """
+        not exists (
+          select 1 from delivery other
+          where other.supplier_id = new.supplier_id and other.id <> new.id
+            and lower(btrim(other.packing_slip, E' \\t\\n\\r\\u00a0') collate "C")
+              = lower(btrim(new.packing_slip, E' \\t\\n\\r\\u00a0') collate "C"))
+        """,
+    ),
+    db_rules.on_insert(
+      "return_is_new_2",
+      "goods_return",
+      """
+        not exists (
+          select 1 from goods_return other
+          where other.supplier_id = new.supplier_id and other.id <> new.id
+            and lower(btrim(other.reference, E' \\t\\n\\r\\u00a0') collate "C")
+              = lower(btrim(new.reference, E' \\t\\n\\r\\u00a0') collate "C"))
+        """,
+    ),
+    db_rules.on_insert(
+      "invoice_is_new_2",
+      "invoice",
+      """
+        not exists (
+          select 1 from invoice other
+          where other.supplier_id = new.supplier_id and other.id <> new.id
+            and lower(btrim(other.number, E' \\t\\n\\r\\u00a0') collate "C")
+              = lower(btrim(new.number, E' \\t\\n\\r\\u00a0') collate "C"))
+        """,
+    ),
+    db_rules.on_insert(
+      "closure_is_new_2",
+      "closure",
+      """
+        not exists (
+          select 1 from closure other
+          where other.supplier_id = new.supplier_id and other.id <> new.id
+            and lower(btrim(other.reference, E' \\t\\n\\r\\u00a0') collate "C")
+              = lower(btrim(new.reference, E' \\t\\n\\r\\u00a0') collate "C"))
+        """,
+    ),
+    db_rules.on_insert(
+      "offer_is_new_2",
+      "offer",
+      """
+        not exists (
+          select 1 from offer other
+          where other.supplier_id = new.supplier_id and other.starts_on = new.starts_on
+            and other.id <> new.id
+            and lower(btrim(other.name, E' \\t\\n\\r\\u00a0') collate "C")
+              = lower(btrim(new.name, E' \\t\\n\\r\\u00a0') collate "C"))
+        """,
+    ),
+    db_rules.on_update(
+      "offer_stays_distinct_2",
+      "offer",
+      """
+        (new.starts_on = old.starts_on
+          and lower(btrim(new.name, E' \\t\\n\\r\\u00a0') collate "C")
+            = lower(btrim(old.name, E' \\t\\n\\r\\u00a0') collate "C"))
+        or not exists (
+          select 1 from offer other
+          where other.supplier_id = new.supplier_id and other.starts_on = new.starts_on
+            and other.id <> new.id
+            and lower(btrim(other.name, E' \\t\\n\\r\\u00a0') collate "C")
+              = lower(btrim(new.name, E' \\t\\n\\r\\u00a0') collate "C"))
+        """,
+    ),
+    db_rules.drop("supplier_name_is_new"),
+    db_rules.drop("product_name_is_new"),
+    db_rules.drop("order_is_new"),
+    db_rules.drop("delivery_is_new"),
+    db_rules.drop("return_is_new"),
+    db_rules.drop("invoice_is_new"),
+    db_rules.drop("offer_is_new"),
+    db_rules.drop("offer_stays_distinct"),
+    // The indexes hold the old keys, so they go with the function, and are built again.
+    db.step(
+      "trim_name_keys",
+      """
+        drop index closure_is_new;
+        drop function name_key cascade;
+        create function name_key(name text) returns text language sql immutable
+          return lower(btrim(name, E' \\t\\n\\r\\u00a0') collate "C");
+        create index on supplier (name_key(name));
+        create index on product (name_key(name));
+        create index on purchase_order (supplier_id, name_key(reference));
+        create index on delivery (supplier_id, name_key(packing_slip));
+        create index on goods_return (supplier_id, name_key(reference));
+        create index on invoice (supplier_id, name_key(number));
+        create index on closure (supplier_id, name_key(reference))
+        """,
+    ),
   ]
 }

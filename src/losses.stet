@@ -70,8 +70,7 @@ fn loser(before: Ledger, after: Ledger, deleted: Id<Deliveries>?) -> Id<Offers>?
     }
   }
 
-  own = before.matching
-    .settling_matches(before.tallies)
+  own = before.matching.settling_matches(before.tallies)
     .filter(pair => before.free_lines[pair.line].delivery_id == deleted)
   for at, tally in before.tallies {
     needed = min(tally.earned(), before.matching.received[at] + tally.closed)
