@@ -221,15 +221,24 @@ def run():
     closure = close(timed, offer_id, "Big", 100_000, 10_000_000)
     check_reports(owed + earned - 1 - 100_000, spent - 10_000_000)
 
+    # That order earned the closed gifts, so only the manager may take its boxes away.
+    delivery = f"/deliveries/{call('GET', '/deliveries')['items'][0]['id']}"
+    refused = dict(may_be_refused=(409, b'"code":"gift_received"'), token=assistant)
+    assert timed("PUT", path, dict(placed_on=date(1900, 1, 1)), **refused) is None
+    assert timed("DELETE", delivery, **refused) is None
+
     timed("PUT", f"/offers/{offer_id}", dict(everything, get=2))
     sent_back = dict(supplier_id=supplier, returned_on=last_day, paid=paid)
     told = timed("POST", "/returns/preview", sent_back)
     assert told["boxes_forfeited"] == 2 * earned
     assert timed("POST", "/returns", sent_back)["effect"] == told
+    assert timed("DELETE", delivery, may_be_refused=(409, b"sent back")) is None
     timed("GET", "/costs")
     timed("DELETE", f"/closures/{closure['id']}")
     timed("DELETE", f"/offers/{offer_id}")
     assert timed("GET", "/backorders")["items"] == []
+    timed("DELETE", f"/returns/{call('GET', '/returns')['items'][0]['id']}")
+    timed("DELETE", delivery, token=assistant)
 
 
 with open("server.log", "w") as log:
