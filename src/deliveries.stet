@@ -159,14 +159,9 @@ fn check_free(employee: Employee, edit tx: Tx, new: NewDelivery) {
 fn delete_delivery(employee: Employee, edit tx: Tx, id: Id<Deliveries>) {
   // It's judged by the books from before it and after it.
   claim if succeeds {
-    after Tx.delete<Deliveries, sql.Everyone, Heading>(_, _, gone) returned _ {
-      any losses.check(caller, _, whose, earlier, deleted) returned _ {
-        caller.role == employee.role
-          and whose == gone.supplier_id
-          and deleted == id
-          and ledger.save_settled(supplier: gone.supplier_id) returned earlier
-      }
-    }
+    after Tx.delete<Deliveries, sql.Everyone, Heading>(_, _, _) returned _ {
+      losses.check returned _
+    } and losses.was_checked(employee, id)
   }
 
   Delivery { heading, paid, free: _ } = show_delivery(employee, edit tx, id)

@@ -33,6 +33,15 @@ pub fn check(
   }
 }
 
+// The check passed for this caller, on the books that were saved for the same supplier.
+pub spec fn was_checked(employee: Employee, deleted: Id<Deliveries>?) -> Bool {
+  any check(caller, _, supplier, before, left_out) returned _ {
+    caller.role == employee.role
+      and left_out == deleted
+      and ledger.save_settled(supplier: supplier) returned before
+  }
+}
+
 // The offer's gifts that it has earned, and that are received or closed.
 spec fn resolved(books: Ledger, at: Int) -> Int {
   tally = books.tallies[at]

@@ -122,14 +122,8 @@ fn correct_date(employee: Employee, edit tx: Tx, id: Id<Orders>, new: NewDate) -
 
   // It's judged by the books from before it, and from after its moves.
   claim if succeeds {
-    after assignments.assign_lines(_, _, supplier, _, _) returned _ {
-      any losses.check(caller, _, whose, earlier, deleted) returned _ {
-        caller.role == employee.role
-          and whose == supplier
-          and deleted is none
-          and ledger.save_settled(supplier: supplier) returned earlier
-      }
-    }
+    after assignments.assign_lines(_, _, _, _, _) returned _ { losses.check returned _ }
+      and losses.was_checked(employee, none)
   }
 
   order = error.found(tx.find<Heading>(access.orders(employee), id))
