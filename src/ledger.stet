@@ -17,6 +17,7 @@ pub type Ledger {
   pub readonly matching: Matching,
 }
   claim @matching.accounts_for(@tallies, @free_lines)
+  claim @matching.only_keeps_early(@tallies, @free_lines, @settled_before)
   claim every offer in 0..@tallies.size { @matching.is_done_with(@tallies, @free_lines, offer) }
   claim every offer in 0..@tallies.size {
     @matching.lets_keep(@tallies, @free_lines, @settled_before, offer)

@@ -119,13 +119,8 @@ pub fn match_up(tallies: [Tally], lines: [FreeLine], settled: [Match]) -> Matchi
   // No offer loses to another a gift that it still earns.
   claim every offer in 0..tallies.size { result.lets_keep(tallies, lines, settled, offer) }
 
-  // An offer has no more boxes from before its first order than had settled it.
-  claim every line, free in lines {
-    every offer, tally in tallies {
-      free.may_settle(tally)
-        or boxes_between(result.matches, line, offer) <= boxes_between(settled, line, offer)
-    }
-  }
+  // A box that came before an offer's first order is never newly taken for its gift.
+  claim result.only_keeps_early(tallies, lines, settled)
 
   // No box is used up on a closed gift, unless it names the offer or had settled it.
   claim every offer, tally in tallies {
@@ -386,6 +381,21 @@ pub spec fn Matching.lets_keep(
 ) -> Bool {
   its_own = standing_for(tallies, lines, settled, settled, offer)
   @received[offer] >= min(its_own, tallies[offer].gifts_earned())
+}
+
+// No offer has more of a line's boxes from before its first order than had settled it.
+pub spec fn Matching.only_keeps_early(
+  self,
+  tallies: [Tally],
+  lines: [FreeLine],
+  settled: [Match],
+) -> Bool {
+  every line, free in lines {
+    every offer, tally in tallies {
+      free.may_settle(tally)
+        or boxes_between(@matches, line, offer) <= boxes_between(settled, line, offer)
+    }
+  }
 }
 
 // Given `in_order`, an offer that needs fewer boxes keeps its earliest, and a line that has too few
