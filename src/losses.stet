@@ -82,8 +82,9 @@ fn loser(before: Ledger, after: Ledger, deleted: Id<Deliveries>?) -> Id<Offers>?
   own = before.matching.settling_matches(before.tallies)
     .filter(pair => before.free_lines[pair.line].delivery_id == deleted)
   for at, tally in before.tallies {
-    needed = min(tally.earned(), before.matching.received[at] + tally.closed)
-      - own.sum(pair => if pair.offer == at { pair.boxes } else { 0 })
+    left_out = own.sum(pair => if pair.offer == at { pair.boxes } else { 0 })
+    prove left_out <= brought(before, before.matching.matches, at, deleted)
+    needed = min(tally.earned(), before.matching.received[at] + tally.closed) - left_out
     if after.tallies[after.position(tally.offer.id)].earned() < needed { return tally.offer.id }
   }
 
