@@ -1,12 +1,5 @@
 # Notes
 
-## Open questions about the spec
-
-- Should an assistant be able to get round `gift_received` with a return? One who records a return that
-  forfeits a gift can then correct its order's date, delete the return, and so give another offer the
-  boxes. For now that's allowed, since assistants may record such returns, and the offer no longer earns
-  the gift when the date is corrected.
-
 ## Rules that must always hold
 
 1. A box that we bought counts toward one offer at most, which covers its order's date.
