@@ -7,7 +7,7 @@ import server/two_worlds
 import ./office {
   Bill, Closing, Deal, FreeBack, Gift, Parcel, SentBack, add_assistant, add_offer, boxes_of, buy,
   cancel, charge, close, correct_date, deliver, enter, manager, order_body, send_back, small,
-  try_return, with_server,
+  try_return, with_server, with_token,
 }
 
 with scenarios
@@ -21,6 +21,19 @@ test "only a manager hands out tokens, and a new token ends the last one" {
     expect ann.post("/accounts/2/token", "").status() == 403
     expect manager().post("/accounts/2/token", "").status() == 201
     expect ann.post("/suppliers", `{"name":"Benson"}`).status() == 401
+  })
+}
+
+test "a repeated request for a token issues a new one, and only the health check needs none" {
+  with_server(() => {
+    _ = add_assistant("ann")
+    retrying = manager().with_header("idempotency-key", "k")
+    replies = List.filled_by(2, _ => retrying.post("/accounts/2/token", ""))
+    expect replies.map(reply => reply.status()) == [201, 201]
+
+    callers = replies.map(reply => with_token("ann", reply.text_at("token")))
+    expect callers.map(caller => caller.get("/suppliers").status()) == [401, 200]
+    expect anonymous().get("/healthz").status() == 200
   })
 }
 

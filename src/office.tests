@@ -28,7 +28,7 @@ pub fn with_untrimmed_records(inserts: Sql, scene: fn()) {
   test_db.run(main.main, database.Migrations.steps[..32], inserts: [inserts], scene)
 }
 
-fn with_token(name: Str, token: Str) -> TestClient {
+pub fn with_token(name: Str, token: Str) -> TestClient {
   as_user(name).with_header("authorization", "Bearer {token}")
 }
 
@@ -131,6 +131,18 @@ pub data Parcel is Json {
 pub fn boxes_of(line: Int, boxes: Int) -> LineBoxes { LineBoxes { order_line_id: line, boxes } }
 
 pub fn deliver(parcel: Parcel) -> Reply { manager().post("/deliveries", json.encode(parcel)) }
+
+// Records a delivery of paid boxes, and returns its id.
+pub fn receive(line: Int, boxes: Int, on: Str) -> Int {
+  reply = deliver(Parcel { delivered_on: on, paid: [boxes_of(line, boxes)] })
+  expect reply.status() == 201
+  reply.int_at("id")
+}
+
+// Records a delivery of one free box of gloves.
+pub fn free_box(on: Str = "2027-01-20", offer_id: Int? = none) {
+  expect deliver(Parcel { delivered_on: on, free: [Gift { offer_id }] }).status() == 201
+}
 
 // Records an order and its whole delivery, and returns the ids of its lines.
 pub fn buy(lines: [(Int, Int)], on: Str = "2027-01-10") -> List<Int> {

@@ -1,5 +1,5 @@
 import keys
-import server/scenarios
+import server/scenarios { Reply }
 import ./office { acme, benson, cancel, medium, order, order_body, small, with_office }
 
 with scenarios
@@ -47,5 +47,24 @@ test "canceling a backorder takes it off the list, and can be undone" {
     expect ann.get("/backorders").int_at("items.size") == 0
     expect cancel(line, 2).int_at("backordered") == 4
     expect ann.get("/backorders").int_at("items.0.id") == line
+  })
+}
+
+fn ids_on(page: Reply) -> List<Int> {
+  List.filled_by(page.int_at("items.size"), at => page.int_at("items.{at}.id"))
+}
+
+test "orders are listed a page at a time, newest first" {
+  with_office(ann => {
+    for _ in 0..5 { _ = order([(small, 10)]) }
+    first = ann.get("/orders?limit=2")
+    second = ann.get("/orders?limit=2&after={first.text_at("next")}")
+    third = ann.get("/orders?limit=2&after={second.text_at("next")}")
+    expect ids_on(first) == [5, 4] and ids_on(second) == [3, 2] and ids_on(third) == [1]
+
+    expect ann.get("/orders?limit=100").status() == 200
+    for query in ["limit=0", "limit=101", "after=x"] {
+      expect ann.get("/orders?{query}").status() == 400
+    }
   })
 }

@@ -5,9 +5,9 @@ import sql
 import tasks
 import server/scenarios { Reply }
 import ./office {
-  Bill, Deal, FreeBack, Gift, Parcel, SentBack, acme, add_offer, benson, boxes_of, buy, charge,
-  deliver, enter, manager, medium, order, order_body, send_back, small, with_office,
-  with_old_records, with_untrimmed_records, Closing, close, masks,
+  Bill, Closing, Deal, FreeBack, Gift, Parcel, SentBack, acme, add_offer, benson, boxes_of, buy,
+  charge, close, deliver, enter, manager, masks, medium, order, order_body, quarterly, send_back,
+  small, with_office, with_old_records, with_untrimmed_records,
 }
 
 with scenarios
@@ -54,6 +54,31 @@ test "a pasted line break, tab or no-break space doesn't make a new paper" {
 
     taken = ann.post("/products", `{"name":"Gloves S\t"}`)
     expect taken.status() == 409 and taken.text_at("code") == "name_taken"
+  })
+}
+
+test "a paper that's both a repeat and wrong gets the refusal that its route checks first" {
+  with_office(ann => {
+    _ = add_offer(quarterly("A", 10, 1))
+    expect ann.post("/orders", order_body("N1", acme, "2027-01-10", [(small, 10)])).status() == 201
+    expect deliver(Parcel { packing_slip: "N1", paid: [boxes_of(1, 10)] }).status() == 201
+    expect send_back(SentBack { reference: "N1", paid: [boxes_of(1, 1)] }).status() == 201
+    expect enter(Bill { number: "N1", lines: [charge(1, 10, 100)] }).status() == 201
+
+    // There's no product 9, and no order line 9.
+    expect ann.post("/orders", order_body("n1", acme, "2027-01-10", [(9, 10)])).status() == 400
+    expect enter(Bill { number: "n1", lines: [charge(9, 10, 100)] }).status() == 400
+    for refused in [
+      deliver(Parcel { packing_slip: "n1", paid: [boxes_of(9, 10)] }),
+      send_back(SentBack { reference: "n1", paid: [boxes_of(9, 1)] }),
+      manager().post("/offers", json.encode(quarterly("A", 10, 1))),
+    ] {
+      expect refused.status() == 409 and refused.text_at("code") == "already_recorded"
+    }
+
+    other = add_offer(Deal { ..quarterly("B", 10, 1), starts_on: "2027-02-01" })
+    renamed = manager().put("/offers/{other}", json.encode(quarterly("A", 10, 1)))
+    expect renamed.status() == 409 and not renamed.contains(`"code"`)
   })
 }
 
