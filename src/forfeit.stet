@@ -97,7 +97,8 @@ pub fn Effect.of(
 
   offers = paid.map((offer_id, boxes) => {
     at = books.position(offer_id)
-    forfeit = Forfeit.of(books.tallies[at], books.matching.settling(books.tallies, at), boxes)
+    forfeit =
+      Forfeit.of(books.tallies[at], books.matching.boxes_for_earned_gifts(books.tallies, at), boxes)
     OfferForfeit { offer_id, boxes_returned: boxes, forfeit: format.Flat(forfeit) }
   })
 

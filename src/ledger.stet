@@ -13,29 +13,29 @@ import ./terms { Tally }
 pub type Ledger {
   pub readonly tallies: List<Tally>,
   pub readonly free_lines: List<FreeLine>,
-  pub readonly settled_before: List<Match>,
+  pub readonly saved_matches: List<Match>,
   pub readonly matching: Matching,
 }
   claim @matching.accounts_for(@tallies, @free_lines)
-  claim @matching.only_keeps_early(@tallies, @free_lines, @settled_before)
+  claim @matching.only_keeps_early(@tallies, @free_lines, @saved_matches)
   claim every offer in 0..@tallies.size { @matching.is_done_with(@tallies, @free_lines, offer) }
   claim every offer in 0..@tallies.size {
-    @matching.lets_keep(@tallies, @free_lines, @settled_before, offer)
+    @matching.lets_keep(@tallies, @free_lines, @saved_matches, offer)
   }
 
 pub fn Ledger.of(
   take tallies: List<Tally>,
   take lines: List<FreeLine>,
-  take settled: List<Match>,
+  take saved: List<Match>,
 ) -> Ledger {
   claim result.tallies == tallies and result.free_lines == lines
-  claim result.settled_before == settled
+  claim result.saved_matches == saved
 
   Ledger {
-    matching: matching.match_up(tallies, lines, settled),
+    matching: matching.match_up(tallies, lines, saved),
     tallies,
     free_lines: lines,
-    settled_before: settled,
+    saved_matches: saved,
   }
 }
 
@@ -85,11 +85,11 @@ fn load_settled(
 ) -> List<Match> {
   line_at = Map.of_pairs(List.filled_by(lines.size, at => (lines[at].id, at)))
   offer_at = Map.of_pairs(List.filled_by(tallies.size, at => (tallies[at].offer.id, at)))
-  saved = tx.all<SettledGift>(
+  rows = tx.all<SettledGift>(
     "select * from {access.settled_gifts(employee)} where free_line_id = any({line_at.keys()})"
   )
 
-  matching.in_order(saved.map(gift => {
+  matching.in_order(rows.map(gift => {
     Match { line: line_at[gift.free_line_id], offer: offer_at[gift.offer_id], boxes: gift.boxes }
   }))
 }
@@ -101,23 +101,23 @@ pub fn save_settled(employee: Employee, edit tx: Tx, supplier: Id<Suppliers>) ->
   claim if succeeds { load(supplier: supplier) returned result }
 
   books = load(employee, edit tx, supplier)
-  (before, now) = (Set.of(books.settled_before), Set.of(books.settled()))
+  (before, now) = (Set.of(books.saved_matches), Set.of(books.matches_to_save()))
 
   table = access.editable_settled_gifts(employee)
   for pair in before.difference(now) {
-    gift = books.to_save(pair)
+    gift = books.row_for(pair)
     tx.must_change(
       "delete from {table} where free_line_id = {gift.free_line_id} and offer_id = {gift.offer_id}"
     )
   }
 
-  _ = tx.insert_all(table, now.difference(before).map(pair => books.to_save(pair)))
+  _ = tx.insert_all(table, now.difference(before).map(pair => books.row_for(pair)))
   books
 }
 
-fn Ledger.settled(self) -> List<Match> { @matching.settled(@tallies, @free_lines) }
+fn Ledger.matches_to_save(self) -> List<Match> { @matching.matches_to_save(@tallies, @free_lines) }
 
-fn Ledger.to_save(self, pair: Match) -> SettledGift {
+fn Ledger.row_for(self, pair: Match) -> SettledGift {
   SettledGift {
     free_line_id: @free_lines[pair.line].id,
     offer_id: @tallies[pair.offer].offer.id,
@@ -223,6 +223,6 @@ pub fn Ledger.without(self, paid: Map<Id<Offers>, Int>, free: Map<Id<FreeLines>,
   Ledger.of(
     @tallies.map(tally => Tally { ..tally, kept: tally.kept - (paid.get(tally.offer.id) else 0) }),
     @free_lines.map(line => FreeLine { ..line, kept: line.kept - (free.get(line.id) else 0) }),
-    @settled(),
+    @matches_to_save(),
   )
 }

@@ -79,7 +79,7 @@ fn loser(before: Ledger, after: Ledger, deleted: Id<Deliveries>?) -> Id<Offers>?
     }
   }
 
-  own = before.matching.settling_matches(before.tallies)
+  own = before.matching.matches_for_earned_gifts(before.tallies)
     .filter(pair => before.free_lines[pair.line].delivery_id == deleted)
   for at, tally in before.tallies {
     left_out = own.sum(pair => if pair.offer == at { pair.boxes } else { 0 })

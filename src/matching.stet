@@ -33,8 +33,8 @@ fn FreeLine.suits(self, tally: Tally) -> Bool {
     and (@offer_id is none or @offer_id == tally.offer.id)
 }
 
-// Whether the offer may take one that hasn't settled it yet. Boxes that came before anything was
-// ordered under an offer weren't sent for it, unless somebody says that they were.
+// Whether a box that hasn't settled the offer yet may do so. A box is early if it suits an offer,
+// but came before anything was ordered under it. It wasn't sent for it, unless somebody says so.
 pub fn FreeLine.may_settle(self, tally: Tally) -> Bool {
   spec is_its_gift =
     @supplier_id == tally.offer.supplier_id and tally.offer.gift_ids.has(@product_id)
@@ -60,9 +60,9 @@ pub data Match { line: Size, offer: Size, boxes: Size }
 
 pub data Matching {
   matches: List<Match>,
-  received: List<Size>,   // For each offer.
-  held: List<Size>,       // Those of them that name it, or that had settled it before.
-  unmatched: List<Size>,  // For each line.
+  received: List<Size>,        // For each offer.
+  named_or_saved: List<Size>,  // Those of them that name it, or were saved as having settled it.
+  unmatched: List<Size>,       // For each line.
   // By line and offer, the settled boxes that came before its first order, and that it has given up
   // in exchanges. It may have those back.
   lent: Map<(Size, Size), Size> = Map(),
@@ -87,7 +87,7 @@ pub spec fn Matching.accounts_for(self, tallies: [Tally], lines: [FreeLine]) -> 
     }
 }
 
-// The offer has all that it earned and that isn't closed, or no box that it could take is left.
+// The offer has all that it earned and that isn't closed, or no box that may settle it is left.
 pub spec fn Matching.is_done_with(self, tallies: [Tally], lines: [FreeLine], offer: Int) -> Bool {
   tally = tallies[offer]
   @received[offer] + tally.closed >= tally.kept / tally.offer.buy * tally.offer.get
@@ -95,36 +95,36 @@ pub spec fn Matching.is_done_with(self, tallies: [Tally], lines: [FreeLine], off
 }
 
 // In each round, the offers take turns in the order given, and each takes from the earliest lines.
-// Then they exchange boxes, if that settles more. `settled` has the boxes that had settled an
+// Then they exchange boxes, if that settles more. `saved` has the boxes that had settled an
 // earned gift before the records last changed.
-pub fn match_up(tallies: [Tally], lines: [FreeLine], settled: [Match]) -> Matching {
+pub fn match_up(tallies: [Tally], lines: [FreeLine], saved: [Match]) -> Matching {
   claim result.accounts_for(tallies, lines)
 
   // We never ask for a box while one that would settle it lies unmatched.
   claim every offer in 0..tallies.size { result.is_done_with(tallies, lines, offer) }
 
   // No offer loses to another a gift that it still earns.
-  claim every offer in 0..tallies.size { result.lets_keep(tallies, lines, settled, offer) }
+  claim every offer in 0..tallies.size { result.lets_keep(tallies, lines, saved, offer) }
 
   // A box that came before an offer's first order is never newly taken for its gift.
-  claim result.only_keeps_early(tallies, lines, settled)
+  claim result.only_keeps_early(tallies, lines, saved)
 
   // No box is used up on a closed gift, unless it names the offer or had settled it.
   claim every offer, tally in tallies {
     result.received[offer]
-      <= max(boxes_naming(lines, tally) + boxes_for(settled, offer), not_closed(tally))
+      <= max(boxes_naming(lines, tally) + boxes_for(saved, offer), not_closed(tally))
   }
 
   var matching = Matching {
     matches: [],
     received: List.filled(tallies.size, 0),
-    held: [],
+    named_or_saved: [],
     unmatched: lines.map(line => line.kept),
   }
 
   matching.play(tallies, lines, :named)
-  matching.restore(tallies, lines, settled)
-  matching.held = matching.received
+  matching.restore(tallies, lines, saved)
+  matching.named_or_saved = matching.received
   matching.play(tallies, lines, :earned)
   matching.make_room(tallies, lines, :earned)
   matching.play(tallies, lines, :ahead)

@@ -18,8 +18,8 @@ fn free(kept: Size, product: Int = 1, day: Int = 25, named: Int? = none) -> Free
 }
 
 // What each offer has received, and what's left of each line.
-fn outcome(tallies: [Tally], lines: [FreeLine], settled: [Match] = []) -> Text {
-  matching = match_up(tallies, lines, settled)
+fn outcome(tallies: [Tally], lines: [FreeLine], saved: [Match] = []) -> Text {
+  matching = match_up(tallies, lines, saved)
   "{matching.received} {matching.unmatched}"
 }
 
@@ -77,18 +77,18 @@ test "a long history is settled in full, though a quarter of its offers need an 
 fn had(offer: Size, line: Size, boxes: Size = 1) -> Match { Match { line, offer, boxes } }
 
 test "a box stays with the offer that it settled, while that earns it and gives it" {
-  settled = [had(1, line: 0)]
-  expect outcome([tally(1, 10), tally(2, 10)], [free(1)], settled) == "[0, 1] [0]"
-  expect outcome([tally(1, 10), tally(2, 9, backordered: 1)], [free(1)], settled) == "[1, 0] [0]"
-  expect outcome([tally(1, 10), tally(2, 10, gifts: [2])], [free(1)], settled) == "[1, 0] [0]"
-  expect outcome([tally(1, 10), tally(2, 10)], [free(1), free(1, named: 2)], settled)
+  saved = [had(1, line: 0)]
+  expect outcome([tally(1, 10), tally(2, 10)], [free(1)], saved) == "[0, 1] [0]"
+  expect outcome([tally(1, 10), tally(2, 9, backordered: 1)], [free(1)], saved) == "[1, 0] [0]"
+  expect outcome([tally(1, 10), tally(2, 10, gifts: [2])], [free(1)], saved) == "[1, 0] [0]"
+  expect outcome([tally(1, 10), tally(2, 10)], [free(1), free(1, named: 2)], saved)
     == "[1, 1] [0, 0]"
 }
 
 test "of a line that came before an offer's first order, just the settled boxes stay" {
-  (early, settled) = ([free(3, day: 11)], [had(0, line: 0, boxes: 2)])
-  expect outcome([tally(1, 30)], early, settled) == "[2] [1]"
-  expect outcome([tally(1, 10, backordered: 20)], early, settled) == "[1] [2]"
+  (early, saved) = ([free(3, day: 11)], [had(0, line: 0, boxes: 2)])
+  expect outcome([tally(1, 30)], early, saved) == "[2] [1]"
+  expect outcome([tally(1, 10, backordered: 20)], early, saved) == "[1] [2]"
 }
 
 test "an offer that needs fewer boxes gives up its latest" {
@@ -98,15 +98,15 @@ test "an offer that needs fewer boxes gives up its latest" {
 
 test "of a shared line, the boxes that settled nothing went back first, and then the last offer's" {
   tallies = [tally(1, 10), tally(2, 10), tally(3, 10)]
-  settled = [had(1, line: 0), had(2, line: 0)]
-  expect outcome(tallies, [free(2)], settled) == "[0, 1, 1] [0]"
-  expect outcome(tallies, [free(1)], settled) == "[0, 1, 0] [0]"
+  saved = [had(1, line: 0), had(2, line: 0)]
+  expect outcome(tallies, [free(2)], saved) == "[0, 1, 1] [0]"
+  expect outcome(tallies, [free(1)], saved) == "[0, 1, 0] [0]"
 }
 
 test "a settled box is still exchanged, and its replacement is then the settled one" {
   tallies = [tally(1, 10, gifts: [1, 2]), tally(2, 10)]
   lines = [free(1), free(1, product: 2)]
-  expect match_up(tallies, lines, [had(0, line: 0)]).settled(tallies, lines)
+  expect match_up(tallies, lines, [had(0, line: 0)]).matches_to_save(tallies, lines)
     == [had(1, line: 0), had(0, line: 1)]
 }
 
@@ -122,13 +122,14 @@ test "an offer can take back an early box that it gave up in an exchange, and no
   lines = [free(2, day: 11), free(2, product: 2), free(2, product: 3), free(2, product: 4)]
   matching = match_up(tallies, lines, [had(0, line: 0)])
   expect matching.received == [2, 2, 2, 1] and matching.unmatched == [0, 0, 0, 1]
-  expect matching.settled(tallies, lines).filter(pair => pair.offer == 0) == [had(0, line: 0)]
+  expect matching.matches_to_save(tallies, lines).filter(pair => pair.offer == 0)
+    == [had(0, line: 0)]
 }
 
 test "a box that was sent ahead isn't settled, even if it's dated before one that is" {
   (tallies, lines) = ([tally(1, 10, backordered: 10)], [free(1), free(1)])
   matching = match_up(tallies, lines, [had(0, line: 1)])
-  expect matching.received == [2] and matching.settled(tallies, lines) == [had(0, line: 1)]
+  expect matching.received == [2] and matching.matches_to_save(tallies, lines) == [had(0, line: 1)]
 }
 
 test "a line that settles more of the same offer is still one match" {
@@ -153,13 +154,14 @@ test "a closed gift takes only a box that names its offer" {
 test "a box that has settled a gift stays while it's earned, whatever is closed" {
   (tallies, lines) = ([closing(1, tally(1, 10)), tally(2, 10)], [free(1)])
   matching = match_up(tallies, lines, [had(0, line: 0)])
-  expect matching.received == [1, 0] and matching.settled(tallies, lines) == [had(0, line: 0)]
+  expect matching.received == [1, 0]
+    and matching.matches_to_save(tallies, lines) == [had(0, line: 0)]
 }
 
 test "a box that was sent ahead doesn't settle the gift that's closed" {
   (tallies, lines) = ([closing(1, tally(1, 10, backordered: 10))], [free(1)])
   matching = match_up(tallies, lines, [])
-  expect matching.received == [1] and matching.settled(tallies, lines).is_empty()
+  expect matching.received == [1] and matching.matches_to_save(tallies, lines).is_empty()
 }
 
 // ## Against the most that any matching could settle
@@ -199,9 +201,9 @@ fn most_settled(tallies: [Tally], lines: [FreeLine], staying: [Match], wants: [I
 }
 
 // The settled boxes that are still here, and that their offers still give and need.
-fn still_needed(tallies: [Tally], lines: [FreeLine], settled: [Match]) -> List<Match> {
+fn still_needed(tallies: [Tally], lines: [FreeLine], saved: [Match]) -> List<Match> {
   var staying = List<Match>()
-  for pair in settled {
+  for pair in saved {
     (tally, line) = (tallies[pair.offer], lines[pair.line])
     if line.offer_id is not none or not tally.offer.gift_ids.has(line.product_id) { continue }
 
@@ -234,25 +236,25 @@ test "no other matching would settle more of what's earned, or of what's pending
   })
 
   lines = sent.map(line => free(line.boxes, line.product, line.day, line.named.map(id => Int(id))))
-  was_settled = each([], in_order(before.map(each => had(each.offer, each.line, each.boxes))))
-  matching = match_up(tallies, lines, was_settled)
+  saved_before = each([], in_order(before.map(each => had(each.offer, each.line, each.boxes))))
+  matching = match_up(tallies, lines, saved_before)
   received = matching.received
 
   // Saving what's settled changes nothing that's owed.
-  settled = matching.settled(tallies, lines)
-  again = match_up(tallies, lines, settled).received
+  saved = matching.matches_to_save(tallies, lines)
+  again = match_up(tallies, lines, saved).received
   expect every at in 0..due.size {
     open = due[at].earned - tallies[at].closed
     min(again[at], open) == min(received[at], open)
   }
 
-  // A closed gift wants no box, though an offer keeps as many as it held and still earns.
+  // A closed gift wants no box, though an offer keeps its named and saved ones that it earns.
   for goals in [due.map(each => Int(each.earned)), due.map(each => each.earned + each.pending)] {
     wants = List.filled_by(
       due.size,
-      at => max(goals[at] - tallies[at].closed, min(matching.held[at], due[at].earned)),
+      at => max(goals[at] - tallies[at].closed, min(matching.named_or_saved[at], due[at].earned)),
     )
     expect List.filled_by(due.size, at => min(received[at], wants[at])).sum()
-      == most_settled(tallies, lines, still_needed(tallies, lines, was_settled), wants)
+      == most_settled(tallies, lines, still_needed(tallies, lines, saved_before), wants)
   }
 }

@@ -9,7 +9,7 @@ fn Matching.make_room(edit self, tallies: [Tally], lines: [FreeLine], round: Rou
   claim @takes_none_early(old self, tallies, lines)
   claim @is_within(old self, tallies, lines, round)
 
-  // Usually no offer could take any box that's left, so there's nothing to search for.
+  // Usually no box that's left may settle any offer, so there's nothing to search for.
   if not @has_useful_box(tallies, lines) { return }
 
   var search = Search {
@@ -43,7 +43,7 @@ spec fn taker_at(matches: [Match], links: [Size], at: Int, last: Size) -> Size {
   if links.get(at) is some(link) and matches.get(link) is some(pair) { pair.offer } else { last }
 }
 
-spec fn may_take(tallies: [Tally], lines: [FreeLine], offer: Int, line: Int) -> Bool {
+spec fn line_suits_offer(tallies: [Tally], lines: [FreeLine], offer: Int, line: Int) -> Bool {
   tallies.get(offer) is some(tally) and lines.get(line) is some(free) and free.suits(tally)
 }
 
@@ -57,7 +57,12 @@ spec fn leads_to(
 ) -> Bool {
   every at, link in links {
     link < matches.size
-      and may_take(tallies, lines, taker_at(matches, links, at + 1, last), matches[link].line)
+      and line_suits_offer(
+        tallies,
+        lines,
+        taker_at(matches, links, at + 1, last),
+        matches[link].line,
+      )
   }
 }
 
@@ -65,7 +70,7 @@ spec fn leads_to(
 // so an offer that led to none never will, and a line that was no use to an offer stays so.
 data Search { is_seen: List<Bool>, next_line: List<Size> }
 
-// Returns a shortest chain that frees a box for the offer, which can't take any that's unmatched.
+// Returns a shortest chain that frees a box for the offer, which no unmatched box may settle.
 fn Matching.find_chain(
   self,
   tallies: [Tally],
@@ -74,7 +79,7 @@ fn Matching.find_chain(
   edit search: Search,
 ) -> Chain? {
   claim if result is some(chain) {
-    may_take(tallies, lines, taker_at(@matches, chain.links, 0, offer), chain.line)
+    line_suits_offer(tallies, lines, taker_at(@matches, chain.links, 0, offer), chain.line)
       and leads_to(tallies, lines, @matches, chain.links, offer)
   }
 
@@ -136,7 +141,12 @@ fn Matching.exchange(
   wanted: Size,
 ) {
   proved require @accounts_for(tallies, lines)
-  proved require may_take(tallies, lines, taker_at(@matches, chain.links, 0, offer), chain.line)
+  proved require line_suits_offer(
+    tallies,
+    lines,
+    taker_at(@matches, chain.links, 0, offer),
+    chain.line,
+  )
   proved require leads_to(tallies, lines, @matches, chain.links, offer)
   claim @accounts_for(tallies, lines) and @adds_to(old self)
   claim @takes_none_early(old self, tallies, lines)
@@ -171,7 +181,8 @@ fn Matching.exchange(
 
 // A box that was lent goes back to its old place in the list, so that it's still a settled one.
 fn Matching.pass_on(edit self, tallies: [Tally], lines: [FreeLine], pair: Match) {
-  proved require @accounts_for(tallies, lines) and may_take(tallies, lines, pair.offer, pair.line)
+  proved require @accounts_for(tallies, lines)
+    and line_suits_offer(tallies, lines, pair.offer, pair.line)
   claim @accounts_for(tallies, lines) and @takes_none_early(old self, tallies, lines)
   claim @received
     == (old @received).with_item_at(pair.offer, (old @received)[pair.offer] + pair.boxes)

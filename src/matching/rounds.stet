@@ -86,7 +86,7 @@ fn Matching.fill(edit self, tallies: [Tally], lines: [FreeLine], offer: Size, ro
   for line, free in lines {
     invariant @received[offer] <= round.limit(tally, lines[..line], (old @received)[offer])
 
-    // While the offer is short, it has emptied every line so far that it could take from.
+    // While the offer is short, it has emptied every line so far that may settle it.
     invariant if round is :earned and @received[offer] < goal {
       every done in 0..line { @unmatched[done] == 0 or not lines[done].may_settle(tally) }
     }
