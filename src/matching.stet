@@ -63,8 +63,7 @@ pub data Matching {
   received: List<Size>,        // For each offer.
   named_or_saved: List<Size>,  // Those of them that name it, or were saved as having settled it.
   unmatched: List<Size>,       // For each line.
-  // By line and offer, the settled boxes that came before its first order, and that it has given up
-  // in exchanges. It may have those back.
+  // By line and offer, the early boxes that it has handed over in exchanges, and may have back.
   lent: Map<(Size, Size), Size> = Map(),
 }
 
@@ -192,6 +191,17 @@ fn Matching.top_up(edit self, tallies: [Tally], lines: [FreeLine], pair: Match) 
   @matches[link].boxes += pair.boxes
   @received[pair.offer] += pair.boxes
   @unmatched[pair.line] -= pair.boxes
+}
+
+// Undoes that many boxes of the match at `link`.
+fn Matching.take_back(edit self, tallies: [Tally], lines: [FreeLine], link: Size, boxes: Size) {
+  proved require @accounts_for(tallies, lines)
+  claim @accounts_for(tallies, lines)
+
+  pair = @matches[link]
+  @matches[link].boxes -= boxes
+  @received[pair.offer] -= boxes
+  @unmatched[pair.line] += boxes
 }
 
 fn Matching.drop_empty_matches(edit self, tallies: [Tally], lines: [FreeLine]) {

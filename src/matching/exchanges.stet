@@ -66,6 +66,20 @@ spec fn leads_to(
   }
 }
 
+// The chain's line may settle its first offer, and its matches lead from there to the last.
+spec fn Matching.can_follow(
+  self,
+  tallies: [Tally],
+  lines: [FreeLine],
+  chain: Chain,
+  last: Size,
+) -> Bool {
+  tallies.get(taker_at(@matches, chain.links, 0, last)) is some(first)
+    and lines.get(chain.line) is some(free)
+    and free.may_settle(first)
+    and leads_to(tallies, lines, @matches, chain.links, last)
+}
+
 // What one search can tell the next, for each offer. No exchange adds to a line's unmatched boxes,
 // so an offer that led to none never will, and a line that was no use to an offer stays so.
 data Search { is_seen: List<Bool>, next_line: List<Size> }
@@ -78,10 +92,7 @@ fn Matching.find_chain(
   offer: Size,
   edit search: Search,
 ) -> Chain? {
-  claim if result is some(chain) {
-    line_suits_offer(tallies, lines, taker_at(@matches, chain.links, 0, offer), chain.line)
-      and leads_to(tallies, lines, @matches, chain.links, offer)
-  }
+  claim if result is some(chain) { @can_follow(tallies, lines, chain, offer) }
 
   if search.is_seen[offer] { return none }
   search.is_seen[offer] = true
@@ -97,8 +108,8 @@ fn Matching.find_chain(
     (taker, rest) = copy reached[next]
     next += 1
     for link, pair in @matches {
-      if pair.boxes == 0 or search.is_seen[pair.offer] { continue }
-      if @room_for(tallies, lines, pair.line, taker) == 0 { continue }
+      if search.is_seen[pair.offer] { continue }
+      if @most_to_hand_over(tallies, lines, pair, taker) == 0 { continue }
 
       links = [link] + rest
       if @spare_line(tallies[pair.offer], lines, edit search.next_line[pair.offer]) is some(line) {
@@ -112,13 +123,6 @@ fn Matching.find_chain(
   }
 
   none
-}
-
-// The most of the line's boxes that an exchange may give the offer.
-fn Matching.room_for(self, tallies: [Tally], lines: [FreeLine], line: Size, offer: Size) -> Size {
-  if not lines[line].suits(tallies[offer]) { return 0 }
-  if lines[line].may_settle(tallies[offer]) { return lines[line].kept }
-  @lent.get((line, offer)) else 0
 }
 
 // Moves `next` on to a line that has an unmatched box which may settle the offer, and returns it.
@@ -141,66 +145,84 @@ fn Matching.exchange(
   wanted: Size,
 ) {
   proved require @accounts_for(tallies, lines)
-  proved require line_suits_offer(
-    tallies,
-    lines,
-    taker_at(@matches, chain.links, 0, offer),
-    chain.line,
-  )
-  proved require leads_to(tallies, lines, @matches, chain.links, offer)
+  proved require @can_follow(tallies, lines, chain, offer)
   claim @accounts_for(tallies, lines) and @adds_to(old self)
   claim @takes_none_early(old self, tallies, lines)
   claim every at in 0..tallies.size {
     @received[at] <= (old @received)[at] + if at == offer { wanted } else { 0 }
   }
 
-  pairs = chain.links.map(link => @matches[link])
+  takers = chain.links.map(link => @matches[link].offer) + [offer]
   var boxes = min(wanted, @unmatched[chain.line])
-  for at, pair in pairs {
-    taker = pairs.get(at + 1)?.offer else offer
-    boxes = min(boxes, min(pair.boxes, @room_for(tallies, lines, pair.line, taker)))
+  for at, link in chain.links {
+    boxes = min(boxes, @most_to_hand_over(tallies, lines, @matches[link], takers[at + 1]))
   }
 
-  var line = chain.line
-  for done, given_up in pairs {
+  @add(tallies, lines, Match { line: chain.line, offer: takers[0], boxes })
+  for done, link in chain.links {
     invariant @accounts_for(tallies, lines) and @takes_none_early(old self, tallies, lines)
-    invariant every at in 0..tallies.size { @received[at] == (old @received)[at] }
+    invariant @keeps_links(old self)
+    invariant every at in 0..lines.size { @unmatched[at] <= (old @unmatched)[at] }
 
-    // Only the boxes that are being passed along are newly unmatched.
-    invariant every at in 0..lines.size {
-      @unmatched[at] - (if at == line { boxes } else { 0 }) <= (old @unmatched)[at]
+    // Only the offer that the boxes have reached has more than before.
+    invariant every at in 0..tallies.size {
+      @received[at] == (old @received)[at] + if at == takers[done] { boxes } else { 0 }
     }
 
-    @take_back(tallies, lines, chain.links[done], boxes)
-    @pass_on(tallies, lines, Match { line, offer: given_up.offer, boxes })
-    line = given_up.line
+    @hand_over(tallies, lines, link, takers[done + 1], boxes)
   }
-
-  @pass_on(tallies, lines, Match { line, offer, boxes })
 }
 
-// A box that was lent goes back to its old place in the list, so that it's still a settled one.
-fn Matching.pass_on(edit self, tallies: [Tally], lines: [FreeLine], pair: Match) {
-  proved require @accounts_for(tallies, lines)
-    and line_suits_offer(tallies, lines, pair.offer, pair.line)
-  claim @accounts_for(tallies, lines) and @takes_none_early(old self, tallies, lines)
-  claim @received
-    == (old @received).with_item_at(pair.offer, (old @received)[pair.offer] + pair.boxes)
+// ## Handing boxes over
+// An offer can't be given an early box. But one that had settled it is only lent when it's handed
+// over, so a later exchange may hand it back. These two functions are all that use `lent`.
 
-  if lines[pair.line].may_settle(tallies[pair.offer]) { return @add(tallies, lines, pair) }
-  @lent[(pair.line, pair.offer)] -= pair.boxes
+// The most of the match's boxes that may be handed over to the taker.
+fn Matching.most_to_hand_over(
+  self,
+  tallies: [Tally],
+  lines: [FreeLine],
+  pair: Match,
+  taker: Size,
+) -> Size {
+  if not lines[pair.line].suits(tallies[taker]) { return 0 }
+  if lines[pair.line].may_settle(tallies[taker]) { return pair.boxes }
+  min(pair.boxes, @lent.get((pair.line, taker)) else 0)
+}
+
+// Moves boxes from the match at `link` to the taker.
+fn Matching.hand_over(
+  edit self,
+  tallies: [Tally],
+  lines: [FreeLine],
+  link: Size,
+  taker: Size,
+  boxes: Size,
+) {
+  proved require @accounts_for(tallies, lines) and link < @matches.size
+  proved require line_suits_offer(tallies, lines, taker, @matches[link].line)
+  claim @accounts_for(tallies, lines) and @takes_none_early(old self, tallies, lines)
+  claim @keeps_links(old self) and @unmatched == old @unmatched
+  claim every at in 0..tallies.size {
+    @received[at] + (if at == @matches[link].offer { boxes } else { 0 })
+      == (old @received)[at] + if at == taker { boxes } else { 0 }
+  }
+
+  (line, giver) = (@matches[link].line, @matches[link].offer)
+  @take_back(tallies, lines, link, boxes)
+  if not lines[line].may_settle(tallies[giver]) { @lent.get_or_insert((line, giver), 0) += boxes }
+
+  pair = Match { line, offer: taker, boxes }
+  if lines[line].may_settle(tallies[taker]) { return @add(tallies, lines, pair) }
+
+  // A box that was lent goes back to its old place in the list, so that it's still a settled one.
+  @lent[(line, taker)] -= boxes
   @top_up(tallies, lines, pair)
 }
 
-fn Matching.take_back(edit self, tallies: [Tally], lines: [FreeLine], link: Size, boxes: Size) {
-  proved require @accounts_for(tallies, lines)
-  claim @accounts_for(tallies, lines) and @takes_none_early(old self, tallies, lines)
-
-  pair = @matches[link]
-  @matches[link].boxes -= boxes
-  @received[pair.offer] -= boxes
-  @unmatched[pair.line] += boxes
-  if not lines[pair.line].may_settle(tallies[pair.offer]) {
-    @lent.get_or_insert((pair.line, pair.offer), 0) += boxes
+// Each match that there was still has its position, its line and its offer.
+spec fn Matching.keeps_links(self, before: Matching) -> Bool {
+  @matches.size >= before.matches.size and every link, pair in before.matches {
+    @matches[link].line == pair.line and @matches[link].offer == pair.offer
   }
 }
