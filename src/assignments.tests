@@ -2,8 +2,8 @@ import keys
 import server/scenarios
 import server/test_db
 import ./office {
-  Deal, Gift, Parcel, add_offer, benson, boxes_of, buy, deliver, manager, masks, medium, order,
-  small, with_office,
+  Deal, Gift, Parcel, add_offer, benson, boxes_of, buy, deliver, manager, masks, medium, name_gift,
+  order, put_under, small, with_office,
 }
 
 with scenarios
@@ -36,9 +36,9 @@ test "a line keeps its offer against one that's no better, until the manager mov
     _ = order([(small, 10)])
     expect offers_of_lines() == "1 null 1"
 
-    expect ann.put("/order-lines/{lines[0]}/offer", `{"offer_id":2}`).status() == 403
-    expect manager().put("/order-lines/{lines[1]}/offer", `{"offer_id":2}`).status() == 400
-    expect manager().put("/order-lines/{lines[0]}/offer", `{"offer_id":2}`).status() == 200
+    expect put_under(ann, 2, lines[0]).status() == 403
+    expect put_under(manager(), 2, lines[1]).status() == 400
+    expect put_under(manager(), 2, lines[0]).status() == 200
     expect offers_of_lines() == "2 null 1"
   })
 }
@@ -74,7 +74,7 @@ test "of a deleted offer's orders, the oldest completes a set, and the next know
   with_office(_ => {
     _ = add_offer()
     _ = add_offer(Deal { name: "Better rate", buy: 100, get: 15 })
-    _ = manager().put("/order-lines/{order([(small, 6)])[0]}/offer", `{"offer_id":1}`)
+    _ = put_under(manager(), 1, order([(small, 6)])[0])
     _ = add_offer(Deal { name: "Mistaken", buy: 1 })
     for day in ["2027-01-12", "2027-01-11"] { _ = order([(small, 4)], on: day) }
     expect offers_of_lines() == "1 3 3"
@@ -93,9 +93,7 @@ test "the manager's choice is remembered until its offer stops covering the line
     _ = add_offer()
     _ = add_offer(Deal { name: "Fallback" })
     lines = order([(small, 10), (medium, 10), (medium, 10)])
-    for line in lines[..2] {
-      _ = manager().put("/order-lines/{line}/offer", `{"offer_id":1}`)
-    }
+    for line in lines[..2] { _ = put_under(manager(), 1, line) }
 
     expect pinned_lines() == 2
 
@@ -111,7 +109,7 @@ test "the manager's line is let go when its offer's dates no longer cover it" {
     _ = add_offer()
     _ = add_offer(Deal { name: "Fallback" })
     line = order([(small, 10)])[0]
-    expect manager().put("/order-lines/{line}/offer", `{"offer_id":1}`).status() == 200
+    expect put_under(manager(), 1, line).status() == 200
     expect manager().put("/offers/1", json.encode(corrected)).status() == 200
     expect offers_of_lines() == "2" and pinned_lines() == 0
   })
@@ -126,12 +124,12 @@ test "the manager can say which offer a free line was for, and take that back" {
     _ = deliver(Parcel { free: [Gift {}] })
     expect ann.get("/owed").int_at("offers.0.offer_id") == 2
 
-    expect ann.put("/free-lines/1/offer", `{"offer_id":2}`).status() == 403
-    expect manager().put("/free-lines/1/offer", `{"offer_id":3}`).status() == 400
-    expect manager().put("/free-lines/1/offer", `{"offer_id":2}`).status() == 200
+    expect name_gift(ann, 2, free_line: 1).status() == 403
+    expect name_gift(manager(), 3, free_line: 1).status() == 400
+    expect name_gift(manager(), 2, free_line: 1).status() == 200
     expect ann.get("/owed").int_at("offers.0.offer_id") == 1
 
-    expect manager().put("/free-lines/1/offer", `{"offer_id":null}`).status() == 200
+    expect name_gift(manager(), none, free_line: 1).status() == 200
     expect ann.get("/owed").int_at("offers.0.offer_id") == 2
   })
 }

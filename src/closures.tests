@@ -3,9 +3,9 @@ import tasks
 import server/scenarios
 import ./forfeit { Effect }
 import ./office {
-  Closing, Deal, Gift, Parcel, SentBack, add_offer, benson, boxes_of, boxes_owed, buy, close,
-  deliver, lines_under, manager, masks, order, quarterly, send_back, small, standing, try_return,
-  with_office,
+  Closing, Deal, Parcel, SentBack, add_offer, benson, boxes_of, boxes_owed, buy, close, deliver,
+  free_gloves, lines_under, manager, masks, name_gift, order, quarterly, receive, send_back, small,
+  standing, try_return, with_office,
 }
 
 with scenarios
@@ -16,7 +16,7 @@ fn with_gifts_owed(scene: fn(scenarios.TestClient)) {
   with_office(ann => {
     _ = add_offer(quarterly("A", 10, 1))
     line = order([(small, 30)], on: "2027-01-02")[0]
-    _ = deliver(Parcel { delivered_on: "2027-01-05", paid: [boxes_of(line, 20)] })
+    _ = receive(line, 20, on: "2027-01-05")
     scene(ann)
   })
 }
@@ -125,13 +125,9 @@ fn with_bought(boxes: Int, scene: fn()) {
   with_office(_ => {
     _ = add_offer(quarterly("A", 10, 1))
     line = order([(small, boxes)], on: "2027-01-02")[0]
-    _ = deliver(Parcel { delivered_on: "2027-01-05", paid: [boxes_of(line, boxes)] })
+    _ = receive(line, boxes, on: "2027-01-05")
     scene()
   })
-}
-
-fn free_box(on: Str = "2027-01-20") {
-  expect deliver(Parcel { delivered_on: on, free: [Gift {}] }).status() == 201
 }
 
 const nothing_open: Str = `{"boxes_owed":0,"boxes_overdue":0,"offers":[],"unmatched":[]}`
@@ -141,7 +137,7 @@ test "a closed gift doesn't take the next offer's box, even once it's reopened" 
     _ = close(Closing {})
     b = add_offer(Deal { ..quarterly("B", 10, 1), starts_on: "2028-01-01", ends_on: "2028-03-31" })
     _ = buy([(small, 10)], on: "2028-01-05")
-    free_box(on: "2028-01-20")
+    free_gloves(on: "2028-01-20")
     expect standing(1) == "earned 1, closed 1" and standing(b) == "earned 1, received 1"
     expect manager().get("/owed").body == nothing_open
 
@@ -154,9 +150,9 @@ test "a closed gift doesn't take the next offer's box, even once it's reopened" 
 test "a closed gift that comes after all is unmatched, until the manager names its offer" {
   with_bought(10, () => {
     _ = close(Closing {})
-    free_box()
+    free_gloves()
     expect manager().get("/owed").int_at("unmatched.0.boxes") == 1
-    _ = manager().put("/free-lines/1/offer", `{"offer_id":1}`)
+    _ = name_gift(manager(), 1, free_line: 1)
     expect standing(1) == "earned 1, received 1, closed 1, unearned 1"
 
     _ = manager().delete("/closures/1")
@@ -168,7 +164,7 @@ test "a box that's matched to a pending gift can still go to another offer" {
   with_gifts_owed(_ => {
     _ = close(Closing { boxes: 2 })
     b = add_offer(Deal { name: "B", product_ids: [masks], gift_ids: [small] })
-    free_box()
+    free_gloves()
     expect standing(1) == "earned 2, received 1, closed 2"
 
     _ = buy([(masks, 10)])
@@ -179,7 +175,7 @@ test "a box that's matched to a pending gift can still go to another offer" {
 test "a gift that arrives as it's being closed is either received or closed" {
   with_bought(10, () => {
     simulate(only: [], () => {
-      _ = tasks.map_index(2, at => if at == 0 { free_box() } else { _ = close(Closing {}) })
+      _ = tasks.map_index(2, at => if at == 0 { free_gloves() } else { _ = close(Closing {}) })
     })
 
     is_closed = manager().get("/closures").int_at("items.size") == 1
@@ -212,7 +208,7 @@ test "received and closed gifts together say how many lines an offer keeps" {
   with_office(_ => {
     a = add_offer(quarterly("A", 10, 1))
     _ = buy([(small, 10), (small, 10), (small, 10)])
-    free_box()
+    free_gloves()
     _ = close(Closing {})
     _ = add_offer(quarterly("B", 10, 2))
     expect lines_under(a) == [1, 2] and standing(a) == "earned 2, received 1, closed 1"
@@ -237,7 +233,7 @@ fn losses_from_returning(boxes: Int) -> List<Int> {
 
 test "a return forfeits a closed gift before a received one, and only once" {
   with_bought(20, () => {
-    free_box()
+    free_gloves()
     _ = close(Closing {})
     expect losses(try_return(boxes_back(11)).body) == [2, 1, 1]
     expect losses_from_returning(1) == [1, 1, 0]
@@ -255,9 +251,9 @@ test "a return forfeits an owed gift before a closed one" {
 
 test "a box that was sent ahead isn't forfeited in place of a closed gift" {
   with_gifts_owed(_ => {
-    free_box()
+    free_gloves()
     _ = close(Closing {})
-    free_box(on: "2027-01-21")
+    free_gloves(on: "2027-01-21")
     expect standing(1) == "earned 2, received 2, closed 1"
     expect losses_from_returning(1) == [1, 1, 0] and losses_from_returning(10) == [1, 0, 1]
   })

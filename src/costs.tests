@@ -3,7 +3,8 @@ import server/scenarios
 import ./money { Usd }
 import ./office {
   Bill, Closing, Deal, Gift, Parcel, SentBack, acme, add_offer, benson, boxes_of, buy, cancel,
-  charge, close, deliver, enter, manager, masks, medium, order, send_back, small, with_office,
+  charge, close, deliver, enter, manager, masks, medium, order, send_back, small, total_spent,
+  with_office,
 }
 
 with scenarios
@@ -28,8 +29,8 @@ test "a gift lowers the cost per box only once it has arrived" {
     expect column("invoiced") == "40.00 60.00 0.00"
     expect column("real_cost") == "36.36 54.55 9.09"
     expect column("cost_per_box") == "9.0900 9.0917 9.0900"
-    expect manager().get("/costs").json_at("total_spent") == "100.00"
-    expect manager().get("/costs?supplier_id={benson}").json_at("total_spent") == "0.00"
+    expect total_spent() == "100.00"
+    expect total_spent("?supplier_id={benson}") == "0.00"
     expect ann.get("/costs").status() == 403
   })
 }
@@ -100,8 +101,6 @@ test "a supplier's report has just its own spending and free boxes" {
 }
 
 // ## Credits for closed gifts
-
-fn total_spent(query: Str = "") -> Text { manager().get("/costs{query}").json_at("total_spent") }
 
 test "a credit is a refund on the offer's products, before any cost is spread to free boxes" {
   with_office(_ => {

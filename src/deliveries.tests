@@ -3,7 +3,7 @@ import tasks
 import server/scenarios { TestClient }
 import ./office {
   Closing, FreeBack, Gift, Parcel, SentBack, add_offer, benson, boxes_of, cancel, close, deliver,
-  manager, masks, medium, order, send_back, small, standing, with_office,
+  manager, masks, medium, order, receive, send_back, small, standing, with_office,
 }
 
 with scenarios
@@ -85,8 +85,9 @@ fn with_order(scene: fn(TestClient)) {
   })
 }
 
-// Returns the delivery's id.
-fn receive(day: Int, paid: Int = 0, free: Int = 0, offer_id: Int? = none) -> Int {
+// Delivers boxes of line 1, and a free line for each free box, in January. Returns the delivery's
+// id.
+fn deliver_on(day: Int, paid: Int = 0, free: Int = 0, offer_id: Int? = none) -> Int {
   reply = deliver(Parcel {
     delivered_on: "2027-01-{day.zero_pad(2)}",
     paid: if paid == 0 { [] } else { [boxes_of(1, paid)] },
@@ -107,7 +108,8 @@ fn is_left_to_manager(ann: TestClient, delivery: Int) {
 test "an assistant may delete boxes that no gift needs, and those that came with their gift" {
   offer_id = each(none, some(1))
   with_order(ann => {
-    (first, second) = (receive(8, paid: 10, free: 1, offer_id: offer_id), receive(20, paid: 10))
+    (first, second) =
+      (deliver_on(8, paid: 10, free: 1, offer_id: offer_id), deliver_on(20, paid: 10))
     for id in [second, first] { expect ann.delete("/deliveries/{id}").status() == 204 }
     expect standing(1) == "pending 2"
   })
@@ -116,8 +118,8 @@ test "an assistant may delete boxes that no gift needs, and those that came with
 test "a gift that was only sent ahead doesn't stop a deletion" {
   offer_id = each(none, some(1))
   with_order(ann => {
-    first = receive(8, paid: 10, free: 1, offer_id: offer_id)
-    _ = receive(9, free: 1, offer_id: offer_id)
+    first = deliver_on(8, paid: 10, free: 1, offer_id: offer_id)
+    _ = deliver_on(9, free: 1, offer_id: offer_id)
     expect ann.delete("/deliveries/{first}").status() == 204
     expect standing(1) == "received 1, pending 1"
   })
@@ -126,22 +128,22 @@ test "a gift that was only sent ahead doesn't stop a deletion" {
 test "a delivery's own gift doesn't excuse another that its boxes earned" {
   other = each("received", "closed")
   with_order(ann => {
-    first = receive(8, paid: 20, free: 1)
-    if other == "received" { _ = receive(9, free: 1) } else { _ = close(Closing {}) }
+    first = deliver_on(8, paid: 20, free: 1)
+    if other == "received" { _ = deliver_on(9, free: 1) } else { _ = close(Closing {}) }
     is_left_to_manager(ann, first)
   })
 }
 
 test "nor does a box that it brought ahead" {
   with_order(ann => {
-    _ = receive(7, free: 1)
-    is_left_to_manager(ann, receive(8, paid: 10, free: 1))
+    _ = deliver_on(7, free: 1)
+    is_left_to_manager(ann, deliver_on(8, paid: 10, free: 1))
   })
 }
 
 test "deleting a gift's own delivery ends its protection" {
   with_order(ann => {
-    (paid, gift) = (receive(8, paid: 10), receive(9, free: 1))
+    (paid, gift) = (deliver_on(8, paid: 10), deliver_on(9, free: 1))
     expect [paid, gift, paid].map(id => ann.delete("/deliveries/{id}").status()) == [409, 204, 204]
   })
 }
@@ -149,8 +151,8 @@ test "deleting a gift's own delivery ends its protection" {
 test "an assistant may record a return that forfeits a gift, and a return's refusal comes first" {
   is_paid = each(true, false)
   with_order(ann => {
-    _ = receive(7, free: 1)
-    delivery = receive(8, paid: 11, free: 1)
+    _ = deliver_on(7, free: 1)
+    delivery = deliver_on(8, paid: 11, free: 1)
     sent = if is_paid {
       SentBack { paid: [boxes_of(1, 1)] }
     } else {
@@ -169,8 +171,8 @@ test "an assistant may record a return that forfeits a gift, and a return's refu
 
 test "two assistants can't each delete the boxes that the other left to earn a gift" {
   with_order(ann => {
-    deliveries = [receive(8, paid: 10), receive(9, paid: 10)]
-    _ = receive(10, free: 1)
+    deliveries = [deliver_on(8, paid: 10), deliver_on(9, paid: 10)]
+    _ = deliver_on(10, free: 1)
     statuses = simulate(only: [], () => {
       tasks.map(deliveries, id => ann.delete("/deliveries/{id}").status())
     })
@@ -181,7 +183,7 @@ test "two assistants can't each delete the boxes that the other left to earn a g
 
 test "a gift isn't closed while an assistant deletes the boxes that earned it" {
   with_order(ann => {
-    delivery = receive(8, paid: 10)
+    delivery = deliver_on(8, paid: 10)
     statuses = simulate(only: [], () => tasks.map_index(2, at => {
       if at == 0 {
         close(Closing {}).status()

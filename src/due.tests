@@ -1,8 +1,8 @@
 import keys
 import server/scenarios { move_clock }
 import ./office {
-  Deal, Gift, Parcel, SentBack, add_offer, benson, boxes_of, buy, deliver, manager, masks, order,
-  quarterly, send_back, small, with_office,
+  Deal, SentBack, add_offer, benson, boxes_of, buy, free_gloves, manager, masks, order, quarterly,
+  receive, send_back, small, with_office,
 }
 import ./terms { january, offer }
 
@@ -17,23 +17,19 @@ fn due_for(id: Int) -> List<Text> {
 
 fn boxes_overdue(as_of: Str) -> Int { manager().get("/owed?as_of={as_of}").int_at("boxes_overdue") }
 
-fn receive(line: Int, boxes: Int, on: Str) {
-  expect deliver(Parcel { delivered_on: on, paid: [boxes_of(line, boxes)] }).status() == 201
-}
-
 test "each gift is due 30 days after it's earned, and a free box covers the oldest" {
   with_office(ann => {
     a = add_offer(quarterly("A", 10, 1))
     line = order([(small, 30)], on: "2027-01-02")[0]
-    receive(line, 12, on: "2027-01-05")
-    receive(line, 8, on: "2027-01-20")
-    receive(line, 10, on: "2027-02-10")
+    _ = receive(line, 12, on: "2027-01-05")
+    _ = receive(line, 8, on: "2027-01-20")
+    _ = receive(line, 10, on: "2027-02-10")
     expect due_for(a)
       == ["2027-01-05 2027-02-04 1", "2027-01-20 2027-02-19 1", "2027-02-10 2027-03-12 1"]
     expect ann.get("/owed").json_at("offers.0.due") == ann.get("/offers/{a}").json_at("due")
     expect boxes_overdue("2027-02-19") == 1 and boxes_overdue("2027-02-20") == 2
 
-    _ = deliver(Parcel { delivered_on: "2027-02-12", free: [Gift {}] })
+    free_gloves(on: "2027-02-12")
     expect due_for(a) == ["2027-01-20 2027-02-19 1", "2027-02-10 2027-03-12 1"]
     expect boxes_overdue("2027-02-20") == 1
     expect ann.get("/owed?as_of=2027-02-20").int_at("offers.0.overdue") == 1
@@ -56,9 +52,9 @@ test "a return that breaks a set puts off its gift, until the set is whole for g
   with_office(_ => {
     a = add_offer(quarterly("A", 10, 1))
     line = order([(small, 15)], on: "2027-01-02")[0]
-    receive(line, 10, on: "2027-01-05")
+    _ = receive(line, 10, on: "2027-01-05")
     expect send_back(SentBack { returned_on, paid: [boxes_of(line, 3)] }).status() == 201
-    receive(line, 5, on: "2027-02-01")
+    _ = receive(line, 5, on: "2027-02-01")
     expect due_for(a) == [due]
   })
 }
@@ -67,8 +63,8 @@ test "gifts that come due after the offer's end, or after the last date there is
   with_office(_ => {
     a = add_offer(Deal { get: 2, due_days: 14, due_from: "end" })
     line = order([(small, 30)])[0]
-    receive(line, 20, on: "2027-02-01")
-    receive(line, 10, on: "9999-12-20")
+    _ = receive(line, 20, on: "2027-02-01")
+    _ = receive(line, 10, on: "9999-12-20")
     expect due_for(a) == ["2027-02-01 2027-02-15 4", "9999-12-20 9999-12-31 2"]
     expect boxes_overdue("9999-12-31") == 4
   })

@@ -6,7 +6,8 @@ import keys
 import server/scenarios { Reply, TestClient }
 import ./office {
   Closing, Deal, FreeBack, Gift, Parcel, SentBack, acme, add_offer, boxes_of, cancel, close,
-  correct_date, deliver, manager, medium, order_body, send_back, small, try_return, with_office,
+  correct_date, deliver, manager, medium, name_gift, order_body, picked, put_under, send_back,
+  small, try_return, with_office,
 }
 
 with scenarios
@@ -205,10 +206,6 @@ fn History.try_as_assistant(
   managers.status()
 }
 
-fn picked<T: Copy>(items: [T], pick: Int) -> T? {
-  if items.is_empty() { none } else { items[pick % items.size] }
-}
-
 fn sizes(only: Glove?) -> List<Int> {
   if only is some(glove) { [glove] } else { [small, medium] }
 }
@@ -263,7 +260,7 @@ fn History.take_step(edit self, step: Step, assistant: TestClient) {
         by => correct_date(by, line.order_id, new_days[day]),
       ) == 200
     }
-    :delete_order(pick) => if picked(@lines, pick) is some(line) {
+    :delete_order(pick) => if copy picked(@lines, pick) is some(line) {
       if manager().delete("/orders/{line.order_id}").status() != 409 {
         @lines.retain(each => each.id != line.id)
       }
@@ -328,15 +325,14 @@ fn History.take_step(edit self, step: Step, assistant: TestClient) {
     }
     :put_under(pick, slot) => if picked(@lines, pick) is some(line) {
       if @offers.get(slot) is some(offer) {
-        _ = manager().put("/order-lines/{line.id}/offer", "\{\"offer_id\":{offer}}")
+        _ = put_under(manager(), offer, line.id)
         excuse = :manager_moved(line.id)
       }
     }
     :name_offer(pick, slot) => if not @free.is_empty() {
       offer = if slot is some(chosen) { @offers.get(chosen) } else { none }
       edit line = @free[pick % @free.size]
-      body = "\{\"offer_id\":{json.encode(offer)}}"
-      if manager().put("/free-lines/{line.id}/offer", body).status() != 400 {
+      if name_gift(manager(), offer, line.id).status() != 400 {
         line.is_named = offer is not none
         excuse = :line_matched_afresh(line.id)
       }

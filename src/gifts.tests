@@ -6,9 +6,9 @@ import sql
 import tasks
 import server/scenarios { TestClient }
 import ./office {
-  Deal, Gift, Parcel, SentBack, add_offer, boxes_of, boxes_owed, buy, correct_date, deliver,
-  lines_under, manager, masks, medium, order, quarterly, send_back, small, standing, try_return,
-  with_office, with_old_records,
+  Deal, Parcel, SentBack, add_offer, boxes_of, boxes_owed, buy, buy_gloves, correct_date, deliver,
+  free_gloves, lines_under, manager, masks, medium, name_gift, order, put_under, quarterly, receive,
+  send_back, small, standing, try_return, with_office, with_old_records,
 }
 
 with scenarios
@@ -16,28 +16,16 @@ with Keys, KeyChecks = office.keys()
 
 fn january(day: Int) -> Text { "2027-01-{day.zero_pad(2)}" }
 
-fn buy_gloves(boxes: Int, day: Int) -> Int { buy([(small, boxes)], on: january(day))[0] }
-
-// Returns the id of the free line.
-fn free_gloves(boxes: Int, day: Int) -> Int {
-  deliver(Parcel { delivered_on: january(day), free: [Gift { boxes }] }).int_at("free.0.id")
-}
-
 fn received_and_owed(offer: Int) -> (Int, Int) {
   statement = manager().get("/offers/{offer}")
   (statement.int_at("received"), statement.int_at("owed"))
 }
 
-fn name_offer(free_line: Int, offer: Int?) {
-  body = "\{\"offer_id\":{json.encode(offer)}}"
-  expect manager().put("/free-lines/{free_line}/offer", body).status() == 200
-}
-
 test "a better offer doesn't take the gifts that came, or the lines that earned them" {
   with_office(_ => {
     a = add_offer(Deal { ..quarterly("A", 10, 1), gift_ids: [small, medium] })
-    for day in 1..=10 { _ = buy_gloves(10, day) }
-    _ = free_gloves(9, day: 11)
+    for day in 1..=10 { _ = buy_gloves(10, on: january(day)) }
+    free_gloves(9, on: january(11))
     b = add_offer(quarterly("B", 10, 2))
     for day in [13, 14] {
       expect lines_under(a) == [1, 2, 3, 4, 5, 6, 7, 8, 9] and received_and_owed(a) == (9, 0)
@@ -51,11 +39,11 @@ test "a better offer doesn't take the gifts that came, or the lines that earned 
 fn with_both_offers(scene: fn(Int, Int)) {
   with_office(_ => {
     (a, b) = (add_offer(quarterly("A", 10, 1)), add_offer(quarterly("B", 20, 3)))
-    _ = buy_gloves(20, day: 1)
-    _ = free_gloves(3, day: 2)
-    _ = buy_gloves(10, day: 3)
-    _ = free_gloves(1, day: 4)
-    _ = buy_gloves(20, day: 5)
+    _ = buy_gloves(20, on: january(1))
+    free_gloves(3, on: january(2))
+    _ = buy_gloves(10, on: january(3))
+    free_gloves(1, on: january(4))
+    _ = buy_gloves(20, on: january(5))
     scene(a, b)
   })
 }
@@ -64,7 +52,7 @@ test "a gift stays with its offer when an older one earns more" {
   with_both_offers((a, b) => {
     expect received_and_owed(a) == (1, 0) and received_and_owed(b) == (3, 3)
 
-    _ = buy_gloves(10, day: 6)
+    _ = buy_gloves(10, on: january(6))
     expect lines_under(a) == [2, 4] and lines_under(b) == [1, 3]
     expect received_and_owed(a) == (1, 1) and received_and_owed(b) == (3, 3) and boxes_owed() == 4
   })
@@ -85,7 +73,7 @@ test "the manager corrects a gift's offer, or has it matched afresh" {
   is_named = each(true, false)
   with_both_offers((a, b) => {
     expect received_and_owed(a) == (1, 0)
-    name_offer(2, if is_named { b } else { none })
+    expect name_gift(manager(), if is_named { b } else { none }, free_line: 2).status() == 200
     expect received_and_owed(a) == (0, 1) and received_and_owed(b) == (4, 2)
   })
 }
@@ -95,9 +83,9 @@ test "a backorder that's entered late doesn't draw a gift to its offer" {
     a = add_offer(quarterly("A", 10, 1))
     b = add_offer(Deal { name: "B", product_ids: [masks], gift_ids: [small] })
     backorder = order([(masks, 10)], on: january(1))[0]
-    _ = buy_gloves(10, day: 3)
-    _ = free_gloves(1, day: 4)
-    _ = deliver(Parcel { delivered_on: january(2), paid: [boxes_of(backorder, 10)] })
+    _ = buy_gloves(10, on: january(3))
+    free_gloves(1, on: january(4))
+    _ = receive(backorder, 10, on: january(2))
     expect received_and_owed(a) == (1, 0) and received_and_owed(b) == (0, 1)
   })
 }
@@ -105,8 +93,8 @@ test "a backorder that's entered late doesn't draw a gift to its offer" {
 test "a gift that's entered late doesn't displace the box that settled the offer" {
   with_office(ann => {
     _ = add_offer()
-    _ = buy_gloves(10, day: 1)
-    for day in [3, 2] { _ = free_gloves(1, day) }
+    _ = buy_gloves(10, on: january(1))
+    for day in [3, 2] { free_gloves(1, on: january(day)) }
     expect ann.get("/owed").text_at("unmatched.0.delivered_on") == january(2)
   })
 }
@@ -116,7 +104,7 @@ test "a box that was only sent ahead goes to an offer that earns one, and then s
     a = add_offer(quarterly("A", 10, 1))
     b = add_offer(Deal { name: "B", product_ids: [masks], gift_ids: [small] })
     lines = order([(small, 10), (masks, 10)], on: january(1))
-    _ = free_gloves(1, day: 2)
+    free_gloves(1, on: january(2))
     expect received_and_owed(a) == (1, 0)
 
     for line in reverse lines { _ = deliver(Parcel { paid: [boxes_of(line, 10)] }) }
@@ -136,7 +124,11 @@ test "a gift stays with its offer while several people enter records at once" {
   with_both_offers((a, b) => {
     simulate(only: [], () => {
       _ = tasks.map_index(3, at => {
-        if at == 0 { _ = buy_gloves(10, day: 6) } else { _ = free_gloves(1, day: 6 + at) }
+        if at == 0 {
+          _ = buy_gloves(10, on: january(6))
+        } else {
+          free_gloves(1, on: january(6 + at))
+        }
       })
     })
 
@@ -177,9 +169,9 @@ fn with_early_gift(free_boxes: Int, scene: fn(TestClient)) {
   with_office(ann => {
     expect add_offer(quarterly("A", 10, 1)) == offer_a
     _ = order([(small, 10)], on: january(4))
-    _ = free_gloves(free_boxes, day: 6)
+    free_gloves(free_boxes, on: january(6))
     line = order([(small, 10)], on: january(7))[0]
-    _ = deliver(Parcel { delivered_on: january(8), paid: [boxes_of(line, 10)] })
+    _ = receive(line, 10, on: january(8))
     scene(ann)
   })
 }
@@ -188,7 +180,7 @@ fn with_early_gift(free_boxes: Int, scene: fn(TestClient)) {
 fn earn_gloves_with_masks() -> Int {
   d = add_offer(Deal { ..quarterly("D", 10, 1), product_ids: [masks], gift_ids: [small] })
   line = order([(masks, 10)], on: january(5))[0]
-  _ = deliver(Parcel { delivered_on: january(8), paid: [boxes_of(line, 10)] })
+  _ = receive(line, 10, on: january(8))
   d
 }
 
@@ -205,7 +197,7 @@ test "an offer that loses its first order keeps its gift, and the line that earn
       }
       else => {
         third = add_offer(quarterly("Third", 100, 1))
-        expect manager().put("/order-lines/1/offer", "\{\"offer_id\":{third}}").status() == 200
+        expect put_under(manager(), third, line: 1).status() == 200
       }
     }
 
@@ -224,7 +216,7 @@ test "an early gift doesn't go to another offer, until the manager has it matche
     expect ann.delete("/orders/1").status() == 204
     expect received_and_owed(offer_a) == (1, 0) and received_and_owed(d) == (0, 1)
 
-    name_offer(1, none)
+    expect name_gift(manager(), none, free_line: 1).status() == 200
     expect received_and_owed(offer_a) == (0, 1) and received_and_owed(d) == (1, 0)
   })
 }
@@ -233,8 +225,8 @@ test "a gift stays when its only order is corrected to a later day" {
   with_office(ann => {
     a = add_offer(quarterly("A", 10, 1))
     line = order([(small, 10)], on: january(5))[0]
-    _ = deliver(Parcel { delivered_on: "2027-02-01", paid: [boxes_of(line, 10)] })
-    _ = free_gloves(1, day: 10)
+    _ = receive(line, 10, on: "2027-02-01")
+    free_gloves(1, on: january(10))
     expect correct_date(ann, 1, january(20)).status() == 200
     expect received_and_owed(a) == (1, 0)
 
@@ -247,7 +239,7 @@ test "an early box that was only sent ahead doesn't stay, though another of its 
   with_early_gift(2, ann => {
     expect standing(offer_a) == "earned 1, received 2"
     expect ann.delete("/orders/1").status() == 204
-    _ = buy_gloves(10, day: 9)
+    _ = buy_gloves(10, on: january(9))
     expect standing(offer_a) == "earned 2, received 1, owed 1"
     expect ann.get("/owed").int_at("unmatched.0.boxes") == 1
   })

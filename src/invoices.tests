@@ -4,7 +4,7 @@ import tasks
 import server/scenarios
 import ./office {
   Bill, SentBack, benson, boxes_of, buy, charge, enter, manager, masks, order, send_back, small,
-  with_office, with_old_records,
+  total_spent, with_office, with_old_records,
 }
 
 with scenarios
@@ -80,8 +80,6 @@ test "when two invoices bill the same boxes at once, only one is saved" {
     expect statuses.has(201) and statuses.has(409)
   })
 }
-
-fn total_spent() -> Text { manager().get("/costs").json_at("total_spent") }
 
 test "a credit note with a mistyped sign is refused" {
   with_office(_ => {

@@ -4,8 +4,8 @@ import keys
 import server/scenarios
 import ./office {
   Bill, Deal, Gift, Parcel, SentBack, add_offer, boxes_of, cancel, charge, correct_date, deliver,
-  enter, free_box, lines_under, manager, masks, order, quarterly, receive, small, standing,
-  with_office,
+  enter, free_gloves, lines_under, manager, masks, order, quarterly, receive, small, standing,
+  total_spent, with_office,
 }
 
 with scenarios
@@ -19,7 +19,7 @@ test "an assistant gets round gift_received by a return that's then deleted" {
     b = add_offer(Deal { ..quarterly("B", 10, 2), starts_on: "2027-04-01", ends_on: "2027-06-30" })
     line = order([(small, 10)], on: "2027-03-31")[0]
     _ = receive(line, 10, on: "2027-04-10")
-    free_box(on: "2027-04-12")
+    free_gloves(on: "2027-04-12")
 
     sent = SentBack { returned_on: "2027-04-15", paid: [boxes_of(line, 1)] }
     returned = ann.post("/returns", json.encode(sent))
@@ -83,7 +83,7 @@ test "gifts that are sent ahead make a box look cheap, and refunded shipping has
 
     refund = Bill { number: "CR-1", shipping_and_tax: -1_100, lines: [charge(line, 0, 0)] }
     expect enter(refund).status() == 201
-    expect manager().get("/costs").json_at("total_spent") == "-100.00"
+    expect total_spent() == "-100.00"
     expect cost_per_box() == "-0.9091"
   })
 }
@@ -97,7 +97,7 @@ test "a gift that's sent ahead and names its offer frees an unnamed box for anot
     _ = receive(order([(masks, 10)], on: "2027-01-06")[0], 10, on: "2027-01-12")
     expect standing(d) == "earned 1, owed 1"
 
-    free_box(on: "2027-01-20", offer_id: a)
+    free_gloves(on: "2027-01-20", offer_id: a)
     expect standing(a) == "earned 1, received 1, pending 1"
     expect standing(d) == "earned 1, received 1"
 

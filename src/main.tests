@@ -6,8 +6,8 @@ import server/test_db
 import server/two_worlds
 import ./office {
   Bill, Closing, Deal, FreeBack, Gift, Parcel, SentBack, add_assistant, add_offer, boxes_of, buy,
-  cancel, charge, close, correct_date, deliver, enter, manager, order_body, send_back, small,
-  try_return, with_server, with_token,
+  cancel, charge, close, correct_date, deliver, enter, manager, name_gift, named, order_body,
+  put_under, send_back, small, try_return, with_server, with_token,
 }
 
 with scenarios
@@ -49,9 +49,8 @@ test "someone who has left is locked out" {
 // Passes one purchase through every kind of record, for the two searches below to start from.
 fn set_up_buyer(name: Str) -> Customer {
   assistant = add_assistant(name)
-  named = json.object().put("name", name).finish()
-  supplier_id = assistant.post("/suppliers", named).int_at("id")
-  product_id = assistant.post("/products", named).int_at("id")
+  supplier_id = assistant.post("/suppliers", named(name)).int_at("id")
+  product_id = assistant.post("/products", named(name)).int_at("id")
   deal = Deal { supplier_id, name, buy: 2, get: 5, product_ids: [product_id] }
   offer_id = add_offer(deal)
   _ = manager().put("/offers/{offer_id}", json.encode(deal))
@@ -63,9 +62,8 @@ fn set_up_buyer(name: Str) -> Customer {
   parcel = Parcel { supplier_id, paid: [boxes_of(line, 4)], free: [Gift { product_id, boxes: 2 }] }
   free_line_id = deliver(parcel).int_at("free.0.id")
 
-  to_offer = json.object().put("offer_id", offer_id).finish()
-  _ = manager().put("/order-lines/{line}/offer", to_offer)
-  _ = manager().put("/free-lines/{free_line_id}/offer", to_offer)
+  _ = put_under(manager(), offer_id, line)
+  _ = name_gift(manager(), offer_id, free_line_id)
 
   free = [FreeBack { free_line_id, boxes: 1 }]
   sent = SentBack { supplier_id, paid: [boxes_of(line, 1)], free }

@@ -57,7 +57,7 @@ pub fn with_office(scene: fn(TestClient)) {
   })
 }
 
-fn named(name: Str) -> Text { json.object().put("name", name).finish() }
+pub fn named(name: Str) -> Text { json.object().put("name", name).finish() }
 
 data ProductBoxes is Json { product_id: Int, boxes: Int }
 
@@ -117,6 +117,15 @@ pub fn lines_under(offer: Int) -> List<Int> {
   List.filled_by(statement.int_at("purchases.size"), at => statement.int_at("purchases.{at}.id"))
 }
 
+pub fn put_under(by: TestClient, offer: Int, line: Int) -> Reply {
+  by.put("/order-lines/{line}/offer", json.object().put("offer_id", offer).finish())
+}
+
+// With none, it sends null.
+pub fn name_gift(by: TestClient, offer: Int?, free_line: Int) -> Reply {
+  by.put("/free-lines/{free_line}/offer", "\{\"offer_id\":{json.encode(offer)}}")
+}
+
 pub data LineBoxes is Json { order_line_id: Int, boxes: Int }
 pub data Gift is Json { product_id: Int = small, boxes: Int = 1, offer_id: Int? = none }
 
@@ -139,9 +148,9 @@ pub fn receive(line: Int, boxes: Int, on: Str) -> Int {
   reply.int_at("id")
 }
 
-// Records a delivery of one free box of gloves.
-pub fn free_box(on: Str = "2027-01-20", offer_id: Int? = none) {
-  expect deliver(Parcel { delivered_on: on, free: [Gift { offer_id }] }).status() == 201
+// Records a delivery of free boxes of small gloves.
+pub fn free_gloves(boxes: Int = 1, on: Str = "2027-01-20", offer_id: Int? = none) {
+  expect deliver(Parcel { delivered_on: on, free: [Gift { boxes, offer_id }] }).status() == 201
 }
 
 // Records an order and its whole delivery, and returns the ids of its lines.
@@ -151,6 +160,9 @@ pub fn buy(lines: [(Int, Int)], on: Str = "2027-01-10") -> List<Int> {
   expect deliver(Parcel { delivered_on: on, paid }).status() == 201
   ids
 }
+
+// The same for one line of small gloves.
+pub fn buy_gloves(boxes: Int, on: Str = "2027-01-10") -> Int { buy([(small, boxes)], on)[0] }
 
 pub fn boxes_owed() -> Int { manager().get("/owed").int_at("boxes_owed") }
 
@@ -183,6 +195,10 @@ pub fn charge(line: Int, boxes: Int, amount: Usd) -> Charge {
 
 pub fn enter(bill: Bill) -> Reply { manager().post("/invoices", json.encode(bill)) }
 
+pub fn total_spent(query: Str = "") -> Text {
+  manager().get("/costs{query}").json_at("total_spent")
+}
+
 pub data Closing is Json {
   offer_id: Int = 1,
   reference: Text = "W-1",
@@ -200,4 +216,9 @@ pub fn standing(offer: Int) -> Text {
     .filter(part => statement.int_at(part) != 0)
     .map(part => "{part} {statement.int_at(part)}")
     .join(", ")
+}
+
+// The item that a generated number picks, or none if there are none.
+pub fn picked<T>(items: [T], pick: Int) -> edit T? {
+  if items.is_empty() { none } else { items[pick % items.size] }
 }

@@ -4,9 +4,9 @@ import keys
 import tasks
 import server/scenarios { TestClient, anonymous }
 import ./office {
-  Bill, Closing, Deal, Gift, Parcel, SentBack, add_offer, boxes_of, boxes_owed, buy, cancel, charge,
-  close, correct_date, deliver, enter, lines_under, manager, masks, order, quarterly, send_back,
-  small, standing, with_office,
+  Bill, Closing, Deal, Parcel, SentBack, add_offer, boxes_of, boxes_owed, buy, cancel, charge,
+  close, correct_date, deliver, enter, free_gloves, lines_under, manager, masks, named, order,
+  put_under, quarterly, receive, send_back, small, standing, total_spent, with_office,
 }
 
 with scenarios
@@ -27,22 +27,14 @@ fn with_offers(scene: fn(TestClient)) {
   })
 }
 
-fn receive(line: Int, boxes: Int, on: Str) {
-  expect deliver(Parcel { delivered_on: on, paid: [boxes_of(line, boxes)] }).status() == 201
-}
-
 fn bill(line: Int, on: Str) {
   expect enter(Bill { issued_on: on, lines: [charge(line, 10, 100)] }).status() == 201
-}
-
-fn put_under(offer: Int, line: Int) {
-  expect manager().put("/order-lines/{line}/offer", "\{\"offer_id\":{offer}}").status() == 200
 }
 
 test "an order with the wrong year earns its gift once it's corrected" {
   with_offers(ann => {
     line = order([(small, 10)], on: "2026-01-05")[0]
-    receive(line, 10, on: "2027-01-08")
+    _ = receive(line, 10, on: "2027-01-08")
     bill(line, on: "2027-01-08")
     expect boxes_owed() == 0
 
@@ -53,13 +45,13 @@ test "an order with the wrong year earns its gift once it's corrected" {
     expect ann.get("/orders").text_at("items.0.placed_on") == "2027-01-05"
     expect ann.get("/offers/{a}").json_at("due")
       == `[{"earned_on":"2027-01-08","due_on":"2027-02-07","boxes":1}]`
-    expect boxes_owed() == 1 and manager().get("/costs").json_at("total_spent") == "100.00"
+    expect boxes_owed() == 1 and total_spent() == "100.00"
   })
 }
 
 test "a line goes to the offer that covers its new date, or to none" {
   with_offers(ann => {
-    receive(order([(small, 10)], on: "2027-03-31")[0], 10, on: "2027-04-10")
+    _ = receive(order([(small, 10)], on: "2027-03-31")[0], 10, on: "2027-04-10")
     expect standing(a) == "earned 1, owed 1"
 
     expect correct_date(ann, 1, "2027-04-01").status() == 200
@@ -76,10 +68,10 @@ test "an order can be dated on the day of a paper that names it, and no later" {
   with_offers(ann => {
     line = order([(masks, 1), (small, 10)], on: "2027-01-05")[1]
     match paper {
-      "delivery" => receive(line, 10, on: "2027-01-08")
+      "delivery" => _ = receive(line, 10, on: "2027-01-08")
       "invoice" => bill(line, on: "2027-01-08")
       else => {
-        receive(line, 10, on: "2027-01-08")
+        _ = receive(line, 10, on: "2027-01-08")
         sent = SentBack { returned_on: "2027-01-08", paid: [boxes_of(line, 1)] }
         expect send_back(sent).status() == 201
       }
@@ -115,9 +107,9 @@ test "a line stays under an offer that covers both dates" {
 
 test "an unmatched box settles the gift that a corrected order earns" {
   with_offers(ann => {
-    receive(order([(small, 6)], on: "2027-01-05")[0], 6, on: "2027-01-08")
-    receive(order([(small, 4)], on: "2026-01-06")[0], 4, on: "2027-01-08")
-    _ = deliver(Parcel { delivered_on: "2027-01-20", free: [Gift {}] })
+    _ = receive(order([(small, 6)], on: "2027-01-05")[0], 6, on: "2027-01-08")
+    _ = receive(order([(small, 4)], on: "2026-01-06")[0], 4, on: "2027-01-08")
+    free_gloves(on: "2027-01-20")
     expect ann.get("/owed").int_at("unmatched.size") == 1
 
     expect correct_date(ann, 2, "2027-01-06").status() == 200
@@ -146,7 +138,7 @@ test "a correction needs a good date and nothing else, an order and a token" {
 test "an order's papers, boxes and spending stay as they were" {
   with_offers(ann => {
     line = order([(small, 12)], on: "2027-03-31")[0]
-    receive(line, 10, on: "2027-04-10")
+    _ = receive(line, 10, on: "2027-04-10")
     bill(line, on: "2027-04-10")
     _ = cancel(line, 1)
     _ = send_back(SentBack { returned_on: "2027-04-11", paid: [boxes_of(line, 3)] })
@@ -172,7 +164,7 @@ test "a correction moves other orders' lines to where they now earn more" {
 test "a line stays where the manager put it, until that offer stops covering its date" {
   with_offers(ann => {
     better = add_offer(quarterly("Better", 10, 3))
-    put_under(a, order([(small, 10)])[0])
+    expect put_under(manager(), a, order([(small, 10)])[0]).status() == 200
     expect correct_date(ann, 1, "2027-03-31").int_at("lines.0.offer_id") == a
     expect correct_date(ann, 1, "2027-04-01").int_at("lines.0.offer_id") == b
     expect correct_date(ann, 1, "2027-03-31").int_at("lines.0.offer_id") == better
@@ -181,13 +173,11 @@ test "a line stays where the manager put it, until that offer stops covering its
 
 // ## Gifts that have arrived
 
-fn free_box(on: Str, offer_id: Int? = none) {
-  expect deliver(Parcel { delivered_on: on, free: [Gift { offer_id }] }).status() == 201
-}
-
 // Records an order of March 31 that comes on April 10.
 fn buy_late(lines: [(Int, Int)]) {
-  for at, line in order(lines, on: "2027-03-31") { receive(line, lines[at].1, on: "2027-04-10") }
+  for at, line in order(lines, on: "2027-03-31") {
+    _ = receive(line, lines[at].1, on: "2027-04-10")
+  }
 }
 
 // An assistant's try has to change nothing, and then the manager makes the same correction.
@@ -204,7 +194,7 @@ test "only the manager takes the boxes that earned a received gift to another of
   is_named = each(true, false)
   with_offers(ann => {
     buy_late([(small, 10)])
-    free_box("2027-04-10", if is_named { a } else { none })
+    free_gloves(on: "2027-04-10", offer_id: if is_named { a } else { none })
     expect correct_date(ann, 1, "2027-04-11").text_at("code") == "too_late"
     expect correct_date(ann, 1, "2027-03-30").status() == 200
 
@@ -221,7 +211,7 @@ test "only the manager takes the boxes that earned a received gift to another of
 test "an assistant may take the boxes that a received gift doesn't need" {
   with_offers(ann => {
     for _ in 0..2 { buy_late([(small, 10)]) }
-    free_box("2027-04-10")
+    free_gloves(on: "2027-04-10")
     expect correct_date(ann, 1, "2027-04-01").status() == 200
     expect standing(a) == "earned 1, received 1" and standing(b) == "earned 2, owed 2"
 
@@ -234,7 +224,7 @@ test "an assistant may take the boxes that a received gift doesn't need" {
 test "only the manager leaves the line that earned a received gift with no offer" {
   with_offers(ann => {
     buy_late([(small, 10)])
-    free_box("2027-04-10")
+    free_gloves(on: "2027-04-10")
     needs_manager(ann, 1, "2026-03-31")
     expect standing(a) == "" and ann.get("/owed").int_at("unmatched.size") == 1
   })
@@ -245,7 +235,7 @@ test "it needs the manager if just some of those boxes go to another offer" {
     mixed = Deal { ..quarterly("A", 10, 1), product_ids: [small, masks] }
     expect manager().put("/offers/{a}", json.encode(mixed)).status() == 200
     buy_late([(small, 5), (masks, 5)])
-    free_box("2027-04-10")
+    free_gloves(on: "2027-04-10")
     needs_manager(ann, 1, "2027-04-01")
   })
 }
@@ -254,7 +244,7 @@ test "a box that was only sent ahead doesn't stop a correction" {
   is_named = each(true, false)
   with_offers(ann => {
     _ = order([(small, 10)], on: "2027-03-31")
-    free_box("2027-04-10", if is_named { a } else { none })
+    free_gloves(on: "2027-04-10", offer_id: if is_named { a } else { none })
     expect standing(a) == "received 1" and correct_date(ann, 1, "2027-04-01").status() == 200
   })
 }
@@ -271,15 +261,15 @@ test "nor does a gift that a return has already forfeited" {
 test "a closed gift keeps its credit when the manager corrects the order that earned it" {
   with_offers(ann => {
     line = order([(small, 20)], on: "2027-03-31")[0]
-    receive(line, 10, on: "2027-04-10")
+    _ = receive(line, 10, on: "2027-04-10")
     expect close(Closing { credit: 5 }).status() == 201
-    free_box("2027-04-10")
+    free_gloves(on: "2027-04-10")
     expect standing(a) == "earned 1, received 1, closed 1"
 
-    spent = manager().get("/costs").json_at("total_spent")
+    spent = total_spent()
     needs_manager(ann, 1, "2027-04-01")
     expect standing(a) == "closed 1, unearned 1"
-    expect manager().get("/costs").json_at("total_spent") == spent
+    expect total_spent() == spent
   })
 }
 
@@ -288,8 +278,8 @@ test "an assistant can't get round that in steps, however the gift was resolved"
   with_offers(ann => {
     buy_late([(small, 10)])
     match gift {
-      "received" => free_box("2027-04-12")
-      "named" => free_box("2027-04-12", a)
+      "received" => free_gloves(on: "2027-04-12")
+      "named" => free_gloves(on: "2027-04-12", offer_id: a)
       "credited" => expect close(Closing { credit: 10 }).status() == 201
       else => expect close(Closing {}).status() == 201
     }
@@ -314,8 +304,8 @@ test "an assistant can't get round that in steps, however the gift was resolved"
 // A's gift came on January 6, the day after its only order, whose boxes came on January 10.
 fn with_early_gift(scene: fn(TestClient)) {
   with_offers(ann => {
-    receive(order([(small, 10)], on: "2027-01-05")[0], 10, on: "2027-01-10")
-    free_box("2027-01-06")
+    _ = receive(order([(small, 10)], on: "2027-01-05")[0], 10, on: "2027-01-10")
+    free_gloves(on: "2027-01-06")
     scene(ann)
   })
 }
@@ -334,7 +324,7 @@ test "a box that came before the corrected order stays, though another offer is 
 test "another order's line that earned that box stays too" {
   with_offers(ann => {
     _ = order([(small, 1)], on: "2027-01-05")
-    free_box("2027-01-06")
+    free_gloves(on: "2027-01-06")
     line = buy([(small, 10)], on: "2027-01-07")[0]
     _ = add_offer(Deal { ..quarterly("Better", 10, 3), starts_on: "2027-01-07" })
     expect standing(a) == "earned 1, received 1"
@@ -350,7 +340,7 @@ test "a paper that's entered during a correction is never dated before its order
   paper = each("delivery", "invoice", "return")
   with_offers(ann => {
     line = order([(small, 10)], on: "2027-01-05")[0]
-    receive(line, 5, on: "2027-01-20")
+    _ = receive(line, 5, on: "2027-01-20")
     (day, paid) = ("2027-01-08", [boxes_of(line, 5)])
     statuses = simulate(only: [], () => tasks.map_index(2, at => {
       if at == 0 { return correct_date(ann, 1, "2027-01-09").status() }

@@ -4,9 +4,9 @@ import keys
 import tasks
 import server/scenarios
 import ./office {
-  Deal, Gift, Parcel, SentBack, acme, add_offer, benson, boxes_of, boxes_owed, buy, cancel, deliver,
-  lines_under, manager, masks, medium, order, order_body, quarterly, send_back, small, try_return,
-  with_office,
+  Deal, Gift, Parcel, SentBack, acme, add_offer, benson, boxes_of, boxes_owed, buy, buy_gloves,
+  cancel, deliver, lines_under, manager, masks, medium, order, order_body, picked, put_under,
+  quarterly, receive, send_back, small, try_return, with_office,
 }
 
 with scenarios
@@ -27,12 +27,6 @@ test "a bigger offer doesn't hide the gifts that small orders earned" {
 fn add_both(gifts_of_a: List<Int> = [small]) -> (Int, Int) {
   a = add_offer(Deal { ..quarterly("A", 10, 1), gift_ids: gifts_of_a })
   (a, add_offer(quarterly("B", 20, 3)))
-}
-
-fn buy_gloves(boxes: Int) -> Int { buy([(small, boxes)])[0] }
-
-fn put_under(offer: Int, line: Int) {
-  expect manager().put("/order-lines/{line}/offer", "\{\"offer_id\":{offer}}").status() == 200
 }
 
 test "lines move to the smaller offer, and back once they reach the bigger" {
@@ -83,7 +77,7 @@ test "a backorder doesn't stand in for the delivered line that earned a gift" {
     expect ["earned", "received", "pending"].all(field => statement.int_at(field) == 1)
 
     if does_come {
-      _ = deliver(Parcel { delivered_on: "2027-01-05", paid: [boxes_of(backorder, 10)] })
+      _ = receive(backorder, 10, on: "2027-01-05")
       _ = buy([(masks, 1)], on: "2027-01-06")
       expect lines_under(b) == [delivered] and boxes_owed() == 2
     } else {
@@ -98,7 +92,7 @@ test "a line stays where the manager put it, even if it was there already" {
     (a, b) = add_both()
     first = buy_gloves(6)
     expect lines_under(b) == [first]
-    put_under(b, first)
+    expect put_under(manager(), b, first).status() == 200
 
     _ = buy_gloves(4)
     expect lines_under(b) == [1, 2] and boxes_owed() == 0
@@ -216,9 +210,12 @@ test "orders that are entered at once count together, and the manager's move amo
     first = buy_gloves(1)
     simulate(only: [], () => {
       _ = tasks.map_index(4, at => {
-        if at == 1 { return put_under(b, first) }
-        body = order_body("At once {at}", acme, "2027-01-10", [(small, 4)])
-        expect ann.post("/orders", body).status() == 201
+        if at == 1 {
+          expect put_under(manager(), b, first).status() == 200
+        } else {
+          body = order_body("At once {at}", acme, "2027-01-10", [(small, 4)])
+          expect ann.post("/orders", body).status() == 201
+        }
       })
     })
 

@@ -6,7 +6,7 @@ import keys
 import server/scenarios
 import ./office {
   Closing, Deal, Gift, Parcel, SentBack, acme, add_offer, boxes_of, cancel, close, deliver, manager,
-  medium, order_body, send_back, small, with_office,
+  medium, order_body, picked, put_under, send_back, small, with_office,
 }
 
 with scenarios
@@ -118,10 +118,6 @@ fn History.statements(self) -> List<Statement> {
   @offers.map((_, id) => json.decode<Statement>(manager().get("/offers/{id}").body))
 }
 
-fn History.line(self, pick: Int) -> Line? {
-  if @lines.is_empty() { none } else { @lines[pick % @lines.size] }
-}
-
 // Returns true if an order, a cancellation or an offer was entered, corrected or deleted.
 fn History.take_step(edit self, step: Step, number: Int) -> Bool {
   match step {
@@ -130,13 +126,13 @@ fn History.take_step(edit self, step: Step, number: Int) -> Bool {
       @lines.push(json.decode<Line>(manager().post("/orders", body).json_at("lines.0")))
       return true
     }
-    :delete_order(pick) => if @line(pick) is some(line) {
+    :delete_order(pick) => if copy picked(@lines, pick) is some(line) {
       if manager().delete("/orders/{line.order_id}").status() == 409 { return false }
       @lines.retain(each => each.id != line.id)
       _ = @put_under.swap_remove(line.id)
       return true
     }
-    :give_up(pick, boxes) => if @line(pick) is some(line) {
+    :give_up(pick, boxes) => if picked(@lines, pick) is some(line) {
       return cancel(line.id, boxes).status() != 409
     }
     :set_offer(slot, terms) => {
@@ -168,10 +164,10 @@ fn History.take_step(edit self, step: Step, number: Int) -> Bool {
 
       return true
     }
-    :receive(pick, boxes) => if @line(pick) is some(line) {
+    :receive(pick, boxes) => if picked(@lines, pick) is some(line) {
       _ = deliver(Parcel { packing_slip: "N-{number}", paid: [boxes_of(line.id, boxes)] })
     }
-    :return_paid(pick, boxes) => if @line(pick) is some(line) {
+    :return_paid(pick, boxes) => if picked(@lines, pick) is some(line) {
       _ = send_back(SentBack { reference: "N-{number}", paid: [boxes_of(line.id, boxes)] })
     }
     :receive_free(product_id, boxes, day, is_named) => {
@@ -186,11 +182,9 @@ fn History.take_step(edit self, step: Step, number: Int) -> Bool {
       expect deliver(parcel).status() == 201
       @free.push(Free { product: product_id, boxes, on: parcel.delivered_on, named: offer_id })
     }
-    :put_under(pick, slot) => if @line(pick) is some(line) and @offers.get(slot) is some(offer) {
-      body = json.object().put("offer_id", offer).finish()
-      if manager().put("/order-lines/{line.id}/offer", body).status() != 400 {
-        @put_under[line.id] = offer
-      }
+    :put_under(pick, slot) => if picked(@lines, pick) is some(line)
+        and @offers.get(slot) is some(offer) {
+      if put_under(manager(), offer, line.id).status() != 400 { @put_under[line.id] = offer }
     }
     :close(slot) => if @offers.get(slot) is some(offer_id) {
       reply = close(Closing { offer_id, reference: "N-{number}" })

@@ -1,8 +1,8 @@
 import keys
 import server/scenarios
 import ./office {
-  Deal, Gift, Parcel, add_offer, benson, boxes_of, boxes_owed, buy, cancel, deliver, masks, medium,
-  order, small, with_office,
+  Deal, Gift, Parcel, add_offer, benson, boxes_of, boxes_owed, buy, cancel, deliver, free_gloves,
+  masks, medium, order, receive, small, with_office,
 }
 
 with scenarios
@@ -35,11 +35,11 @@ test "a backorder earns its gift when it arrives, long after the offer has ended
   with_office(ann => {
     _ = add_offer()
     line = order([(small, 30)], on: "2027-01-31")[0]
-    _ = deliver(Parcel { delivered_on: "2027-02-02", paid: [boxes_of(line, 9)] })
+    _ = receive(line, 9, on: "2027-02-02")
     expect boxes_owed() == 0 and ann.get("/owed").int_at("offers.0.pending") == 3
 
     _ = cancel(line, 10)
-    _ = deliver(Parcel { delivered_on: "9999-12-31", paid: [boxes_of(line, 11)] })
+    _ = receive(line, 11, on: "9999-12-31")
     expect boxes_owed() == 2 and ann.get("/owed").int_at("offers.0.pending") == 0
   })
 }
@@ -84,9 +84,7 @@ test "a gift goes to the offer that has no other choice, and otherwise to the ol
 test "of two free lines, the one that came first is the gift, whichever was entered first" {
   with_office(ann => {
     _ = add_offer()
-    for day in ["2027-01-22", "2027-01-21"] {
-      _ = deliver(Parcel { delivered_on: day, free: [Gift {}] })
-    }
+    for day in ["2027-01-22", "2027-01-21"] { free_gloves(on: day) }
 
     _ = buy([(small, 10)])
     expect ann.get("/owed").text_at("unmatched.0.delivered_on") == "2027-01-22"

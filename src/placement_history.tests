@@ -6,7 +6,7 @@ import keys
 import server/scenarios
 import ./office {
   Deal, Parcel, SentBack, acme, add_offer, boxes_of, cancel, correct_date, deliver, manager, medium,
-  order_body, send_back, small, with_office,
+  order_body, picked, put_under, send_back, small, with_office,
 }
 
 with scenarios
@@ -136,38 +136,33 @@ fn Terms.deal(self, number: Int) -> Deal {
   }
 }
 
-// Returns the position that's picked in a list of this size, or none if it's empty.
-fn picked(pick: Int, size: Int) -> Int? {
-  if size == 0 { none } else { pick % size }
-}
-
 fn Model.take_step(edit self, step: Step, number: Int) {
   match step {
     :place(product, boxes, day) => @place(number, day, [(product, boxes)])
     :place_both(smalls, mediums, day) => @place(number, day, [(small, smalls), (medium, mediums)])
     :correct_order(pick, day) => {
-      order = @lines[picked(pick, @lines.size) else return].order
+      order = picked(@lines, pick)?.order else return
       expect correct_date(manager(), order, "2027-01-0{day}").status() == 200
       for edit line in @lines {
         if line.order == order { line.day = day }
       }
     }
     :delete_order(pick) => {
-      order = @lines[picked(pick, @lines.size) else return].order
+      order = picked(@lines, pick)?.order else return
       fits = @lines.all(line => line.order != order or line.returned == 0)
       expect manager().delete("/orders/{order}").status() == if fits { 204 } else { 409 }
       if not fits { return }
       @lines.retain(line => line.order != order)
     }
     :give_up(pick, boxes) => {
-      edit line = @lines[picked(pick, @lines.size) else return]
+      edit line = picked(edit @lines, pick) else return
       fits = line.returned + boxes <= line.ordered
       expect cancel(line.id, boxes).status() == if fits { 200 } else { 409 }
       if not fits { return }
       line.canceled = boxes
     }
     :receive_and_return(pick) => {
-      edit line = @lines[picked(pick, @lines.size) else return]
+      edit line = picked(edit @lines, pick) else return
       if line.boxes() == 0 { return }
       expect deliver(Parcel { packing_slip: "N-{number}", paid: [boxes_of(line.id, 1)] }).status()
         == 201
@@ -178,19 +173,19 @@ fn Model.take_step(edit self, step: Step, number: Int) {
     }
     :enter_offer(terms) => @offers.push(Offer { id: add_offer(terms.deal(number)), terms })
     :correct_offer(pick, terms) => {
-      edit offer = @offers[picked(pick, @offers.size) else return]
+      edit offer = picked(edit @offers, pick) else return
       expect manager().put("/offers/{offer.id}", json.encode(terms.deal(number))).status() == 200
       offer.terms = terms
     }
     :delete_offer(pick) => {
-      offer = @offers.remove(picked(pick, @offers.size) else return)
-      expect manager().delete("/offers/{offer.id}").status() == 204
+      id = picked(@offers, pick)?.id else return
+      expect manager().delete("/offers/{id}").status() == 204
+      @offers.retain(offer => offer.id != id)
     }
     :put_under(pick, choice) => {
-      offer = @offers[picked(choice, @offers.size) else return]
-      edit line = @lines[picked(pick, @lines.size) else return]
-      body = json.object().put("offer_id", offer.id).finish()
-      status = manager().put("/order-lines/{line.id}/offer", body).status()
+      offer = picked(@offers, choice) else return
+      edit line = picked(edit @lines, pick) else return
+      status = put_under(manager(), offer.id, line.id).status()
       expect status == if offer.covers(line) { 200 } else { 400 }
       if offer.covers(line) { (line.under, line.is_pinned) = (offer.id, true) }
       return

@@ -6,8 +6,8 @@ import tasks
 import server/scenarios { Reply }
 import ./office {
   Bill, Closing, Deal, FreeBack, Gift, Parcel, SentBack, acme, add_offer, benson, boxes_of, buy,
-  charge, close, deliver, enter, manager, masks, medium, order, order_body, quarterly, send_back,
-  small, with_office, with_old_records, with_untrimmed_records,
+  charge, close, deliver, enter, manager, masks, medium, named, order, order_body, quarterly,
+  send_back, small, with_office, with_old_records, with_untrimmed_records,
 }
 
 with scenarios
@@ -96,10 +96,9 @@ type Use =
 
 // `try_number` counts the requests of one scene. It's run inside `with_uses`.
 fn Use.send(self, name: Str, try_number: Int) -> Reply {
-  named = json.object().put("name", name).finish()
   match self {
-    :supplier => manager().post("/suppliers", named)
-    :product => manager().post("/products", named)
+    :supplier => manager().post("/suppliers", named(name))
+    :product => manager().post("/products", named(name))
     :order => manager().post("/orders", order_body(name, acme, "2027-01-10", [(small, 1)]))
     :delivery => deliver(Parcel { packing_slip: name, free: [Gift { boxes: try_number }] })
     :sent_back => send_back(SentBack { reference: name, paid: [boxes_of(1, try_number)] })

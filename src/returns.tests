@@ -3,9 +3,9 @@ import sql
 import tasks
 import server/scenarios
 import ./office {
-  FreeBack, Gift, Parcel, SentBack, add_offer, benson, boxes_of, boxes_owed, buy, deliver, order,
-  masks, medium, try_return, Deal, send_back, small, with_office, with_old_records, correct_date,
-  manager, quarterly,
+  Deal, FreeBack, Gift, Parcel, SentBack, add_offer, benson, boxes_of, boxes_owed, buy,
+  correct_date, deliver, manager, masks, medium, order, quarterly, receive, send_back, small,
+  try_return, with_office, with_old_records,
 }
 
 with scenarios
@@ -122,10 +122,6 @@ test "boxes_to_spare protects a gift that a backorder will earn" {
 }
 
 // ## Boxes that hadn't come
-
-fn receive(line: Int, boxes: Int, on: Str) -> Int {
-  deliver(Parcel { delivered_on: on, paid: [boxes_of(line, boxes)] }).int_at("id")
-}
 
 fn going_back(line: Int, boxes: Int, on: Str) -> SentBack {
   SentBack { returned_on: on, paid: [boxes_of(line, boxes)] }
