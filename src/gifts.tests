@@ -165,7 +165,7 @@ test "a gift from before matches were saved starts as it was matched then" {
 const offer_a = 1
 
 // A's first order hasn't come. Free line 1 came after it, and before order 2, which earned a gift.
-fn with_early_gift(free_boxes: Int, scene: fn(TestClient)) {
+fn with_gift_between_orders(free_boxes: Int, scene: fn(TestClient)) {
   with_office(ann => {
     expect add_offer(quarterly("A", 10, 1)) == offer_a
     _ = order([(small, 10)], on: january(4))
@@ -186,7 +186,7 @@ fn earn_gloves_with_masks() -> Int {
 
 test "an offer that loses its first order keeps its gift, and the line that earned it" {
   change = each("deleted", "redated", "offer corrected", "line moved")
-  with_early_gift(1, ann => {
+  with_gift_between_orders(1, ann => {
     _ = add_offer(Deal { ..quarterly("C", 10, 3), starts_on: january(7) })
     match change {
       "deleted" => expect ann.delete("/orders/1").status() == 204
@@ -211,7 +211,7 @@ test "an offer that loses its first order keeps its gift, and the line that earn
 }
 
 test "an early gift doesn't go to another offer, until the manager has it matched afresh" {
-  with_early_gift(1, ann => {
+  with_gift_between_orders(1, ann => {
     d = earn_gloves_with_masks()
     expect ann.delete("/orders/1").status() == 204
     expect received_and_owed(offer_a) == (1, 0) and received_and_owed(d) == (0, 1)
@@ -236,7 +236,7 @@ test "a gift stays when its only order is corrected to a later day" {
 }
 
 test "an early box that was only sent ahead doesn't stay, though another of its line does" {
-  with_early_gift(2, ann => {
+  with_gift_between_orders(2, ann => {
     expect standing(offer_a) == "earned 1, received 2"
     expect ann.delete("/orders/1").status() == 204
     _ = buy_gloves(10, on: january(9))
@@ -247,7 +247,7 @@ test "an early box that was only sent ahead doesn't stay, though another of its 
 
 test "an early gift is matched afresh once its offer no longer needs it or gives its product" {
   terms = each(quarterly("A", 11, 1), Deal { ..quarterly("A", 10, 1), gift_ids: [masks] })
-  with_early_gift(1, ann => {
+  with_gift_between_orders(1, ann => {
     expect ann.delete("/orders/1").status() == 204 and received_and_owed(offer_a) == (1, 0)
     for deal in [terms, quarterly("A", 10, 1)] {
       expect manager().put("/offers/{offer_a}", json.encode(deal)).status() == 200

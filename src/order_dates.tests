@@ -4,23 +4,23 @@ import keys
 import tasks
 import server/scenarios { TestClient, anonymous }
 import ./office {
-  Bill, Closing, Deal, Parcel, SentBack, add_offer, boxes_of, boxes_owed, buy, cancel, charge,
-  close, correct_date, deliver, enter, free_gloves, lines_under, manager, masks, named, order,
-  put_under, quarterly, receive, send_back, small, standing, total_spent, with_office,
+  Bill, Deal, Parcel, SentBack, add_offer, boxes_of, boxes_owed, buy, cancel, charge, correct_date,
+  deliver, enter, free_gloves, lines_under, manager, masks, order, put_under, quarterly, receive,
+  send_back, small, standing, total_spent, with_office,
 }
 
 with scenarios
 with Keys, KeyChecks = office.keys()
 
-const a = 1
-const b = 2
+pub const a = 1
+pub const b = 2
 
 fn spring(name: Str, buy: Int, get: Int) -> Deal {
   Deal { ..quarterly(name, buy, get), starts_on: "2027-04-01", ends_on: "2027-06-30" }
 }
 
 // A is "buy 10, get 1" until March 31, and B is "buy 10, get 2" from April 1.
-fn with_offers(scene: fn(TestClient)) {
+pub fn with_offers(scene: fn(TestClient)) {
   with_office(ann => {
     expect add_offer(quarterly("A", 10, 1)) == a and add_offer(spring("B", 10, 2)) == b
     scene(ann)
@@ -171,138 +171,10 @@ test "a line stays where the manager put it, until that offer stops covering its
   })
 }
 
-// ## Gifts that have arrived
-
-// Records an order of March 31 that comes on April 10.
-fn buy_late(lines: [(Int, Int)]) {
-  for at, line in order(lines, on: "2027-03-31") {
-    _ = receive(line, lines[at].1, on: "2027-04-10")
-  }
-}
-
-// An assistant's try has to change nothing, and then the manager makes the same correction.
-fn needs_manager(ann: TestClient, order_id: Int, day: Str) {
-  paths = ["/orders/{order_id}", "/offers/{a}", "/offers/{b}", "/owed"]
-  before = paths.map(path => ann.get(path).body)
-  refused = correct_date(ann, order_id, day)
-  expect refused.status() == 409 and refused.text_at("code") == "gift_received"
-  expect paths.map(path => ann.get(path).body) == before
-  expect correct_date(manager(), order_id, day).status() == 200
-}
-
-test "only the manager takes the boxes that earned a received gift to another offer" {
-  is_named = each(true, false)
-  with_offers(ann => {
-    buy_late([(small, 10)])
-    free_gloves(on: "2027-04-10", offer_id: if is_named { a } else { none })
-    expect correct_date(ann, 1, "2027-04-11").text_at("code") == "too_late"
-    expect correct_date(ann, 1, "2027-03-30").status() == 200
-
-    needs_manager(ann, 1, "2027-04-01")
-    expect [standing(a), standing(b)]
-      == if is_named {
-        ["received 1, unearned 1", "earned 2, owed 2"]
-      } else {
-        ["", "earned 2, received 1, owed 1"]
-      }
-  })
-}
-
-test "an assistant may take the boxes that a received gift doesn't need" {
-  with_offers(ann => {
-    for _ in 0..2 { buy_late([(small, 10)]) }
-    free_gloves(on: "2027-04-10")
-    expect correct_date(ann, 1, "2027-04-01").status() == 200
-    expect standing(a) == "earned 1, received 1" and standing(b) == "earned 2, owed 2"
-
-    // A backorder doesn't stand in for the line that's left.
-    _ = order([(small, 10)])
-    needs_manager(ann, 2, "2027-04-01")
-  })
-}
-
-test "only the manager leaves the line that earned a received gift with no offer" {
-  with_offers(ann => {
-    buy_late([(small, 10)])
-    free_gloves(on: "2027-04-10")
-    needs_manager(ann, 1, "2026-03-31")
-    expect standing(a) == "" and ann.get("/owed").int_at("unmatched.size") == 1
-  })
-}
-
-test "it needs the manager if just some of those boxes go to another offer" {
-  with_offers(ann => {
-    mixed = Deal { ..quarterly("A", 10, 1), product_ids: [small, masks] }
-    expect manager().put("/offers/{a}", json.encode(mixed)).status() == 200
-    buy_late([(small, 5), (masks, 5)])
-    free_gloves(on: "2027-04-10")
-    needs_manager(ann, 1, "2027-04-01")
-  })
-}
-
-test "a box that was only sent ahead doesn't stop a correction" {
-  is_named = each(true, false)
-  with_offers(ann => {
-    _ = order([(small, 10)], on: "2027-03-31")
-    free_gloves(on: "2027-04-10", offer_id: if is_named { a } else { none })
-    expect standing(a) == "received 1" and correct_date(ann, 1, "2027-04-01").status() == 200
-  })
-}
-
-test "nor does a gift that a return has already forfeited" {
-  with_offers(ann => {
-    buy_late([(small, 10)])
-    _ = close(Closing {})
-    _ = send_back(SentBack { returned_on: "2027-04-11", paid: [boxes_of(1, 1)] })
-    expect correct_date(ann, 1, "2027-04-01").status() == 200
-  })
-}
-
-test "a closed gift keeps its credit when the manager corrects the order that earned it" {
-  with_offers(ann => {
-    line = order([(small, 20)], on: "2027-03-31")[0]
-    _ = receive(line, 10, on: "2027-04-10")
-    expect close(Closing { credit: 5 }).status() == 201
-    free_gloves(on: "2027-04-10")
-    expect standing(a) == "earned 1, received 1, closed 1"
-
-    spent = total_spent()
-    needs_manager(ann, 1, "2027-04-01")
-    expect standing(a) == "closed 1, unearned 1"
-    expect total_spent() == spent
-  })
-}
-
-test "an assistant can't get round that in steps, however the gift was resolved" {
-  gift = each("received", "named", "credited", "written off")
-  with_offers(ann => {
-    buy_late([(small, 10)])
-    match gift {
-      "received" => free_gloves(on: "2027-04-12")
-      "named" => free_gloves(on: "2027-04-12", offer_id: a)
-      "credited" => expect close(Closing { credit: 10 }).status() == 201
-      else => expect close(Closing {}).status() == 201
-    }
-
-    paths = ["/orders/1", "/deliveries", "/offers/{a}", "/offers/{b}", "/owed"]
-    before = paths.map(path => ann.get(path).body)
-    for refused in [
-      correct_date(ann, 1, "2027-04-01"),
-      correct_date(ann, 1, "2026-12-31"),
-      ann.delete("/deliveries/1"),
-    ] {
-      expect refused.status() == 409 and refused.text_at("code") == "gift_received"
-    }
-
-    expect paths.map(path => ann.get(path).body) == before
-    expect ann.get("/orders/1").text_at("placed_on") == "2027-03-31"
-    expect ann.get("/offers/{a}").int_at("earned") == 1
-    expect correct_date(manager(), 1, "2026-12-31").status() == 200
-  })
-}
+// ## Gifts that came before the corrected date
 
 // A's gift came on January 6, the day after its only order, whose boxes came on January 10.
-fn with_early_gift(scene: fn(TestClient)) {
+fn with_gift_before_its_boxes(scene: fn(TestClient)) {
   with_offers(ann => {
     _ = receive(order([(small, 10)], on: "2027-01-05")[0], 10, on: "2027-01-10")
     free_gloves(on: "2027-01-06")
@@ -311,7 +183,7 @@ fn with_early_gift(scene: fn(TestClient)) {
 }
 
 test "a box that came before the corrected order stays, though another offer is owed one" {
-  with_early_gift(ann => {
+  with_gift_before_its_boxes(ann => {
     c = add_offer(Deal { name: "C", product_ids: [masks], gift_ids: [small] })
     _ = buy([(masks, 10)], on: "2027-01-02")
     for day in ["2027-01-06", "2027-01-07"] {
