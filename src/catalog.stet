@@ -9,6 +9,7 @@ import server/row_ids { Id }
 import server/verbs { Verbs }
 import ./access { Employee, Products, Suppliers }
 import ./fields { Name, Paging, invalid }
+import ./repeats
 
 pub fn add_routes(edit router: http.Router<Text>) {
   router.read("GET /suppliers", list_suppliers)
@@ -26,10 +27,11 @@ fn list_suppliers(employee: Employee, paging: Paging) -> Page<Supplier> {
 }
 
 fn add_supplier(employee: Employee, edit tx: Tx, new: Named) -> Created<Supplier> {
+  // `repeats.namesakes` says why the insert has both conditions.
+  twins = repeats.namesakes(access.suppliers(employee), new.name)
   added = tx.execute_one<Supplier>("""
     insert into {access.editable_suppliers(employee)} (name) select {new.name}
-    where not exists (
-      select 1 from {access.suppliers(employee)} where name_key(name) = name_key({new.name}))
+    where not exists (select 1 from {twins})
     on conflict (name) do nothing returning *
     """)
   Created(added else fail error.conflict("a supplier has that name", code: "name_taken"))
@@ -40,10 +42,11 @@ fn list_products(employee: Employee, paging: Paging) -> Page<Product> {
 }
 
 fn add_product(employee: Employee, edit tx: Tx, new: Named) -> Created<Product> {
+  // `repeats.namesakes` says why the insert has both conditions.
+  twins = repeats.namesakes(access.products(employee), new.name)
   added = tx.execute_one<Product>("""
     insert into {access.editable_products(employee)} (name) select {new.name}
-    where not exists (
-      select 1 from {access.products(employee)} where name_key(name) = name_key({new.name}))
+    where not exists (select 1 from {twins})
     on conflict (name) do nothing returning *
     """)
   Created(added else fail error.conflict("a product has that name", code: "name_taken"))

@@ -12,6 +12,7 @@ import ./access { Closures, Manager, Offers, Suppliers }
 import ./fields { Boxes, Day, Name, Paging, invalid }
 import ./ledger
 import ./money { Usd }
+import ./repeats
 import ./terms { Offer }
 
 pub fn add_routes(edit router: http.Router<Text>) {
@@ -60,11 +61,8 @@ fn add_closure(manager: Manager, edit tx: Tx, new: NewClosure) -> Created<Closur
   employee = access.as_employee(manager)
   offer = tx.find<Offer>(access.offers(employee), new.offer_id)
     else fail invalid("offer_id", "there's no offer {new.offer_id.value}")
-  twin = tx.one<Id<Closures>>("""
-    select id from {access.closures(manager)}
-    where supplier_id = {offer.supplier_id} and name_key(reference) = name_key({new.reference})
-    """)
-  if twin is not none {
+  twins = repeats.namesakes_from(access.closures(manager), offer.supplier_id, new.reference)
+  if tx.one<Id<Closures>>("select id from {twins}") is not none {
     fail error.conflict("that closure is on record", code: "already_recorded")
   }
 

@@ -14,6 +14,7 @@ import ./fields { Boxes, Day, Name, Paging, invalid }
 import ./ledger
 import ./losses
 import ./order_lines
+import ./repeats
 import ./terms { Offer }
 
 pub fn add_routes(edit router: http.Router<Text>) {
@@ -77,12 +78,13 @@ fn add_delivery(employee: Employee, edit tx: Tx, new: NewDelivery) -> Created<De
   if is_unnumbered_repeat(employee, edit tx, new) { fail already_recorded() }
 
   _ = ledger.save_settled(employee, edit tx, new.supplier_id)
+
+  // `repeats.namesakes` says why the insert has both conditions.
+  twins = repeats.namesakes_from(access.deliveries(employee), new.supplier_id, new.packing_slip)
   added = tx.execute_one<Id<Deliveries>>("""
     insert into {access.editable_deliveries(employee)} (supplier_id, packing_slip, delivered_on)
     select {new.supplier_id}, {new.packing_slip}, {new.delivered_on}::date
-    where not exists (
-      select 1 from {access.deliveries(employee)}
-      where supplier_id = {new.supplier_id} and name_key(packing_slip) = name_key({new.packing_slip}))
+    where not exists (select 1 from {twins})
     on conflict (supplier_id, packing_slip) do nothing returning id
     """)
   delivery_id = added else fail already_recorded()

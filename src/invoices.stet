@@ -13,6 +13,7 @@ import ./catalog
 import ./fields { Day, Name, Paging, max_boxes }
 import ./money { Usd }
 import ./order_lines
+import ./repeats
 
 pub fn add_routes(edit router: http.Router<Text>) {
   router.read("GET /invoices", list_invoices)
@@ -96,12 +97,13 @@ fn add_invoice(manager: Manager, edit tx: Tx, new: NewInvoice) -> Created<Invoic
   _ = order_lines.named_in(employee, edit tx, "lines", ids, new.supplier_id, new.issued_on)
 
   total = new.lines.sum(line => Usd(line.amount)) + new.shipping_and_tax
+
+  // `repeats.namesakes` says why the insert has both conditions.
+  twins = repeats.namesakes_from(access.invoices(manager).read_only(), new.supplier_id, new.number)
   added = tx.execute_one<Id<Invoices>>("""
     insert into {access.invoices(manager)} (supplier_id, number, issued_on, shipping_and_tax, total)
     select {new.supplier_id}, {new.number}, {new.issued_on}::date, {new.shipping_and_tax}, {total}
-    where not exists (
-      select 1 from {access.invoices(manager)}
-      where supplier_id = {new.supplier_id} and name_key(number) = name_key({new.number}))
+    where not exists (select 1 from {twins})
     on conflict (supplier_id, number) do nothing returning id
     """)
   invoice_id = added else fail error.conflict("that invoice is on record", code: "already_recorded")

@@ -12,6 +12,7 @@ import ./assignments
 import ./catalog
 import ./fields { Boxes, Day, Name, Paging, invalid }
 import ./ledger
+import ./repeats
 import ./terms { DueDays, DueFrom, Offer }
 
 pub fn add_routes(edit router: http.Router<Text>) {
@@ -58,11 +59,8 @@ fn NewOffer.checked_products(
 
 // The offers on record that have this one's supplier, name and first day.
 fn NewOffer.namesakes(self, employee: Employee, edit tx: Tx) -> List<Id<Offers>> {
-  tx.all<Id<Offers>>("""
-    select id from {access.offers(employee)}
-    where supplier_id = {@supplier_id} and starts_on = {@starts_on}
-      and name_key(name) = name_key({@name})
-    """)
+  twins = repeats.namesakes_from(access.offers(employee), @supplier_id, @name)
+  tx.all<Id<Offers>>("select id from {twins} where starts_on = {@starts_on}")
 }
 
 // Lines were assigned and moved, for all of the offer's days.

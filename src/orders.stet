@@ -15,6 +15,7 @@ import ./fields { Boxes, BoxesOrZero, Day, Name, Paging }
 import ./ledger
 import ./losses
 import ./order_lines { Line }
+import ./repeats
 import ./terms { Offer }
 
 pub fn add_routes(edit router: http.Router<Text>) {
@@ -74,12 +75,13 @@ fn add_order(employee: Employee, edit tx: Tx, new: NewOrder) -> Created<Order> {
   catalog.check_products(employee, edit tx, "lines", new.lines.map(line => line.product_id))
 
   _ = ledger.save_settled(employee, edit tx, new.supplier_id)
+
+  // `repeats.namesakes` says why the insert has both conditions.
+  twins = repeats.namesakes_from(access.orders(employee), new.supplier_id, new.reference)
   added = tx.execute_one<Id<Orders>>("""
     insert into {access.editable_orders(employee)} (supplier_id, reference, placed_on)
     select {new.supplier_id}, {new.reference}, {new.placed_on}::date
-    where not exists (
-      select 1 from {access.orders(employee)}
-      where supplier_id = {new.supplier_id} and name_key(reference) = name_key({new.reference}))
+    where not exists (select 1 from {twins})
     on conflict (supplier_id, reference) do nothing returning id
     """)
   order_id = added else fail error.conflict("that order is on record", code: "already_recorded")

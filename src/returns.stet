@@ -16,6 +16,7 @@ import ./forfeit { Effect }
 import ./ledger { Ledger }
 import ./matching { FreeLine }
 import ./order_lines { Line }
+import ./repeats
 
 pub fn add_routes(edit router: http.Router<Text>) {
   router.read("GET /returns", list_returns)
@@ -99,12 +100,13 @@ fn add_return(employee: Employee, edit tx: Tx, new: NewReturn) -> Created<Record
   if is_unnumbered_repeat(employee, edit tx, new) { fail already_recorded() }
 
   books = ledger.save_settled(employee, edit tx, new.supplier_id)
+
+  // `repeats.namesakes` says why the insert has both conditions.
+  twins = repeats.namesakes_from(access.returns(employee), new.supplier_id, new.reference)
   added = tx.execute_one<Id<Returns>>("""
     insert into {access.editable_returns(employee)} (supplier_id, reference, returned_on)
     select {new.supplier_id}, {new.reference}, {new.returned_on}::date
-    where not exists (
-      select 1 from {access.returns(employee)}
-      where supplier_id = {new.supplier_id} and name_key(reference) = name_key({new.reference}))
+    where not exists (select 1 from {twins})
     on conflict (supplier_id, reference) do nothing returning id
     """)
   return_id = added else fail already_recorded()
