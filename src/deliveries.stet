@@ -107,28 +107,21 @@ fn already_recorded() -> error.Error {
 fn is_unnumbered_repeat(employee: Employee, edit tx: Tx, new: NewDelivery) -> Bool {
   if new.packing_slip is not none { return false }
 
-  (lines, paid) = (new.paid.map(line => line.order_line_id), new.paid.map(line => Int(line.boxes)))
-  (products, free) = (new.free.map(line => line.product_id), new.free.map(line => Int(line.boxes)))
-  twin = tx.one<Id<Deliveries>>("""
-    select id from {access.deliveries(employee)}
-    where supplier_id = {new.supplier_id} and packing_slip is null
-      and delivered_on = {new.delivered_on}
-      and array(
-        select array[order_line_id, boxes] from {access.paid_lines(employee)}
-        where delivery_id = delivery.id order by 1
-      ) = array(
-        select array[line, boxes]
-        from unnest({lines}::bigint[], {paid}::bigint[]) as given (line, boxes) order by 1)
-      and array(
-        select array[product_id, sum(boxes)] from {access.free_lines(employee)}
-        where delivery_id = delivery.id group by product_id order by 1
-      ) = array(
-        select array[product, sum(boxes)::bigint]
-        from unnest({products}::bigint[], {free}::bigint[]) as given (product, boxes)
-        group by product order by 1)
-    limit 1
-    """)
-  twin is not none
+  var free = Map<Int, Int>()
+  for line in new.free { free.get_or_insert(line.product_id.value, 0) += line.boxes }
+
+  repeats.has_unnumbered(
+    edit tx,
+    access.deliveries(employee),
+    access.paid_lines(employee),
+    access.free_lines(employee),
+    repeats.Contents {
+      supplier_id: new.supplier_id,
+      dated: new.delivered_on,
+      paid: new.paid.map(line => (line.order_line_id, Int(line.boxes))),
+      free: free.map((product, boxes) => (product, boxes)),
+    },
+  )
 }
 
 fn check_paid(employee: Employee, edit tx: Tx, new: NewDelivery) {

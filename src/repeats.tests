@@ -299,6 +299,15 @@ test "a paper with no number is refused as a repeat, even if it used up its line
   })
 }
 
+test "a return that lists a free line twice is a mistake, and not a repeat of their total" {
+  with_office(_ => {
+    _ = deliver(Parcel { free: [Gift { boxes: 4 }] })
+    expect send_back(SentBack { free: [FreeBack { free_line_id: 1, boxes: 2 }] }).status() == 201
+    half = FreeBack { free_line_id: 1, boxes: 1 }
+    expect send_back(SentBack { free: [half, half] }).status() == 400
+  })
+}
+
 type Few = Int where 0 <= it <= 2
 
 // A delivery or a return. The same boxes can be written in several ways.

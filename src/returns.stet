@@ -123,30 +123,23 @@ fn already_recorded() -> error.Error {
   error.conflict("that return is on record", code: "already_recorded")
 }
 
-// Whether it has no reference, and another with none has the same supplier, date and boxes.
+// Whether it has no reference, and another with none has the same supplier, date and boxes. Free
+// boxes aren't added up, since a return that lists a line twice is a mistake, and not a repeat.
 fn is_unnumbered_repeat(employee: Employee, edit tx: Tx, new: NewReturn) -> Bool {
   if new.reference is not none { return false }
 
-  (lines, paid) = (new.paid.map(line => line.order_line_id), new.paid.map(line => Int(line.boxes)))
-  (gifts, free) = (new.free.map(line => line.free_line_id), new.free.map(line => Int(line.boxes)))
-  twin = tx.one<Id<Returns>>("""
-    select id from {access.returns(employee)}
-    where supplier_id = {new.supplier_id} and reference is null and returned_on = {new.returned_on}
-      and array(
-        select array[order_line_id, boxes] from {access.paid_returns(employee)}
-        where return_id = goods_return.id order by 1
-      ) = array(
-        select array[line, boxes]
-        from unnest({lines}::bigint[], {paid}::bigint[]) as given (line, boxes) order by 1)
-      and array(
-        select array[free_line_id, boxes] from {access.free_returns(employee)}
-        where return_id = goods_return.id order by 1
-      ) = array(
-        select array[line, boxes]
-        from unnest({gifts}::bigint[], {free}::bigint[]) as given (line, boxes) order by 1)
-    limit 1
-    """)
-  twin is not none
+  repeats.has_unnumbered(
+    edit tx,
+    access.returns(employee),
+    access.paid_returns(employee),
+    access.free_returns(employee),
+    repeats.Contents {
+      supplier_id: new.supplier_id,
+      dated: new.returned_on,
+      paid: new.paid.map(line => (line.order_line_id, Int(line.boxes))),
+      free: new.free.map(line => (line.free_line_id.value, Int(line.boxes))),
+    },
+  )
 }
 
 fn preview(employee: Employee, edit tx: Tx, new: NewReturn) -> Effect {
