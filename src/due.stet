@@ -6,6 +6,7 @@ import server/db { Tx }
 import server/row_ids { Id }
 import ./access { Employee, Offers }
 import ./ledger { Ledger }
+import ./order_lines
 import ./terms { Offer, Tally, is_by }
 
 // The paid boxes that came under an offer on one day, less those that went back.
@@ -16,17 +17,12 @@ pub type Changes = Map<Id<Offers>, List<Change>>
 
 pub fn load_changes(employee: Employee, edit tx: Tx, offers: [Id<Offers>]) -> Changes {
   changes = tx.all<Change>("""
-    select order_line.offer_id, moved.day, sum(moved.boxes) as boxes
+    select order_line.offer_id, moved.dated as day, sum(moved.boxes) as boxes
     from {access.order_lines(employee)}
-    join (
-      select order_line_id, delivered_on as day, boxes from {access.paid_lines(employee)}
-      join {access.deliveries(employee)} on delivery.id = paid_line.delivery_id
-      union all
-      select order_line_id, returned_on, -boxes from {access.paid_returns(employee)}
-      join {access.returns(employee)} on goods_return.id = paid_return.return_id
-    ) moved on moved.order_line_id = order_line.id
+    join (select * from {order_lines.movements(employee)}) moved
+      on moved.order_line_id = order_line.id
     where order_line.offer_id = any({offers})
-    group by order_line.offer_id, moved.day order by moved.day
+    group by order_line.offer_id, moved.dated order by moved.dated
     """)
   changes.group_by(change => change.offer_id)
 }

@@ -96,6 +96,21 @@ pub fn named_in(
   })
 }
 
+// A line's boxes on one delivery or return. Those that went back are negative.
+pub data Movement is Row { order_line_id: Id<OrderLines>, dated: Date, boxes: Int }
+
+// To read just a few lines' rows, pick them by `where` in a lateral subquery. A plain join makes
+// Postgres read them all.
+pub fn movements(employee: Employee) -> sql.Rows<Movement> {
+  """
+    select order_line_id, delivered_on as dated, boxes from {access.paid_lines(employee)}
+    join {access.deliveries(employee)} on delivery.id = paid_line.delivery_id
+    union all
+    select order_line_id, returned_on, -boxes from {access.paid_returns(employee)}
+    join {access.returns(employee)} on goods_return.id = paid_return.return_id
+    """
+}
+
 // Returns one of the lines that can't do without its number of `boxes` from that day on, since some
 // day would then end with more gone back than had come. Earlier days don't matter, so a line with
 // an early return from before that was refused can still be used.
@@ -109,14 +124,8 @@ pub fn short_without(
   tx.one<Id<OrderLines>>("""
     select line from unnest({ids}::bigint[], {boxes}::bigint[]) as given (line, fewer)
     cross join lateral (
-      select dated, sum(moved) over (order by dated) as kept from (
-        select delivered_on as dated, boxes as moved from {access.paid_lines(employee)}
-        join {access.deliveries(employee)} on delivery.id = paid_line.delivery_id
-        where order_line_id = given.line
-        union all
-        select returned_on, -boxes from {access.paid_returns(employee)}
-        join {access.returns(employee)} on goods_return.id = paid_return.return_id
-        where order_line_id = given.line
+      select dated, sum(boxes) over (order by dated) as kept from (
+        select dated, boxes from {movements(employee)} where order_line_id = given.line
         union all
         select {day}::date, -given.fewer) papers) days
     where dated >= {day} and kept < 0 order by line limit 1

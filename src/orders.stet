@@ -152,13 +152,7 @@ fn is_named_before(employee: Employee, edit tx: Tx, id: Id<Orders>, day: Date) -
   named = tx.one<Id<OrderLines>>("""
     select order_line.id from {access.order_lines(employee)}
     cross join lateral (
-      select delivered_on as dated from {access.paid_lines(employee)}
-      join {access.deliveries(employee)} on delivery.id = paid_line.delivery_id
-      where order_line_id = order_line.id
-      union all
-      select returned_on from {access.paid_returns(employee)}
-      join {access.returns(employee)} on goods_return.id = paid_return.return_id
-      where order_line_id = order_line.id
+      select dated from {order_lines.movements(employee)} where order_line_id = order_line.id
       union all
       select issued_on from (select * from {access.billing_dates(employee)}) billed
       where order_line_id = order_line.id) paper
