@@ -2,6 +2,7 @@
 import server/db
 import server/db_rules
 import server/idempotency_sql
+import ./database/replaced
 
 pub type Migrations {}
 
@@ -228,108 +229,15 @@ pub Migrations is db.Schema {
         create index on settled_gift (offer_id)
         """,
     ),
-    // Names and numbers are the same if they have the same key. "C" keeps it to the letters A to Z.
-    db.step(
-      "index_name_keys",
-      """
-        create function name_key(name text) returns text language sql immutable
-          return lower(btrim(name) collate "C");
-        create index on supplier (name_key(name));
-        create index on product (name_key(name));
-        create index on purchase_order (supplier_id, name_key(reference));
-        create index on delivery (supplier_id, name_key(packing_slip));
-        create index on goods_return (supplier_id, name_key(reference));
-        create index on invoice (supplier_id, name_key(number))
-        """,
-    ),
-    // Those indexes can't be unique, since doubles from before them stay. So these rules refuse
-    // just the new ones. A rule can't call our own functions, so each spells out name_key.
-    db_rules.on_insert(
-      "supplier_name_is_new",
-      "supplier",
-      """
-        not exists (
-          select 1 from supplier other
-          where other.id <> new.id
-            and lower(btrim(other.name) collate "C") = lower(btrim(new.name) collate "C"))
-        """,
-    ),
-    db_rules.on_insert(
-      "product_name_is_new",
-      "product",
-      """
-        not exists (
-          select 1 from product other
-          where other.id <> new.id
-            and lower(btrim(other.name) collate "C") = lower(btrim(new.name) collate "C"))
-        """,
-    ),
-    db_rules.on_insert(
-      "order_is_new",
-      "purchase_order",
-      """
-        not exists (
-          select 1 from purchase_order other
-          where other.supplier_id = new.supplier_id and other.id <> new.id
-            and lower(btrim(other.reference) collate "C")
-              = lower(btrim(new.reference) collate "C"))
-        """,
-    ),
-    db_rules.on_insert(
-      "delivery_is_new",
-      "delivery",
-      """
-        not exists (
-          select 1 from delivery other
-          where other.supplier_id = new.supplier_id and other.id <> new.id
-            and lower(btrim(other.packing_slip) collate "C")
-              = lower(btrim(new.packing_slip) collate "C"))
-        """,
-    ),
-    db_rules.on_insert(
-      "return_is_new",
-      "goods_return",
-      """
-        not exists (
-          select 1 from goods_return other
-          where other.supplier_id = new.supplier_id and other.id <> new.id
-            and lower(btrim(other.reference) collate "C")
-              = lower(btrim(new.reference) collate "C"))
-        """,
-    ),
-    db_rules.on_insert(
-      "invoice_is_new",
-      "invoice",
-      """
-        not exists (
-          select 1 from invoice other
-          where other.supplier_id = new.supplier_id and other.id <> new.id
-            and lower(btrim(other.number) collate "C") = lower(btrim(new.number) collate "C"))
-        """,
-    ),
-    db_rules.on_insert(
-      "offer_is_new",
-      "offer",
-      """
-        not exists (
-          select 1 from offer other
-          where other.supplier_id = new.supplier_id and other.starts_on = new.starts_on and other.id <> new.id
-            and lower(btrim(other.name) collate "C") = lower(btrim(new.name) collate "C"))
-        """,
-    ),
-    db_rules.on_update(
-      "offer_stays_distinct",
-      "offer",
-      """
-        (new.starts_on = old.starts_on
-          and lower(btrim(new.name) collate "C") = lower(btrim(old.name) collate "C"))
-        or not exists (
-          select 1 from offer other
-          where other.supplier_id = new.supplier_id and other.starts_on = new.starts_on
-            and other.id <> new.id
-            and lower(btrim(other.name) collate "C") = lower(btrim(new.name) collate "C"))
-        """,
-    ),
+    replaced.index_name_keys,
+    replaced.supplier_name_is_new,
+    replaced.product_name_is_new,
+    replaced.order_is_new,
+    replaced.delivery_is_new,
+    replaced.return_is_new,
+    replaced.invoice_is_new,
+    replaced.offer_is_new,
+    replaced.offer_stays_distinct,
     db.step(
       "add_due_terms",
       """
