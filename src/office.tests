@@ -6,6 +6,7 @@ import server/db { Schema }
 import server/scenarios { Reply, TestClient, as_user }
 import server/test_db
 import ./database
+import ./database/tables
 import ./main
 import ./money { Usd }
 
@@ -18,14 +19,22 @@ pub fn keys() -> FakeKeys {
 
 pub fn with_server(scene: fn()) { test_db.run(main.main, database.Migrations.steps, scene) }
 
-// Starts the server on records that were saved before the migration "create_settled_gift".
+// Steps can only be compared by their statements, and a rule has none of its own.
+fn position_of(table_step: db.Step) -> Int {
+  database.Migrations.steps.find_where(step => step.statement() == table_step.statement())
+    else panic("it's one of the migrations")
+}
+
+// Starts the server on records from before it saved which boxes had settled which offer.
 pub fn with_old_records(inserts: Sql, scene: fn()) {
-  test_db.run(main.main, database.Migrations.steps[..19], inserts: [inserts], scene)
+  earlier = database.Migrations.steps[..position_of(tables.create_settled_gift)]
+  test_db.run(main.main, earlier, inserts: [inserts], scene)
 }
 
 // The same for records from when closures existed, but only spaces were trimmed from a name.
 pub fn with_untrimmed_records(inserts: Sql, scene: fn()) {
-  test_db.run(main.main, database.Migrations.steps[..32], inserts: [inserts], scene)
+  earlier = database.Migrations.steps[..position_of(tables.create_closure) + 1]
+  test_db.run(main.main, earlier, inserts: [inserts], scene)
 }
 
 pub fn with_token(name: Str, token: Str) -> TestClient {
