@@ -12,7 +12,7 @@ import ./access { Deliveries, Employee, FreeLines, Offers, OrderLines, Products,
 import ./catalog
 import ./fields { Boxes, Day, Name, Paging, invalid }
 import ./ledger
-import ./losses
+import ./left_to_manager
 import ./order_lines
 import ./repeats
 import ./terms { Offer }
@@ -155,8 +155,8 @@ fn delete_delivery(employee: Employee, edit tx: Tx, id: Id<Deliveries>) {
   // It's judged by the books from before it and after it.
   claim if succeeds {
     after Tx.delete<Deliveries, sql.Everyone, Heading>(_, _, _) returned _ {
-      losses.check returned _
-    } and losses.was_checked(employee, id)
+      left_to_manager.check returned _
+    } and left_to_manager.was_checked(employee, id)
   }
 
   Delivery { heading, paid, free: _ } = show_delivery(employee, edit tx, id)
@@ -168,5 +168,5 @@ fn delete_delivery(employee: Employee, edit tx: Tx, id: Id<Deliveries>) {
 
   books = ledger.save_settled(employee, edit tx, delivery.supplier_id)
   tx.delete(access.editable_deliveries(employee), delivery)
-  losses.check(employee, edit tx, delivery.supplier_id, books, deleted: id)
+  left_to_manager.check(employee, edit tx, delivery.supplier_id, books, deleted: id)
 }

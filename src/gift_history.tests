@@ -165,7 +165,7 @@ fn Statement.boxes_from(self, free_line: Int) -> Int {
 }
 
 // The gifts that it earns, and that are received or closed.
-fn Statement.resolved(self) -> Int { min(@earned, @received + @closed) }
+fn Statement.earned_and_resolved(self) -> Int { min(@earned, @received + @closed) }
 
 // The free boxes that came to it in that delivery.
 fn Statement.brought(self, delivery: Int?) -> Int {
@@ -183,7 +183,8 @@ fn History.try_as_assistant(
   reply = send(assistant)
   if reply.status() < 300 {
     for at, offer in @read_statements() {
-      expect offer.earned >= @statements[at].resolved() - @statements[at].brought(deleted)
+      expect offer.earned
+        >= @statements[at].earned_and_resolved() - @statements[at].brought(deleted)
     }
 
     return reply.status()
@@ -199,8 +200,8 @@ fn History.try_as_assistant(
   // The statement doesn't say which boxes were only sent ahead, so they may be the delivery's.
   after = @read_statements()
   expect managers.status() < 300 and any at, before in @statements {
-    ahead = before.received + before.closed - before.resolved()
-    after[at].earned < before.resolved() - max(before.brought(deleted) - ahead, 0)
+    ahead = before.received + before.closed - before.earned_and_resolved()
+    after[at].earned < before.earned_and_resolved() - max(before.brought(deleted) - ahead, 0)
   }
 
   managers.status()

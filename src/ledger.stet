@@ -181,7 +181,7 @@ pub spec fn Ledger.shows(self, offer: Id<Offers>, resolved: Int) -> Bool {
   }
 }
 
-// The offer's gifts that are received or closed.
+// The offer's gifts that are received or closed, whether or not it has earned them.
 pub fn Ledger.resolved(self, offer: Id<Offers>) -> Size {
   claim @shows(offer, result)
 

@@ -13,7 +13,7 @@ import ./assignments
 import ./catalog
 import ./fields { Boxes, BoxesOrZero, Day, Name, Paging }
 import ./ledger
-import ./losses
+import ./left_to_manager
 import ./order_lines { Line }
 import ./repeats
 import ./terms { Offer }
@@ -124,8 +124,8 @@ fn correct_date(employee: Employee, edit tx: Tx, id: Id<Orders>, new: NewDate) -
 
   // It's judged by the books from before it, and from after its moves.
   claim if succeeds {
-    after assignments.assign_lines(_, _, _, _, _) returned _ { losses.check returned _ }
-      and losses.was_checked(employee, none)
+    after assignments.assign_lines(_, _, _, _, _) returned _ { left_to_manager.check returned _ }
+      and left_to_manager.was_checked(employee, none)
   }
 
   order = error.found(tx.find<Heading>(access.orders(employee), id))
@@ -143,7 +143,7 @@ fn correct_date(employee: Employee, edit tx: Tx, id: Id<Orders>, new: NewDate) -
   }
 
   assignments.assign_lines(employee, edit tx, order.supplier_id, new.placed_on, new.placed_on)
-  losses.check(employee, edit tx, order.supplier_id, books, deleted: none)
+  left_to_manager.check(employee, edit tx, order.supplier_id, books, deleted: none)
   show_order(employee, edit tx, id)
 }
 

@@ -17,7 +17,7 @@ pub fn check(
 ) {
   // An assistant's change is judged by the books as they are now.
   claim if succeeds and employee.role < Int(access.Role.manager) {
-    any loser(earlier, later, left_out) returned none {
+    any offer_losing_gift(earlier, later, left_out) returned none {
       earlier == before and left_out == deleted and ledger.load(supplier: supplier) returned later
     }
   }
@@ -25,7 +25,7 @@ pub fn check(
   claim if employee.role >= Int(access.Role.manager) { succeeds }
 
   if access.is_manager(employee) { return }
-  if loser(before, ledger.load(employee, edit tx, supplier), deleted) is some(offer) {
+  if offer_losing_gift(before, ledger.load(employee, edit tx, supplier), deleted) is some(offer) {
     fail error.conflict(
       "offer {offer.value} would stop earning a received or closed gift, so a manager has to do this",
       code: "gift_received",
@@ -43,7 +43,7 @@ pub spec fn was_checked(employee: Employee, deleted: Id<Deliveries>?) -> Bool {
 }
 
 // The offer's gifts that it has earned, and that are received or closed.
-spec fn resolved(books: Ledger, at: Int) -> Int {
+spec fn earned_and_resolved(books: Ledger, at: Int) -> Int {
   tally = books.tallies[at]
   min(tally.gifts_earned(), books.matching.received[at] + tally.closed)
 }
@@ -58,14 +58,15 @@ spec fn brought(books: Ledger, matches: [Match], at: Int, delivery: Id<Deliverie
 
 // Returns an offer that has stopped earning a gift which was received or closed. Those that the
 // deleted delivery brought don't count.
-fn loser(before: Ledger, after: Ledger, deleted: Id<Deliveries>?) -> Id<Offers>? {
+fn offer_losing_gift(before: Ledger, after: Ledger, deleted: Id<Deliveries>?) -> Id<Offers>? {
   // Each offer still earns them, wherever its boxes went.
   claim if result is none {
     every at, tally in before.tallies {
       any left in after.tallies {
         left.offer.id == tally.offer.id
           and left.gifts_earned()
-            >= resolved(before, at) - brought(before, before.matching.matches, at, deleted)
+            >= earned_and_resolved(before, at)
+              - brought(before, before.matching.matches, at, deleted)
       }
     }
   }
@@ -74,7 +75,7 @@ fn loser(before: Ledger, after: Ledger, deleted: Id<Deliveries>?) -> Id<Offers>?
   claim if result is some(offer) {
     any at, tally in before.tallies {
       tally.offer.id == offer and any left in after.tallies {
-        left.offer.id == offer and left.gifts_earned() < resolved(before, at)
+        left.offer.id == offer and left.gifts_earned() < earned_and_resolved(before, at)
       }
     }
   }
