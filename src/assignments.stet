@@ -7,18 +7,16 @@ import server/db { Tx }
 import server/http
 import server/row_ids { Id }
 import server/verbs { Verbs }
-import ./access { Employee, FreeLines, Manager, Offers, OrderLines, Suppliers }
+import ./access { Employee, Manager, Offers, OrderLines, Suppliers }
 import ./choice { Candidate }
-import ./division { Lot, Rival }
+import ./division { Lot, Move, Rival }
 import ./fields { invalid }
 import ./ledger
-import ./matching { FreeLine }
 import ./order_lines { Line }
 import ./terms { Offer, Tally }
 
 pub fn add_routes(edit router: http.Router<Text>) {
   router.change("PUT /order-lines/:id/offer", move_line)
-  router.change("PUT /free-lines/:id/offer", name_offer)
 }
 
 // Finds offers for the lines that have none, in the supplier's orders from `first` to `last`, and
@@ -138,7 +136,7 @@ spec fn are_moves_saved() -> Bool {
   }
 }
 
-fn save_moves(employee: Employee, edit tx: Tx, moves: [division.Move]) {
+fn save_moves(employee: Employee, edit tx: Tx, moves: [Move]) {
   claim before set_offer(_, _, ids, offer) {
     any move in moves { move.line_ids == ids and move.offer_id == offer }
   }
@@ -201,42 +199,22 @@ fn set_offer(employee: Employee, edit tx: Tx, ids: [Id<OrderLines>], offer: Id<O
   tx.execute("update {lines} set offer_id = {offer}, is_pinned = false where id = any({ids})")
 }
 
-data Move is Json { offer_id: Id<Offers> }
+data Placement is Json { offer_id: Id<Offers> }
 
 // For a line that the supplier counts toward another offer than the one that was chosen. The
 // service then leaves it there.
-fn move_line(manager: Manager, edit tx: Tx, id: Id<OrderLines>, move: Move) -> Line {
+fn move_line(manager: Manager, edit tx: Tx, id: Id<OrderLines>, chosen: Placement) -> Line {
   employee = access.as_employee(manager)
   line = error.found(tx.find<Line>(order_lines.all(employee), id))
-  found = tx.find<Offer>(access.offers(employee), move.offer_id)
+  found = tx.find<Offer>(access.offers(employee), chosen.offer_id)
   if not (found is some(offer) and line.fits(offer)) {
     fail invalid("offer_id", "it isn't an offer that covers this line")
   }
 
   _ = ledger.save_settled(employee, edit tx, line.supplier_id)
   lines = access.editable_order_lines(employee)
-  tx.must_change("update {lines} set offer_id = {move.offer_id}, is_pinned = true where id = {id}")
-  Line { ..line, offer_id: move.offer_id }
-}
-
-// The field has to be sent. With null, the service matches the line afresh.
-data Named is Json { offer_id: Id<Offers>?? }
-
-// For free boxes that the supplier sent for another offer than the one that they were matched to.
-fn name_offer(manager: Manager, edit tx: Tx, id: Id<FreeLines>, named: Named) -> FreeLine {
-  offer_id = error.check_field("offer_id", named.offer_id, "is needed, though it may be null")
-  employee = access.as_employee(manager)
-  line = error.found(tx.find<FreeLine>(ledger.free_lines(employee), id))
-  if offer_id is some(wanted) {
-    found = tx.find<Offer>(access.offers(employee), wanted)
-    if not (found is some(offer) and offer.gives(line.supplier_id, line.product_id)) {
-      fail invalid("offer_id", "it isn't an offer of that supplier's that gives this product")
-    }
-  }
-
-  _ = ledger.save_settled(employee, edit tx, line.supplier_id)
-  ledger.forget_settled(employee, edit tx, id)
-  lines = access.editable_free_lines(employee)
-  tx.must_change("update {lines} set offer_id = {offer_id} where id = {id}")
-  FreeLine { ..line, offer_id }
+  tx.must_change(
+    "update {lines} set offer_id = {chosen.offer_id}, is_pinned = true where id = {id}"
+  )
+  Line { ..line, offer_id: chosen.offer_id }
 }

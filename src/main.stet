@@ -19,6 +19,7 @@ import ./ledger
 import ./returns
 import ./owed
 import ./deliveries
+import ./free_lines
 import ./assignments
 import ./offers
 import ./orders
@@ -89,7 +90,7 @@ claim before access.editable_closures(_) inside db.change { are_gifts_saved() }
 spec fn are_gifts_saved() -> Bool { ledger.save_settled returned _ }
 
 // Only the manager's word undoes what was saved.
-claim never uses access.editable_settled_gifts except [ledger.save_settled, assignments.name_offer]
+claim never uses access.editable_settled_gifts except [ledger.save_settled, free_lines.name_offer]
 
 fn add_routes(edit router: http.Router<Text>) {
   accounts.add_routes(edit router)
@@ -97,6 +98,7 @@ fn add_routes(edit router: http.Router<Text>) {
   orders.add_routes(edit router)
   offers.add_routes(edit router)
   assignments.add_routes(edit router)
+  free_lines.add_routes(edit router)
   deliveries.add_routes(edit router)
   owed.add_routes(edit router)
   returns.add_routes(edit router)
