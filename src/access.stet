@@ -181,12 +181,14 @@ pub Invoices is row_ids.Table {
   fn column() -> row_ids.Column { Invoices.whole().ids_in("id") }
 }
 
-pub fn invoices(_: Manager) -> Editable<Invoices> { Invoices.rows() }
+pub fn invoices(_: Manager) -> sql.Rows<Invoices> { Invoices.rows().read_only() }
+pub fn editable_invoices(_: Manager) -> Editable<Invoices> { Invoices.rows() }
 
 pub type InvoiceLines {}
 InvoiceLines is tables.Shared { name = "invoice_line" }
 
-pub fn invoice_lines(_: Manager) -> Editable<InvoiceLines> { InvoiceLines.rows() }
+pub fn invoice_lines(_: Manager) -> sql.Rows<InvoiceLines> { InvoiceLines.rows().read_only() }
+pub fn editable_invoice_lines(_: Manager) -> Editable<InvoiceLines> { InvoiceLines.rows() }
 
 pub data BilledOn is Row { order_line_id: Id<OrderLines>, issued_on: Date }
 

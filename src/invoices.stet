@@ -99,9 +99,10 @@ fn add_invoice(manager: Manager, edit tx: Tx, new: NewInvoice) -> Created<Invoic
   total = new.lines.sum(line => Usd(line.amount)) + new.shipping_and_tax
 
   // `repeats.namesakes` says why the insert has both conditions.
-  twins = repeats.namesakes_from(access.invoices(manager).read_only(), new.supplier_id, new.number)
+  twins = repeats.namesakes_from(access.invoices(manager), new.supplier_id, new.number)
   added = tx.execute_one<Id<Invoices>>("""
-    insert into {access.invoices(manager)} (supplier_id, number, issued_on, shipping_and_tax, total)
+    insert into {access.editable_invoices(manager)}
+      (supplier_id, number, issued_on, shipping_and_tax, total)
     select {new.supplier_id}, {new.number}, {new.issued_on}::date, {new.shipping_and_tax}, {total}
     where not exists (select 1 from {twins})
     on conflict (supplier_id, number) do nothing returning id
@@ -109,10 +110,10 @@ fn add_invoice(manager: Manager, edit tx: Tx, new: NewInvoice) -> Created<Invoic
   invoice_id = added else fail error.conflict("that invoice is on record", code: "already_recorded")
 
   lines = new.costed_lines().map(line => SavedLine { invoice_id, line })
-  _ = tx.insert_all(access.invoice_lines(manager), lines)
+  _ = tx.insert_all(access.editable_invoice_lines(manager), lines)
   Created(show_invoice(manager, edit tx, invoice_id))
 }
 
 fn delete_invoice(manager: Manager, edit tx: Tx, id: Id<Invoices>) {
-  tx.must_change("delete from {access.invoices(manager)} where id = {id}")
+  tx.must_change("delete from {access.editable_invoices(manager)} where id = {id}")
 }

@@ -117,6 +117,7 @@ fn correct_date(employee: Employee, edit tx: Tx, id: Id<Orders>, new: NewDate) -
 
   // It writes no record of money or of boxes. main.stet limits what it may do to a line.
   claim access.invoices never called and access.invoice_lines never called
+  claim access.editable_invoices never called and access.editable_invoice_lines never called
   claim access.editable_closures never called
   claim access.editable_deliveries never called and access.editable_returns never called
   claim access.editable_paid_lines never called and access.editable_free_lines never called
