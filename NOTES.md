@@ -110,8 +110,9 @@ Records
 - Dates aren't compared with today's, and reports cover all time, whatever `as_of` is.
 - Delivering more paid boxes than are on order is refused. Record the extra as another order.
 - A record can't be deleted while another depends on it.
-- A request's other refusals come before `gift_received`, and before those of rule 13. A closure's
-  repeated reference is refused before its boxes are looked at. A return's preview looks for no repeat.
+- `gift_received` comes after a request's other refusals, and a return is checked against rule 13 last.
+  A closure's repeated reference is refused before its boxes are looked at. A return's preview looks for
+  no repeat.
 - Doubles, early returns and lines with opposite signs that were saved before they were refused stay,
   and still work and count. Rule 13 is checked from a return's or a deleted delivery's own date on, so a
   day that's already short just can't be made shorter.

@@ -1,5 +1,5 @@
-// The purchasing service of one dental office. database.stet has the tables, access.stet says who
-// may do what, and NOTES.md lists the rules. Any number of copies can share the database.
+// The purchasing service of one dental office. database/ has the tables, access.stet says who may
+// do what, and NOTES.md lists the rules. Any number of copies can share the database.
 
 import cores
 import keys
