@@ -108,7 +108,7 @@ fn Matching.find_chain(
     (taker, rest) = copy reached[next]
     next += 1
     for link, pair in @matches {
-      if search.is_seen[pair.offer] { continue }
+      if pair.boxes == 0 or search.is_seen[pair.offer] { continue }
       if @most_to_hand_over(tallies, lines, pair, taker) == 0 { continue }
 
       links = [link] + rest
