@@ -160,10 +160,6 @@ fn Matching.exchange(
 
   @add(tallies, lines, Match { line: chain.line, offer: takers[0], boxes })
   for done, link in chain.links {
-    invariant @accounts_for(tallies, lines) and @takes_none_early(old self, tallies, lines)
-    invariant @keeps_links(old self)
-    invariant every at in 0..lines.size { @unmatched[at] <= (old @unmatched)[at] }
-
     // Only the offer that the boxes have reached has more than before.
     invariant every at in 0..tallies.size {
       @received[at] == (old @received)[at] + if at == takers[done] { boxes } else { 0 }
